@@ -1,0 +1,24 @@
+# Notes
+
+## Open questions about the spec
+- **What happens to a count that's taken back across a merger?** The spec only speaks of shares for
+  splits. Going back, a merger is a split, so it needs shares of its own (`back_share`), and is
+  unresolved without them.
+- **Is a split without shares still unresolved if its parts later merge again?** The total could be
+  worked out then, but the spec makes no exception, so it's unresolved.
+- **Does a facility's transfer move part of its old district's count?** No, since no share is
+  recorded for it. To move some, record a split of the district, with shares.
+- **Is a count rounded once, or at each split?** At each split, so that every change in an answer
+  shows a whole number. After several splits, a part can be more than 1 from its exact share.
+
+## Rules that must always hold
+1. Nothing I delivered is lost or invented. The parts of my count are whole numbers, none is
+   negative, and they add up to what I sent.
+2. At each split, every part gets its recorded share, to within less than 1.
+3. A reused code is never confused with its earlier holder. My answer starts from whoever held the
+   code on my date, and follows only recorded changes.
+4. A split without recorded shares is reported as unresolved, and my count is never divided by a
+   guess.
+5. Every code that I'm given as a match was in use on my target date.
+6. A history that contradicts itself is refused, and not served.
+7. Nobody can use the server to flood someone else by forging their address.
