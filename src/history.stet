@@ -1,0 +1,33 @@
+// Who held each code, and when.
+import time { Date }
+
+pub type Level = district | facility
+pub type HolderId = Size  // a position in History.holders
+
+// A facility or a district, for as long as it stays unchanged. Holders refer to each other by id
+// and never by code, since a code can be reused.
+pub data Holder {
+  level: Level,
+  code: Text,
+  name: Text,
+  district: HolderId?,  // where a facility is
+  start: Date,
+}
+
+pub fn Holder.is_in_use(self, date: Date) -> Bool { @start <= date }
+
+pub type History { pub readonly holders: List<Holder>, by_code: Map<Text, List<HolderId>> }
+
+pub fn History.new(take holders: List<Holder>) -> History {
+  var by_code = Map<Text, List<HolderId>>()
+  for id, holder in holders { by_code.get_or_insert(holder.code, []).push(id) }
+  History { holders, by_code }
+}
+
+pub fn History.has_code(self, code: Str) -> Bool { @by_code.has(code) }
+
+// A facility and a district may have the same code, so there can be two.
+pub fn History.holders_on(self, code: Str, date: Date) -> List<HolderId> {
+  ids = @by_code.get(code) else return []
+  ids.filter(id => @holders[id].is_in_use(date))
+}

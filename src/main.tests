@@ -1,0 +1,51 @@
+// These tests run the real main on a simulated network and clock.
+import server/scenarios { checkpoint, send_sigterm, udp_connect_to, write_bytes }
+
+with scenarios
+
+const arguments: List<Text> = ["--listen", "127.0.0.1:8090", "--history", "history.csv"]
+
+const history_file = """
+  date,level,change,to,name,district
+  2000-01-01,district,open,D1,Butare,
+  2000-01-01,facility,open,F1,Rango,D1
+  """
+
+fn with_server(scenario: fn()) {
+  scenarios.run(
+    main,
+    settings: arguments.map(word => word[..]),
+    files: [("history.csv", history_file)],
+    scenario,
+  )
+}
+
+// Returns the reply, which is empty if none comes.
+fn send(client: Str, request: Str) -> Text {
+  udp_connect_to(client, 8090)
+  write_bytes(client, request, 1s).bytes().utf8_lossy()
+}
+
+test "a request gets its reply" {
+  with_server(() => {
+    expect send("a", `{"id":7,"code":"D1","date":"2005-01-01"}`)
+      == `{"status":"resolved","id":7,"level":"district","source":{"code":"D1","name":"Butare"}}`
+  })
+}
+
+test "a datagram that isn't a request gets no reply" {
+  with_server(() => {
+    refusal = send("a", `{"code":"F1"}`)
+    expect refusal.starts_with(`{"status":"refused","error":"bad_request"`)
+    expect send("a", refusal) == ""
+    expect send("a", "GET / HTTP/1.1\r\n\r\n") == ""
+  })
+}
+
+test "SIGTERM stops the server" {
+  with_server(() => {
+    since = checkpoint()
+    send_sigterm()
+    expect since.exit_codes() == [0]
+  })
+}
