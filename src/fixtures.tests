@@ -3,7 +3,7 @@ import time { Date }
 import ./history { History }
 import ./load
 
-pub const header = "date,level,change,to,name,district"
+pub const header = "date,level,change,from,to,name,district"
 
 pub fn day(text: Str) -> Date { Date.parse(text) else panic("a test's date is valid") }
 

@@ -1,8 +1,16 @@
-// Who held each code, and when.
+// Who held each code and when, and the changes that link one holder to the next.
 import time { Date }
 
 pub type Level = district | facility
 pub type HolderId = Size  // a position in History.holders
+
+pub type Change = open | close | rename | transfer
+
+pub data Link { change: Change, other: HolderId }
+
+// One end of a holder's time, with links to the holders on the other side of it. An opening and a
+// closing have no links.
+pub data Boundary { date: Date, links: List<Link> }
 
 // A facility or a district, for as long as it stays unchanged. Holders refer to each other by id
 // and never by code, since a code can be reused.
@@ -11,10 +19,14 @@ pub data Holder {
   code: Text,
   name: Text,
   district: HolderId?,  // where a facility is
-  start: Date,
+  start: Boundary,
+  end: Boundary? = none,
 }
 
-pub fn Holder.is_in_use(self, date: Date) -> Bool { @start <= date }
+// A change takes effect at the start of its day.
+pub fn Holder.is_in_use(self, date: Date) -> Bool {
+  @start.date <= date and not (@end is some(end) and end.date <= date)
+}
 
 pub type History { pub readonly holders: List<Holder>, by_code: Map<Text, List<HolderId>> }
 

@@ -1,37 +1,90 @@
 // Builds a History from a file's rows, and refuses rows that contradict each other.
-import ./history { History, Holder, HolderId, Level }
-import ./rows { InvalidRow, Problem, Row }
+//
+// The rows of one date happen at once. Each `from` is a code as it was on the day before, and each
+// `to` is a code as it is from that day on. So codes can be swapped, and the rows' order doesn't
+// matter.
+import ./history { Boundary, History, Holder, HolderId, Level, Link }
+import ./rows { InvalidRow, Problem, Row, Target }
+
+// Rows of one date and level, under one of their codes.
+type Groups = Map<Text, List<Row>>
 
 type Builder {
   holders: List<Holder> = [],
-  current: Map<(Level, Text), HolderId> = Map(),  // who holds each code, as of the latest row
+  current: Map<(Level, Text), HolderId> = Map(),  // who holds each code, after the rows so far
 }
 
 fn refusal(row: Row, problem: Problem) -> InvalidRow { InvalidRow { line: row.line, problem } }
 
-fn Builder.district_of(self, row: Row) -> HolderId? {
-  code = try row.to.district
+fn check_exits(exits: [Row]) {
+  if exits.size > 1 { fail refusal(exits[1], :repeated_from) }
+}
+
+fn check_entries(entries: [Row]) {
+  if entries.size > 1 { fail refusal(entries[1], :repeated_to) }
+}
+
+// `other` finds the holder on the far side of a row, if it has one.
+fn boundary(group: [Row], other: fn(Row) -> HolderId?) -> Boundary {
+  Boundary {
+    date: group[0].date,
+    links: group.filter_map(row => Link { change: row.change, other: try other(row) }),
+  }
+}
+
+fn Builder.district_of(self, row: Row, target: Target) -> HolderId? {
+  code = try target.district
   @current.get((:district, code)) else fail refusal(row, :unknown_district)
 }
 
-fn Builder.open(edit self, row: Row) {
-  key = (row.level, row.to.code)
-  if @current.has(key) { fail refusal(row, :code_taken) }
-  @holders.push(Holder {
-    level: row.level,
-    code: row.to.code,
-    name: row.to.name,
-    district: @district_of(row),
-    start: row.date,
-  })
+fn Builder.add(edit self, take holder: Holder) {
+  @current[(holder.level, holder.code)] = @holders.size
+  @holders.push(holder)
+}
 
-  @current[key] = @holders.size - 1
+// Applies all the rows of one date and level.
+fn Builder.apply(edit self, level: Level, batch: [Row]) {
+  var by_from = Groups(), by_to = Groups()
+  for row in batch {
+    if row.from is some(code) { by_from.get_or_insert(code, []).push(row) }
+    if row.to is some(target) { by_to.get_or_insert(target.code, []).push(row) }
+  }
+
+  // Every old code is freed before any new one is taken.
+  var ended = Map<Text, HolderId>()
+  for code, exits in by_from {
+    ended[code] = @current.swap_remove((level, code)) else fail refusal(exits[0], :not_in_use)
+    check_exits(exits)
+  }
+
+  for code, entries in by_to {
+    if @current.has((level, code)) { fail refusal(entries[0], :code_taken) }
+    check_entries(entries)
+    target = entries[0].to else panic("these rows were grouped by their to")
+    @add(Holder {
+      level,
+      code,
+      name: target.name,
+      district: @district_of(entries[0], target),
+      start: boundary(entries, row => ended.get(try row.from)),
+    })
+  }
+
+  for code, id in ended {
+    exits = by_from.get(code) else panic("only a code in from was ended")
+    @holders[id].end = boundary(exits, row => @current.get((level, try row.to?.code)))
+  }
+}
+
+// Districts come first, since facilities refer to them.
+fn Builder.apply_day(edit self, day: [Row]) {
+  @apply(:district, day.filter(row => row.level is :district))
+  @apply(:facility, day.filter(row => row.level is :facility))
 }
 
 pub fn from_csv(text: Str) -> History {
   var builder = Builder {}
-
-  // A day's districts come before its facilities, which refer to them.
-  for row in rows.parse(text).sorted_by(row => (row.date, Int(row.level))) { builder.open(row) }
+  sorted = rows.parse(text).sorted_by(row => row.date)
+  for day in sorted.chunks_by(row => row.date) { builder.apply_day(day) }
   History(builder.holders)
 }

@@ -1,8 +1,8 @@
 import ./fixtures { day, history_of }
 
 const base = """
-  2000-01-01,district,open,D1,Butare,
-  2000-01-01,facility,open,F1,Rango,D1
+  2000-01-01,district,open,,D1,Butare,
+  2000-01-01,facility,open,,F1,Rango,D1
   """
 
 // Returns what's wrong with a history that has these rows after `base`. They begin on line 4.
@@ -23,24 +23,61 @@ test "a code is in use from the day that it opens" {
 
 test "rows can be in any order, with spaces around their cells" {
   history = history_of("""
-    2000-01-01, facility, open, F1, Rango, D1
-    2000-01-01, district, open, D1, Butare,
+    2000-01-01, facility, open, , F1, Rango, D1
+    2000-01-01, district, open, , D1, Butare,
     """)
   expect names_on(history, "F1", "2000-01-01") == ["Rango"]
 }
 
 test "a row has to have the cells that its change needs, and no others" {
-  expect problem_with("2001-01-01,facility,build,F2,Save,D1") == (4, :unknown_change)
-  expect problem_with("2001-01-01,facility,open, ,Save,D1") == (4, :missing_to)
-  expect problem_with("2001-01-01,facility,open,F2,,D1") == (4, :missing_name)
-  expect problem_with("2001-01-01,facility,open,F2,Save,") == (4, :missing_district)
-  expect problem_with("2001-01-01,district,open,D2,Huye,D1") == (4, :stray_district)
+  expect problem_with("2001-01-01,facility,build,,F2,Save,D1") == (4, :unknown_change)
+  expect problem_with("2001-01-01,facility,open,, ,Save,D1") == (4, :missing_to)
+  expect problem_with("2001-01-01,facility,open,,F2,,D1") == (4, :missing_name)
+  expect problem_with("2001-01-01,facility,open,,F2,Save,") == (4, :missing_district)
+  expect problem_with("2001-01-01,district,open,,D2,Huye,D1") == (4, :stray_district)
+  expect problem_with("2001-01-01,facility,rename,,F2,Save,D1") == (4, :missing_from)
+  expect problem_with("2001-01-01,facility,open,F1,F2,Save,D1") == (4, :stray_from)
+  expect problem_with("2001-01-01,facility,close,F1,F2,,") == (4, :stray_target)
+  expect problem_with("2001-01-01,district,transfer,D1,D2,Huye,") == (4, :district_transfer)
 }
 
 test "a code has one holder at a time" {
-  expect problem_with("2001-01-01,facility,open,F1,Save,D1") == (4, :code_taken)
+  expect problem_with("2001-01-01,facility,open,,F1,Save,D1") == (4, :code_taken)
+  expect problem_with("2000-01-01,facility,open,,F1,Save,D1") == (4, :repeated_to)
 }
 
 test "a facility's district has to exist" {
-  expect problem_with("1999-01-01,facility,open,F2,Save,D1") == (4, :unknown_district)
+  expect problem_with("1999-01-01,facility,open,,F2,Save,D1") == (4, :unknown_district)
+}
+
+test "a code can only change while it's in use, and once a day" {
+  expect problem_with("2001-01-01,facility,close,F2,,,") == (4, :not_in_use)
+  expect problem_with("2000-01-01,facility,close,F1,,,") == (4, :not_in_use)
+  expect problem_with("""
+    2001-01-01,facility,close,F1,,,
+    2001-01-01,facility,rename,F1,F2,Save,D1
+    """)
+    == (5, :repeated_from)
+}
+
+test "a code is free from the day that its holder closes" {
+  history = history_of("""
+    {base}
+    2005-01-01,facility,close,F1,,,
+    2007-01-01,facility,open,,F1,Save,D1
+    """)
+  expect names_on(history, "F1", "2004-12-31") == ["Rango"]
+  expect names_on(history, "F1", "2005-01-01") == []
+  expect names_on(history, "F1", "2007-01-01") == ["Save"]
+}
+
+test "two facilities can swap codes on one day" {
+  history = history_of("""
+    {base}
+    2000-01-01,facility,open,,F2,Save,D1
+    2005-01-01,facility,rename,F1,F2,Rango,D1
+    2005-01-01,facility,rename,F2,F1,Save,D1
+    """)
+  expect names_on(history, "F1", "2004-12-31") == ["Rango"]
+  expect names_on(history, "F1", "2005-01-01") == ["Save"]
 }

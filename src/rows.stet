@@ -1,21 +1,29 @@
 // Reads the rows of a history file, and checks each one by itself.
 import csv
 import time { Date }
-import ./history { Level }
+import ./history { Change, Level }
 
 // What a row's `to` code stands for, from the row's date on.
 pub data Target { code: Text, name: Text, district: Text? }
 
-pub data Row { line: Int, date: Date, level: Level, to: Target }
+// Only an opening has no `from`, and only a closing has no `to`.
+pub data Row { line: Int, date: Date, level: Level, change: Change, from: Text?, to: Target? }
 
-pub table Problem  | message: Str {
-  unknown_change   | "change must be open"
-  missing_to       | "this change needs a code in to"
-  missing_name     | "the code in to needs a name"
-  missing_district | "a facility needs a district"
-  stray_district   | "only a facility has a district"
-  unknown_district | "no district has that code on this date"
-  code_taken       | "the code in to is still in use"
+pub table Problem   | message: Str {
+  unknown_change    | "change must be open, close, rename or transfer"
+  missing_from      | "this change needs a code in from"
+  missing_to        | "this change needs a code in to"
+  missing_name      | "the code in to needs a name"
+  missing_district  | "a facility needs a district"
+  stray_from        | "an opening has no from"
+  stray_target      | "a closing has no to, name or district"
+  stray_district    | "only a facility has a district"
+  district_transfer | "only a facility can be transferred"
+  unknown_district  | "no district has that code on this date"
+  not_in_use        | "the code in from wasn't in use on the day before"
+  code_taken        | "the code in to is still in use, and no row of this date has it in from"
+  repeated_from     | "another row of this date has the same from"
+  repeated_to       | "another row of this date has the same to"
 }
 
 pub data InvalidRow { line: Int, problem: Problem }
@@ -28,6 +36,7 @@ data Cells is csv.Csv {
   date: Date,
   level: Level,
   change: Text,
+  from: Text?,
   to: Text?,
   name: Text?,
   district: Text?,
@@ -45,8 +54,14 @@ fn Cells.target(self) -> Target fails Problem {
 }
 
 fn Cells.row(self, line: Int) -> Row fails Problem {
-  if @change != "open" { fail :unknown_change }
-  Row { line, date: @date, level: @level, to: @target() }
+  change = Change.from_name(@change) else fail :unknown_change
+  if change is :transfer and @level is :district { fail :district_transfer }
+  if change is :open and @from is not none { fail :stray_from }
+  if change is not :open and @from is none { fail :missing_from }
+  if change is :close and (@to else @name else @district) is not none { fail :stray_target }
+
+  to = if change is :close { none } else { some(@target()) }
+  Row { line, date: @date, level: @level, change, from: @from, to }
 }
 
 pub fn parse(text: Str) -> List<Row> {
