@@ -4,13 +4,17 @@ import time { Date }
 pub type Level = district | facility
 pub type HolderId = Size  // a position in History.holders
 
-pub type Change = open | close | rename | transfer
+pub type Change = open | close | rename | transfer | merge | split
+
+// A weight, such as a percentage or a population. Only its ratio to the others matters.
+pub type Share = Int where it >= 0
 
 pub data Link { change: Change, other: HolderId }
 
 // One end of a holder's time, with links to the holders on the other side of it. An opening and a
-// closing have no links.
-pub data Boundary { date: Date, links: List<Link> }
+// closing have no links. `shares` has one share for each link, or is empty if none were recorded.
+pub data Boundary { date: Date, links: List<Link>, shares: List<Share> }
+  where shares.is_empty() or (shares.size == links.size and shares.any(share => share > 0))
 
 // A facility or a district, for as long as it stays unchanged. Holders refer to each other by id
 // and never by code, since a code can be reused.

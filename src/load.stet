@@ -3,7 +3,7 @@
 // The rows of one date happen at once. Each `from` is a code as it was on the day before, and each
 // `to` is a code as it is from that day on. So codes can be swapped, and the rows' order doesn't
 // matter.
-import ./history { Boundary, History, Holder, HolderId, Level, Link }
+import ./history { Boundary, History, Holder, HolderId, Level, Link, Share }
 import ./rows { InvalidRow, Problem, Row, Target }
 
 // Rows of one date and level, under one of their codes.
@@ -16,19 +16,42 @@ type Builder {
 
 fn refusal(row: Row, problem: Problem) -> InvalidRow { InvalidRow { line: row.line, problem } }
 
+// Checks the rows that have the same `from`.
 fn check_exits(exits: [Row]) {
-  if exits.size > 1 { fail refusal(exits[1], :repeated_from) }
+  var targets = Set<Text>()
+  for row in exits {
+    if exits.size == 1 and row.change is :split { fail refusal(row, :lone_split) }
+    if exits.size > 1 and row.change is not :split { fail refusal(row, :repeated_from) }
+    if row.to is some(target) and not targets.add(target.code) { fail refusal(row, :repeated_link) }
+  }
 }
 
+// Checks the rows that have the same `to`. A part of a split can go straight into a merger, as when
+// borders are redrawn.
 fn check_entries(entries: [Row]) {
-  if entries.size > 1 { fail refusal(entries[1], :repeated_to) }
+  for row in entries {
+    if entries.size == 1 and row.change is :merge { fail refusal(row, :lone_merge) }
+    if entries.size > 1 and row.change is not :merge | :split { fail refusal(row, :repeated_to) }
+    if row.to != entries[0].to { fail refusal(row, :different_targets) }
+  }
+}
+
+// A group has all of its shares or none. Filling in the missing ones would be a guess.
+fn shares_of(group: [Row], share: fn(Row) -> Share?) -> List<Share> {
+  shares = group.filter_map(share)
+  if shares.is_empty() { return [] }
+  if group.size == 1 { fail refusal(group[0], :stray_share) }
+  if group.first_where(row => share(row) is none) is some(row) { fail refusal(row, :missing_share) }
+  if not shares.any(each => each > 0) { fail refusal(group[0], :zero_shares) }
+  shares
 }
 
 // `other` finds the holder on the far side of a row, if it has one.
-fn boundary(group: [Row], other: fn(Row) -> HolderId?) -> Boundary {
+fn boundary(group: [Row], share: fn(Row) -> Share?, other: fn(Row) -> HolderId?) -> Boundary {
   Boundary {
     date: group[0].date,
     links: group.filter_map(row => Link { change: row.change, other: try other(row) }),
+    shares: shares_of(group, share),
   }
 }
 
@@ -66,13 +89,14 @@ fn Builder.apply(edit self, level: Level, batch: [Row]) {
       code,
       name: target.name,
       district: @district_of(entries[0], target),
-      start: boundary(entries, row => ended.get(try row.from)),
+      start: boundary(entries, row => row.back_share, row => ended.get(try row.from)),
     })
   }
 
   for code, id in ended {
     exits = by_from.get(code) else panic("only a code in from was ended")
-    @holders[id].end = boundary(exits, row => @current.get((level, try row.to?.code)))
+    @holders[id].end =
+      boundary(exits, row => row.share, row => @current.get((level, try row.to?.code)))
   }
 }
 
@@ -84,7 +108,9 @@ fn Builder.apply_day(edit self, day: [Row]) {
 
 pub fn from_csv(text: Str) -> History {
   var builder = Builder {}
-  sorted = rows.parse(text).sorted_by(row => row.date)
+
+  // This puts each holder's links in order of their codes, which settles ties in rounding.
+  sorted = rows.parse(text).sorted_by(row => (row.date, row.from else "", row.to?.code else ""))
   for day in sorted.chunks_by(row => row.date) { builder.apply_day(day) }
   History(builder.holders)
 }

@@ -1,3 +1,4 @@
+import csv
 import ./fixtures { day, history_of }
 
 const base = """
@@ -43,7 +44,7 @@ test "a row has to have the cells that its change needs, and no others" {
 
 test "a code has one holder at a time" {
   expect problem_with("2001-01-01,facility,open,,F1,Save,D1") == (4, :code_taken)
-  expect problem_with("2000-01-01,facility,open,,F1,Save,D1") == (4, :repeated_to)
+  expect problem_with("2000-01-01,facility,open,,F1,Save,D1") == (3, :repeated_to)
 }
 
 test "a facility's district has to exist" {
@@ -57,7 +58,7 @@ test "a code can only change while it's in use, and once a day" {
     2001-01-01,facility,close,F1,,,
     2001-01-01,facility,rename,F1,F2,Save,D1
     """)
-    == (5, :repeated_from)
+    == (4, :repeated_from)
 }
 
 test "a code is free from the day that its holder closes" {
@@ -80,4 +81,58 @@ test "two facilities can swap codes on one day" {
     """)
   expect names_on(history, "F1", "2004-12-31") == ["Rango"]
   expect names_on(history, "F1", "2005-01-01") == ["Save"]
+}
+
+test "a split has several parts, each named once" {
+  expect problem_with("2001-01-01,facility,split,F1,F2,Save,D1") == (4, :lone_split)
+  expect problem_with("""
+    2001-01-01,facility,split,F1,F2,Save,D1
+    2001-01-01,facility,split,F1,F2,Save,D1
+    """)
+    == (5, :repeated_link)
+}
+
+test "a merger has several members, which agree on what they become" {
+  expect problem_with("2001-01-01,facility,merge,F1,F2,Save,D1") == (4, :lone_merge)
+  expect problem_with("""
+    2000-01-01,facility,open,,F2,Save,D1
+    2001-01-01,facility,merge,F1,F3,Rango,D1
+    2001-01-01,facility,merge,F2,F3,Save,D1
+    """)
+    == (6, :different_targets)
+}
+
+test "a facility that absorbs another has to be listed as a member" {
+  absorbed = """
+    2000-01-01,facility,open,,F2,Save,D1
+    2001-01-01,facility,merge,F1,F2,Save,D1
+    """
+  expect problem_with(absorbed) == (5, :code_taken)
+  expect problem_with("{absorbed}\n2001-01-01,facility,merge,F2,F2,Save,D1") is none
+}
+
+fn split_with(first: Str, second: Str) -> (Int, Problem)? {
+  problem_with("""
+    2001-01-01,facility,split,F1,F2,Save,D1,{first}
+    2001-01-01,facility,split,F1,F3,Sovu,D1,{second}
+    """)
+}
+
+test "a split has all of its shares or none" {
+  expect split_with("60", "40") is none
+  expect split_with("1", "0") is none
+  expect split_with("", "") is none
+  expect split_with("60", "") == (5, :missing_share)
+  expect split_with("0", "0") == (4, :zero_shares)
+  expect split_with(each("-1", "0.5", "half"), "40") fails csv.RecordError { line: 4, .. }
+}
+
+test "a share in the wrong column is refused" {
+  expect split_with(",60", ",40") == (4, :stray_share)
+  expect problem_with("""
+    2000-01-01,facility,open,,F2,Save,D1
+    2001-01-01,facility,merge,F1,F3,Sovu,D1,60
+    2001-01-01,facility,merge,F2,F3,Sovu,D1,40
+    """)
+    == (5, :stray_share)
 }

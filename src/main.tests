@@ -6,9 +6,9 @@ with scenarios
 const arguments: List<Text> = ["--listen", "127.0.0.1:8090", "--history", "history.csv"]
 
 const history_file = """
-  date,level,change,from,to,name,district
-  2000-01-01,district,open,,D1,Butare,
-  2000-01-01,facility,open,,F1,Rango,D1
+  date,level,change,from,to,name,district,share,back_share
+  2000-01-01,district,open,,D1,Butare,,,
+  2000-01-01,facility,open,,F1,Rango,D1,,
   """
 
 fn with_server(scenario: fn()) {

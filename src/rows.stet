@@ -1,16 +1,25 @@
 // Reads the rows of a history file, and checks each one by itself.
 import csv
 import time { Date }
-import ./history { Change, Level }
+import ./history { Change, Level, Share }
 
 // What a row's `to` code stands for, from the row's date on.
 pub data Target { code: Text, name: Text, district: Text? }
 
 // Only an opening has no `from`, and only a closing has no `to`.
-pub data Row { line: Int, date: Date, level: Level, change: Change, from: Text?, to: Target? }
+pub data Row {
+  line: Int,
+  date: Date,
+  level: Level,
+  change: Change,
+  from: Text?,
+  to: Target?,
+  share: Share?,       // how much of `from` went to `to`
+  back_share: Share?,  // how much of `to` came from `from`
+}
 
 pub table Problem   | message: Str {
-  unknown_change    | "change must be open, close, rename or transfer"
+  unknown_change    | "change must be open, close, rename, transfer, merge or split"
   missing_from      | "this change needs a code in from"
   missing_to        | "this change needs a code in to"
   missing_name      | "the code in to needs a name"
@@ -22,8 +31,15 @@ pub table Problem   | message: Str {
   unknown_district  | "no district has that code on this date"
   not_in_use        | "the code in from wasn't in use on the day before"
   code_taken        | "the code in to is still in use, and no row of this date has it in from"
-  repeated_from     | "another row of this date has the same from"
-  repeated_to       | "another row of this date has the same to"
+  repeated_from     | "another row of this date has the same from, and they aren't both a split"
+  repeated_to       | "another row of this date has the same to, and they aren't both a merge or a split"
+  repeated_link     | "another row of this date has the same from and to"
+  lone_split        | "a split needs a row for each part, including one that keeps the code"
+  lone_merge        | "a merge needs a row for each member, including one that keeps the code"
+  different_targets | "another row of this date gives the same to a different name or district"
+  stray_share       | "share is for rows with the same from, and back_share for rows with the same to"
+  missing_share     | "this row lacks a share that other rows of its split or merge have"
+  zero_shares       | "the shares of this split or merge are all 0"
 }
 
 pub data InvalidRow { line: Int, problem: Problem }
@@ -40,6 +56,8 @@ data Cells is csv.Csv {
   to: Text?,
   name: Text?,
   district: Text?,
+  share: Share?,
+  back_share: Share?,
 }
 
 fn Cells.target(self) -> Target fails Problem {
@@ -61,7 +79,16 @@ fn Cells.row(self, line: Int) -> Row fails Problem {
   if change is :close and (@to else @name else @district) is not none { fail :stray_target }
 
   to = if change is :close { none } else { some(@target()) }
-  Row { line, date: @date, level: @level, change, from: @from, to }
+  Row {
+    line,
+    date: @date,
+    level: @level,
+    change,
+    from: @from,
+    to,
+    share: @share,
+    back_share: @back_share,
+  }
 }
 
 pub fn parse(text: Str) -> List<Row> {
