@@ -4,7 +4,8 @@ import time { Date }
 pub type Level = district | facility
 pub type HolderId = Size  // a position in History.holders
 
-pub type Change = open | close | rename | transfer | merge | split
+// No row of a file says `district_change`. It happens to a facility whose district changes.
+pub type Change = open | close | rename | transfer | merge | split | district_change
 
 // A weight, such as a percentage or a population. Only its ratio to the others matters.
 pub type Share = Int where it >= 0

@@ -11,7 +11,8 @@ type Groups = Map<Text, List<Row>>
 
 type Builder {
   holders: List<Holder> = [],
-  current: Map<(Level, Text), HolderId> = Map(),  // who holds each code, after the rows so far
+  current: Map<(Level, Text), HolderId> = Map(),   // who holds each code, after the rows so far
+  members: Map<HolderId, List<HolderId>> = Map(),  // the facilities that each district has had
 }
 
 fn refusal(row: Row, problem: Problem) -> InvalidRow { InvalidRow { line: row.line, problem } }
@@ -62,11 +63,12 @@ fn Builder.district_of(self, row: Row, target: Target) -> HolderId? {
 
 fn Builder.add(edit self, take holder: Holder) {
   @current[(holder.level, holder.code)] = @holders.size
+  if holder.district is some(district) { @members.get_or_insert(district, []).push(@holders.size) }
   @holders.push(holder)
 }
 
-// Applies all the rows of one date and level.
-fn Builder.apply(edit self, level: Level, batch: [Row]) {
+// Applies all the rows of one date and level. Returns the holders that they ended, by code.
+fn Builder.apply(edit self, level: Level, batch: [Row]) -> Map<Text, HolderId> {
   var by_from = Groups(), by_to = Groups()
   for row in batch {
     if row.from is some(code) { by_from.get_or_insert(code, []).push(row) }
@@ -98,12 +100,56 @@ fn Builder.apply(edit self, level: Level, batch: [Row]) {
     @holders[id].end =
       boundary(exits, row => row.share, row => @current.get((level, try row.to?.code)))
   }
+
+  ended
 }
 
-// Districts come first, since facilities refer to them.
+// Where a district's facilities go if no row moves them: to its only successor, or to the part of
+// it that keeps its code.
+fn Builder.heir(self, district: HolderId) -> HolderId? {
+  holder = @holders[district]
+  links = (try holder.end).links
+  if links.size == 1 { return links[0].other }
+  links.first_where(link => @holders[link.other].code == holder.code)?.other
+}
+
+// Returns a row for each facility that's still in `district`, which `cause` has just ended.
+fn Builder.rows_to_follow(self, district: HolderId, cause: Row) -> List<Row> {
+  var implied = List<Row>()
+  for id in @members.get(district) else [] {
+    facility = @holders[id]
+    if facility.end is not none { continue }
+    heir = @heir(district) else fail InvalidRow {
+      line: cause.line,
+      problem: :stranded_facility,
+      facility: facility.code,
+    }
+
+    implied.push(Row {
+      line: cause.line,
+      date: cause.date,
+      level: :facility,
+      change: :district_change,
+      from: facility.code,
+      to: Target { code: facility.code, name: facility.name, district: @holders[heir].code },
+      share: none,
+      back_share: none,
+    })
+  }
+
+  implied
+}
+
+// Districts come first, since facilities refer to them. A facility with no row of its own then
+// follows its district.
 fn Builder.apply_day(edit self, day: [Row]) {
-  @apply(:district, day.filter(row => row.level is :district))
-  @apply(:facility, day.filter(row => row.level is :facility))
+  district_rows = day.filter(row => row.level is :district)
+  var ended = @apply(:district, district_rows)
+  _ = @apply(:facility, day.filter(row => row.level is :facility))
+  for row in district_rows {
+    district = ended.swap_remove(row.from else continue) else continue
+    _ = @apply(:facility, @rows_to_follow(district, row))
+  }
 }
 
 pub fn from_csv(text: Str) -> History {

@@ -33,6 +33,7 @@ test "rows can be in any order, with spaces around their cells" {
 test "a row has to have the cells that its change needs, and no others" {
   expect problem_with("2001-01-01,facility,build,,F2,Save,D1") == (4, :unknown_change)
   expect problem_with("2001-01-01,facility,open,, ,Save,D1") == (4, :missing_to)
+  expect problem_with("2001-01-01,facility,district_change,F1,F1,Rango,D1") == (4, :unknown_change)
   expect problem_with("2001-01-01,facility,open,,F2,,D1") == (4, :missing_name)
   expect problem_with("2001-01-01,facility,open,,F2,Save,") == (4, :missing_district)
   expect problem_with("2001-01-01,district,open,,D2,Huye,D1") == (4, :stray_district)
@@ -135,4 +136,47 @@ test "a share in the wrong column is refused" {
     2001-01-01,facility,merge,F2,F3,Sovu,D1,40
     """)
     == (5, :stray_share)
+}
+
+fn districts_on(history: History, code: Str, date: Str) -> List<Text> {
+  history.holders_on(code, day(date))
+    .filter_map(id => history.holders[try history.holders[id].district].name)
+}
+
+test "a facility follows its district, and not the district's code" {
+  history = history_of("""
+    {base}
+    2006-01-01,district,rename,D1,D2,Huye
+    2006-01-01,district,open,,D1,Gasabo
+    """)
+  expect districts_on(history, "F1", "2005-12-31") == ["Butare"]
+  expect districts_on(history, "F1", "2006-01-01") == ["Huye"]
+}
+
+test "a facility stays with the part of a split district that keeps the code" {
+  history = history_of("""
+    {base}
+    2000-01-01,facility,open,,F2,Save,D1
+    2006-01-01,district,split,D1,D0,Gisagara
+    2006-01-01,district,split,D1,D1,Huye
+    2006-01-01,facility,transfer,F2,F2,Save,D0
+    """)
+  expect districts_on(history, "F1", "2006-01-01") == ["Huye"]
+  expect districts_on(history, "F2", "2006-01-01") == ["Gisagara"]
+}
+
+test "no facility is left without a district" {
+  expect history_of("{base}\n2006-01-01,district,close,D1") fails InvalidRow {
+    line: 4,
+    problem: :stranded_facility,
+    facility: some("F1"),
+  }
+
+  split = """
+    2006-01-01,district,split,D1,D2,Huye
+    2006-01-01,district,split,D1,D3,Gisagara
+    """
+  expect problem_with(split) == (4, :stranded_facility)
+  expect problem_with("{split}\n2006-01-01,facility,transfer,F1,F1,Rango,D3") is none
+  expect problem_with("{split}\n2006-01-01,facility,close,F1") is none
 }

@@ -34,6 +34,7 @@ pub table Problem   | message: Str {
   repeated_from     | "another row of this date has the same from, and they aren't both a split"
   repeated_to       | "another row of this date has the same to, and they aren't both a merge or a split"
   repeated_link     | "another row of this date has the same from and to"
+  stranded_facility | "each facility of this district needs a row of this date"
   lone_split        | "a split needs a row for each part, including one that keeps the code"
   lone_merge        | "a merge needs a row for each member, including one that keeps the code"
   different_targets | "another row of this date gives the same to a different name or district"
@@ -42,10 +43,14 @@ pub table Problem   | message: Str {
   zero_shares       | "the shares of this split or merge are all 0"
 }
 
-pub data InvalidRow { line: Int, problem: Problem }
+// `facility` names one that's left without a district.
+pub data InvalidRow { line: Int, problem: Problem, facility: Text? = none }
 
 pub InvalidRow is Shown {
-  fn text(self) -> Text { "line {@line}: {@problem.message}" }
+  fn text(self) -> Text {
+    detail = @facility.map(code => ", but {code} has none") else ""
+    "line {@line}: {@problem.message}{detail}"
+  }
 }
 
 data Cells is csv.Csv {
@@ -73,6 +78,7 @@ fn Cells.target(self) -> Target fails Problem {
 
 fn Cells.row(self, line: Int) -> Row fails Problem {
   change = Change.from_name(@change) else fail :unknown_change
+  if change is :district_change { fail :unknown_change }
   if change is :transfer and @level is :district { fail :district_transfer }
   if change is :open and @from is not none { fail :stray_from }
   if change is not :open and @from is none { fail :missing_from }
