@@ -33,6 +33,13 @@ pub fn Holder.is_in_use(self, date: Date) -> Bool {
   @start.date <= date and not (@end is some(end) and end.date <= date)
 }
 
+// Returns the end of this holder's time that lies toward `date`, or none if it's in use then.
+pub fn Holder.boundary_toward(self, date: Date) -> read Boundary? {
+  if date < @start.date { return @start }
+  if @end is some(end) and end.date <= date { return end }
+  none
+}
+
 pub type History { pub readonly holders: List<Holder>, by_code: Map<Text, List<HolderId>> }
 
 pub fn History.new(take holders: List<Holder>) -> History {

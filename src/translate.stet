@@ -1,0 +1,91 @@
+// Carries a count from one holder through the history, forward or back, to a target date.
+import decimal
+import time { Date }
+import ./history { Boundary, Change, History, HolderId, Share }
+
+// Bounds the work for one request. More steps than this couldn't fit in a datagram.
+pub const max_steps = 1000
+
+pub type Count = Int where it >= 0
+
+// The part of the count that reached a holder. If `is_partial`, the holder is beyond an unresolved
+// split, and may be due more.
+pub data Portion { holder: HolderId, count: Count, is_partial: Bool }
+
+// One link that was followed, in the direction of travel, and the portion that it carried.
+pub data Step { date: Date, change: Change, share: Share?, from: HolderId, to: Portion }
+
+pub data Translation {
+  matches: List<Portion> = [],     // in use on the target date
+  unmatched: List<Portion> = [],   // closed by then or, going back, not yet open
+  unresolved: List<Portion> = [],  // held up at a split with no shares
+  steps: List<Step> = [],
+}
+
+pub data TooManySteps {}
+
+// Returns a part for each link, or none if that would take shares that weren't recorded.
+fn divide(count: Count, boundary: Boundary) -> List<Int>? {
+  if boundary.links.size == 1 { return [count] }
+  decimal.split_by_weights(count, boundary.shares.map(share => Int(share)))
+}
+
+// With no `parts`, the links are still followed, to find the codes, but they carry nothing.
+fn steps_across(boundary: Boundary, portion: Portion, parts: List<Int>?) -> List<Step> {
+  List.filled_by(boundary.links.size, i => Step {
+    date: boundary.date,
+    change: boundary.links[i].change,
+    share: boundary.shares.get(i),
+    from: portion.holder,
+    to: Portion {
+      holder: boundary.links[i].other,
+      count: if parts is some(known) { known[i] } else { 0 },
+      is_partial: portion.is_partial or parts is none,
+    },
+  })
+}
+
+// Portions that meet at a holder are pooled, so that they're divided and rounded as one.
+fn pool(edit pending: List<Portion>, arrival: Portion) {
+  at = pending.find_where(portion => portion.holder == arrival.holder)
+    else return pending.push(arrival)
+  pending[at].count += arrival.count
+  if arrival.is_partial { pending[at].is_partial = true }
+}
+
+// Picks the portion whose next change is farthest from the target. Nothing more can reach its
+// holder, and the steps come out in the order of travel.
+fn next_to_move(history: History, pending: [Portion], target: Date) -> Size? {
+  pending.find_min_by(portion => {
+    holder = history.holders[portion.holder]
+    days_left =
+      holder.boundary_toward(target).map(next => time.days_between(next.date, target).abs())
+    (-(days_left else -1), holder.code[..])
+  })
+}
+
+pub fn translate(history: History, source: HolderId, target: Date, count: Count) -> Translation {
+  var found = Translation {}
+  var pending: List<Portion> = [Portion { holder: source, count, is_partial: false }]
+  while next_to_move(history, pending, target) is some(at) {
+    portion = pending.swap_remove(at)
+    boundary = history.holders[portion.holder].boundary_toward(target) else {
+      found.matches.push(portion)
+      continue
+    }
+
+    if boundary.links.is_empty() {
+      found.unmatched.push(portion)
+      continue
+    }
+
+    if found.steps.size + boundary.links.size > max_steps { fail TooManySteps {} }
+    parts = divide(portion.count, boundary)
+    if parts is none { found.unresolved.push(portion) }
+    steps = steps_across(boundary, portion, parts)
+    for step in steps { pool(edit pending, step.to) }
+    found.steps.append(steps)
+  }
+
+  found
+}

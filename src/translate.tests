@@ -1,0 +1,109 @@
+import ./fixtures { day, history_of }
+
+const district = "1990-01-01,district,open,,D,Butare"
+
+// Sums up a translation, as in "B=6 C>=0 unmatched:A=4".
+fn summary(rows: Str, code: Str, date: Str, target: Str, count: Count) -> Text {
+  history = history_of("{district}\n{rows}")
+  [source] = history.holders_on(code, day(date))[..] else panic("the code has one holder")
+  found = translate(history, source, day(target), count)
+  var words = List<Text>()
+  for (label, portions) in [
+    ("", found.matches),
+    ("unmatched:", found.unmatched),
+    ("unresolved:", found.unresolved),
+  ] {
+    for portion in portions {
+      sign = if portion.is_partial { ">=" } else { "=" }
+      words.push("{label}{history.holders[portion.holder].code}{sign}{portion.count}")
+    }
+  }
+
+  words.join(" ")
+}
+
+const split = """
+  2000-01-01,facility,open,,A,Rango,D
+  2005-01-01,facility,split,A,C,Sovu,D,1
+  2005-01-01,facility,split,A,B,Save,D,1
+  """
+
+test "a change counts from its own day, in both directions" {
+  expect summary(split, "A", "2000-01-01", "2004-12-31", 10) == "A=10"
+  expect summary(split, "A", "2004-12-31", "2005-01-01", 10) == "B=5 C=5"
+  expect summary(split, "A", "2004-12-31", "9999-12-31", 10) == "B=5 C=5"
+  expect summary(split, "B", "2005-01-01", "2005-01-01", 10) == "B=10"
+  expect summary(split, "B", "2005-01-01", "2004-12-31", 10) == "A=10"
+  expect summary(split, "B", "2005-01-01", "1999-12-31", 10) == "unmatched:A=10"
+}
+
+test "a tie in rounding goes to the earlier code, whatever the rows' order" {
+  expect summary(split, "A", "2000-01-01", "2010-01-01", 1) == "B=1 C=0"
+}
+
+test "the largest count and the largest shares don't overflow" {
+  largest = Int.max_value()
+  rows = split.replace("D,1", "D,{largest}")
+  expect summary(rows, "A", "2000-01-01", "2010-01-01", largest)
+    == "B={largest / 2 + 1} C={largest / 2}"
+}
+
+test "a reused code is never taken for its earlier or later holder" {
+  rows = """
+    2000-01-01,facility,open,,A,Rango,D
+    2005-01-01,facility,rename,A,B,Rango,D
+    2005-01-01,facility,open,,A,Save,D
+    2008-01-01,facility,close,A
+    2008-01-01,facility,open,,A,Sovu,D
+    """
+  expect summary(rows, "A", "2001-01-01", "2010-01-01", 7) == "B=7"
+  expect summary(rows, "A", "2006-01-01", "2010-01-01", 7) == "unmatched:A=7"
+  expect summary(rows, "A", "2010-01-01", "2001-01-01", 7) == "unmatched:A=7"
+}
+
+test "going back across a merger takes its back shares" {
+  rows = """
+    2000-01-01,facility,open,,A,Rango,D
+    2000-01-01,facility,open,,B,Save,D
+    2005-01-01,facility,merge,A,A,Rango,D,,75
+    2005-01-01,facility,merge,B,A,Rango,D,,25
+    """
+  expect summary(rows, "B", "2001-01-01", "2010-01-01", 9) == "A=9"
+  expect summary(rows, "A", "2010-01-01", "2001-01-01", 9) == "A=7 B=2"
+
+  without_shares = rows.replace(",,75", "").replace(",,25", "")
+  expect summary(without_shares, "B", "2001-01-01", "2010-01-01", 9) == "A=9"
+  expect summary(without_shares, "A", "2010-01-01", "2001-01-01", 9) == "A>=0 B>=0 unresolved:A=9"
+}
+
+test "a split without shares holds up only the portion that reaches it" {
+  rows = """
+    {split}
+    2006-01-01,facility,split,B,E,Matyazo,D
+    2006-01-01,facility,split,B,F,Mbazi,D
+    2007-01-01,facility,merge,C,G,Huye,D
+    2007-01-01,facility,merge,F,G,Huye,D
+    """
+  expect summary(rows, "A", "2000-01-01", "2006-01-01", 11) == "C=5 E>=0 F>=0 unresolved:B=6"
+  expect summary(rows, "A", "2000-01-01", "2007-01-01", 11) == "E>=0 G>=5 unresolved:B=6"
+  expect summary(rows, "A", "2000-01-01", "2006-01-01", 0) == "C=0 E>=0 F>=0 unresolved:B=0"
+}
+
+test "portions that meet again are divided as one" {
+  rows = """
+    {split}
+    2006-01-01,facility,rename,C,H,Sovu,D
+    2007-01-01,facility,merge,B,E,Huye,D
+    2007-01-01,facility,merge,H,E,Huye,D
+    2008-01-01,facility,split,E,F,Mbazi,D,1
+    2008-01-01,facility,split,E,G,Matyazo,D,1
+    """
+  expect summary(rows, "A", "2000-01-01", "2010-01-01", 2) == "F=1 G=1"
+}
+
+test "a translation can take max_steps and no more" {
+  renamings = List.filled_by(max_steps + 1, i => "{2001 + i}-01-01,district,rename,D,D,Name {i}")
+  rows = renamings.join("\n")
+  expect summary(rows, "D", "2000-01-01", "{2000 + max_steps}-01-01", 3) == "D=3"
+  expect summary(rows, "D", "2000-01-01", "9999-01-01", 3) fails TooManySteps {}
+}
