@@ -28,8 +28,9 @@ fn send(client: Str, request: Str) -> Text {
 
 test "a request gets its reply" {
   with_server(() => {
-    expect send("a", `{"id":7,"code":"D1","date":"2005-01-01"}`)
-      == `{"status":"resolved","id":7,"level":"district","source":{"code":"D1","name":"Butare"}}`
+    expect send("a", `{"id":7,"code":"D1","date":"2005-01-01","target_date":"2009-01-01"}`)
+      == `{"status":"resolved","id":7,"level":"district","source":{"code":"D1","name":"Butare"},`
+        + `"matches":[{"code":"D1","name":"Butare"}],"unmatched":[],"unresolved":[],"changes":[]}`
   })
 }
 

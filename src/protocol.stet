@@ -1,19 +1,55 @@
 // Requests and replies, each of which is one JSON object in one datagram.
+import format { Flat }
 import json { Json }
 import time { Date }
-import ./history { History, HolderId, Level }
+import ./history { Boundary, Change, History, HolderId, Level, Share }
+import ./translate { Count, Portion, Step, TooManySteps }
+
+// The most that a datagram can carry over IPv4.
+pub const max_reply_size = 65_507
 
 pub data Request is Json {
   id: Int?,  // is copied to the reply, so that a client can match them up
   code: Text,
   level: Level?,
   date: Date,
+  target_date: Date,
+  count: Count?,
 }
 
 pub data Place is Json { code: Text, name: Text, district: Text?, district_name: Text? }
-pub data Answer is Json { id: Int?, level: Level, source: Place }
+
+// Beyond an unresolved split there's `at_least` and no `count`, so that a tool can't take what's
+// known for the whole. Neither is given if the request had no count.
+pub data Amount is Json { count: Count?, at_least: Count? }
+
+// Why a part of the count has no match.
+pub type Obstacle = closed | not_yet_open | no_shares
+
+// A part of the count, and where it came to rest. `date` is the date of its obstacle.
+pub data Part is Json { place: Flat<Place>, reason: Obstacle?, date: Date?, amount: Flat<Amount> }
+
+pub data Passage is Json {
+  date: Date,
+  change: Change,
+  from: Place,
+  to: Place,
+  share: Share?,
+  amount: Flat<Amount>,
+}
+
+pub data Answer is Json {
+  id: Int?,
+  level: Level,
+  source: Place,
+  matches: List<Part>,
+  unmatched: List<Part>,
+  unresolved: List<Part>,
+  changes: List<Passage>,
+}
+
 pub data Refusal is Json { id: Int?, error: Reason, message: Text }
-pub type Reply = resolved(Answer) | refused(Refusal)
+pub type Reply = resolved(Answer) | unresolved(Answer) | refused(Refusal)
 pub Reply is Json { tag = :member("status") }
 
 pub table Reason | message: Str {
@@ -21,6 +57,7 @@ pub table Reason | message: Str {
   unknown_code   | "the history doesn't have this code"
   not_in_use     | "this code wasn't in use on that date"
   ambiguous_code | "a facility and a district both had this code on that date, so give a level"
+  too_large      | "the answer doesn't fit in a datagram, so try a nearer target date"
 }
 
 // Every reply begins like this, and no request does.
@@ -52,9 +89,62 @@ fn find_source(history: History, request: Request) -> HolderId fails Reason {
   }
 }
 
+fn amount(request: Request, portion: Portion) -> Amount {
+  if request.count is none { return Amount { count: none, at_least: none } }
+  if portion.is_partial { return Amount { count: none, at_least: portion.count } }
+  Amount { count: portion.count, at_least: none }
+}
+
+fn obstacle(boundary: Boundary, target: Date) -> Obstacle {
+  if not boundary.links.is_empty() { return :no_shares }
+  if boundary.date <= target { :closed } else { :not_yet_open }
+}
+
+fn part(history: History, request: Request, portion: Portion) -> Part {
+  boundary = history.holders[portion.holder].boundary_toward(request.target_date)
+  Part {
+    place: Flat { value: place(history, portion.holder) },
+    reason: boundary.map(next => obstacle(next, request.target_date)),
+    date: boundary?.date,
+    amount: Flat { value: amount(request, portion) },
+  }
+}
+
+fn passage(history: History, request: Request, step: Step) -> Passage {
+  Passage {
+    date: step.date,
+    change: step.change,
+    from: place(history, step.from),
+    to: place(history, step.to.holder),
+    share: step.share,
+    amount: Flat { value: amount(request, step.to) },
+  }
+}
+
 fn answer(history: History, request: Request) -> Answer fails Reason {
   source = find_source(history, request)
-  Answer { id: request.id, level: history.holders[source].level, source: place(history, source) }
+  found = translate.translate(
+    history,
+    source,
+    request.target_date,
+    request.count else 0,
+  ) catch TooManySteps(_) {
+    fail :too_large
+  }
+
+  Answer {
+    id: request.id,
+    level: history.holders[source].level,
+    source: place(history, source),
+    matches: found.matches.map(portion => part(history, request, portion)),
+    unmatched: found.unmatched.map(portion => part(history, request, portion)),
+    unresolved: found.unresolved.map(portion => part(history, request, portion)),
+    changes: found.steps.map(step => passage(history, request, step)),
+  }
+}
+
+fn refusal(id: Int?, reason: Reason) -> Reply {
+  :refused(Refusal { id, error: reason, message: reason.message })
 }
 
 // Finds the id even in a request that's otherwise invalid.
@@ -63,19 +153,17 @@ fn id_of(datagram: [u8]) -> Int? {
   document.at("id").as_int()
 }
 
-fn reply_to(history: History, datagram: [u8]) -> Reply {
-  request = json.decode_strict<Request>(datagram) catch e {
-    message = "{Reason.bad_request.message}: {e}"
-    return :refused(Refusal { id: id_of(datagram), error: :bad_request, message })
-  }
-
-  found = answer(history, request) catch reason {
-    return :refused(Refusal { id: request.id, error: reason, message: reason.message })
-  }
-
-  :resolved(found)
+fn reply_to(history: History, request: Request) -> Reply {
+  found = answer(history, request) catch reason { return refusal(request.id, reason) }
+  if found.unresolved.is_empty() { :resolved(found) } else { :unresolved(found) }
 }
 
 pub fn respond(history: History, datagram: [u8]) -> Text {
-  json.encode(reply_to(history, datagram))
+  request = json.decode_strict<Request>(datagram) catch e {
+    message = "{Reason.bad_request.message}: {e}"
+    return json.encode(Reply.refused(Refusal { id: id_of(datagram), error: :bad_request, message }))
+  }
+
+  reply = json.encode(reply_to(history, request))
+  if reply.size <= max_reply_size { reply } else { json.encode(refusal(request.id, :too_large)) }
 }
