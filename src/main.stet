@@ -10,6 +10,7 @@ import tasks
 import ./history { History }
 import ./load
 import ./protocol
+import ./tokens { Tokens }
 
 // A longer datagram is dropped.
 const max_request_size = 4096
@@ -30,19 +31,21 @@ fn next_datagram(socket: net.Socket) -> tasks.Next<Datagram> {
   }
 }
 
-fn handle_datagram(socket: net.Socket, history: History, datagram: Datagram) {
-  if not protocol.is_request(datagram.bytes) { return }
+fn handle_datagram(socket: net.Socket, history: History, tokens: Tokens, datagram: Datagram) {
+  sender = datagram.sender.endpoint() else panic("a UDP sender has an address")
+  reply = protocol.handle(history, tokens, sender.address, Clock.now(), datagram.bytes) else return
 
   // A client has to ask again if a reply is lost, so it will if this one can't be sent.
-  _ = Udp.reply(socket, datagram.sender, protocol.respond(history, datagram.bytes))
+  _ = Udp.reply(socket, datagram.sender, reply)
 }
 
 // Returns true if it was canceled, and false if the socket failed.
 fn serve(socket: net.Socket, history: History) -> Bool {
+  tokens = Tokens()
   tasks.workers<Datagram>(
     limits: tasks.request_limits,
     () => next_datagram(socket),
-    datagram => handle_datagram(socket, history, datagram),
+    datagram => handle_datagram(socket, history, tokens, datagram),
   )
   tasks.is_canceled()
 }

@@ -1,9 +1,11 @@
 // These tests run the real main on a simulated network and clock.
-import server/scenarios { checkpoint, send_sigterm, udp_connect_to, write_bytes }
+import json
+import tasks
+import server/scenarios { checkpoint, host, send_sigterm, udp_connect_to, write_bytes }
 
 with scenarios
 
-const arguments: List<Text> = ["--listen", "127.0.0.1:8090", "--history", "history.csv"]
+const arguments: List<Text> = ["--listen", "0.0.0.0:8090", "--history", "history.csv"]
 
 const history_file = """
   date,level,change,from,to,name,district,share,back_share
@@ -48,5 +50,30 @@ test "SIGTERM stops the server" {
     since = checkpoint()
     send_sigterm()
     expect since.exit_codes() == [0]
+  })
+}
+
+// Like `send`, from another machine.
+fn send_from(machine: Str, request: Str) -> Text {
+  host(machine).run_function(() => {
+    :ok(socket) = Udp.connect("server", 8090) else panic("the server has an address")
+    expect Udp.write(socket, request) is :sent
+    var reply = List<u8>()
+    _ = tasks.limit_waits(1s, () => Udp.receive(socket, edit reply, protocol.max_reply_size))
+    reply.utf8_lossy()
+  })
+}
+
+test "another machine is answered once it repeats its own token" {
+  with_server(() => {
+    fields = `"id":1,"code":"F1","date":"2005-01-01","target_date":"2009-01-01"`
+    :token_needed(challenge) = json.decode<protocol.Reply>(send_from("desk", "\{{fields}}"))
+      else panic("a stranger is challenged")
+    expect challenge.id == 1
+
+    with_token = "\{{fields},\"token\":\"{challenge.token}\"}"
+    expect send_from("desk", with_token).starts_with(`{"status":"resolved"`)
+    expect send_from("laptop", with_token).starts_with(`{"status":"token_needed"`)
+    expect send_from("laptop", "\{}") == ""
   })
 }

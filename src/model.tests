@@ -196,6 +196,7 @@ fn served(history: History, code: Int, start: Int, target: Int, count: Int) -> L
   answer = match reply {
     :resolved(found) | :unresolved(found) => found
     :refused(_) => return none
+    :token_needed(_) => panic("respond never asks for a token")
   }
 
   expect (reply is :resolved(_)) == answer.unresolved.is_empty()

@@ -1,8 +1,10 @@
 // Requests and replies, each of which is one JSON object in one datagram.
+import addr { Addr }
 import format { Flat }
 import json { Json }
 import time { Date }
 import ./history { Boundary, Change, History, HolderId, Level, Share }
+import ./tokens { Tokens }
 import ./translate { Count, Portion, Step, TooManySteps }
 
 // The most that a datagram can carry over IPv4.
@@ -15,6 +17,7 @@ pub data Request is Json {
   date: Date,
   target_date: Date,
   count: Count?,
+  token: Text?,
 }
 
 pub data Place is Json { code: Text, name: Text, district: Text?, district_name: Text? }
@@ -49,7 +52,8 @@ pub data Answer is Json {
 }
 
 pub data Refusal is Json { id: Int?, error: Reason, message: Text }
-pub type Reply = resolved(Answer) | unresolved(Answer) | refused(Refusal)
+pub data Challenge is Json { id: Int?, token: Text }
+pub type Reply = resolved(Answer) | unresolved(Answer) | refused(Refusal) | token_needed(Challenge)
 pub Reply is Json { tag = :member("status") }
 
 pub table Reason | message: Str {
@@ -64,7 +68,7 @@ pub table Reason | message: Str {
 const reply_prefix = `{"status":`
 
 // Anything else is ignored, or two servers could answer each other's refusals forever.
-pub fn is_request(datagram: [u8]) -> Bool {
+fn is_request(datagram: [u8]) -> Bool {
   datagram.trim_start().starts_with("\{") and not datagram.starts_with(reply_prefix)
 }
 
@@ -147,10 +151,12 @@ fn refusal(id: Int?, reason: Reason) -> Reply {
   :refused(Refusal { id, error: reason, message: reason.message })
 }
 
-// Finds the id even in a request that's otherwise invalid.
-fn id_of(datagram: [u8]) -> Int? {
-  document = json.parse(datagram) catch _ { return none }
-  document.at("id").as_int()
+// What can be read even from a request that's otherwise invalid.
+data Envelope { id: Int? = none, token: Text? = none }
+
+fn envelope_of(datagram: [u8]) -> Envelope {
+  document = json.parse(datagram) catch _ { return Envelope {} }
+  Envelope { id: document.at("id").as_int(), token: document.at("token").as_text() }
 }
 
 fn reply_to(history: History, request: Request) -> Reply {
@@ -161,9 +167,30 @@ fn reply_to(history: History, request: Request) -> Reply {
 pub fn respond(history: History, datagram: [u8]) -> Text {
   request = json.decode_strict<Request>(datagram) catch e {
     message = "{Reason.bad_request.message}: {e}"
-    return json.encode(Reply.refused(Refusal { id: id_of(datagram), error: :bad_request, message }))
+    return json.encode(Reply.refused(Refusal {
+      id: envelope_of(datagram).id,
+      error: :bad_request,
+      message,
+    }))
   }
 
   reply = json.encode(reply_to(history, request))
   if reply.size <= max_reply_size { reply } else { json.encode(refusal(request.id, :too_large)) }
+}
+
+// Returns what to send back to `sender`, if anything.
+pub fn handle(
+  history: History,
+  tokens: Tokens,
+  sender: Addr,
+  now: Moment,
+  datagram: [u8],
+) -> Text? {
+  if not is_request(datagram) { return none }
+  Envelope { id, token } = envelope_of(datagram)
+  if tokens.admits(sender, token, now) { return respond(history, datagram) }
+
+  // Every valid request is longer than its challenge.
+  challenge = json.encode(Reply.token_needed(Challenge { id, token: tokens.issue(sender, now) }))
+  if challenge.size <= datagram.size { challenge } else { none }
 }

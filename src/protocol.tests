@@ -99,3 +99,9 @@ test "any datagram's reply can be read, and isn't taken for a request" (datagram
   expect json.try_decode<Reply>(reply) is not none
   expect not is_request(reply)
 }
+
+test "even the shortest request leaves room for a challenge" {
+  request = `{"code":"","date":"2000-01-01","target_date":"2000-01-01"}`
+  reply = handle(history_of(rows), Tokens(), :v4(0xc000_0201), Clock.now(), request)
+  expect reply is some(text) and text.starts_with(`{"status":"token_needed"`)
+}

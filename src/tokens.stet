@@ -1,0 +1,36 @@
+// A sender's address can be forged, and answers are much larger than requests. So a sender on
+// another machine first has to repeat a token, which shows that it gets what's sent to its address.
+import addr { Addr }
+import arrays
+import codec
+import siphash
+
+// A token is accepted in the period that it was issued in, and in the next.
+const period = 1h
+
+pub type Tokens { key: [u8; 16] }
+
+pub fn Tokens.new() -> Tokens {
+  bytes = Random.bytes(16)
+  Tokens { key: arrays.filled_by(i => bytes[i]) }
+}
+
+fn Tokens.code(self, sender: Addr, time: Moment) -> u64 {
+  siphash.siphash(@key, "{sender} {time.ms().floor_div(period.ms())}")
+}
+
+pub fn Tokens.issue(self, sender: Addr, now: Moment) -> Text { @code(sender, now).hex(16) }
+
+fn number_of(token: Str) -> u64? {
+  bytes = try codec.from_hex(token)
+  if bytes.size == 8 { bytes.be64(0) } else { none }
+}
+
+// Loopback needs no token, since the system drops outside datagrams that claim to come from it.
+pub fn Tokens.admits(self, sender: Addr, token: Str?, now: Moment) -> Bool {
+  if sender.unmapped().scope() is :loopback { return true }
+
+  // Comparing numbers takes the same time however much of a guess is right.
+  given = number_of(token else return false) else return false
+  given == @code(sender, now) or given == @code(sender, now - period)
+}
