@@ -61,6 +61,15 @@ fn Builder.district_of(self, row: Row, target: Target) -> HolderId? {
   @current.get((:district, code)) else fail refusal(row, :unknown_district)
 }
 
+// A facility that's renamed stays in its district, or in one that replaces it that day. This
+// catches a row that still has a district's old code, after another district has taken it.
+fn Builder.check_rename(self, row: Row, before: HolderId, after: HolderId?) {
+  district = @holders[before].district else return
+  has_stayed = after == district
+    or (@holders[district].end is some(end) and end.links.any(link => link.other == after))
+  if not has_stayed { fail refusal(row, :moved_by_rename) }
+}
+
 fn Builder.add(edit self, take holder: Holder) {
   @current[(holder.level, holder.code)] = @holders.size
   if holder.district is some(district) { @members.get_or_insert(district, []).push(@holders.size) }
@@ -85,14 +94,12 @@ fn Builder.apply(edit self, level: Level, batch: [Row]) -> Map<Text, HolderId> {
   for code, entries in by_to {
     if @current.has((level, code)) { fail refusal(entries[0], :code_taken) }
     check_entries(entries)
-    target = entries[0].to else panic("these rows were grouped by their to")
-    @add(Holder {
-      level,
-      code,
-      name: target.name,
-      district: @district_of(entries[0], target),
-      start: boundary(entries, row => row.back_share, row => ended.get(try row.from)),
-    })
+    row = entries[0]
+    target = row.to else panic("these rows were grouped by their to")
+    district = @district_of(row, target)
+    start = boundary(entries, entry => entry.back_share, entry => ended.get(try entry.from))
+    if row.change is :rename { @check_rename(row, start.links[0].other, district) }
+    @add(Holder { level, code, name: target.name, district, start })
   }
 
   for code, id in ended {

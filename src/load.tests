@@ -180,3 +180,14 @@ test "no facility is left without a district" {
   expect problem_with("{split}\n2006-01-01,facility,transfer,F1,F1,Rango,D3") is none
   expect problem_with("{split}\n2006-01-01,facility,close,F1") is none
 }
+
+test "a rename can't move a facility to its district code's new holder" {
+  reform = """
+    2006-01-01,district,rename,D1,D2,Huye
+    2006-01-01,district,open,,D1,Gasabo
+    """
+  expect problem_with("{reform}\n2006-01-01,facility,rename,F1,F2,Rango,D2") is none
+  expect problem_with("{reform}\n2006-01-01,facility,transfer,F1,F2,Rango,D1") is none
+  expect problem_with("{reform}\n{each(2006, 2007)}-01-01,facility,rename,F1,F2,Rango,D1")
+    == (6, :moved_by_rename)
+}

@@ -1,7 +1,7 @@
 // These tests run the real main on a simulated network and clock.
 import json
 import tasks
-import server/scenarios { checkpoint, host, send_sigterm, udp_connect_to, write_bytes }
+import server/scenarios { checkpoint, host, run_command, send_sigterm, udp_connect_to, write_bytes }
 
 with scenarios
 
@@ -75,5 +75,29 @@ test "another machine is answered once it repeats its own token" {
     expect send_from("desk", with_token).starts_with(`{"status":"resolved"`)
     expect send_from("laptop", with_token).starts_with(`{"status":"token_needed"`)
     expect send_from("laptop", "\{}") == ""
+  })
+}
+
+test "clients that ask at once each get their own answer" {
+  with_server(() => {
+    replies = simulate(only: [], () => tasks.map_index(3, i => {
+      send(
+        "client-{i}",
+        "\{\"code\":\"F1\",\"date\":\"2005-01-01\",\"target_date\":\"2009-01-01\",\"count\":{i}}",
+      )
+    }))
+
+    for i, reply in replies { expect reply.contains("\"count\":{i}}") }
+  })
+}
+
+test "the server doesn't start on a history that's missing or contradicts itself" {
+  contradictory = "{history_file}\n2001-01-01,facility,open,,F1,Save,D1,,"
+  scenarios.run(main, autostart: false, files: [("bad.csv", contradictory)], () => {
+    expect run_command("--listen 127.0.0.1:8090 --history missing.csv").exit_code == 2
+
+    outcome = run_command("--listen 127.0.0.1:8090 --history bad.csv")
+    expect outcome.exit_code == 2 and outcome.stdout == ""
+    expect outcome.stderr.contains("line 4: the code in to is still in use")
   })
 }

@@ -29,6 +29,7 @@ pub table Problem   | message: Str {
   stray_district    | "only a facility has a district"
   district_transfer | "only a facility can be transferred"
   unknown_district  | "no district has that code on this date"
+  moved_by_rename   | "a rename can't move a facility to another district, as a transfer can"
   not_in_use        | "the code in from wasn't in use on the day before"
   code_taken        | "the code in to is still in use, and no row of this date has it in from"
   repeated_from     | "another row of this date has the same from, and they aren't both a split"
