@@ -35,6 +35,8 @@ pub fn Holder.is_in_use(self, date: Date) -> Bool {
 
 // Returns the end of this holder's time that lies toward `date`, or none if it's in use then.
 pub fn Holder.boundary_toward(self, date: Date) -> read Boundary? {
+  claim (result is none) == @is_in_use(date)
+
   if date < @start.date { return @start }
   if @end is some(end) and end.date <= date { return end }
   none

@@ -24,14 +24,37 @@ pub data Translation {
 
 pub data TooManySteps {}
 
+spec fn total(portions: [Portion]) -> Int { portions.sum(portion => portion.count) }
+
+spec fn carried(steps: [Step]) -> Int { steps.sum(step => step.to.count) }
+
+spec fn lacks_shares(boundary: Boundary) -> Bool {
+  boundary.links.size > 1 and boundary.shares.is_empty()
+}
+
 // Returns a part for each link, or none if that would take shares that weren't recorded.
 fn divide(count: Count, boundary: Boundary) -> List<Int>? {
+  require not boundary.links.is_empty()
+  claim (result is none) == lacks_shares(boundary)
+  claim if result is some(parts) {
+    parts.size == boundary.links.size and parts.sum() == count and every part in parts { part >= 0 }
+  }
+
+  // Each part is less than 1 from count * share / whole.
+  spec whole = boundary.shares.sum()
+  claim if result is some(parts) {
+    every i, share in boundary.shares { (parts[i] * whole - count * share).abs() < whole }
+  }
+
   if boundary.links.size == 1 { return [count] }
   decimal.split_by_weights(count, boundary.shares.map(share => Int(share)))
 }
 
 // With no `parts`, the links are still followed, to find the codes, but they carry nothing.
 fn steps_across(boundary: Boundary, portion: Portion, parts: List<Int>?) -> List<Step> {
+  require if parts is some(known) { known.size == boundary.links.size }
+  claim carried(result) == if parts is some(known) { known.sum() } else { 0 }
+
   List.filled_by(boundary.links.size, i => Step {
     date: boundary.date,
     change: boundary.links[i].change,
@@ -47,6 +70,8 @@ fn steps_across(boundary: Boundary, portion: Portion, parts: List<Int>?) -> List
 
 // Portions that meet at a holder are pooled, so that they're divided and rounded as one.
 fn pool(edit pending: List<Portion>, arrival: Portion) {
+  claim total(pending) == total(old pending) + arrival.count
+
   at = pending.find_where(portion => portion.holder == arrival.holder)
     else return pending.push(arrival)
   pending[at].count += arrival.count
@@ -65,9 +90,24 @@ fn next_to_move(history: History, pending: [Portion], target: Date) -> Size? {
 }
 
 pub fn translate(history: History, source: HolderId, target: Date, count: Count) -> Translation {
+  claim if succeeds {
+    total(result.matches) + total(result.unmatched) + total(result.unresolved) == count
+  }
+
+  claim if succeeds {
+    every portion in result.matches { history.holders[portion.holder].is_in_use(target) }
+  }
+
   var found = Translation {}
   var pending: List<Portion> = [Portion { holder: source, count, is_partial: false }]
   while next_to_move(history, pending, target) is some(at) {
+    invariant total(pending)
+        + total(found.matches)
+        + total(found.unmatched)
+        + total(found.unresolved)
+      == count
+    invariant every each in found.matches { history.holders[each.holder].is_in_use(target) }
+
     portion = pending.swap_remove(at)
     boundary = history.holders[portion.holder].boundary_toward(target) else {
       found.matches.push(portion)
@@ -83,7 +123,13 @@ pub fn translate(history: History, source: HolderId, target: Date, count: Count)
     parts = divide(portion.count, boundary)
     if parts is none { found.unresolved.push(portion) }
     steps = steps_across(boundary, portion, parts)
-    for step in steps { pool(edit pending, step.to) }
+    spec before = total(pending)
+    for i, step in steps {
+      invariant total(pending) == before + carried(steps[..i])
+
+      pool(edit pending, step.to)
+    }
+
     found.steps.append(steps)
   }
 
