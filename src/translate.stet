@@ -32,6 +32,25 @@ spec fn lacks_shares(boundary: Boundary) -> Bool {
   boundary.links.size > 1 and boundary.shares.is_empty()
 }
 
+// Whether `holder` is the source, or one of `steps` leads to it.
+spec fn is_reached(holder: HolderId, source: HolderId, steps: [Step]) -> Bool {
+  holder == source or any step in steps { step.to.holder == holder }
+}
+
+spec fn boundary_of(history: History, holder: HolderId, target: Date) -> Boundary? {
+  (try history.holders.get(holder)).boundary_toward(target)
+}
+
+spec fn is_recorded(history: History, step: Step, target: Date) -> Bool {
+  boundary_of(history, step.from, target) is some(boundary)
+    and step.date == boundary.date
+    and any link in boundary.links { link.other == step.to.holder and link.change == step.change }
+}
+
+spec fn is_unshared_split(history: History, holder: HolderId, target: Date) -> Bool {
+  boundary_of(history, holder, target) is some(boundary) and lacks_shares(boundary)
+}
+
 // Returns a part for each link, or none if that would take shares that weren't recorded.
 fn divide(count: Count, boundary: Boundary) -> List<Int>? {
   require not boundary.links.is_empty()
@@ -71,6 +90,10 @@ fn steps_across(boundary: Boundary, portion: Portion, parts: List<Int>?) -> List
 // Portions that meet at a holder are pooled, so that they're divided and rounded as one.
 fn pool(edit pending: List<Portion>, arrival: Portion) {
   claim total(pending) == total(old pending) + arrival.count
+  claim every portion in pending {
+    portion.holder == arrival.holder
+      or any earlier in old pending { earlier.holder == portion.holder }
+  }
 
   at = pending.find_where(portion => portion.holder == arrival.holder)
     else return pending.push(arrival)
@@ -98,6 +121,34 @@ pub fn translate(history: History, source: HolderId, target: Date, count: Count)
     every portion in result.matches { history.holders[portion.holder].is_in_use(target) }
   }
 
+  // Every holder in the result is joined to the source by a chain of recorded links.
+  claim if succeeds {
+    every i, step in result.steps {
+      is_recorded(history, step, target) and is_reached(step.from, source, result.steps[..i])
+    }
+  }
+
+  claim if succeeds {
+    every portion in result.matches + result.unmatched + result.unresolved {
+      is_reached(portion.holder, source, result.steps)
+    }
+  }
+
+  // A split without shares carries nothing and is reported, and nothing else is called unresolved.
+  claim if succeeds {
+    every step in result.steps {
+      if is_unshared_split(history, step.from, target) {
+        step.to.count == 0
+          and step.to.is_partial
+          and any portion in result.unresolved { portion.holder == step.from }
+      }
+    }
+  }
+
+  claim if succeeds {
+    every portion in result.unresolved { is_unshared_split(history, portion.holder, target) }
+  }
+
   var found = Translation {}
   var pending: List<Portion> = [Portion { holder: source, count, is_partial: false }]
   while next_to_move(history, pending, target) is some(at) {
@@ -107,6 +158,23 @@ pub fn translate(history: History, source: HolderId, target: Date, count: Count)
         + total(found.unresolved)
       == count
     invariant every each in found.matches { history.holders[each.holder].is_in_use(target) }
+
+    invariant every i, step in found.steps {
+      is_recorded(history, step, target) and is_reached(step.from, source, found.steps[..i])
+    }
+
+    invariant every each in pending { is_reached(each.holder, source, found.steps) }
+    invariant every each in found.matches { is_reached(each.holder, source, found.steps) }
+    invariant every each in found.unmatched { is_reached(each.holder, source, found.steps) }
+    invariant every each in found.unresolved { is_reached(each.holder, source, found.steps) }
+    invariant every each in found.unresolved { is_unshared_split(history, each.holder, target) }
+    invariant every step in found.steps {
+      if is_unshared_split(history, step.from, target) {
+        step.to.count == 0
+          and step.to.is_partial
+          and any each in found.unresolved { each.holder == step.from }
+      }
+    }
 
     portion = pending.swap_remove(at)
     boundary = history.holders[portion.holder].boundary_toward(target) else {
@@ -126,6 +194,8 @@ pub fn translate(history: History, source: HolderId, target: Date, count: Count)
     spec before = total(pending)
     for i, step in steps {
       invariant total(pending) == before + carried(steps[..i])
+
+      invariant every each in pending { is_reached(each.holder, source, found.steps + steps) }
 
       pool(edit pending, step.to)
     }
