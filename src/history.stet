@@ -43,10 +43,20 @@ pub fn Holder.boundary_toward(self, date: Date) -> read Boundary? {
 }
 
 pub type History { pub readonly holders: List<Holder>, by_code: Map<Text, List<HolderId>> }
+  claim every code, ids in @by_code {
+    every id in ids { id < @holders.size and @holders[id].code == code }
+  }
 
 pub fn History.new(take holders: List<Holder>) -> History {
   var by_code = Map<Text, List<HolderId>>()
-  for id, holder in holders { by_code.get_or_insert(holder.code, []).push(id) }
+  for id, holder in holders {
+    invariant every code, ids in by_code {
+      every each in ids { each < holders.size and holders[each].code == code }
+    }
+
+    by_code.get_or_insert(holder.code, []).push(id)
+  }
+
   History { holders, by_code }
 }
 

@@ -83,6 +83,10 @@ fn place(history: History, id: HolderId) -> Place {
 }
 
 fn find_source(history: History, request: Request) -> HolderId fails Reason {
+  claim if succeeds {
+    history.holders[result].code == request.code and history.holders[result].is_in_use(request.date)
+  }
+
   if not history.has_code(request.code) { fail :unknown_code }
   found = history.holders_on(request.code, request.date)
     .filter(id => request.level is none or request.level == history.holders[id].level)
@@ -114,6 +118,16 @@ fn part(history: History, request: Request, portion: Portion) -> Part {
   }
 }
 
+spec fn shown(parts: [Part]) -> Int {
+  parts.sum(each => (each.amount.value.count else 0) + (each.amount.value.at_least else 0))
+}
+
+fn parts_of(history: History, request: Request, portions: [Portion]) -> List<Part> {
+  claim if request.count is not none { shown(result) == translate.total(portions) }
+
+  portions.map(portion => part(history, request, portion))
+}
+
 fn passage(history: History, request: Request, step: Step) -> Passage {
   Passage {
     date: step.date,
@@ -126,6 +140,10 @@ fn passage(history: History, request: Request, step: Step) -> Passage {
 }
 
 fn answer(history: History, request: Request) -> Answer fails Reason {
+  claim if succeeds and request.count is some(count) {
+    shown(result.matches) + shown(result.unmatched) + shown(result.unresolved) == count
+  }
+
   source = find_source(history, request)
   found = translate.translate(
     history,
@@ -140,9 +158,9 @@ fn answer(history: History, request: Request) -> Answer fails Reason {
     id: request.id,
     level: history.holders[source].level,
     source: place(history, source),
-    matches: found.matches.map(portion => part(history, request, portion)),
-    unmatched: found.unmatched.map(portion => part(history, request, portion)),
-    unresolved: found.unresolved.map(portion => part(history, request, portion)),
+    matches: parts_of(history, request, found.matches),
+    unmatched: parts_of(history, request, found.unmatched),
+    unresolved: parts_of(history, request, found.unresolved),
     changes: found.steps.map(step => passage(history, request, step)),
   }
 }
@@ -186,6 +204,10 @@ pub fn handle(
   now: Moment,
   datagram: [u8],
 ) -> Text? {
+  claim if result is some(reply) {
+    reply.size <= datagram.size or tokens.admits(sender, envelope_of(datagram).token, now)
+  }
+
   if not is_request(datagram) { return none }
   Envelope { id, token } = envelope_of(datagram)
   if tokens.admits(sender, token, now) { return respond(history, datagram) }

@@ -24,7 +24,7 @@ pub data Translation {
 
 pub data TooManySteps {}
 
-spec fn total(portions: [Portion]) -> Int { portions.sum(portion => portion.count) }
+pub spec fn total(portions: [Portion]) -> Int { portions.sum(portion => portion.count) }
 
 spec fn carried(steps: [Step]) -> Int { steps.sum(step => step.to.count) }
 
