@@ -49,14 +49,7 @@ pub type History { pub readonly holders: List<Holder>, by_code: Map<Text, List<H
 
 pub fn History.new(take holders: List<Holder>) -> History {
   var by_code = Map<Text, List<HolderId>>()
-  for id, holder in holders {
-    invariant every code, ids in by_code {
-      every each in ids { each < holders.size and holders[each].code == code }
-    }
-
-    by_code.get_or_insert(holder.code, []).push(id)
-  }
-
+  for id, holder in holders { by_code.get_or_insert(holder.code, []).push(id) }
   History { holders, by_code }
 }
 

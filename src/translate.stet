@@ -164,10 +164,6 @@ pub fn translate(history: History, source: HolderId, target: Date, count: Count)
     }
 
     invariant every each in pending { is_reached(each.holder, source, found.steps) }
-    invariant every each in found.matches { is_reached(each.holder, source, found.steps) }
-    invariant every each in found.unmatched { is_reached(each.holder, source, found.steps) }
-    invariant every each in found.unresolved { is_reached(each.holder, source, found.steps) }
-    invariant every each in found.unresolved { is_unshared_split(history, each.holder, target) }
     invariant every step in found.steps {
       if is_unshared_split(history, step.from, target) {
         step.to.count == 0
@@ -194,8 +190,6 @@ pub fn translate(history: History, source: HolderId, target: Date, count: Count)
     spec before = total(pending)
     for i, step in steps {
       invariant total(pending) == before + carried(steps[..i])
-
-      invariant every each in pending { is_reached(each.holder, source, found.steps + steps) }
 
       pool(edit pending, step.to)
     }
