@@ -1,5 +1,5 @@
 import csv
-import ./fixtures { day, history_of }
+import ./fixtures { day, header, history_of }
 
 const base = """
   2000-01-01,district,open,,D1,Butare,
@@ -190,4 +190,12 @@ test "a rename can't move a facility to its district code's new holder" {
   expect problem_with("{reform}\n2006-01-01,facility,transfer,F1,F2,Rango,D1") is none
   expect problem_with("{reform}\n{each(2006, 2007)}-01-01,facility,rename,F1,F2,Rango,D1")
     == (6, :moved_by_rename)
+}
+
+test "blank rows are skipped, but a file with nothing else is refused" {
+  expect problem_with(",,,,,,,,") is none
+  expect from_csv(each("", header, "{header}\n,,,,,,,,\n")) fails InvalidRow {
+    problem: :no_rows,
+    ..,
+  }
 }

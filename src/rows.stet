@@ -19,6 +19,7 @@ pub data Row {
 }
 
 pub table Problem   | message: Str {
+  no_rows           | "the file has no changes"
   unknown_change    | "change must be open, close, rename, transfer, merge or split"
   missing_from      | "this change needs a code in from"
   missing_to        | "this change needs a code in to"
@@ -101,10 +102,14 @@ fn Cells.row(self, line: Int) -> Row fails Problem {
 pub fn parse(text: Str) -> List<Row> {
   var reader = csv.named_reader(text, ','), rows = List<Row>()
   while reader.next() {
+    // A spreadsheet saves a blank row as a line of commas.
+    if reader.row.all(cell => cell.is_blank()) { continue }
+
     line = reader.line
     cells = reader.decode<Cells>(csv.RecordOptions { trim_cells: true })
     rows.push(cells.row(line) catch problem { fail InvalidRow { line, problem } })
   }
 
+  if rows.is_empty() { fail InvalidRow { line: 1, problem: :no_rows } }
   rows
 }
