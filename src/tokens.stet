@@ -1,7 +1,6 @@
 // A sender's address can be forged, and answers are much larger than requests. So a sender on
 // another machine first has to repeat a token, which shows that it gets what's sent to its address.
 import addr { Addr }
-import arrays
 import codec
 import siphash
 
@@ -11,8 +10,9 @@ const period = 1h
 pub type Tokens { key: [u8; 16] }
 
 pub fn Tokens.new() -> Tokens {
-  bytes = Random.bytes(16)
-  Tokens { key: arrays.filled_by(i => bytes[i]) }
+  var key = [u8(0); 16]
+  for i, byte in Random.bytes(16) { key[i] = byte }
+  Tokens { key }
 }
 
 fn Tokens.code(self, sender: Addr, time: Moment) -> u64 {
