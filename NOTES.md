@@ -22,3 +22,23 @@
 5. Every code that I'm given as a match was in use on my target date.
 6. A history that contradicts itself is refused, and not served.
 7. Nobody can use the server to flood someone else by forging their address.
+
+## Other rules
+- A split rounds by largest remainder. A tie goes to the code that sorts first, as text.
+- Parts of a count that meet again are added up before they're next divided.
+- Going back across a split, the whole count goes to the facility or district that was split.
+- A split without shares is unresolved even if the request has no count, or a count of 0.
+- A share may be 0, but not all the shares of a split or a merger.
+- Codes are compared exactly, including their case and leading zeros. Spaces around a cell of the
+  history are dropped, and its blank rows are skipped.
+- A code can change only once a day, and not on the day that it comes into use.
+- A `rename` row can't move a facility to another district. A `transfer` may also rename it.
+- A history with no rows is refused. So is one with a fault, and the message gives the line.
+- A request with an unknown field is refused, so that a misspelled `count` isn't ignored.
+- There's no reply to a datagram that's over 4,096 bytes, doesn't begin with `{`, or begins as a
+  reply does. Nor is there to a sender without a token, if `token_needed` would be longer than its
+  datagram, which no valid request is.
+- An answer that doesn't fit in one datagram is refused as `too_large`, and never cut short. That
+  takes some 200 to 300 changes.
+- A token only shows that an address isn't forged. Anyone who can reach the port may ask, and
+  nothing is encrypted.
