@@ -29,6 +29,8 @@
 - Going back across a split, the whole count goes to the facility or district that was split.
 - A split without shares is unresolved even if the request has no count, or a count of 0.
 - A share may be 0, but not all the shares of a split or a merger.
+- A `share` is refused unless its row is one of several with the same `from`, and a `back_share`
+  unless it's one of several with the same `to`. So an opening or a closing has neither.
 - Codes are compared exactly, including their case and leading zeros. Spaces around a cell of the
   history are dropped, and its blank rows are skipped.
 - A code can change only once a day, and not on the day that it comes into use.

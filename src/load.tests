@@ -138,6 +138,13 @@ test "a share in the wrong column is refused" {
     == (5, :stray_share)
 }
 
+test "a row that divides nothing has no share of either kind" {
+  row = each("open,,F2,Save,D1", "close,F1,,,", "rename,F1,F2,Save,D1", "transfer,F1,F2,Save,D1")
+  expect problem_with("2001-01-01,facility,{row}") is none
+  expect problem_with("2001-01-01,facility,{row},{each("5,", "0,", ",5", ",0")}")
+    == (4, :stray_share)
+}
+
 fn districts_on(history: History, code: Str, date: Str) -> List<Text> {
   history.holders_on(code, day(date))
     .filter_map(id => history.holders[try history.holders[id].district].name)

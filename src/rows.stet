@@ -85,6 +85,8 @@ fn Cells.row(self, line: Int) -> Row fails Problem {
   if change is :open and @from is not none { fail :stray_from }
   if change is not :open and @from is none { fail :missing_from }
   if change is :close and (@to else @name else @district) is not none { fail :stray_target }
+  if @from is none and @share is not none { fail :stray_share }
+  if change is :close and @back_share is not none { fail :stray_share }
 
   to = if change is :close { none } else { some(@target()) }
   Row {
