@@ -101,6 +101,13 @@ test "a merger has several members, which agree on what they become" {
     2001-01-01,facility,merge,F2,F3,Save,D1
     """)
     == (6, :different_targets)
+  expect problem_with("""
+    2000-01-01,district,open,,D2,Huye
+    2000-01-01,facility,open,,F2,Save,D2
+    2001-01-01,facility,merge,F1,F3,Sovu,D1
+    2001-01-01,facility,merge,F2,F3,Sovu,D2
+    """)
+    == (7, :different_targets)
 }
 
 test "a facility that absorbs another has to be listed as a member" {
@@ -186,6 +193,25 @@ test "no facility is left without a district" {
   expect problem_with(split) == (4, :stranded_facility)
   expect problem_with("{split}\n2006-01-01,facility,transfer,F1,F1,Rango,D3") is none
   expect problem_with("{split}\n2006-01-01,facility,close,F1") is none
+}
+
+test "a facility isn't put in a part of its district by a guess, however the codes sort" {
+  (first, second) = each(("C1", "C2"), ("C1", "D2"), ("D10", "D2"))
+  expect problem_with("""
+    2006-01-01,district,split,D1,{first},Huye
+    2006-01-01,district,split,D1,{second},Gisagara
+    """)
+    == (4, :stranded_facility)
+}
+
+test "the refusal of a stranded facility names it" {
+  _ = history_of("{base}\n2006-01-01,district,close,D1") catch InvalidRow(e) {
+    expect "{e}"
+      == "line 4: each facility of this district needs a row of this date, but F1 has none"
+    return
+  }
+
+  panic("the history is refused")
 }
 
 test "a rename can't move a facility to its district code's new holder" {

@@ -56,6 +56,52 @@ test "a split without shares is unresolved, and its parts get no count" {
     """))
 }
 
+const reform = """
+  2000-01-01,district,open,,D1,Butare
+  2000-01-01,district,open,,D2,Huye
+  2000-01-01,facility,open,,F1,Rango,D1
+  2000-01-01,facility,open,,F2,Save,D2
+  2005-01-01,facility,transfer,F1,F1,Rango,D2
+  2010-01-01,facility,merge,F1,F3,Sovu,D2,,3
+  2010-01-01,facility,merge,F2,F3,Sovu,D2,,1
+  2015-01-01,facility,split,F3,F4,Mbazi,D2
+  2015-01-01,facility,split,F3,F5,Tumba,D2
+  2020-01-01,facility,rename,F4,F6,Mbazi,D2
+  """
+
+// Sums up each change that a count of 8 crosses in `reform`, as in "merge F3 F1 share=3 count=6".
+fn changes_of(code: Str, date: Str, target: Str) -> List<Text> {
+  request = json.object()
+    .put("code", code)
+    .put("date", date)
+    .put("target_date", target)
+    .put("count", 8)
+    .finish()
+  (:resolved(found) | :unresolved(found)) =
+    json.decode<Reply>(respond(history_of(reform), request)) else panic("the request is answered")
+  found.changes.map(each => {
+    "{each.change} {each.from.code} {each.to.code}"
+      + (each.share.map(n => " share={n}") else "")
+      + (each.amount.value.count.map(n => " count={n}") else "")
+      + (each.amount.value.at_least.map(n => " at_least={n}") else "")
+  })
+}
+
+test "each change is shown as what it was" {
+  expect changes_of("F1", "2000-01-01", "2010-01-01")
+    == ["transfer F1 F1 count=8", "merge F1 F3 count=8"]
+}
+
+test "going back across a merger shows its back shares" {
+  expect changes_of("F3", "2010-01-01", "2000-01-01")
+    == ["merge F3 F1 share=3 count=6", "merge F3 F2 share=1 count=2", "transfer F1 F1 count=6"]
+}
+
+test "every change at or beyond an unresolved split has at_least, and no count" {
+  expect changes_of("F3", "2010-01-01", "2020-01-01")
+    == ["split F3 F4 at_least=0", "split F3 F5 at_least=0", "rename F4 F6 at_least=0"]
+}
+
 test "a request with no count gets no amounts" {
   reply = ask("D1", "2001-01-01", "2020-01-01")
   expect reply.starts_with(`{"status":"unresolved"`)
