@@ -1,120 +1,100 @@
-// Compares the server's replies with a plain model, on generated histories. The model has no
-// holders or links: it moves counts between codes, a year at a time, and does its own rounding.
-import json
-import ./fixtures { history_of }
-import ./history { History }
-import ./protocol { Part, Reply }
+// A plain model of the server. It has no holders or links: it keeps what each code means in each
+// year, moves counts between codes a year at a time, and does its own rounding.
+import format { Flat }
+import time { Date }
+import ./fixtures { day }
+import ./history { Change, Level }
+import ./protocol { Amount, Answer, Obstacle, Part, Passage, Place, Reason, Request }
 
-// With so few codes, they're reused all the time.
-type Code = Int where 0 <= it <= 4
-type Weight = Int where 0 <= it <= 9
-data Move { from: Code, to: Code, share: Weight, back_share: Weight }
-
-// What's tried in one year. `realize` drops or completes whatever wouldn't be valid.
-data Plan {
-  closings: List<Code>,
-  moves: List<Move>,
-  openings: List<Code>,
-  lacks_shares: Code,  // the code whose split or merger has no shares
-  renames_district: Bool,
+// A row of the file, without its date.
+pub data Line {
+  level: Level,
+  change: Change,
+  from: Text? = none,
+  to: Text? = none,
+  name: Text? = none,
+  district: Text? = none,
+  share: Int? = none,
+  back_share: Int? = none,
 }
 
-data Edge { from: Int?, to: Int?, share: Int? = none, back_share: Int? = none }
+pub data Unit { name: Text, district: Text? }
+pub type World = Map<(Level, Text), Unit>
 
-// `names` has the codes that are in use after the year's edges.
-data Year { edges: List<Edge>, names: Map<Int, Text>, district: Text }
+// A year's lines all have one date. `implied` has the facilities that follow their district, and
+// `world` has the codes that are in use afterward.
+pub data Year { lines: List<Line>, implied: List<Line>, world: World }
 
-fn valid_moves(plan: Plan, in_use: Map<Int, Text>) -> List<Move> {
-  var moves = List<Move>()
-  for move in plan.moves {
-    is_new = not moves.any(other => other.from == move.from and other.to == move.to)
-    if in_use.has(move.from) and is_new { moves.push(move) }
-  }
+pub fn date_of(year: Int) -> Date { day("{2000 + year}-07-01") }
 
-  for move in copy moves {
-    if in_use.has(move.to) and not moves.any(other => other.from == move.to) {
-      moves.push(Move { from: move.to, to: move.to, share: 1, back_share: 1 })
-    }
-  }
-
-  moves
-}
-
-fn realize(plan: Plan, before: Year, number: Int) -> Year {
-  var names = before.names, edges = List<Edge>()
-  for code in plan.closings.first_items(1) {
-    if names.swap_remove(code) is not none { edges.push(Edge { from: code, to: none }) }
-  }
-
-  moves = valid_moves(plan, names)
-  for move in moves {
-    exits = moves.filter(other => other.from == move.from)
-    entries = moves.filter(other => other.to == move.to)
-    var edge = Edge { from: move.from, to: move.to }
-    if exits.size > 1 and exits.any(other => other.share > 0) { edge.share = move.share }
-    if entries.size > 1 and entries.any(other => other.back_share > 0) {
-      edge.back_share = move.back_share
-    }
-
-    if move.from == plan.lacks_shares { edge.share = none }
-    if move.to == plan.lacks_shares { edge.back_share = none }
-    edges.push(edge)
-    names.swap_remove(move.from)
-  }
-
-  for move in moves { names[move.to] = "F{move.to} of {number}" }
-  for code in plan.openings {
-    if not names.has(code) {
-      edges.push(Edge { from: none, to: code })
-      names[code] = "F{code} of {number}"
-    }
-  }
-
-  Year { edges, names, district: if plan.renames_district { "D{number}" } else { before.district } }
-}
-
-fn years_of(plans: [Plan]) -> List<Year> {
-  var years: List<Year> = [
-    Year {
-      edges: List.filled_by(4, code => Edge { from: none, to: code }),
-      names: Map.of(List.filled_by(4, code => code), code => (code, "F{code} of 0")),
-      district: "D0",
-    },
-  ]
-  for plan in plans { years.push(realize(plan, years[years.size - 1], years.size)) }
-  years
-}
-
-fn date_of(year: Int) -> Text { "{2000 + year}-07-01" }
-fn cell(number: Int?) -> Text { number.map(n => "{n}") else "" }
-
-fn change_of(edge: Edge, edges: [Edge]) -> Str {
-  if edge.from is none { return "open" }
-  if edge.to is none { return "close" }
-  if edges.count(other => other.from == edge.from) > 1 { return "split" }
-  if edges.count(other => other.to == edge.to) > 1 { "merge" } else { "rename" }
-}
+fn cell<T: Shown>(value: T?) -> Text { value.map(each => "{each}") else "" }
 
 // The latest rows come first, since their order shouldn't matter.
-fn rows_of(years: [Year]) -> Text {
-  var rows: List<Text> = ["{date_of(0)},district,open,,D0,District"]
-  for number, year in years {
-    if number > 0 and years[number - 1].district != year.district {
+pub fn rows_of(years: [List<Line>]) -> Text {
+  var rows = List<Text>()
+  for number, lines in years {
+    for line in lines {
       rows.push(
-        "{date_of(number)},district,rename,{years[number - 1].district},{year.district},District"
-      )
-    }
-
-    for edge in year.edges {
-      target = edge.to.map(code => "{code},F{code} of {number},{year.district}") else ",,"
-      rows.push(
-        "{date_of(number)},facility,{change_of(edge, year.edges)},{cell(edge.from)},"
-          + "{target},{cell(edge.share)},{cell(edge.back_share)}"
+        "{date_of(number)},{line.level},{line.change},{cell(line.from)},{cell(line.to)},"
+          + "{cell(line.name)},{cell(line.district)},{cell(line.share)},{cell(line.back_share)}"
       )
     }
   }
 
   rows.reversed().join("\n")
+}
+
+pub fn codes_of(world: World, level: Level) -> List<Text> {
+  world.filter_map((key, _) => if key.0 == level { some(key.1) } else { none })
+}
+
+pub fn unit_of(world: World, level: Level, code: Text?) -> Unit? { world.get((level, try code)) }
+
+// The codes that a district has after `lines`.
+pub fn successors(district: Str, lines: [Line]) -> List<Text> {
+  exits = lines.filter(line => line.level is :district and line.from == district)
+  if exits.is_empty() { [district] } else { exits.filter_map(line => line.to) }
+}
+
+// Where a facility of `district` is after `lines`, if it has none of its own.
+pub fn heir(district: Str, lines: [Line]) -> Text? {
+  match successors(district, lines) {
+    [only] => only
+    several => if several.has(district) { district } else { none }
+  }
+}
+
+pub fn applied(before: World, lines: [Line]) -> World {
+  var world = before
+  for line in lines { world.swap_remove((line.level, line.from else continue)) }
+  for line in lines {
+    world[(line.level, line.to else continue)] = Unit {
+      name: line.name else "",
+      district: line.district,
+    }
+  }
+
+  world
+}
+
+pub fn after(before: World, lines: [Line]) -> Year {
+  var implied = List<Line>()
+  for (level, code), unit in before {
+    district = unit.district else continue
+    if lines.any(line => line.level == level and line.from == code) { continue }
+    if lines.any(line => line.level is :district and line.from == district) {
+      implied.push(Line {
+        level,
+        change: :district_change,
+        from: code,
+        to: code,
+        name: unit.name,
+        district: heir(district, lines),
+      })
+    }
+  }
+
+  Year { lines, implied, world: applied(before, lines + implied) }
 }
 
 // Hands out one at a time, each to whoever is furthest below their exact share.
@@ -135,94 +115,129 @@ fn apportion(count: Int, weights: [Int]) -> List<Int> {
 
 data Held { count: Int, is_partial: Bool }
 
-fn line(list: Str, code: Int, year: Year, held: Held) -> Text {
-  name = year.names.get(code) else panic("a count is only at a code that's in use")
-  "{list}: {code}, {name}, {year.district}, {if held.is_partial { "at least " } else { "" }}{held.count}"
+fn amount_of(held: Held, request: Request) -> Flat<Amount> {
+  count = request.count.map(_ => held.count)
+  value = if held.is_partial {
+    Amount { count: none, at_least: count }
+  } else {
+    Amount { count, at_least: none }
+  }
+
+  Flat { value }
 }
 
-fn modeled(years: [Year], source: Int, start: Int, target: Int, count: Int) -> List<Text> {
-  var lines = List<Text>(), at = start
-  var counts = Map.of_pairs([(source, Held { count, is_partial: false })])
-  while at != target {
-    edges = if at < target {
-      years[at + 1].edges
-    } else {
-      years[at].edges.map(edge => Edge { from: edge.to, to: edge.from, share: edge.back_share })
-    }
+fn place_of(world: World, level: Level, code: Str) -> Place {
+  unit = unit_of(world, level, code) else panic("a count is only at a code that's in use")
+  district_name = unit_of(world, :district, unit.district)?.name
+  Place { code, name: unit.name, district: unit.district, district_name }
+}
 
-    var next = Map<Int, Held>()
-    for code, held in counts {
-      var exits = edges.filter(edge => edge.from == code).sorted_by(edge => cell(edge.to))
-      if exits.is_empty() { exits.push(Edge { from: code, to: code }) }
+// The number of the last year whose changes hold on `date`, which is -1 before the first.
+fn year_on(years: [Year], date: Date) -> Int {
+  var number = -1
+  while number + 1 < years.size and date_of(number + 1) <= date { number += 1 }
+  number
+}
+
+fn world_in(years: [Year], number: Int) -> World { years.get(number)?.world else World() }
+
+fn level_of(years: [Year], request: Request) -> Level fails Reason {
+  if not years.any(year => year.lines.any(line => line.to == request.code)) { fail :unknown_code }
+  world = world_in(years, year_on(years, request.date))
+  levels = Level.all.filter(
+    level => (request.level else level) == level and world.has((level, request.code))
+  )
+  if levels.size > 1 { fail :ambiguous_code }
+  levels.first() else fail :not_in_use
+}
+
+pub fn answer_to(years: [Year], request: Request) -> Answer fails Reason {
+  level = level_of(years, request)
+  target = year_on(years, request.target_date)
+  var at = year_on(years, request.date)
+  var answer = Answer {
+    id: request.id,
+    level,
+    source: place_of(world_in(years, at), level, request.code),
+    matches: [],
+    unmatched: [],
+    unresolved: [],
+    changes: [],
+  }
+
+  var counts =
+    Map.of_pairs([(request.code, Held { count: request.count else 0, is_partial: false })])
+  while at != target {
+    next_year = at + (target - at).sign()
+    crossed = max(at, next_year)
+    date = date_of(crossed)
+    lines = (years[crossed].lines + years[crossed].implied).map(line => {
+      if at < target {
+        line
+      } else {
+        Line { ..line, from: line.to, to: line.from, share: line.back_share }
+      }
+    })
+
+    var next = Map<Text, Held>()
+    for code in counts.keys().sorted() {
+      held = counts[code]
+      exits = lines
+        .filter(line => line.level == level and line.from == code)
+        .sorted_by(line => cell(line.to))
+      if exits.is_empty() {
+        next[code] = held
+        continue
+      }
+
+      from = place_of(world_in(years, at), level, code)
+      stopped = Part {
+        place: Flat { value: from },
+        reason: none,
+        date,
+        amount: amount_of(held, request),
+      }
+
       is_unresolved = exits.size > 1 and exits[0].share is none
-      if is_unresolved { lines.push(line("unresolved", code, years[at], held)) }
+      if is_unresolved {
+        answer.unresolved.push(Part { ..stopped, reason: :no_shares })
+      }
+
       parts =
-        apportion(if is_unresolved { 0 } else { held.count }, exits.map(edge => edge.share else 1))
-      for i, edge in exits {
-        if edge.to is some(to) {
-          edit sum = next.get_or_insert(to, Held { count: 0, is_partial: false })
-          sum.count += parts[i]
-          if held.is_partial or is_unresolved { sum.is_partial = true }
-        } else {
-          lines.push(line("unmatched", code, years[at], held))
+        apportion(if is_unresolved { 0 } else { held.count }, exits.map(line => line.share else 1))
+      for i, line in exits {
+        to = line.to else {
+          reason: Obstacle = if at < target { :closed } else { :not_yet_open }
+          answer.unmatched.push(Part { ..stopped, reason })
+          continue
         }
+
+        carried = Held { count: parts[i], is_partial: held.is_partial or is_unresolved }
+        answer.changes.push(Passage {
+          date,
+          change: line.change,
+          from,
+          to: place_of(world_in(years, next_year), level, to),
+          share: line.share,
+          amount: amount_of(carried, request),
+        })
+
+        edit sum = next.get_or_insert(to, Held { count: 0, is_partial: false })
+        sum.count += carried.count
+        if carried.is_partial { sum.is_partial = true }
       }
     }
 
     counts = next
-    at += (target - at).sign()
+    at = next_year
   }
 
-  for code, held in counts { lines.push(line("match", code, years[target], held)) }
-  lines.sorted()
-}
+  answer.matches = counts.keys().sorted().map(code => Part {
+    place: Flat { value: place_of(world_in(years, target), level, code) },
+    reason: none,
+    date: none,
+    amount: amount_of(counts[code], request),
+  })
 
-fn line_of_part(list: Str, part: Part) -> Text {
-  place = part.place.value
-  amount = part.amount.value
-  shown = "{cell(amount.count)}{amount.at_least.map(n => "at least {n}") else ""}"
-  "{list}: {place.code}, {place.name}, {place.district else ""}, {shown}"
-}
-
-// Returns none if the request is refused.
-fn served(history: History, code: Int, start: Int, target: Int, count: Int) -> List<Text>? {
-  request = json.object()
-    .put("code", "{code}")
-    .put("date", date_of(start))
-    .put("target_date", date_of(target))
-    .put("count", count)
-    .finish()
-  reply = json.decode<Reply>(protocol.respond(history, request))
-  answer = match reply {
-    :resolved(found) | :unresolved(found) => found
-    :refused(_) => return none
-    :token_needed(_) => panic("respond never asks for a token")
-  }
-
-  expect (reply is :resolved(_)) == answer.unresolved.is_empty()
-  lines = answer.matches.map(part => line_of_part("match", part))
-    + answer.unmatched.map(part => line_of_part("unmatched", part))
-    + answer.unresolved.map(part => line_of_part("unresolved", part))
-  lines.sorted()
-}
-
-test "every code, between every two dates, is translated as in the model" (
-  plans: [Plan; 4],
-  count: u8,
-) {
-  years = years_of(plans)
-  history = history_of(rows_of(years))
-  for start, year in years {
-    for code in 0..=4 {
-      for target in 0..years.size {
-        expected = if year.names.has(code) {
-          some(modeled(years, code, start, target, count))
-        } else {
-          none
-        }
-
-        expect served(history, code, start, target, count) == expected
-      }
-    }
-  }
+  answer
 }
