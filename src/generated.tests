@@ -4,8 +4,9 @@ import time { Date }
 import ./fixtures { history_of }
 import ./history { History, Level }
 import ./model { Year, date_of, rows_of }
-import ./plans { Plan, codes, years_of }
+import ./plans { Pick, Plan, codes, slips_in, years_of }
 import ./protocol { Refusal, Reply, Request }
+import ./rows { InvalidRow }
 
 fn modeled(years: [Year], request: Request) -> Reply {
   answer = model.answer_to(years, request) catch error {
@@ -51,6 +52,50 @@ test "every code, between every two years, gets the model's whole reply" (
       for level in Level.all {
         for target_date in dates {
           expect_modeled(history, years, Request { ..bare, level, target_date, count: Int(count) })
+        }
+      }
+    }
+  }
+}
+
+// The slip is in the last year, so that no later row can be what gets the history refused.
+test "a history with a slip is refused if the model refuses it, and otherwise served as it says" (
+  plans: [Plan; 2],
+  places: [(u8, Pick); 3],
+) {
+  [first, second, last] = years_of(plans)[..] else panic("each plan makes a year")
+  if last.lines.is_empty() { return }
+  for (at, pick) in places {
+    for lines in slips_in(last.lines, at % last.lines.size, pick) {
+      is_valid = model.is_valid(second.world, lines)
+      history = history_of(rows_of([first.lines, second.lines, lines])) catch InvalidRow(e) {
+        expect not is_valid
+
+        // These rows come first in the file, just below its header.
+        expect 2 <= e.line < 2 + lines.size
+        continue
+      }
+
+      expect is_valid
+      years = [first, second, model.after(second.world, lines)]
+      for code in codes {
+        for level in Level.all {
+          forward = Request {
+            id: none,
+            code,
+            level,
+            date: date_of(1),
+            target_date: date_of(2),
+            count: 10,
+            token: none,
+          }
+
+          expect_modeled(history, years, forward)
+          expect_modeled(history, years, Request {
+            ..forward,
+            date: date_of(2),
+            target_date: date_of(1),
+          })
         }
       }
     }

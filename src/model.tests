@@ -97,6 +97,61 @@ pub fn after(before: World, lines: [Line]) -> Year {
   Year { lines, implied, world: applied(before, lines + implied) }
 }
 
+fn has_its_cells(line: Line) -> Bool {
+  has_target = line.change is not :close
+  (line.from is none) == (line.change is :open)
+    and (line.to is not none) == has_target
+    and (line.name is not none) == has_target
+    and (line.district is not none) == (has_target and line.level is :facility)
+    and line.change is not :district_change
+    and (line.change is not :transfer or line.level is :facility)
+}
+
+fn are_valid_shares(shares: [Int?]) -> Bool {
+  shares.all(share => share is none)
+    or (shares.size > 1
+      and shares.all(share => share is not none)
+      and shares.any(share => share != 0))
+}
+
+fn has_valid_from(line: Line, before: World, lines: [Line]) -> Bool {
+  code = line.from else return line.share is none
+  exits = lines.filter(other => other.level == line.level and other.from == code)
+  before.has((line.level, code))
+    and (exits.size > 1) == (line.change is :split)
+    and exits.count(other => other.to == line.to) == 1
+    and are_valid_shares(exits.map(other => other.share))
+}
+
+fn has_valid_to(line: Line, before: World, lines: [Line]) -> Bool {
+  code = line.to else return line.back_share is none
+  entries = lines.filter(other => other.level == line.level and other.to == code)
+  is_freed = lines.any(other => other.level == line.level and other.from == code)
+  (is_freed or not before.has((line.level, code)))
+    and (line.change is :split or (entries.size > 1) == (line.change is :merge))
+    and entries.all(other => other.name == line.name and other.district == line.district)
+    and are_valid_shares(entries.map(other => other.back_share))
+}
+
+fn is_moved_by_rename(line: Line, before: World, lines: [Line]) -> Bool {
+  district = unit_of(before, line.level, line.from)?.district else return false
+  line.change is :rename and not successors(district, lines).any(code => code == line.district)
+}
+
+// Whether `lines` can follow `before`, by the rules in README.md and NOTES.md.
+pub fn is_valid(before: World, lines: [Line]) -> Bool {
+  world = after(before, lines).world
+  lines.all(line => {
+    has_its_cells(line)
+      and has_valid_from(line, before, lines)
+      and has_valid_to(line, before, lines)
+      and not is_moved_by_rename(line, before, lines)
+  })
+    and world.all(
+      (key, unit) => key.0 is :district or unit_of(world, :district, unit.district) is not none
+    )
+}
+
 // Hands out one at a time, each to whoever is furthest below their exact share.
 fn apportion(count: Int, weights: [Int]) -> List<Int> {
   var parts = weights.map(_ => 0)

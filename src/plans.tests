@@ -1,5 +1,5 @@
 // Turns generated plans into the rows of a valid history, with every kind of change at both levels.
-import ./history { Level }
+import ./history { Change, Level }
 import ./model { Line, World, Year, after, codes_of, successors }
 
 // With so few codes, they're reused all the time, and facilities and districts share them. They
@@ -128,4 +128,42 @@ pub fn years_of(plans: [Plan]) -> List<Year> {
   }
 
   years
+}
+
+// Every way to get one cell of `line` wrong, with `pick` as the wrong code.
+fn variants_of(line: Line, pick: Pick) -> List<Line> {
+  var variants: List<Line> = [
+    Line { ..line, level: if line.level is :district { :facility } else { :district } },
+  ]
+  for change in Change.all { variants.push(Line { ..line, change }) }
+  for text in [none, some(codes[pick])] {
+    variants.push(Line { ..line, from: text })
+    variants.push(Line { ..line, to: text })
+    variants.push(Line { ..line, name: text })
+    variants.push(Line { ..line, district: text })
+  }
+
+  for share in [none, some(0), some(7)] {
+    variants.push(Line { ..line, share })
+    variants.push(Line { ..line, back_share: share })
+  }
+
+  variants.filter(variant => variant != line)
+}
+
+// Copies of `lines`, each with one slip in the line at `at`. Some of them are still valid.
+pub fn slips_in(lines: [Line], at: Int, pick: Pick) -> List<List<Line>> {
+  line = lines[at]
+  others = lines[..at] + lines[at + 1..]
+  var slips: List<List<Line>> = [others, lines + [line]]
+  for variant in variants_of(line, pick) {
+    slips.push(others + [variant])
+    if variant.from != line.from or variant.to != line.to { slips.push(lines + [variant]) }
+  }
+
+  // The whole change is left out, or has no shares but 0.
+  slips.push(lines.filter(other => other.level != line.level or other.from != line.from))
+  slips.push(lines.map(other => Line { ..other, share: other.share.map(_ => 0) }))
+  slips.push(lines.map(other => Line { ..other, back_share: other.back_share.map(_ => 0) }))
+  slips
 }
