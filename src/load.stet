@@ -9,6 +9,9 @@ import ./rows { InvalidRow, Problem, Row, Target }
 // Rows of one date and level, under one of their codes.
 type Groups = Map<Text, List<Row>>
 
+// The holders that rows of one date and level ended, by code.
+type Ended = Map<Text, HolderId>
+
 type Builder {
   holders: List<Holder> = [],
   current: Map<(Level, Text), HolderId> = Map(),   // who holds each code, after the rows so far
@@ -76,38 +79,61 @@ fn Builder.add(edit self, take holder: Holder) {
   @holders.push(holder)
 }
 
-// Applies all the rows of one date and level. Returns the holders that they ended, by code.
-fn Builder.apply(edit self, level: Level, batch: [Row]) -> Map<Text, HolderId> {
+fn grouped(batch: [Row]) -> (Groups, Groups) {
   var by_from = Groups(), by_to = Groups()
   for row in batch {
     if row.from is some(code) { by_from.get_or_insert(code, []).push(row) }
     if row.to is some(target) { by_to.get_or_insert(target.code, []).push(row) }
   }
 
-  // Every old code is freed before any new one is taken.
-  var ended = Map<Text, HolderId>()
+  (by_from, by_to)
+}
+
+// Returns the holders whose codes were freed.
+fn Builder.free_codes(edit self, level: Level, by_from: Groups) -> Ended {
+  var ended = Ended()
   for code, exits in by_from {
     ended[code] = @current.swap_remove((level, code)) else fail refusal(exits[0], :not_in_use)
     check_exits(exits)
   }
 
+  ended
+}
+
+fn Builder.new_holder(self, entries: [Row], ended: Ended) -> Holder {
+  check_entries(entries)
+  row = entries[0]
+  target = row.to else panic("these rows were grouped by their to")
+  district = @district_of(row, target)
+  start = boundary(entries, entry => entry.back_share, entry => ended.get(try entry.from))
+  if row.change is :rename { @check_rename(row, start.links[0].other, district) }
+  Holder { level: row.level, code: target.code, name: target.name, district, start }
+}
+
+fn Builder.take_codes(edit self, level: Level, by_to: Groups, ended: Ended) {
   for code, entries in by_to {
     if @current.has((level, code)) { fail refusal(entries[0], :code_taken) }
-    check_entries(entries)
-    row = entries[0]
-    target = row.to else panic("these rows were grouped by their to")
-    district = @district_of(row, target)
-    start = boundary(entries, entry => entry.back_share, entry => ended.get(try entry.from))
-    if row.change is :rename { @check_rename(row, start.links[0].other, district) }
-    @add(Holder { level, code, name: target.name, district, start })
+    @add(@new_holder(entries, ended))
   }
+}
 
+fn Builder.new_end(self, exits: [Row]) -> Boundary {
+  boundary(exits, row => row.share, row => @current.get((row.level, try row.to?.code)))
+}
+
+fn Builder.end_holders(edit self, by_from: Groups, ended: Ended) {
   for code, id in ended {
     exits = by_from.get(code) else panic("only a code in from was ended")
-    @holders[id].end =
-      boundary(exits, row => row.share, row => @current.get((level, try row.to?.code)))
+    @holders[id].end = @new_end(exits)
   }
+}
 
+// Applies all the rows of one date and level. Every old code is freed before any new one is taken.
+fn Builder.apply(edit self, level: Level, batch: [Row]) -> Ended {
+  (by_from, by_to) = grouped(batch)
+  ended = @free_codes(level, by_from)
+  @take_codes(level, by_to, ended)
+  @end_holders(by_from, ended)
   ended
 }
 
