@@ -3,6 +3,12 @@
 // The rows of one date happen at once. Each `from` is a code as it was on the day before, and each
 // `to` is a code as it is from that day on. So codes can be swapped, and the rows' order doesn't
 // matter.
+part proofs/load
+
+import ./agreement {
+  are_valid_entries, are_valid_exits, arriving, begins, ends, ends_as, is_begun_by, is_ended_by,
+  is_target, leaving, starts_as,
+}
 import ./history { Boundary, History, Holder, HolderId, Level, Link, Share }
 import ./rows { InvalidRow, Problem, Row, Target }
 
@@ -12,9 +18,11 @@ type Groups = Map<Text, List<Row>>
 // The holders that rows of one date and level ended, by code.
 type Ended = Map<Text, HolderId>
 
+type Current = Map<(Level, Text), HolderId>
+
 type Builder {
   holders: List<Holder> = [],
-  current: Map<(Level, Text), HolderId> = Map(),   // who holds each code, after the rows so far
+  current: Current = Map(),                        // who holds each code, after the rows so far
   members: Map<HolderId, List<HolderId>> = Map(),  // the facilities that each district has had
 }
 
@@ -22,8 +30,14 @@ fn refusal(row: Row, problem: Problem) -> InvalidRow { InvalidRow { line: row.li
 
 // Checks the rows that have the same `from`.
 fn check_exits(exits: [Row]) {
+  claim succeeds == are_valid_exits(exits)
+
   var targets = Set<Text>()
-  for row in exits {
+  for at, row in exits {
+    invariant every code: Text {
+      targets.has(code) == any i in 0..at { exits[i].to?.code == code }
+    }
+
     if exits.size == 1 and row.change is :split { fail refusal(row, :lone_split) }
     if exits.size > 1 and row.change is not :split { fail refusal(row, :repeated_from) }
     if row.to is some(target) and not targets.add(target.code) { fail refusal(row, :repeated_link) }
@@ -33,6 +47,8 @@ fn check_exits(exits: [Row]) {
 // Checks the rows that have the same `to`. A part of a split can go straight into a merger, as when
 // borders are redrawn.
 fn check_entries(entries: [Row]) {
+  claim succeeds == are_valid_entries(entries)
+
   for row in entries {
     if entries.size == 1 and row.change is :merge { fail refusal(row, :lone_merge) }
     if entries.size > 1 and row.change is not :merge | :split { fail refusal(row, :repeated_to) }
@@ -42,6 +58,14 @@ fn check_entries(entries: [Row]) {
 
 // A group has all of its shares or none. Filling in the missing ones would be a guess.
 fn shares_of(group: [Row], share: fn(Row) -> Share?) -> List<Share> {
+  claim if succeeds {
+    result.is_empty() or (result.size == group.size > 1 and result.any(each => each > 0))
+  }
+
+  claim if succeeds {
+    every i, row in group { result.get(i) == share(row) }
+  }
+
   shares = group.filter_map(share)
   if shares.is_empty() { return [] }
   if group.size == 1 { fail refusal(group[0], :stray_share) }
@@ -52,6 +76,18 @@ fn shares_of(group: [Row], share: fn(Row) -> Share?) -> List<Share> {
 
 // `other` finds the holder on the far side of a row, if it has one.
 fn boundary(group: [Row], share: fn(Row) -> Share?, other: fn(Row) -> HolderId?) -> Boundary {
+  claim if succeeds { group.size > 0 and result.date == group[0].date }
+  claim if succeeds {
+    every i, row in group { result.shares.get(i) == share(row) }
+  }
+
+  claim if succeeds and every row in group { other(row) is none } { result.links.is_empty() }
+  claim if succeeds and every row in group { other(row) is not none } {
+    result.links.size == group.size and every i, link in result.links {
+      link.change == group[i].change and link.other == other(group[i])
+    }
+  }
+
   Boundary {
     date: group[0].date,
     links: group.filter_map(row => Link { change: row.change, other: try other(row) }),
@@ -80,8 +116,15 @@ fn Builder.add(edit self, take holder: Holder) {
 }
 
 fn grouped(batch: [Row]) -> (Groups, Groups) {
+  claim is_by_from(result.0, batch) and is_by_to(result.1, batch)
+
   var by_from = Groups(), by_to = Groups()
-  for row in batch {
+  for at, row in batch {
+    invariant every code: Text { (by_from.get(code) else []) == leaving(batch[..at], code) }
+    invariant every code: Text { (by_to.get(code) else []) == arriving(batch[..at], code) }
+    invariant every _, group in by_from { group.size > 0 }
+    invariant every _, group in by_to { group.size > 0 }
+
     if row.from is some(code) { by_from.get_or_insert(code, []).push(row) }
     if row.to is some(target) { by_to.get_or_insert(target.code, []).push(row) }
   }
@@ -91,8 +134,38 @@ fn grouped(batch: [Row]) -> (Groups, Groups) {
 
 // Returns the holders whose codes were freed.
 fn Builder.free_codes(edit self, level: Level, by_from: Groups) -> Ended {
+  claim @holders == old @holders and identical(@members, old @members)
+  claim if succeeds {
+    every _, exits in by_from { are_valid_exits(exits) }
+  }
+
+  claim if succeeds {
+    every code: Text { result.has(code) == by_from.has(code) }
+  }
+
+  claim if succeeds {
+    every code, id in result { (old @current).get((level, code)) == id }
+  }
+
+  claim if succeeds {
+    every key: (Level, Text) {
+      @current.get(key)
+        == if key.0 == level and by_from.has(key.1) { none } else { (old @current).get(key) }
+    }
+  }
+
   var ended = Ended()
   for code, exits in by_from {
+    invariant every each: Text {
+      ended.has(each) == (by_from.has(each) and not _rest.has(each))
+    }
+
+    invariant every each, id in ended { (old @current).get((level, each)) == id }
+    invariant every key: (Level, Text) {
+      @current.get(key)
+        == if key.0 == level and ended.has(key.1) { none } else { (old @current).get(key) }
+    }
+
     ended[code] = @current.swap_remove((level, code)) else fail refusal(exits[0], :not_in_use)
     check_exits(exits)
   }
@@ -101,6 +174,16 @@ fn Builder.free_codes(edit self, level: Level, by_from: Groups) -> Ended {
 }
 
 fn Builder.new_holder(self, entries: [Row], ended: Ended) -> Holder {
+  proved require every row in entries {
+    row.date == entries[0].date
+      and row.level == entries[0].level
+      and if row.from is some(code) { ended.has(code) }
+  }
+
+  claim if succeeds {
+    is_made_from(result, entries, ended) and is_placed(result, entries[0], @current)
+  }
+
   check_entries(entries)
   row = entries[0]
   target = row.to else panic("these rows were grouped by their to")
@@ -111,18 +194,83 @@ fn Builder.new_holder(self, entries: [Row], ended: Ended) -> Holder {
 }
 
 fn Builder.take_codes(edit self, level: Level, by_to: Groups, ended: Ended) {
+  proved require every code, entries in by_to { are_entries_of(entries, level, code, ended) }
+  spec first = old @holders.size
+  claim first <= @holders.size and every id in 0..first { @holders[id] == (old @holders)[id] }
+  claim if succeeds { adds_codes(old @current, @current, @holders, first) }
+  claim if succeeds {
+    every id in first..@holders.size {
+      is_taken_by(@holders[id], level, by_to, ended, old @current)
+    }
+  }
+
+  claim if succeeds {
+    every code, _ in by_to {
+      @current.has((level, code)) and not (old @current).has((level, code))
+    }
+  }
+
   for code, entries in by_to {
+    invariant first <= @holders.size and every id in 0..first { @holders[id] == (old @holders)[id] }
+    invariant adds_codes(old @current, @current, @holders, first)
+    invariant every id in first..@holders.size {
+      is_taken_by(@holders[id], level, by_to, ended, old @current)
+    }
+
+    invariant every each, _ in by_to {
+      _rest.has(each) or (@current.has((level, each)) and not (old @current).has((level, each)))
+    }
+
     if @current.has((level, code)) { fail refusal(entries[0], :code_taken) }
     @add(@new_holder(entries, ended))
   }
 }
 
 fn Builder.new_end(self, exits: [Row]) -> Boundary {
+  proved require are_valid_exits(exits)
+  proved require every row in exits {
+    row.date == exits[0].date
+      and if row.to is some(target) { @current.has((row.level, target.code)) }
+  }
+
+  claim if succeeds { leads_to(result, exits, @current) }
+
   boundary(exits, row => row.share, row => @current.get((row.level, try row.to?.code)))
 }
 
 fn Builder.end_holders(edit self, by_from: Groups, ended: Ended) {
+  proved require every _, exits in by_from { are_ready(exits, @current) }
+  proved require every code, id in ended { id < @holders.size and @holders[id].code == code }
+  claim identical(@current, old @current)
+    and identical(@members, old @members)
+    and @holders.size == old @holders.size
+  claim every id, was in old @holders {
+    is_same_but_end(was, @holders[id])
+      and (ended.get(was.code) == id or @holders[id].end == was.end)
+  }
+
+  claim if succeeds {
+    every code, id in ended {
+      by_from.get(code) is some(exits)
+        and @holders[id].end is some(end)
+        and leads_to(end, exits, @current)
+    }
+  }
+
   for code, id in ended {
+    invariant @holders.size == old @holders.size
+    invariant every at, was in old @holders {
+      is_same_but_end(was, @holders[at])
+        and (ended.get(was.code) == at or @holders[at].end == was.end)
+    }
+
+    invariant every each, at in ended {
+      _rest.has(each)
+        or (by_from.get(each) is some(group)
+          and @holders[at].end is some(end)
+          and leads_to(end, group, @current))
+    }
+
     exits = by_from.get(code) else panic("only a code in from was ended")
     @holders[id].end = @new_end(exits)
   }
@@ -130,10 +278,61 @@ fn Builder.end_holders(edit self, by_from: Groups, ended: Ended) {
 
 // Applies all the rows of one date and level. Every old code is freed before any new one is taken.
 fn Builder.apply(edit self, level: Level, batch: [Row]) -> Ended {
+  proved require is_indexed(@holders, @current)
+  proved require every row in batch { row.level == level and row.date == batch[0].date }
+  claim if succeeds { is_indexed(@holders, @current) }
+  claim if succeeds { is_applied(old @holders, @holders, batch) }
+  claim if succeeds {
+    every id, was in old @holders {
+      (result.get(was.code) == id) == (@holders[id].end != was.end)
+    }
+  }
+
   (by_from, by_to) = grouped(batch)
   ended = @free_codes(level, by_from)
+  spec freed = @current
   @take_codes(level, by_to, ended)
+  spec taken = @holders
   @end_holders(by_from, ended)
+  spec before = old @holders
+  prove is_indexed(@holders, @current)
+  prove every id, was in before { is_same_but_end(was, @holders[id]) }
+  prove every id in before.size..@holders.size { @holders[id] == taken[id] }
+  prove every id in before.size..@holders.size {
+    is_taken_by(@holders[id], level, by_to, ended, freed)
+  }
+
+  prove every code, id in ended {
+    id < before.size
+      and before[id].end is none
+      and @holders[id].code == code
+      and @holders[id].level == level
+      and @holders[id].end?.date == batch[0].date
+  }
+
+  prove every id in before.size..@holders.size {
+    if @holders[id].district is some(d) {
+      @holders[d].end is none and @holders[d].level is :district
+    }
+  }
+
+  prove every id in before.size..@holders.size {
+    is_target(@holders, @holders[id], arriving(batch, @holders[id].code)[0])
+  }
+
+  prove every id in before.size..@holders.size {
+    is_begun_by(@holders, @holders[id], arriving(batch, @holders[id].code))
+  }
+
+  prove every row in batch {
+    if row.to is some(target) {
+      @current.get((level, target.code)) is some(id)
+        and id >= before.size
+        and is_target(@holders, @holders[id], row)
+    }
+  }
+
+  prove every code, id in ended { is_ended_by(@holders, @holders[id], leaving(batch, code)) }
   ended
 }
 
@@ -148,6 +347,10 @@ fn Builder.heir(self, district: HolderId) -> HolderId? {
 
 // Returns a row for each facility that's still in `district`, which `cause` has just ended.
 fn Builder.rows_to_follow(self, district: HolderId, cause: Row) -> List<Row> {
+  claim if succeeds {
+    every row in result { row.level is :facility and row.date == cause.date }
+  }
+
   var implied = List<Row>()
   for id in @members.get(district) else [] {
     facility = @holders[id]
@@ -176,10 +379,16 @@ fn Builder.rows_to_follow(self, district: HolderId, cause: Row) -> List<Row> {
 // Districts come first, since facilities refer to them. A facility with no row of its own then
 // follows its district.
 fn Builder.apply_day(edit self, day: [Row]) {
+  proved require is_indexed(@holders, @current)
+  proved require every row in day { row.date == day[0].date }
+  claim if succeeds { is_indexed(@holders, @current) }
+
   district_rows = day.filter(row => row.level is :district)
   var ended = @apply(:district, district_rows)
   _ = @apply(:facility, day.filter(row => row.level is :facility))
   for row in district_rows {
+    invariant is_indexed(@holders, @current)
+
     district = ended.swap_remove(row.from else continue) else continue
     _ = @apply(:facility, @rows_to_follow(district, row))
   }
@@ -190,6 +399,11 @@ pub fn from_csv(text: Str) -> History {
 
   // This puts each holder's links in order of their codes, which settles ties in rounding.
   sorted = rows.parse(text).sorted_by(row => (row.date, row.from else "", row.to?.code else ""))
-  for day in sorted.chunks_by(row => row.date) { builder.apply_day(day) }
+  for day in sorted.chunks_by(row => row.date) {
+    invariant is_indexed(builder.holders, builder.current)
+
+    builder.apply_day(day)
+  }
+
   History(builder.holders)
 }

@@ -6,7 +6,6 @@ import ./history { Change, Level, Share }
 // What a row's `to` code stands for, from the row's date on.
 pub data Target { code: Text, name: Text, district: Text? }
 
-// Only an opening has no `from`, and only a closing has no `to`.
 pub data Row {
   line: Int,
   date: Date,
@@ -17,6 +16,9 @@ pub data Row {
   share: Share?,       // how much of `from` went to `to`
   back_share: Share?,  // how much of `to` came from `from`
 }
+  where (from is none) == (change is :open) and (to is none) == (change is :close),
+    if to is some(target) { (target.district is none) == (level is :district) },
+    (from is not none or share is none) and (to is not none or back_share is none)
 
 pub table Problem   | message: Str {
   no_rows           | "the file has no changes"

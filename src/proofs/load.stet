@@ -1,0 +1,124 @@
+// The terms and lemmas that the proofs in load.stet use.
+part of load
+
+spec fn is_by_from(groups: Groups, batch: [Row]) -> Bool {
+  (every code, group in groups { group.size > 0 and group == leaving(batch, code) })
+    and every row in batch {
+      if row.from is some(code) { groups.has(code) }
+    }
+}
+
+spec fn is_by_to(groups: Groups, batch: [Row]) -> Bool {
+  (every code, group in groups { group.size > 0 and group == arriving(batch, code) })
+    and every row in batch {
+      if row.to is some(target) { groups.has(target.code) }
+    }
+}
+
+// Whether `holder` was made from `entries`, when `ended` had the holders that they come from.
+spec fn is_made_from(holder: Holder, entries: [Row], ended: Ended) -> Bool {
+  holder.end is none and starts_as(holder, entries) and every i, link in holder.start.links {
+    entries[i].from is some(code) and ended.get(code) == link.other
+  }
+}
+
+spec fn is_placed(holder: Holder, row: Row, current: Current) -> Bool {
+  if row.to?.district is some(code) {
+    holder.district is not none and holder.district == current.get((:district, code))
+  } else {
+    holder.district is none
+  }
+}
+
+// Whether `entries` all have `code` in `to`, at one date and level, and come from ended holders.
+spec fn are_entries_of(entries: [Row], level: Level, code: Str, ended: Ended) -> Bool {
+  entries.size > 0 and every row in entries {
+    row.date == entries[0].date
+      and row.level == level
+      and row.to?.code == code
+      and if row.from is some(from) { ended.has(from) }
+  }
+}
+
+spec fn is_taken_by(
+  holder: Holder,
+  level: Level,
+  by_to: Groups,
+  ended: Ended,
+  current: Current,
+) -> Bool {
+  holder.level == level
+    and by_to.get(holder.code) is some(entries)
+    and is_made_from(holder, entries, ended)
+    and is_placed(holder, entries[0], current)
+}
+
+// Whether `now` is `was` with an entry for each of the holders from `first` on.
+spec fn adds_codes(was: Current, now: Current, holders: [Holder], first: Int) -> Bool {
+  (every key, id in was { now.get(key) == id })
+    and (every id in first..holders.size {
+      now.get((holders[id].level, holders[id].code)) == id
+        and not was.has((holders[id].level, holders[id].code))
+    })
+    and every key, id in now {
+      was.get(key) == id
+        or (first <= id < holders.size and key == (holders[id].level, holders[id].code))
+    }
+}
+
+spec fn leads_to(end: Boundary, exits: [Row], current: Current) -> Bool {
+  ends_as(end, exits) and every i, link in end.links {
+    exits[i].to is some(target) and current.get((exits[i].level, target.code)) == link.other
+  }
+}
+
+// Whether `exits` are a valid change on one date, and lead to codes that are in use.
+spec fn are_ready(exits: [Row], current: Current) -> Bool {
+  are_valid_exits(exits) and every row in exits {
+    row.date == exits[0].date
+      and if row.to is some(target) { current.has((row.level, target.code)) }
+  }
+}
+
+spec fn is_same_but_end(was: Holder, now: Holder) -> Bool {
+  now.level == was.level
+    and now.code == was.code
+    and now.name == was.name
+    and now.district == was.district
+    and now.start == was.start
+}
+
+// Whether `current` has just the holders that haven't ended.
+spec fn is_indexed(holders: [Holder], current: Current) -> Bool {
+  (every key, id in current {
+    id < holders.size and holders[id].end is none and key == (holders[id].level, holders[id].code)
+  })
+    and every id, holder in holders {
+      if holder.end is none { current.get((holder.level, holder.code)) == id }
+    }
+}
+
+// Whether `after` is `before` with the rows of `batch` applied, and nothing else.
+spec fn is_applied(before: [Holder], after: [Holder], batch: [Row]) -> Bool {
+  before.size <= after.size
+    and (every id, was in before {
+      is_same_but_end(was, after[id])
+        and (after[id].end == was.end
+          or (was.end is none and is_ended_by(after, after[id], leaving(batch, was.code))))
+    })
+    and (every id in before.size..after.size {
+      after[id].end is none
+        and is_begun_by(after, after[id], arriving(batch, after[id].code))
+        and (if after[id].district is some(district) { after[district].end is none })
+        and every link in after[id].start.links {
+          link.other < before.size and before[link.other].end is none
+        }
+    })
+    and (every row in batch {
+      row.from is none
+        or any id in 0..before.size { before[id].end is none and ends(row, after[id]) }
+    })
+    and every row in batch {
+      row.to is none or any id in before.size..after.size { begins(row, after[id]) }
+    }
+}
