@@ -1,4 +1,5 @@
 // What it means for a history to agree with the rows of its file. Only claims use this module.
+import time { Date }
 import ./history { Boundary, Holder }
 import ./rows { Row }
 
@@ -19,6 +20,7 @@ pub spec fn are_valid_entries(entries: [Row]) -> Bool {
   }
 }
 
+pub spec fn on_date(file: [Row], date: Date) -> [Row] { file.filter(row => row.date == date) }
 pub spec fn leaving(batch: [Row], code: Str) -> [Row] { batch.filter(row => row.from == code) }
 pub spec fn arriving(batch: [Row], code: Str) -> [Row] { batch.filter(row => row.to?.code == code) }
 

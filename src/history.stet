@@ -42,12 +42,58 @@ pub fn Holder.boundary_toward(self, date: Date) -> read Boundary? {
   none
 }
 
+// A code has one holder at a time, at each level.
+pub spec fn are_apart(holders: [Holder]) -> Bool {
+  every j, later in holders {
+    every i in 0..j {
+      if holders[i].level == later.level and holders[i].code == later.code {
+        holders[i].end is some(end) and end.date <= later.start.date
+      }
+    }
+  }
+}
+
+// A holder lasts for at least a day, and is only linked to those that end as it begins, or begin as
+// it ends.
+pub spec fn is_in_sequence(holders: [Holder], holder: Holder) -> Bool {
+  (every link in holder.start.links {
+    holders.get(link.other) is some(earlier) and earlier.end?.date == holder.start.date
+  })
+    and if holder.end is some(end) {
+      holder.start.date < end.date and every link in end.links {
+        holders.get(link.other) is some(later) and later.start.date == end.date
+      }
+    }
+}
+
+// A facility's district is in use for as long as the facility is.
+pub spec fn is_housed(holders: [Holder], holder: Holder) -> Bool {
+  if holder.district is some(id) {
+    holders.get(id) is some(district)
+      and district.level is :district
+      and district.start.date <= holder.start.date
+      and if district.end is some(limit) { holder.end is some(end) and end.date <= limit.date }
+  }
+}
+
+pub spec fn is_consistent(holders: [Holder]) -> Bool {
+  are_apart(holders) and every holder in holders {
+    is_in_sequence(holders, holder)
+      and is_housed(holders, holder)
+      and (holder.district is none) == (holder.level is :district)
+  }
+}
+
 pub type History { pub readonly holders: List<Holder>, by_code: Map<Text, List<HolderId>> }
+  claim is_consistent(@holders)
   claim every code, ids in @by_code {
     every id in ids { id < @holders.size and @holders[id].code == code }
   }
 
 pub fn History.new(take holders: List<Holder>) -> History {
+  proved require is_consistent(holders)
+  claim result.holders == old holders
+
   var by_code = Map<Text, List<HolderId>>()
   for id, holder in holders { by_code.get_or_insert(holder.code, []).push(id) }
   History { holders, by_code }

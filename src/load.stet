@@ -5,11 +5,15 @@
 // matter.
 part proofs/load
 
+import time { Date }
 import ./agreement {
   are_valid_entries, are_valid_exits, arriving, begins, ends, ends_as, is_begun_by, is_ended_by,
-  is_target, leaving, starts_as,
+  is_target, leaving, on_date, starts_as,
 }
-import ./history { Boundary, History, Holder, HolderId, Level, Link, Share }
+import ./history {
+  Boundary, History, Holder, HolderId, Level, Link, Share, are_apart, is_consistent, is_housed,
+  is_in_sequence,
+}
 import ./rows { InvalidRow, Problem, Row, Target }
 
 // Rows of one date and level, under one of their codes.
@@ -25,6 +29,12 @@ type Builder {
   current: Current = Map(),                        // who holds each code, after the rows so far
   members: Map<HolderId, List<HolderId>> = Map(),  // the facilities that each district has had
 }
+  claim every district, ids in @members {
+    every id in ids { id < @holders.size and @holders[id].district == district }
+  }
+  claim every id, holder in @holders {
+    if holder.district is some(district) { @members.get(district) is some(ids) and ids.has(id) }
+  }
 
 fn refusal(row: Row, problem: Problem) -> InvalidRow { InvalidRow { line: row.line, problem } }
 
@@ -288,6 +298,10 @@ fn Builder.apply(edit self, level: Level, batch: [Row]) -> Ended {
     }
   }
 
+  claim if succeeds {
+    every code, id in result { id < old @holders.size and @holders[id].code == code }
+  }
+
   (by_from, by_to) = grouped(batch)
   ended = @free_codes(level, by_from)
   spec freed = @current
@@ -348,11 +362,36 @@ fn Builder.heir(self, district: HolderId) -> HolderId? {
 // Returns a row for each facility that's still in `district`, which `cause` has just ended.
 fn Builder.rows_to_follow(self, district: HolderId, cause: Row) -> List<Row> {
   claim if succeeds {
-    every row in result { row.level is :facility and row.date == cause.date }
+    every row in result {
+      row.date == cause.date
+        and row.level is :facility
+        and any holder in @holders { is_in(holder, district) and row.from == holder.code }
+    }
+  }
+
+  claim if succeeds {
+    every holder in @holders {
+      if is_in(holder, district) {
+        any row in result { row.from == holder.code }
+      }
+    }
   }
 
   var implied = List<Row>()
-  for id in @members.get(district) else [] {
+  members = @members.get(district) else []
+  for at, id in members {
+    invariant every row in implied {
+      row.date == cause.date
+        and row.level is :facility
+        and any holder in @holders { is_in(holder, district) and row.from == holder.code }
+    }
+
+    invariant every each in members[..at] {
+      if @holders[each].end is none {
+        any row in implied { row.from == @holders[each].code }
+      }
+    }
+
     facility = @holders[id]
     if facility.end is not none { continue }
     heir = @heir(district) else fail InvalidRow {
@@ -376,21 +415,90 @@ fn Builder.rows_to_follow(self, district: HolderId, cause: Row) -> List<Row> {
   implied
 }
 
+// Moves the facilities that are still in `district`, which `cause` has just ended.
+fn Builder.follow(edit self, district: HolderId, cause: Row) {
+  proved require is_indexed(@holders, @current) and is_under_way(@holders, cause.date)
+  proved require district < @holders.size and @holders[district].end is not none
+  claim if succeeds {
+    is_indexed(@holders, @current) and is_under_way(@holders, cause.date)
+  }
+
+  claim if succeeds { extends(old @holders, @holders) }
+  claim if succeeds {
+    every holder in @holders {
+      if holder.end is none and holder.district is some(id) and @holders[id].end is not none {
+        id != district
+          and id < old @holders.size
+          and (old @holders)[id].end is not none
+          and any was in old @holders { is_in(was, id) }
+      }
+    }
+  }
+
+  implied = @rows_to_follow(district, cause)
+  _ = @apply(:facility, implied)
+  prove every id, was in old @holders {
+    if @holders[id].end != was.end { is_in(was, district) }
+  }
+
+  prove every id, was in old @holders {
+    if is_in(was, district) { @holders[id].end is not none }
+  }
+
+  proof stays_under_way(old @holders, @holders, @current, implied, cause.date)
+}
+
 // Districts come first, since facilities refer to them. A facility with no row of its own then
 // follows its district.
 fn Builder.apply_day(edit self, day: [Row]) {
-  proved require is_indexed(@holders, @current)
-  proved require every row in day { row.date == day[0].date }
-  claim if succeeds { is_indexed(@holders, @current) }
+  proved require day.size > 0 and every row in day { row.date == day[0].date }
+  spec today = day[0].date
+  proved require is_indexed(@holders, @current) and is_consistent(@holders)
+  proved require every holder in @holders { latest(holder) < today }
+  claim if succeeds { is_indexed(@holders, @current) and is_consistent(@holders) }
+  claim if succeeds {
+    every holder in @holders { latest(holder) <= today }
+  }
 
   district_rows = day.filter(row => row.level is :district)
+  facility_rows = day.filter(row => row.level is :facility)
+  prove is_under_way(@holders, today)
   var ended = @apply(:district, district_rows)
-  _ = @apply(:facility, day.filter(row => row.level is :facility))
-  for row in district_rows {
-    invariant is_indexed(@holders, @current)
+  proof stays_under_way(old @holders, @holders, @current, district_rows, today)
+  spec midway = @holders
+  prove every holder in midway { holder.level is :district or holder.start.date < today }
+  prove every code, id in ended {
+    id < midway.size
+      and midway[id].code == code
+      and midway[id].end is not none
+      and any row in district_rows { row.from == code }
+  }
+
+  prove every holder in midway {
+    if holder.end is none and holder.district is some(id) and midway[id].end is not none {
+      ended.get(midway[id].code) == id
+    }
+  }
+
+  _ = @apply(:facility, facility_rows)
+  proof stays_under_way(midway, @holders, @current, facility_rows, today)
+  for at, row in district_rows {
+    invariant is_indexed(@holders, @current) and is_under_way(@holders, today)
+    invariant every code, id in ended {
+      id < @holders.size
+        and @holders[id].code == code
+        and @holders[id].end is not none
+        and any k in at..district_rows.size { district_rows[k].from == code }
+    }
+
+    invariant every holder in @holders {
+      if holder.end is none and holder.district is some(id) and @holders[id].end is not none {
+        ended.get(@holders[id].code) == id
+      }
+    }
 
     district = ended.swap_remove(row.from else continue) else continue
-    _ = @apply(:facility, @rows_to_follow(district, row))
+    @follow(district, row)
   }
 }
 
@@ -399,8 +507,12 @@ pub fn from_csv(text: Str) -> History {
 
   // This puts each holder's links in order of their codes, which settles ties in rounding.
   sorted = rows.parse(text).sorted_by(row => (row.date, row.from else "", row.to?.code else ""))
-  for day in sorted.chunks_by(row => row.date) {
-    invariant is_indexed(builder.holders, builder.current)
+  days = sorted.chunks_by(row => row.date)
+  proof days_are_whole(sorted)
+  for at, day in days {
+    invariant is_indexed(builder.holders, builder.current) and is_consistent(builder.holders)
+    invariant at == days.size
+      or every holder in builder.holders { latest(holder) < days[at][0].date }
 
     builder.apply_day(day)
   }

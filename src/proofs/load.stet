@@ -122,3 +122,107 @@ spec fn is_applied(before: [Holder], after: [Holder], batch: [Row]) -> Bool {
       row.to is none or any id in before.size..after.size { begins(row, after[id]) }
     }
 }
+
+// Holders are only ever added or ended.
+spec fn extends(before: [Holder], after: [Holder]) -> Bool {
+  before.size <= after.size and every id, was in before {
+    is_same_but_end(was, after[id]) and (was.end is none or after[id].end == was.end)
+  }
+}
+
+spec fn latest(holder: Holder) -> Date { holder.end?.date else holder.start.date }
+
+spec fn is_in(holder: Holder, district: HolderId) -> Bool {
+  holder.end is none and holder.district == district
+}
+
+// Whether `holder` is a facility that has yet to leave a district which ended today.
+spec fn is_left_behind(holders: [Holder], holder: Holder, today: Date) -> Bool {
+  holder.end is none
+    and holder.start.date < today
+    and holder.district is some(id)
+    and holders.get(id) is some(district)
+    and district.level is :district
+    and district.start.date <= holder.start.date
+    and district.end?.date == today
+}
+
+// What's left of `is_consistent` partway through a day.
+spec fn is_under_way(holders: [Holder], today: Date) -> Bool {
+  are_apart(holders) and every holder in holders {
+    latest(holder) <= today
+      and is_in_sequence(holders, holder)
+      and (is_housed(holders, holder) or is_left_behind(holders, holder, today))
+      and (holder.district is none) == (holder.level is :district)
+  }
+}
+
+proof fn stays_under_way(
+  before: [Holder],
+  after: [Holder],
+  current: Current,
+  batch: [Row],
+  today: Date,
+) {
+  require is_under_way(before, today)
+    and is_applied(before, after, batch)
+    and is_indexed(after, current)
+  require every row in batch { row.date == today }
+  require every id, was in before {
+    if after[id].end != was.end {
+      was.start.date < today
+        and (was.level is :facility or every holder in before { holder.start.date < today })
+    }
+  }
+
+  claim is_under_way(after, today)
+
+  prove extends(before, after)
+  prove every id, was in before { after[id].end == was.end or after[id].end?.date == today }
+  prove every id in before.size..after.size {
+    after[id].start.date == today and after[id].end is none
+  }
+
+  prove every holder in after { latest(holder) <= today }
+  prove are_apart(after)
+  prove every id, holder in after { is_in_sequence(after, holder) } by { cases id < before.size }
+  prove every id, holder in after { (holder.district is none) == (holder.level is :district) } by {
+    cases id < before.size
+  }
+
+  prove every id, holder in after {
+    is_housed(after, holder) or is_left_behind(after, holder, today)
+  } by {
+    cases id < before.size
+  }
+}
+
+// Each run of a sorted file has all the rows of its date.
+proof fn days_are_whole(file: [Row]) {
+  require every j, row in file {
+    every i in 0..j { file[i].date <= row.date }
+  }
+
+  decreases file.size
+
+  spec days = file.chunks_by(row => row.date)
+  claim every day in days { day == on_date(file, day[0].date) }
+  claim every i in 1..days.size { days[i - 1][0].date < days[i][0].date }
+  claim every row in file {
+    any day in days { day[0].date == row.date }
+  }
+
+  if file.size > 0 {
+    first = days[0]
+    rest = file[first.size..]
+    date = file[0].date
+    days_are_whole(rest)
+    later = rest.chunks_by(row => row.date)
+    prove file == first + rest and days == [first] + later
+    prove every row in first { row.date == date }
+    prove every row in rest { row.date > date }
+    prove every day in later { day[0].date > date }
+    prove first == on_date(file, date)
+    prove every day in later { on_date(file, day[0].date) == on_date(rest, day[0].date) }
+  }
+}
