@@ -1,6 +1,6 @@
 // What it means for a history to agree with the rows of its file. Only claims use this module.
 import time { Date }
-import ./history { Boundary, Holder }
+import ./history { Boundary, Holder, Level }
 import ./rows { Row }
 
 // Rows with the same date, level and `from` are a single change, or a split into different codes.
@@ -88,4 +88,75 @@ pub spec fn is_ended_by(holders: [Holder], holder: Holder, exits: [Row]) -> Bool
     and every i, link in end.links {
       holders.get(link.other) is some(later) and is_target(holders, later, exits[i])
     }
+}
+
+pub spec fn batch_of(file: [Row], date: Date, level: Level) -> [Row] {
+  on_date(file, date).filter(row => row.level == level)
+}
+
+// Whether district `from` is followed by `to` on `date`, as its only successor or as the part that
+// keeps its code.
+pub spec fn is_heir(file: [Row], date: Date, from: Str, to: Str) -> Bool {
+  exits = leaving(batch_of(file, date, :district), from)
+  any row in exits { row.to?.code == to and (exits.size == 1 or to == from) }
+}
+
+pub spec fn has_no_row(file: [Row], date: Date, facility: Str) -> Bool {
+  batch = batch_of(file, date, :facility)
+  leaving(batch, facility).is_empty() and arriving(batch, facility).is_empty()
+}
+
+// Whether `later` is the facility `earlier`, which has only followed its district. No row of that
+// date has its code, so the code can't have been given to another.
+pub spec fn follows(holders: [Holder], file: [Row], earlier: Holder, later: Holder) -> Bool {
+  date = later.start.date
+  earlier.end?.date == date
+    and earlier.level is :facility
+    and later.level is :facility
+    and earlier.code == later.code
+    and earlier.name == later.name
+    and has_no_row(file, date, later.code)
+    and earlier.district is some(was)
+    and later.district is some(now)
+    and was < holders.size
+    and now < holders.size
+    and is_heir(file, date, holders[was].code, holders[now].code)
+}
+
+pub spec fn is_implied(boundary: Boundary) -> Bool {
+  boundary.links.size == 1
+    and boundary.links[0].change is :district_change
+    and boundary.shares.is_empty()
+}
+
+pub spec fn is_start_recorded(holders: [Holder], holder: Holder, file: [Row]) -> Bool {
+  start = holder.start
+  is_begun_by(holders, holder, arriving(batch_of(file, start.date, holder.level), holder.code))
+    or (is_implied(start)
+      and holders.get(start.links[0].other) is some(earlier)
+      and follows(holders, file, earlier, holder))
+}
+
+pub spec fn is_end_recorded(holders: [Holder], holder: Holder, file: [Row]) -> Bool {
+  if holder.end is some(end) {
+    is_ended_by(holders, holder, leaving(batch_of(file, end.date, holder.level), holder.code))
+      or (is_implied(end)
+        and holders.get(end.links[0].other) is some(later)
+        and follows(holders, file, holder, later))
+  }
+}
+
+// Nothing is made up: every holder begins, ends and is linked as the file says.
+pub spec fn are_recorded(holders: [Holder], file: [Row]) -> Bool {
+  every holder in holders {
+    is_start_recorded(holders, holder, file) and is_end_recorded(holders, holder, file)
+  }
+}
+
+// Nothing is left out: every row ends a holder of its `from`, and begins one of its `to`.
+pub spec fn are_applied(holders: [Holder], rows: [Row]) -> Bool {
+  every row in rows {
+    (row.from is none or any holder in holders { ends(row, holder) })
+      and (row.to is none or any holder in holders { begins(row, holder) })
+  }
 }

@@ -8,7 +8,8 @@ part proofs/load
 import time { Date }
 import ./agreement {
   are_valid_entries, are_valid_exits, arriving, begins, ends, ends_as, is_begun_by, is_ended_by,
-  is_target, leaving, on_date, starts_as,
+  is_target, leaving, on_date, are_applied, are_recorded, batch_of, follows, has_no_row,
+  is_end_recorded, is_heir, is_implied, is_start_recorded, starts_as,
 }
 import ./history {
   Boundary, History, Holder, HolderId, Level, Link, Share, are_apart, is_consistent, is_housed,
@@ -363,9 +364,7 @@ fn Builder.heir(self, district: HolderId) -> HolderId? {
 fn Builder.rows_to_follow(self, district: HolderId, cause: Row) -> List<Row> {
   claim if succeeds {
     every row in result {
-      row.date == cause.date
-        and row.level is :facility
-        and any holder in @holders { is_in(holder, district) and row.from == holder.code }
+      row.date == cause.date and moves_one_of(@holders, district, row)
     }
   }
 
@@ -381,9 +380,7 @@ fn Builder.rows_to_follow(self, district: HolderId, cause: Row) -> List<Row> {
   members = @members.get(district) else []
   for at, id in members {
     invariant every row in implied {
-      row.date == cause.date
-        and row.level is :facility
-        and any holder in @holders { is_in(holder, district) and row.from == holder.code }
+      row.date == cause.date and moves_one_of(@holders, district, row)
     }
 
     invariant every each in members[..at] {
@@ -416,9 +413,12 @@ fn Builder.rows_to_follow(self, district: HolderId, cause: Row) -> List<Row> {
 }
 
 // Moves the facilities that are still in `district`, which `cause` has just ended.
-fn Builder.follow(edit self, district: HolderId, cause: Row) {
+fn Builder.follow(edit self, district: HolderId, cause: Row, file: ProofOnly<List<Row>>) {
   proved require is_indexed(@holders, @current) and is_under_way(@holders, cause.date)
   proved require district < @holders.size and @holders[district].end is not none
+  proved require are_recorded(@holders, file)
+    and are_applied(@holders, batch_of(file, cause.date, :facility))
+  claim if succeeds { are_recorded(@holders, file) }
   claim if succeeds {
     is_indexed(@holders, @current) and is_under_way(@holders, cause.date)
   }
@@ -436,7 +436,12 @@ fn Builder.follow(edit self, district: HolderId, cause: Row) {
   }
 
   implied = @rows_to_follow(district, cause)
+  prove every row in implied { is_move(@holders, file, row) } by {
+    moves_to_heir(@holders, @current, file, district, row)
+  }
+
   _ = @apply(:facility, implied)
+  proof moves_are_recorded(old @holders, @holders, file, implied)
   prove every id, was in old @holders {
     if @holders[id].end != was.end { is_in(was, district) }
   }
@@ -448,73 +453,119 @@ fn Builder.follow(edit self, district: HolderId, cause: Row) {
   proof stays_under_way(old @holders, @holders, @current, implied, cause.date)
 }
 
+// Moves the facilities of every district that `district_rows` have ended.
+fn Builder.follow_all(
+  edit self,
+  take ended: Ended,
+  district_rows: [Row],
+  file: ProofOnly<List<Row>>,
+  today: ProofOnly<Date>,
+) {
+  proved require every row in district_rows { row.date == today }
+  proved require is_indexed(@holders, @current) and is_under_way(@holders, today)
+  proved require are_recorded(@holders, file)
+    and are_applied(@holders, batch_of(file, today, :facility))
+  proved require lists_ended_districts(ended, @holders)
+  proved require every code, _ in ended {
+    any row in district_rows { row.from == code }
+  }
+
+  claim if succeeds {
+    is_indexed(@holders, @current) and is_under_way(@holders, today) and is_consistent(@holders)
+  }
+
+  claim if succeeds {
+    are_recorded(@holders, file) and extends(old @holders, @holders)
+  }
+
+  for at, row in district_rows {
+    invariant is_indexed(@holders, @current) and is_under_way(@holders, today)
+    invariant are_recorded(@holders, file) and extends(old @holders, @holders)
+    invariant lists_ended_districts(ended, @holders)
+    invariant every code, _ in ended {
+      any k in at..district_rows.size { district_rows[k].from == code }
+    }
+
+    district = ended.swap_remove(row.from else continue) else continue
+    proof rows_stay_applied(old @holders, @holders, batch_of(file, today, :facility))
+    @follow(district, row, file)
+  }
+}
+
 // Districts come first, since facilities refer to them. A facility with no row of its own then
 // follows its district.
-fn Builder.apply_day(edit self, day: [Row]) {
-  proved require day.size > 0 and every row in day { row.date == day[0].date }
+fn Builder.apply_day(edit self, day: [Row], file: ProofOnly<List<Row>>) {
+  proved require day.size > 0 and day == on_date(file, day[0].date)
   spec today = day[0].date
-  proved require is_indexed(@holders, @current) and is_consistent(@holders)
+  proved require is_indexed(@holders, @current)
+    and is_consistent(@holders)
+    and are_recorded(@holders, file)
   proved require every holder in @holders { latest(holder) < today }
-  claim if succeeds { is_indexed(@holders, @current) and is_consistent(@holders) }
+  claim if succeeds {
+    is_indexed(@holders, @current) and is_consistent(@holders) and are_recorded(@holders, file)
+  }
+
   claim if succeeds {
     every holder in @holders { latest(holder) <= today }
   }
 
+  claim if succeeds {
+    are_applied(@holders, day) and extends(old @holders, @holders)
+  }
+
   district_rows = day.filter(row => row.level is :district)
   facility_rows = day.filter(row => row.level is :facility)
-  prove is_under_way(@holders, today)
-  var ended = @apply(:district, district_rows)
-  proof stays_under_way(old @holders, @holders, @current, district_rows, today)
+  prove district_rows == batch_of(file, today, :district)
+    and facility_rows == batch_of(file, today, :facility)
+  ended = @apply(:district, district_rows)
+  proof districts_are_done(old @holders, @holders, @current, ended, file, today)
   spec midway = @holders
-  prove every holder in midway { holder.level is :district or holder.start.date < today }
-  prove every code, id in ended {
-    id < midway.size
-      and midway[id].code == code
-      and midway[id].end is not none
-      and any row in district_rows { row.from == code }
-  }
-
-  prove every holder in midway {
-    if holder.end is none and holder.district is some(id) and midway[id].end is not none {
-      ended.get(midway[id].code) == id
-    }
-  }
-
   _ = @apply(:facility, facility_rows)
-  proof stays_under_way(midway, @holders, @current, facility_rows, today)
-  for at, row in district_rows {
-    invariant is_indexed(@holders, @current) and is_under_way(@holders, today)
-    invariant every code, id in ended {
-      id < @holders.size
-        and @holders[id].code == code
-        and @holders[id].end is not none
-        and any k in at..district_rows.size { district_rows[k].from == code }
-    }
+  proof facilities_are_done(midway, @holders, @current, ended, file, today)
+  spec applied = @holders
+  @follow_all(ended, district_rows, file, proof_only(today))
+  proof rows_stay_applied(applied, @holders, day)
+}
 
-    invariant every holder in @holders {
-      if holder.end is none and holder.district is some(id) and @holders[id].end is not none {
-        ended.get(@holders[id].code) == id
-      }
-    }
-
-    district = ended.swap_remove(row.from else continue) else continue
-    @follow(district, row)
+// This puts each holder's links in order of their codes, which settles ties in rounding.
+fn in_order(file: [Row]) -> List<Row> {
+  claim is_permutation(result, file)
+  claim every j, row in result {
+    every i in 0..j { result[i].date <= row.date }
   }
+
+  file.sorted_by(row => (row.date, row.from else "", row.to?.code else ""))
 }
 
 pub fn from_csv(text: Str) -> History {
-  var builder = Builder {}
+  // The history has all that the file's rows say, and nothing else. Every History is consistent, so
+  // the rows don't contradict each other.
+  claim if succeeds {
+    rows.parse(text) returns file
+      and are_recorded(result.holders, in_order(file))
+      and are_applied(result.holders, file)
+  }
 
-  // This puts each holder's links in order of their codes, which settles ties in rounding.
-  sorted = rows.parse(text).sorted_by(row => (row.date, row.from else "", row.to?.code else ""))
+  var builder = Builder {}
+  sorted = in_order(rows.parse(text))
   days = sorted.chunks_by(row => row.date)
   proof days_are_whole(sorted)
   for at, day in days {
     invariant is_indexed(builder.holders, builder.current) and is_consistent(builder.holders)
     invariant at == days.size
       or every holder in builder.holders { latest(holder) < days[at][0].date }
+    invariant are_recorded(builder.holders, sorted)
+    invariant every i in 0..at { are_applied(builder.holders, days[i]) }
 
-    builder.apply_day(day)
+    spec before = builder.holders
+    builder.apply_day(day, proof_only(sorted))
+    prove every i in 0..at { are_applied(builder.holders, days[i]) } by {
+      rows_stay_applied(before, builder.holders, days[i])
+    }
+  }
+
+  prove every row in sorted {
+    any day in days { day.has(row) }
   }
 
   History(builder.holders)

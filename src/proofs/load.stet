@@ -226,3 +226,244 @@ proof fn days_are_whole(file: [Row]) {
     prove every day in later { on_date(file, day[0].date) == on_date(rest, day[0].date) }
   }
 }
+
+// Whether `row` moves a facility to the heir of its district, and does nothing else.
+spec fn is_move(holders: [Holder], file: [Row], row: Row) -> Bool {
+  row.change is :district_change
+    and row.level is :facility
+    and row.share is none
+    and row.back_share is none
+    and row.to is some(target)
+    and row.from == target.code
+    and target.district is some(heir)
+    and has_no_row(file, row.date, target.code)
+    and every holder in holders {
+      if holder.end is none and holder.level is :facility and holder.code == target.code {
+        holder.name == target.name
+          and holder.district is some(id)
+          and id < holders.size
+          and is_heir(file, row.date, holders[id].code, heir)
+      }
+    }
+}
+
+// What was recorded of a holder stays so.
+proof fn old_records_stay(before: [Holder], after: [Holder], file: [Row], id: Int) {
+  require extends(before, after) and 0 <= id < before.size
+  claim if is_start_recorded(before, before[id], file) { is_start_recorded(after, after[id], file) }
+  claim if is_end_recorded(before, before[id], file) and after[id].end == before[id].end {
+    is_end_recorded(after, after[id], file)
+  }
+}
+
+proof fn rows_stay_applied(before: [Holder], after: [Holder], rows: [Row]) {
+  require extends(before, after) and are_applied(before, rows)
+  claim are_applied(after, rows)
+}
+
+proof fn batch_is_recorded(
+  before: [Holder],
+  after: [Holder],
+  file: [Row],
+  today: Date,
+  level: Level,
+) {
+  spec batch = batch_of(file, today, level)
+
+  require are_recorded(before, file) and is_applied(before, after, batch)
+
+  claim are_recorded(after, file) and are_applied(after, batch) and extends(before, after)
+
+  prove extends(before, after)
+  prove every row in batch { row.date == today and row.level == level }
+  prove every id in 0..before.size {
+    is_start_recorded(after, after[id], file) and is_end_recorded(after, after[id], file)
+  } by {
+    old_records_stay(before, after, file, id)
+    cases after[id].end == before[id].end
+  }
+
+  prove every id in before.size..after.size {
+    is_start_recorded(after, after[id], file) and is_end_recorded(after, after[id], file)
+  }
+}
+
+proof fn moves_are_recorded(before: [Holder], after: [Holder], file: [Row], batch: [Row]) {
+  require are_recorded(before, file) and is_applied(before, after, batch)
+  require every row in batch { is_move(before, file, row) }
+  claim are_recorded(after, file)
+
+  prove extends(before, after)
+  prove every id in 0..before.size {
+    if after[id].end != before[id].end {
+      after[id].end is some(end)
+        and is_implied(end)
+        and after.get(end.links[0].other) is some(later)
+        and follows(after, file, after[id], later)
+    }
+  } by {
+    exits = leaving(batch, before[id].code)
+    prove is_ended_by(after, after[id], exits)
+    prove is_move(before, file, exits[0]) and exits.size == 1
+  }
+
+  prove every id in 0..before.size {
+    is_start_recorded(after, after[id], file) and is_end_recorded(after, after[id], file)
+  } by {
+    old_records_stay(before, after, file, id)
+  }
+
+  prove every id in before.size..after.size {
+    is_start_recorded(after, after[id], file) and is_end_recorded(after, after[id], file)
+  } by {
+    entries = arriving(batch, after[id].code)
+    prove is_begun_by(after, after[id], entries)
+    prove is_move(before, file, entries[0]) and entries.size == 1
+    prove is_implied(after[id].start)
+    prove follows(after, file, after[after[id].start.links[0].other], after[id])
+  }
+}
+
+// A row with this facility's code would have ended it, or given the code a second holder.
+proof fn unchanged_has_no_row(holders: [Holder], file: [Row], today: Date, holder: Holder) {
+  require is_under_way(holders, today) and are_applied(holders, batch_of(file, today, :facility))
+  require holders.has(holder)
+    and holder.level is :facility
+    and holder.end is none
+    and holder.start.date < today
+  claim has_no_row(file, today, holder.code)
+
+  prove every other in holders {
+    if other.level is :facility and other.code == holder.code {
+      other.start.date < today and other.end?.date != today
+    }
+  }
+
+  prove every row in batch_of(file, today, :facility) {
+    row.from != holder.code and row.to?.code != holder.code
+  }
+}
+
+// Whether `row` moves one of the facilities in `district` along one of that district's links.
+spec fn moves_one_of(holders: [Holder], district: HolderId, row: Row) -> Bool {
+  row.change is :district_change
+    and row.level is :facility
+    and row.share is none
+    and row.back_share is none
+    and row.to is some(target)
+    and row.from == target.code
+    and (any holder in holders {
+      is_in(holder, district) and holder.code == target.code and holder.name == target.name
+    })
+    and holders.get(district) is some(was)
+    and was.end is some(end)
+    and any link in end.links {
+      holders.get(link.other) is some(heir)
+        and target.district == heir.code
+        and (end.links.size == 1 or heir.code == was.code)
+    }
+}
+
+proof fn moves_to_heir(
+  holders: [Holder],
+  current: Current,
+  file: [Row],
+  district: HolderId,
+  row: Row,
+) {
+  require is_indexed(holders, current) and is_under_way(holders, row.date)
+  require are_recorded(holders, file) and are_applied(holders, batch_of(file, row.date, :facility))
+  require moves_one_of(holders, district, row)
+  claim is_move(holders, file, row)
+
+  if holders.first_where(each => is_in(each, district) and row.from == each.code) is some(holder) {
+    was = holders[district]
+    prove is_left_behind(holders, holder, row.date)
+    unchanged_has_no_row(holders, file, row.date, holder)
+    prove is_ended_by(holders, was, leaving(batch_of(file, row.date, :district), was.code))
+    prove row.to?.district is some(heir) and is_heir(file, row.date, was.code, heir)
+  }
+}
+
+// Whether `ended` has only holders that have ended, and among them each district that still has a
+// facility.
+spec fn lists_ended_districts(ended: Ended, holders: [Holder]) -> Bool {
+  (every code, id in ended {
+    id < holders.size and holders[id].code == code and holders[id].end is not none
+  })
+    and every holder in holders {
+      if holder.end is none and holder.district is some(id) {
+        holders.get(id) is some(district)
+          and (district.end is none or ended.get(district.code) == id)
+      }
+    }
+}
+
+proof fn districts_are_done(
+  before: [Holder],
+  after: [Holder],
+  current: Current,
+  ended: Ended,
+  file: [Row],
+  today: Date,
+) {
+  spec batch = batch_of(file, today, :district)
+
+  require is_consistent(before)
+    and are_recorded(before, file)
+    and every holder in before { latest(holder) < today }
+  require is_applied(before, after, batch) and is_indexed(after, current)
+  require every id, was in before { (ended.get(was.code) == id) == (after[id].end != was.end) }
+  require every code, id in ended { id < before.size and after[id].code == code }
+
+  claim is_under_way(after, today)
+    and are_recorded(after, file)
+    and are_applied(after, batch)
+    and extends(before, after)
+  claim every holder in after { holder.level is :district or holder.start.date < today }
+  claim lists_ended_districts(ended, after)
+  claim every code, _ in ended {
+    any row in batch { row.from == code }
+  }
+
+  prove is_under_way(before, today)
+  stays_under_way(before, after, current, batch, today)
+  batch_is_recorded(before, after, file, today, :district)
+  prove every id in before.size..after.size {
+    after[id].level is :district and after[id].district is none
+  }
+
+  prove every was in before {
+    if was.end is none and was.district is some(id) { id < before.size and before[id].end is none }
+  }
+}
+
+proof fn facilities_are_done(
+  before: [Holder],
+  after: [Holder],
+  current: Current,
+  ended: Ended,
+  file: [Row],
+  today: Date,
+) {
+  spec batch = batch_of(file, today, :facility)
+
+  require is_under_way(before, today)
+    and are_recorded(before, file)
+    and lists_ended_districts(ended, before)
+  require are_applied(before, batch_of(file, today, :district))
+  require every holder in before { holder.level is :district or holder.start.date < today }
+  require is_applied(before, after, batch) and is_indexed(after, current)
+
+  claim is_under_way(after, today) and are_recorded(after, file) and extends(before, after)
+  claim are_applied(after, batch) and are_applied(after, on_date(file, today))
+  claim lists_ended_districts(ended, after)
+
+  prove every id, was in before { after[id].end == was.end or was.level is :facility }
+  stays_under_way(before, after, current, batch, today)
+  batch_is_recorded(before, after, file, today, :facility)
+  rows_stay_applied(before, after, batch_of(file, today, :district))
+  prove every row in on_date(file, today) {
+    batch.has(row) or batch_of(file, today, :district).has(row)
+  }
+}
