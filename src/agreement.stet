@@ -1,6 +1,6 @@
 // What it means for a history to agree with the rows of its file. Only claims use this module.
 import time { Date }
-import ./history { Boundary, Holder, Level }
+import ./history { Boundary, Holder, Level, Link }
 import ./rows { Row }
 
 // Rows with the same date, level and `from` are a single change, or a split into different codes.
@@ -159,4 +159,77 @@ pub spec fn are_applied(holders: [Holder], rows: [Row]) -> Bool {
     (row.from is none or any holder in holders { ends(row, holder) })
       and (row.to is none or any holder in holders { begins(row, holder) })
   }
+}
+
+spec fn is_cut_by(row: Row, earlier: Holder, later: Holder) -> Bool {
+  (row.change is :close and ends(row, earlier)) or (row.change is :open and begins(row, later))
+}
+
+// The harm that a reused code could do. No link joins a holder that a row has closed to a later
+// one, or a holder that a row has opened to an earlier one, in either direction.
+pub proof fn reuse_is_not_linked(
+  holders: [Holder],
+  file: [Row],
+  holder: Holder,
+  link: Link,
+  row: Row,
+) {
+  require are_recorded(holders, file) and holders.has(holder) and file.has(row)
+  claim if holder.end is some(end) and end.links.has(link) {
+    not is_cut_by(row, holder, holders[link.other])
+  }
+
+  claim if holder.start.links.has(link) { not is_cut_by(row, holders[link.other], holder) }
+
+  prove is_start_recorded(holders, holder, file) and is_end_recorded(holders, holder, file)
+
+  batch = batch_of(file, row.date, row.level)
+  prove batch.has(row)
+  if link.other < holders.size {
+    other = holders[link.other]
+    prove is_start_recorded(holders, other, file) and is_end_recorded(holders, other, file)
+    row_is_used(holders, file, holder, row)
+    row_is_used(holders, file, other, row)
+    if holder.end is some(end)
+        and end.links.has(link)
+        and row.change is :open
+        and begins(row, other) {
+      prove arriving(batch, other.code) == [row]
+      prove not follows(holders, file, holder, other)
+      exits = leaving(batch_of(file, end.date, holder.level), holder.code)
+      prove is_ended_by(holders, holder, exits)
+      prove any each in exits { begins(each, other) }
+      prove every each in exits {
+        if begins(each, other) { arriving(batch, other.code).has(each) }
+      }
+    }
+
+    if holder.start.links.has(link) and row.change is :close and ends(row, other) {
+      prove leaving(batch, other.code) == [row]
+      prove not follows(holders, file, other, holder)
+      entries = arriving(batch_of(file, holder.start.date, holder.level), holder.code)
+      prove is_begun_by(holders, holder, entries)
+      prove any each in entries { ends(each, other) }
+      prove every each in entries {
+        if ends(each, other) { leaving(batch, other.code).has(each) }
+      }
+    }
+  }
+}
+
+// A holder that a row ends or begins has its links from that row's group, and not from a district.
+proof fn row_is_used(holders: [Holder], file: [Row], holder: Holder, row: Row) {
+  require is_start_recorded(holders, holder, file)
+    and is_end_recorded(holders, holder, file)
+    and file.has(row)
+
+  spec batch = batch_of(file, row.date, row.level)
+  spec exits = leaving(batch, holder.code)
+  spec entries = arriving(batch, holder.code)
+  claim if ends(row, holder) { exits.has(row) and is_ended_by(holders, holder, exits) }
+  claim if begins(row, holder) { entries.has(row) and is_begun_by(holders, holder, entries) }
+
+  prove batch.has(row)
+  prove if ends(row, holder) { exits.has(row) }
+  prove if begins(row, holder) { entries.has(row) }
 }
