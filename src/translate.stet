@@ -1,7 +1,9 @@
 // Carries a count from one holder through the history, forward or back, to a target date.
+part proofs/translate
+
 import decimal
 import time { Date }
-import ./history { Boundary, Change, History, HolderId, Share }
+import ./history { Boundary, Change, History, HolderId, Share, is_in_sequence }
 
 // Bounds the work for one request. More steps than this couldn't fit in a datagram.
 pub const max_steps = 1000
@@ -33,7 +35,7 @@ spec fn lacks_shares(boundary: Boundary) -> Bool {
 }
 
 // Whether `holder` is the source, or one of `steps` leads to it.
-spec fn is_reached(holder: HolderId, source: HolderId, steps: [Step]) -> Bool {
+pub spec fn is_reached(holder: HolderId, source: HolderId, steps: [Step]) -> Bool {
   holder == source or any step in steps { step.to.holder == holder }
 }
 
@@ -49,6 +51,78 @@ spec fn is_recorded(history: History, step: Step, target: Date) -> Bool {
 
 spec fn is_unshared_split(history: History, holder: HolderId, target: Date) -> Bool {
   boundary_of(history, holder, target) is some(boundary) and lacks_shares(boundary)
+}
+
+// All of the count that has come to `holder`, by every route.
+spec fn received(holder: HolderId, source: HolderId, count: Int, steps: [Step]) -> Int {
+  (if holder == source { count } else { 0 }) + sent_to(holder, steps)
+}
+
+spec fn sent_to(holder: HolderId, steps: [Step]) -> Int {
+  steps.sum(step => if step.to.holder == holder { step.to.count } else { 0 })
+}
+
+spec fn may_be_due_more(holder: HolderId, steps: [Step]) -> Bool {
+  any step in steps { step.to.holder == holder and step.to.is_partial }
+}
+
+// Whether `steps` follow each link of `boundary` once, and take to the holder at its far end that
+// link's own share of `count`, to within less than 1.
+spec fn is_crossing(steps: [Step], boundary: Boundary, count: Int, is_partial: Bool) -> Bool {
+  whole = boundary.shares.sum()
+  steps.size == boundary.links.size
+    and carried(steps) == (if steps.is_empty() or lacks_shares(boundary) { 0 } else { count })
+    and every i, step in steps {
+      step.date == boundary.date
+        and step.change == boundary.links[i].change
+        and step.to.holder == boundary.links[i].other
+        and step.share == boundary.shares.get(i)
+        and step.to.is_partial == (is_partial or lacks_shares(boundary))
+        and if step.share is some(share) { (step.to.count * whole - count * share).abs() < whole }
+    }
+}
+
+spec fn portions_at(holder: HolderId, portions: [Portion]) -> [Portion] {
+  portions.filter(each => each.holder == holder)
+}
+
+spec fn steps_from(holder: HolderId, steps: [Step]) -> [Step] {
+  steps.filter(step => step.from == holder)
+}
+
+// If a holder belongs in a list, it's there once, with this count. Otherwise it isn't there.
+spec fn is_listed(listed: [Portion], belongs: Bool, count: Int, is_partial: Bool) -> Bool {
+  listed.size == (if belongs { 1 } else { 0 })
+    and every each in listed { each.count == count and each.is_partial == is_partial }
+}
+
+// Whether `found` accounts for `count` at `holder`, whose next change is `next`.
+spec fn is_settled(
+  found: Translation,
+  holder: HolderId,
+  next: Boundary?,
+  count: Int,
+  is_partial: Bool,
+) -> Bool {
+  steps = steps_from(holder, found.steps)
+  is_listed(portions_at(holder, found.matches), next is none, count, is_partial)
+    and is_listed(
+      portions_at(holder, found.unmatched),
+      next is some(last) and last.links.is_empty(),
+      count,
+      is_partial,
+    )
+    and is_listed(
+      portions_at(holder, found.unresolved),
+      next is some(split) and lacks_shares(split),
+      count,
+      is_partial,
+    )
+    and if next is some(boundary) {
+      is_crossing(steps, boundary, count, is_partial)
+    } else {
+      steps.is_empty()
+    }
 }
 
 // Returns a part for each link, or none if that would take shares that weren't recorded.
@@ -95,15 +169,74 @@ fn pool(edit pending: List<Portion>, arrival: Portion) {
       or any earlier in old pending { earlier.holder == portion.holder }
   }
 
+  claim if are_distinct(old pending) { are_distinct(pending) }
+  claim every holder: HolderId {
+    if holder == arrival.holder {
+      held(holder, pending) == held(holder, old pending) + arrival.count
+        and is_among(holder, pending)
+        and is_partial_in(holder, pending)
+          == (is_partial_in(holder, old pending) or arrival.is_partial)
+    } else {
+      held(holder, pending) == held(holder, old pending)
+        and is_among(holder, pending) == is_among(holder, old pending)
+        and is_partial_in(holder, pending) == is_partial_in(holder, old pending)
+    }
+  }
+
   at = pending.find_where(portion => portion.holder == arrival.holder)
     else return pending.push(arrival)
   pending[at].count += arrival.count
   if arrival.is_partial { pending[at].is_partial = true }
 }
 
+fn pool_all(edit pending: List<Portion>, steps: [Step]) {
+  claim total(pending) == total(old pending) + carried(steps)
+  claim is_pooled(old pending, pending, steps)
+
+  for i, step in steps {
+    invariant total(pending) == total(old pending) + carried(steps[..i])
+    invariant is_pooled(old pending, pending, steps[..i])
+
+    pool(edit pending, step.to)
+  }
+}
+
+// Lists `portion` if it has come to rest or is held up, and returns the steps that lead on from it.
+fn Translation.settle(edit self, history: History, target: Date, portion: Portion) -> List<Step> {
+  claim if succeeds {
+    portion.holder < history.holders.size and @steps == old @steps
+  }
+
+  claim if succeeds {
+    is_move(old self, self, portion, boundary_of(history, portion.holder, target), result)
+  }
+
+  boundary = history.holders[portion.holder].boundary_toward(target) else {
+    @matches.push(portion)
+    return []
+  }
+
+  if boundary.links.is_empty() {
+    @unmatched.push(portion)
+    return []
+  }
+
+  if @steps.size + boundary.links.size > max_steps { fail TooManySteps {} }
+  parts = divide(portion.count, boundary)
+  if parts is none { @unresolved.push(portion) }
+  steps_across(boundary, portion, parts)
+}
+
 // Picks the portion whose next change is farthest from the target. Nothing more can reach its
 // holder, and the steps come out in the order of travel.
 fn next_to_move(history: History, pending: [Portion], target: Date) -> Size? {
+  claim (result is none) == pending.is_empty()
+  claim if result is some(at) {
+    at < pending.size and every each in pending {
+      distance(history, each.holder, target) <= distance(history, pending[at].holder, target)
+    }
+  }
+
   pending.find_min_by(portion => {
     holder = history.holders[portion.holder]
     days_left =
@@ -149,6 +282,22 @@ pub fn translate(history: History, source: HolderId, target: Date, count: Count)
     every portion in result.unresolved { is_unshared_split(history, portion.holder, target) }
   }
 
+  // Each holder that's reached is dealt with once, with all that came to it. Every link from it is
+  // followed, and each part goes to the holder whose share it is.
+  claim if succeeds {
+    every holder: HolderId {
+      if is_reached(holder, source, result.steps) {
+        is_settled(
+          result,
+          holder,
+          boundary_of(history, holder, target),
+          received(holder, source, count, result.steps),
+          may_be_due_more(holder, result.steps),
+        )
+      }
+    }
+  }
+
   var found = Translation {}
   var pending: List<Portion> = [Portion { holder: source, count, is_partial: false }]
   while next_to_move(history, pending, target) is some(at) {
@@ -172,29 +321,20 @@ pub fn translate(history: History, source: HolderId, target: Date, count: Count)
       }
     }
 
+    invariant is_on_course(history, target, source, count, pending, found)
+
+    spec waiting = pending
+    spec was = found
     portion = pending.swap_remove(at)
-    boundary = history.holders[portion.holder].boundary_toward(target) else {
-      found.matches.push(portion)
-      continue
-    }
-
-    if boundary.links.is_empty() {
-      found.unmatched.push(portion)
-      continue
-    }
-
-    if found.steps.size + boundary.links.size > max_steps { fail TooManySteps {} }
-    parts = divide(portion.count, boundary)
-    if parts is none { found.unresolved.push(portion) }
-    steps = steps_across(boundary, portion, parts)
-    spec before = total(pending)
-    for i, step in steps {
-      invariant total(pending) == before + carried(steps[..i])
-
-      pool(edit pending, step.to)
-    }
-
+    spec rest = pending
+    proof takes_one(waiting, at, rest)
+    steps = found.settle(history, target, portion)
+    pool_all(edit pending, steps)
+    spec taken = steps
     found.steps.append(steps)
+    proof stays_on_course(
+      history, target, source, count, waiting, was, portion, rest, taken, pending, found,
+    )
   }
 
   found
