@@ -89,13 +89,28 @@ pub type History { pub readonly holders: List<Holder>, by_code: Map<Text, List<H
   claim every code, ids in @by_code {
     every id in ids { id < @holders.size and @holders[id].code == code }
   }
+  claim every _, ids in @by_code {
+    every j, id in ids {
+      every i in 0..j { ids[i] < id }
+    }
+  }
+  claim every id, holder in @holders { @by_code.get(holder.code) is some(ids) and ids.has(id) }
 
 pub fn History.new(take holders: List<Holder>) -> History {
   proved require is_consistent(holders)
   claim result.holders == old holders
 
   var by_code = Map<Text, List<HolderId>>()
-  for id, holder in holders { by_code.get_or_insert(holder.code, []).push(id) }
+  for id, holder in holders {
+    invariant every _, ids in by_code {
+      every j, each in ids {
+        each < id and every i in 0..j { ids[i] < each }
+      }
+    }
+
+    by_code.get_or_insert(holder.code, []).push(id)
+  }
+
   History { holders, by_code }
 }
 
@@ -103,6 +118,15 @@ pub fn History.has_code(self, code: Str) -> Bool { @by_code.has(code) }
 
 // A facility and a district may have the same code, so there can be two.
 pub fn History.holders_on(self, code: Str, date: Date) -> List<HolderId> {
+  claim every id: HolderId {
+    result.has(id)
+      == (@holders.get(id) is some(holder) and holder.code == code and holder.is_in_use(date))
+  }
+
+  claim every j, id in result {
+    every i in 0..j { result[i] < id }
+  }
+
   ids = @by_code.get(code) else return []
   ids.filter(id => @holders[id].is_in_use(date))
 }

@@ -3,7 +3,7 @@ import addr { Addr }
 import format { Flat }
 import json { Json }
 import time { Date }
-import ./history { Boundary, Change, History, HolderId, Level, Share }
+import ./history { Boundary, Change, History, Holder, HolderId, Level, Share }
 import ./tokens { Tokens }
 import ./translate { Count, Portion, Step, TooManySteps }
 
@@ -82,9 +82,29 @@ fn place(history: History, id: HolderId) -> Place {
   }
 }
 
+spec fn is_asked_for(holder: Holder, request: Request) -> Bool {
+  holder.code == request.code
+    and holder.is_in_use(request.date)
+    and (request.level is none or request.level == holder.level)
+}
+
 fn find_source(history: History, request: Request) -> HolderId fails Reason {
   claim if succeeds {
     history.holders[result].code == request.code and history.holders[result].is_in_use(request.date)
+  }
+
+  // No other holder fits the request, and one that fits is found unless a level is needed.
+  claim if succeeds {
+    every id, holder in history.holders { is_asked_for(holder, request) == (id == result) }
+  }
+
+  claim if fails :ambiguous_code {
+    (any holder in history.holders { is_asked_for(holder, request) and holder.level is :district })
+      and any holder in history.holders {
+        is_asked_for(holder, request) and holder.level is :facility
+      }
+  } else if fails {
+    every holder in history.holders { not is_asked_for(holder, request) }
   }
 
   if not history.has_code(request.code) { fail :unknown_code }
