@@ -5,7 +5,7 @@ import json { Json }
 import time { Date }
 import ./history { Boundary, Change, History, Holder, HolderId, Level, Share }
 import ./tokens { Tokens }
-import ./translate { Count, Portion, Step, TooManySteps }
+import ./translate { Count, Portion, Step, TooManySteps, Translation }
 
 // The most that a datagram can carry over IPv4.
 pub const max_reply_size = 65_507
@@ -144,6 +144,7 @@ spec fn shown(parts: [Part]) -> Int {
 
 fn parts_of(history: History, request: Request, portions: [Portion]) -> List<Part> {
   claim if request.count is not none { shown(result) == translate.total(portions) }
+  claim are_parts(history, request, portions, result)
 
   portions.map(portion => part(history, request, portion))
 }
@@ -159,9 +160,83 @@ fn passage(history: History, request: Request, step: Step) -> Passage {
   }
 }
 
+spec fn is_place(history: History, id: HolderId, written: Place) -> Bool {
+  history.holders.get(id) is some(holder)
+    and written.code == holder.code
+    and written.name == holder.name
+    and if holder.district is some(at) {
+      history.holders.get(at) is some(district)
+        and written.district == district.code
+        and written.district_name == district.name
+    } else {
+      written.district is none and written.district_name is none
+    }
+}
+
+spec fn is_amount(request: Request, portion: Portion, written: Amount) -> Bool {
+  (written.count is not none) == (request.count is not none and not portion.is_partial)
+    and (written.at_least is not none) == (request.count is not none and portion.is_partial)
+    and (written.count else written.at_least else portion.count) == portion.count
+}
+
+spec fn are_parts(history: History, request: Request, portions: [Portion], parts: [Part]) -> Bool {
+  parts.size == portions.size and every i, portion in portions {
+    is_place(history, portion.holder, parts[i].place.value)
+      and is_amount(request, portion, parts[i].amount.value)
+  }
+}
+
+spec fn is_passage(history: History, request: Request, step: Step, written: Passage) -> Bool {
+  written.date == step.date
+    and written.change == step.change
+    and written.share == step.share
+    and is_place(history, step.from, written.from)
+    and is_place(history, step.to.holder, written.to)
+    and is_amount(request, step.to, written.amount.value)
+}
+
+spec fn is_answer(history: History, request: Request, found: Translation, written: Answer) -> Bool {
+  are_parts(history, request, found.matches, written.matches)
+    and are_parts(history, request, found.unmatched, written.unmatched)
+    and are_parts(history, request, found.unresolved, written.unresolved)
+    and written.changes.size == found.steps.size
+    and every i, step in found.steps { is_passage(history, request, step, written.changes[i]) }
+}
+
+spec fn was_in_use(history: History, level: Level, code: Str, date: Date) -> Bool {
+  any holder in history.holders {
+    holder.level == level and holder.code == code and holder.is_in_use(date)
+  }
+}
+
 fn answer(history: History, request: Request) -> Answer fails Reason {
   claim if succeeds and request.count is some(count) {
     shown(result.matches) + shown(result.unmatched) + shown(result.unresolved) == count
+  }
+
+  // It shows all that was found from the holder that was asked for, and nothing else.
+  claim if succeeds {
+    find_source(history, request) returns asked
+      and is_place(history, asked, result.source)
+      and translate.translate(
+        history,
+        asked,
+        request.target_date,
+        request.count else 0,
+      ) returns whole
+      and is_answer(history, request, whole, result)
+  }
+
+  // No match has a code, or a district's code, that wasn't in use on the target date.
+  claim if succeeds {
+    every each in result.matches {
+      (any level: Level {
+        was_in_use(history, level, each.place.value.code, request.target_date)
+      })
+        and if each.place.value.district is some(code) {
+          was_in_use(history, :district, code, request.target_date)
+        }
+    }
   }
 
   source = find_source(history, request)
@@ -198,6 +273,13 @@ fn envelope_of(datagram: [u8]) -> Envelope {
 }
 
 fn reply_to(history: History, request: Request) -> Reply {
+  claim if answer(history, request) returns whole {
+    result
+      == if whole.unresolved.is_empty() { Reply.resolved(whole) } else { Reply.unresolved(whole) }
+  } else {
+    result is :refused(_)
+  }
+
   found = answer(history, request) catch reason { return refusal(request.id, reason) }
   if found.unresolved.is_empty() { :resolved(found) } else { :unresolved(found) }
 }
