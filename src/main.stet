@@ -15,6 +15,11 @@ import ./tokens { Tokens }
 // A longer datagram is dropped.
 const max_request_size = 4096
 
+// Nothing else sends a datagram.
+claim never uses Udp.reply except [handle_datagram]
+claim never uses Udp.send
+claim never uses Udp.write
+
 data Options is cli.Cli {
   listen: net.Address,  // where requests arrive
   history: cli.File,    // the CSV file of changes
@@ -32,6 +37,18 @@ fn next_datagram(socket: net.Socket) -> tasks.Next<Datagram> {
 }
 
 fn handle_datagram(socket: net.Socket, history: History, tokens: Tokens, datagram: Datagram) {
+  // A datagram gets at most one reply, which goes to its sender, and is what the token check
+  // allowed for that sender's address.
+  claim Udp.reply.calls.size <= 1
+  claim before Udp.reply(_, to, bytes) {
+    to == datagram.sender and any protocol.handle(_, _, address, _, request) returned allowed {
+      to.endpoint()?.address == address
+        and request == datagram.bytes
+        and allowed is some(text)
+        and text.bytes == bytes
+    }
+  }
+
   sender = datagram.sender.endpoint() else panic("a UDP sender has an address")
   reply = protocol.handle(history, tokens, sender.address, Clock.now(), datagram.bytes) else return
 

@@ -1,7 +1,9 @@
 // These tests run the real main on a simulated network and clock.
 import json
 import tasks
-import server/scenarios { checkpoint, host, run_command, send_sigterm, udp_connect_to, write_bytes }
+import server/scenarios {
+  checkpoint, host, run_command, send_sigterm, udp_connect_to, wait, write_bytes,
+}
 
 with scenarios
 
@@ -75,6 +77,27 @@ test "another machine is answered once it repeats its own token" {
     expect send_from("desk", with_token).starts_with(`{"status":"resolved"`)
     expect send_from("laptop", with_token).starts_with(`{"status":"token_needed"`)
     expect send_from("laptop", "\{}") == ""
+  })
+}
+
+test "a token stops working within two hours" {
+  with_server(() => {
+    fields = `"code":"F1","date":"2005-01-01","target_date":"2009-01-01"`
+    :token_needed(challenge) = json.decode<protocol.Reply>(send_from("desk", "\{{fields}}"))
+      else panic("a stranger is challenged")
+    with_token = "\{{fields},\"token\":\"{challenge.token}\"}"
+    wait(59m)
+    expect send_from("desk", with_token).starts_with(`{"status":"resolved"`)
+    wait(61m)
+    expect send_from("desk", with_token).starts_with(`{"status":"token_needed"`)
+  })
+}
+
+test "a datagram of over 4,096 bytes gets no reply" {
+  with_server(() => {
+    request = `{"code":"F1","date":"2005-01-01","target_date":"2009-01-01"}`
+    expect send("a", request.pad_end(4097)) == ""
+    expect send("a", request.pad_end(4096)).starts_with(`{"status":"resolved"`)
   })
 }
 

@@ -23,3 +23,34 @@ test "a token lasts at least an hour, and under two" (seconds: u32) {
 test "loopback needs no token" {
   expect Tokens().admits(address(each("127.0.0.1", "::1", "::ffff:127.0.0.1")), none, Clock.now())
 }
+
+test "every other address needs one, even on the same network" {
+  sender = address(
+    each(
+      "10.0.0.1",
+      "192.168.1.255",
+      "169.254.0.1",
+      "0.0.0.0",
+      "255.255.255.255",
+      "224.0.0.1",
+      "128.0.0.1",
+      "::",
+      "fe80::1",
+      "fd00::1",
+      "ff02::1",
+      "::ffff:10.0.0.1",
+    )
+  )
+  expect not Tokens().admits(sender, none, Clock.now())
+}
+
+test "a token with any one digit wrong is refused" (seconds: u32) {
+  tokens = Tokens()
+  sender = address("192.0.2.1")
+  now = Moment.from_seconds(seconds)
+  token = tokens.issue(sender, now)
+  for at in 0..token.size {
+    wrong = if token[at] == '0' { "1" } else { "0" }
+    expect not tokens.admits(sender, "{token[..at]}{wrong}{token[at + 1..]}", now)
+  }
+}
