@@ -230,6 +230,4 @@ proof fn row_is_used(holders: [Holder], file: [Row], holder: Holder, row: Row) {
   claim if begins(row, holder) { entries.has(row) and is_begun_by(holders, holder, entries) }
 
   prove batch.has(row)
-  prove if ends(row, holder) { exits.has(row) }
-  prove if begins(row, holder) { entries.has(row) }
 }

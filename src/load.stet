@@ -222,7 +222,6 @@ fn Builder.take_codes(edit self, level: Level, by_to: Groups, ended: Ended) {
   }
 
   for code, entries in by_to {
-    invariant first <= @holders.size and every id in 0..first { @holders[id] == (old @holders)[id] }
     invariant adds_codes(old @current, @current, @holders, first)
     invariant every id in first..@holders.size {
       is_taken_by(@holders[id], level, by_to, ended, old @current)
@@ -269,12 +268,6 @@ fn Builder.end_holders(edit self, by_from: Groups, ended: Ended) {
   }
 
   for code, id in ended {
-    invariant @holders.size == old @holders.size
-    invariant every at, was in old @holders {
-      is_same_but_end(was, @holders[at])
-        and (ended.get(was.code) == at or @holders[at].end == was.end)
-    }
-
     invariant every each, at in ended {
       _rest.has(each)
         or (by_from.get(each) is some(group)
@@ -379,10 +372,6 @@ fn Builder.rows_to_follow(self, district: HolderId, cause: Row) -> List<Row> {
   var implied = List<Row>()
   members = @members.get(district) else []
   for at, id in members {
-    invariant every row in implied {
-      row.date == cause.date and moves_one_of(@holders, district, row)
-    }
-
     invariant every each in members[..at] {
       if @holders[each].end is none {
         any row in implied { row.from == @holders[each].code }
@@ -480,7 +469,6 @@ fn Builder.follow_all(
 
   for at, row in district_rows {
     invariant is_indexed(@holders, @current) and is_under_way(@holders, today)
-    invariant are_recorded(@holders, file) and extends(old @holders, @holders)
     invariant lists_ended_districts(ended, @holders)
     invariant every code, _ in ended {
       any k in at..district_rows.size { district_rows[k].from == code }

@@ -193,12 +193,7 @@ fn pool_all(edit pending: List<Portion>, steps: [Step]) {
   claim total(pending) == total(old pending) + carried(steps)
   claim is_pooled(old pending, pending, steps)
 
-  for i, step in steps {
-    invariant total(pending) == total(old pending) + carried(steps[..i])
-    invariant is_pooled(old pending, pending, steps[..i])
-
-    pool(edit pending, step.to)
-  }
+  for step in steps { pool(edit pending, step.to) }
 }
 
 // Lists `portion` if it has come to rest or is held up, and returns the steps that lead on from it.

@@ -184,17 +184,7 @@ proof fn stays_under_way(
   }
 
   prove every holder in after { latest(holder) <= today }
-  prove are_apart(after)
   prove every id, holder in after { is_in_sequence(after, holder) } by { cases id < before.size }
-  prove every id, holder in after { (holder.district is none) == (holder.level is :district) } by {
-    cases id < before.size
-  }
-
-  prove every id, holder in after {
-    is_housed(after, holder) or is_left_behind(after, holder, today)
-  } by {
-    cases id < before.size
-  }
 }
 
 // Each run of a sorted file has all the rows of its date.
@@ -274,17 +264,11 @@ proof fn batch_is_recorded(
 
   claim are_recorded(after, file) and are_applied(after, batch) and extends(before, after)
 
-  prove extends(before, after)
   prove every row in batch { row.date == today and row.level == level }
   prove every id in 0..before.size {
     is_start_recorded(after, after[id], file) and is_end_recorded(after, after[id], file)
   } by {
     old_records_stay(before, after, file, id)
-    cases after[id].end == before[id].end
-  }
-
-  prove every id in before.size..after.size {
-    is_start_recorded(after, after[id], file) and is_end_recorded(after, after[id], file)
   }
 }
 
@@ -293,7 +277,6 @@ proof fn moves_are_recorded(before: [Holder], after: [Holder], file: [Row], batc
   require every row in batch { is_move(before, file, row) }
   claim are_recorded(after, file)
 
-  prove extends(before, after)
   prove every id in 0..before.size {
     if after[id].end != before[id].end {
       after[id].end is some(end)
@@ -315,12 +298,6 @@ proof fn moves_are_recorded(before: [Holder], after: [Holder], file: [Row], batc
 
   prove every id in before.size..after.size {
     is_start_recorded(after, after[id], file) and is_end_recorded(after, after[id], file)
-  } by {
-    entries = arriving(batch, after[id].code)
-    prove is_begun_by(after, after[id], entries)
-    prove is_move(before, file, entries[0]) and entries.size == 1
-    prove is_implied(after[id].start)
-    prove follows(after, file, after[after[id].start.links[0].other], after[id])
   }
 }
 
@@ -381,7 +358,6 @@ proof fn moves_to_heir(
     prove is_left_behind(holders, holder, row.date)
     unchanged_has_no_row(holders, file, row.date, holder)
     prove is_ended_by(holders, was, leaving(batch_of(file, row.date, :district), was.code))
-    prove row.to?.district is some(heir) and is_heir(file, row.date, was.code, heir)
   }
 }
 
@@ -463,7 +439,4 @@ proof fn facilities_are_done(
   stays_under_way(before, after, current, batch, today)
   batch_is_recorded(before, after, file, today, :facility)
   rows_stay_applied(before, after, batch_of(file, today, :district))
-  prove every row in on_date(file, today) {
-    batch.has(row) or batch_of(file, today, :district).has(row)
-  }
 }

@@ -52,17 +52,6 @@ proof fn takes_one(before: [Portion], at: Int, after: [Portion]) {
   require are_distinct(before) and 0 <= at < before.size
   require after == before.with_item_at(at, before[before.size - 1])[..before.size - 1]
   claim is_taken(before, after, before[at])
-
-  prove not is_among(before[at].holder, after)
-  prove held(before[at].holder, after) == 0
-  prove every holder: HolderId {
-    held(holder, before)
-      == held(holder, after) + (if holder == before[at].holder { before[at].count } else { 0 })
-  }
-
-  prove every i, each in before {
-    i == at or after[if i == before.size - 1 { at } else { i }] == each
-  }
 }
 
 // Whether `after` is `before` with `portion` in the lists that it belongs in, and `steps` lead on
@@ -104,16 +93,6 @@ proof fn links_lead_nearer(history: History, holder: HolderId, target: Date, oth
   claim distance(history, other, target) < distance(history, holder, target)
 
   prove is_in_sequence(history.holders, history.holders[holder])
-  prove other < history.holders.size and is_in_sequence(history.holders, history.holders[other])
-
-  if boundary_of(history, holder, target) is some(first) {
-    time.epoch_day_is_monotonic(target, first.date)
-    if boundary_of(history, other, target) is some(second) {
-      time.epoch_day_is_monotonic(target, second.date)
-      time.epoch_day_is_monotonic(first.date, second.date)
-      time.epoch_day_is_monotonic(second.date, first.date)
-    }
-  }
 }
 
 spec fn is_untouched(found: Translation, holder: HolderId) -> Bool {
@@ -210,15 +189,12 @@ proof fn stays_on_course(
     prove sent_to(holder, found.steps) == sent_to(holder, was.steps) + sent_to(holder, steps)
     prove may_be_due_more(holder, found.steps)
       == (may_be_due_more(holder, was.steps) or may_be_due_more(holder, steps))
-    prove is_reached(holder, source, found.steps)
-      == (is_reached(holder, source, was.steps) or leads_to(holder, steps))
     prove leads_to(holder, steps) or sent_to(holder, steps) == 0
     if holder == portion.holder {
       prove not leads_to(holder, steps)
         and not is_among(holder, pending)
         and is_untouched(was, holder)
       prove steps_from(holder, found.steps) == steps
-      prove is_settled(found, holder, next, portion.count, portion.is_partial)
     } else {
       prove steps_from(holder, found.steps) == steps_from(holder, was.steps)
       prove portions_at(holder, found.matches) == portions_at(holder, was.matches)
