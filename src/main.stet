@@ -17,6 +17,7 @@ const max_request_size = 4096
 
 // Nothing else sends a datagram.
 claim never uses Udp.reply except [handle_datagram]
+claim never uses Udp.reply_all
 claim never uses Udp.send
 claim never uses Udp.write
 
