@@ -81,33 +81,60 @@ See sample/history.csv.
 
 ## What's proved, and what's tested
 
-Proved, for any history that has been loaded, and any request that gets an answer:
+The proofs run from the file's rows, once they've been read, to the reply, before it's written as
+JSON. They don't show that a valid history is accepted, or that an answer fits in a datagram.
 
-- The amounts in an answer are whole numbers, none is negative, and they add up to the count.
-- Dividing a count gives each share its exact part, to within less than 1. That each part then goes
-  to the right code is only tested.
-- A code is only ever looked up as a facility or district that held it on the request's date.
-- Everything that a translation finds is joined to where it started by recorded changes. That it
-  finds all of them is only tested.
-- Every match that it finds was in use on the target date.
-- A split without shares that it crosses carries none of the count and is listed as unresolved, and
-  nothing else is listed there.
-- A sender that the token check doesn't admit gets no more bytes than it sent. The check itself is
-  only tested.
+Proved of any history that's accepted:
+
+- It has all that its rows say, with their codes, dates, names, districts and shares. The only other
+  change is a facility that follows its district as described above, and no row of that date has
+  that facility's code.
+- A reused code's holders are kept apart. Nothing leads from one that was closed to a later one, or
+  from one that was opened to an earlier one, in either direction.
+- It doesn't contradict itself in any of these ways. A code has two holders at one level, changes
+  while it isn't in use, or changes twice in a day. A facility's district isn't in use. A merger's
+  rows disagree on its name or district. A split or a merger has just some of its shares, or only 0s.
+
+Proved of any answer:
+
+- It starts from the only facility or district that held the code on the request's date, at the
+  level that was asked for. If there's just one, it's found.
+- It follows every recorded change from there toward the target date, once, and no others. It lists
+  each place where the count comes to rest, once.
+- Its amounts are whole numbers, none is negative, and they add up to the count.
+- At each split, all that has arrived is divided together. Each part goes to the code whose share it
+  is, and is less than 1 from that share.
+- A split without shares carries none of the count, and is listed as unresolved. Nothing else is
+  listed there, and the status is `unresolved` just when something is. Every amount beyond such a
+  split is an `at_least`, and no other is.
+- Every match was in use on the target date, and so was its district.
+- Each code, name and amount is shown as it was found, and so is each change's kind, date and share.
+
+Proved of the socket: handling a datagram sends at most one reply, to its sender, and nothing else
+sends any. A sender that the token check doesn't admit gets no more bytes than it sent.
 
 Only tested:
 
-- Reading the file: that it links the right holders, keeps a reused code's holders apart, and
-  refuses contradictions.
-- Passing a request to the translation, writing out the codes, names and status that it finds, and
-  when a request is refused.
-- Both are also compared with a plain model, on generated histories of facilities. A script runs the
-  built server on 50,000 facilities.
+- Reading the CSV, and refusing a row that has the wrong cells for its change.
+- That a valid history is accepted, that a `rename` which moves a facility is refused, and the line
+  and the message of a refusal.
+- Which part gets the odd 1 in rounding, the order of an answer's lists, its `id` and `level`, and
+  the `reason` and `date` of a part with no match.
+- Reading and writing JSON, and the `bad_request` and `too_large` refusals.
+- The token check, and that the server passes the file, the request and the time to the proved code.
 
-Indexes and overflow are checked at run time, where a failure would end only that request.
+Whole replies are compared with a plain model, on generated histories that have every kind of change
+at both levels. The same histories are tried with a slip in a row, and have to be refused just when
+the model refuses them. A script runs the built server on 50,000 facilities.
+
+Indexes, overflow and the `where` rules on types are checked at run time. A failure would end only
+that request or, during loading, stop the server from starting.
 
 ## The code
 
-In src/, rows.stet and load.stet turn the file into the holders and links of history.stet.
-translate.stet carries a count along them. protocol.stet and tokens.stet make the replies, and
-main.stet has the socket.
+In src/, rows.stet and load.stet turn the file into the holders and links of history.stet, and
+agreement.stet says what it means for those to agree with the file. translate.stet carries a count
+along them. protocol.stet and tokens.stet make the replies, and main.stet has the socket.
+
+The lemmas are in src/proofs/. model.tests is the plain model, plans.tests makes the histories, and
+generated.tests compares the server with the model on them.

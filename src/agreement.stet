@@ -1,4 +1,5 @@
 // What it means for a history to agree with the rows of its file. Only claims use this module.
+// It builds up to `are_recorded` and `are_applied`, which `load.from_csv` claims.
 import time { Date }
 import ./history { Boundary, Holder, Level, Link }
 import ./rows { Row }

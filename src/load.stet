@@ -7,9 +7,9 @@ part proofs/load
 
 import time { Date }
 import ./agreement {
-  are_valid_entries, are_valid_exits, arriving, begins, ends, ends_as, is_begun_by, is_ended_by,
-  is_target, leaving, on_date, are_applied, are_recorded, batch_of, follows, has_no_row,
-  is_end_recorded, is_heir, is_implied, is_start_recorded, starts_as,
+  are_applied, are_recorded, are_valid_entries, are_valid_exits, arriving, batch_of, begins, ends,
+  ends_as, follows, has_no_row, is_begun_by, is_end_recorded, is_ended_by, is_heir, is_implied,
+  is_start_recorded, is_target, leaving, on_date, starts_as,
 }
 import ./history {
   Boundary, History, Holder, HolderId, Level, Link, Share, are_apart, is_consistent, is_housed,
