@@ -429,6 +429,15 @@ fn Builder.follow(edit self, district: HolderId, cause: Row, file: ProofOnly<Lis
     moves_to_heir(@holders, @current, file, district, row)
   }
 
+  // A row's code only fits the facility that it was made for. This step saves a long search.
+  prove every row in implied {
+    every holder in @holders {
+      if holder.end is none and holder.level == row.level and row.from == holder.code {
+        is_in(holder, district)
+      }
+    }
+  }
+
   _ = @apply(:facility, implied)
   proof moves_are_recorded(old @holders, @holders, file, implied)
   prove every id, was in old @holders {

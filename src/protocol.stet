@@ -110,6 +110,17 @@ fn find_source(history: History, request: Request) -> HolderId fails Reason {
   if not history.has_code(request.code) { fail :unknown_code }
   found = history.holders_on(request.code, request.date)
     .filter(id => request.level is none or request.level == history.holders[id].level)
+
+  // Two holders of one code on one date can't be at the same level. This step saves a long search.
+  prove if found.size > 1 {
+    history.holders[found[0]].level != history.holders[found[1]].level
+  } by {
+    prove found.size < 2 or found[0] < found[1]
+    prove every id in found {
+      id < history.holders.size and is_asked_for(history.holders[id], request)
+    }
+  }
+
   match found {
     [] => fail :not_in_use
     [only] => only
