@@ -114,11 +114,6 @@ fn find_source(history: History, request: Request) -> HolderId fails Reason {
   // Two holders of one code on one date can't be at the same level. This step saves a long search.
   prove if found.size > 1 {
     history.holders[found[0]].level != history.holders[found[1]].level
-  } by {
-    prove found.size < 2 or found[0] < found[1]
-    prove every id in found {
-      id < history.holders.size and is_asked_for(history.holders[id], request)
-    }
   }
 
   match found {

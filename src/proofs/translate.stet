@@ -185,6 +185,7 @@ proof fn stays_on_course(
   prove every holder: HolderId {
     holder_is_on_course(history, target, source, count, pending, found, holder)
   } by {
+    // Each holder was on course, and has since got only what these steps carried.
     prove holder_is_on_course(history, target, source, count, waiting, was, holder)
     prove sent_to(holder, found.steps) == sent_to(holder, was.steps) + sent_to(holder, steps)
     prove may_be_due_more(holder, found.steps)
@@ -196,11 +197,13 @@ proof fn stays_on_course(
         and is_untouched(was, holder)
       prove steps_from(holder, found.steps) == steps
     } else {
+      // Nothing is listed for any other holder.
       prove steps_from(holder, found.steps) == steps_from(holder, was.steps)
       prove portions_at(holder, found.matches) == portions_at(holder, was.matches)
       prove portions_at(holder, found.unmatched) == portions_at(holder, was.unmatched)
       prove portions_at(holder, found.unresolved) == portions_at(holder, was.unresolved)
       if is_reached(holder, source, was.steps) and not is_among(holder, waiting) {
+        // A settled holder is too far from the target for these steps to reach it.
         prove distance(history, portion.holder, target) <= distance(history, holder, target)
         prove not leads_to(holder, steps) and not is_among(holder, pending)
       }
