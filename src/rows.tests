@@ -1,5 +1,23 @@
 import ./fixtures { file_of }
 
+const sample_bytes: [u8] = embed "../sample/history.csv"
+
+// Picks one of the sample's cells, which may be in its header.
+data Spot { line: u8, column: u8 }
+
+// The sample's cells, with a column of notes that the server ignores.
+fn sample_cells() -> List<List<Text>> {
+  sample = sample_bytes.utf8() else panic("the sample is text")
+  sample.lines().map(line => "{line},note".split(',').map(cell => "{cell}"))
+}
+
+fn cell_at(edit cells: List<List<Text>>, spot: Spot) -> edit Text {
+  edit line = cells[spot.line % cells.size]
+  line[spot.column % line.size]
+}
+
+fn file_with(cells: [List<Text>]) -> Text { cells.map(line => line.join(",")).join("\n") }
+
 test "ditto marks don't turn two rows into one" {
   file = file_of("""
     2005-01-01,facility,split,F1,A,Rango,D1,1
@@ -7,4 +25,18 @@ test "ditto marks don't turn two rows into one" {
     2005-01-01,facility,split,F1,C,",D1,7
     """)
   expect parse(file) fails InvalidRow { line: 3, .. }
+}
+
+test "wherever quotes are typed, a file is refused or each of its lines is a row" (
+  first_line: u8,
+  second_line: u8,
+) {
+  // Quotes in the same column leave the right number of cells, so they're the hardest to notice.
+  for column in u8(0)..10 {
+    var cells = sample_cells()
+    cell_at(edit cells, Spot { line: first_line, column }).insert(0, "\"")
+    cell_at(edit cells, Spot { line: second_line, column }).add("\"")
+    rows = parse(file_with(cells)) catch _ { continue }
+    expect rows.map(row => row.line) == List.filled_by(cells.size - 1, i => i + 2)
+  }
 }
