@@ -59,7 +59,7 @@ The codes beyond an unresolved split are still listed, but with `at_least` in pl
 ## The history file
 
 It's a UTF-8 CSV file with these columns, and one row for each link from an old code to a new one.
-See sample/history.csv.
+See sample/history.csv. Each row is one line, so a cell can't have a line break, even in quotes.
 
 | Column | |
 |-|-|

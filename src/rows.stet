@@ -22,6 +22,7 @@ pub data Row {
 
 pub table Problem   | message: Str {
   no_rows           | "the file has no changes"
+  line_break        | "a quote isn't closed on its line, and a cell can't have a line break"
   unknown_change    | "change must be open, close, rename, transfer, merge or split"
   missing_from      | "this change needs a code in from"
   missing_to        | "this change needs a code in to"
@@ -103,9 +104,17 @@ fn Cells.row(self, line: Int) -> Row fails Problem {
   }
 }
 
+// CSV allows a line break between quotes, but then two stray ones would hide the rows between them.
+fn check_one_line(cells: [Text], line: Int) {
+  if cells.any(cell => cell.has('\n')) { fail InvalidRow { line, problem: :line_break } }
+}
+
 pub fn parse(text: Str) -> List<Row> {
   var reader = csv.named_reader(text, ','), rows = List<Row>()
+  check_one_line(reader.names, reader.line)
   while reader.next() {
+    check_one_line(reader.row, reader.line)
+
     // A spreadsheet saves a blank row as a line of commas.
     if reader.row.all(cell => cell.is_blank()) { continue }
 

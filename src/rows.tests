@@ -1,4 +1,4 @@
-import ./fixtures { file_of }
+import ./fixtures { file_of, header }
 
 const sample_bytes: [u8] = embed "../sample/history.csv"
 
@@ -24,7 +24,12 @@ test "ditto marks don't turn two rows into one" {
     2005-01-01,facility,split,F1,B,",D1,2
     2005-01-01,facility,split,F1,C,",D1,7
     """)
-  expect parse(file) fails InvalidRow { line: 3, .. }
+  expect parse(file) fails InvalidRow { line: 3, problem: :line_break, .. }
+}
+
+test "a quoted cell can have commas and quotes" {
+  file = "{header}\n" + `2005-01-01,district,open,,D1,"Huye, ""Butare""",,,`
+  expect parse(file)[0].to?.name == `Huye, "Butare"`
 }
 
 test "wherever quotes are typed, a file is refused or each of its lines is a row" (
