@@ -45,3 +45,9 @@ test "wherever quotes are typed, a file is refused or each of its lines is a row
     expect rows.map(row => row.line) == List.filled_by(cells.size - 1, i => i + 2)
   }
 }
+
+test "a blank row is skipped, however many cells it has, and even above the header" {
+  row = "2005-01-01,district,open,,D1,Huye,,,"
+  file = each("{header}\n \n{row}", "{header}\n,,\n{row}", ",,,,,,,,\n{header}\n{row}")
+  expect parse(file).map(each => each.line) == [3]
+}
