@@ -51,3 +51,23 @@ test "a blank row is skipped, however many cells it has, and even above the head
   file = each("{header}\n \n{row}", "{header}\n,,\n{row}", ",,,,,,,,\n{header}\n{row}")
   expect parse(file).map(each => each.line) == [3]
 }
+
+test "blank rows, anywhere, only change the numbers of the lines" (blanks: List<Spot>) {
+  var cells = sample_cells()
+  for blank in blanks {
+    cells.insert(
+      blank.line % (cells.size + 1),
+      List.filled_by(blank.column % 12, i => " ".repeat(i % 3)),
+    )
+  }
+
+  var expected = parse(file_with(sample_cells())), count = 0
+  for at, line in cells {
+    if line.first() is some(date) and date.starts_with("20") {
+      expected[count].line = at + 1
+      count += 1
+    }
+  }
+
+  expect parse(file_with(cells)) == expected
+}
