@@ -104,20 +104,30 @@ fn Cells.row(self, line: Int) -> Row fails Problem {
   }
 }
 
-// CSV allows a line break between quotes, but then two stray ones would hide the rows between them.
-fn check_one_line(cells: [Text], line: Int) {
-  if cells.any(cell => cell.has('\n')) { fail InvalidRow { line, problem: :line_break } }
+// Returns the file with an empty line for each blank row, which a spreadsheet saves as commas. A
+// reader skips those before it looks for the header or counts cells. Every row keeps its line.
+fn tidied(text: Str) -> Text {
+  var reader = csv.reader_with_blank_lines(text.trim_prefix("\u{feff}"), ','), tidy = ""
+  while reader.next() {
+    // CSV allows a line break between quotes, but then two stray ones would hide the rows between.
+    if reader.row.any(cell => cell.has('\n')) {
+      fail InvalidRow { line: reader.line, problem: :line_break }
+    }
+
+    if reader.row.all(cell => cell.is_blank()) {
+      tidy.add("\n")
+    } else {
+      csv.add_exact_row(edit tidy, reader.row, ',')
+    }
+  }
+
+  tidy
 }
 
 pub fn parse(text: Str) -> List<Row> {
-  var reader = csv.named_reader(text, ','), rows = List<Row>()
-  check_one_line(reader.names, reader.line)
+  tidy = tidied(text)
+  var reader = csv.named_reader(tidy, ','), rows = List<Row>()
   while reader.next() {
-    check_one_line(reader.row, reader.line)
-
-    // A spreadsheet saves a blank row as a line of commas.
-    if reader.row.all(cell => cell.is_blank()) { continue }
-
     line = reader.line
     cells = reader.decode<Cells>(csv.RecordOptions { trim_cells: true })
     rows.push(cells.row(line) catch problem { fail InvalidRow { line, problem } })

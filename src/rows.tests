@@ -71,3 +71,13 @@ test "blank rows, anywhere, only change the numbers of the lines" (blanks: List<
 
   expect parse(file_with(cells)) == expected
 }
+
+test "a file reads the same with a byte-order mark, CR LF and every cell in quotes" {
+  lines = sample_cells().map(line => line.map(cell => "\"{cell}\"").join(","))
+  expect parse("\u{feff}{lines.join("\r\n")}\r\n") == parse(file_with(sample_cells()))
+}
+
+test "a row with too few or too many cells is refused, with its line" {
+  row = "2005-01-01,district,open,,D1,Huye{each(",,", ",,,,")}"
+  expect parse("{header}\n,,\n{row}") fails csv.ParseError { line: 3, kind: :wrong_cell_count }
+}
