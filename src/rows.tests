@@ -81,3 +81,8 @@ test "a row with too few or too many cells is refused, with its line" {
   row = "2005-01-01,district,open,,D1,Huye{each(",,", ",,,,")}"
   expect parse("{header}\n,,\n{row}") fails csv.ParseError { line: 3, kind: :wrong_cell_count }
 }
+
+test "a no-break space after a code doesn't make it another code" {
+  file = file_of("2005-01-01,facility,open,,F1\u{a0},Save,D1")
+  expect parse(file)[0].to?.code == "F1"
+}
