@@ -86,3 +86,20 @@ test "a no-break space after a code doesn't make it another code" {
   file = file_of("2005-01-01,facility,open,,F1\u{a0},Save,D1")
   expect parse(file)[0].to?.code == "F1"
 }
+
+// Every kind of space but a line break, and the marks that come unseen with pasted text.
+const unseen =
+  " \t\u{b}\u{c}\u{85}\u{a0}\u{ad}\u{1680}\u{2000}\u{2001}\u{2002}\u{2003}\u{2004}\u{2005}"
+    + "\u{2006}\u{2007}\u{2008}\u{2009}\u{200a}\u{200b}\u{200c}\u{200d}\u{200e}\u{200f}\u{2028}\u{2029}"
+    + "\u{202a}\u{202c}\u{202f}\u{205f}\u{2060}\u{3000}\u{feff}"
+
+test "nothing unseen around a cell changes what a file says" (spot: Spot) {
+  expected = parse(file_with(sample_cells()))
+  for mark in unseen.chars {
+    var cells = sample_cells()
+    edit cell = cell_at(edit cells, spot)
+    cell = "{mark}{cell} {mark}"
+    cells.push(["{mark}", ""])
+    expect parse(file_with(cells)) == expected
+  }
+}
