@@ -31,8 +31,10 @@
 - A share may be 0, but not all the shares of a split or a merger.
 - A `share` is refused unless its row is one of several with the same `from`, and a `back_share`
   unless it's one of several with the same `to`. So an opening or a closing has neither.
-- Codes are compared exactly, including their case and leading zeros. Spaces around a cell of the
-  history are dropped, and its blank rows are skipped.
+- Codes are compared exactly, including their case and leading zeros. Spaces of any kind and
+  invisible marks around a cell of the history are dropped, but those around a request's code aren't.
+- The history's blank rows are skipped, and columns with other names are ignored. Every other row
+  has as many cells as the header.
 - A code can change only once a day, and not on the day that it comes into use.
 - A `rename` row can't move a facility to another district. A `transfer` may also rename it.
 - A history with no rows is refused. So is one with a fault, and the message gives the line.

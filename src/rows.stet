@@ -1,6 +1,7 @@
 // Reads the rows of a history file, and checks each one by itself.
 import csv
 import time { Date }
+import unicode
 import ./history { Change, Level, Share }
 
 // What a row's `to` code stands for, from the row's date on.
@@ -104,8 +105,13 @@ fn Cells.row(self, line: Int) -> Row fails Problem {
   }
 }
 
-// Returns the file with an empty line for each blank row, which a spreadsheet saves as commas. A
-// reader skips those before it looks for the header or counts cells. Every row keeps its line.
+// Pasted text often has a no-break space or a zero-width mark at one end.
+fn trimmed(cell: Str) -> Text {
+  unicode.trim_where(cell, c => c.is_space() or unicode.is_default_ignorable(c))
+}
+
+// Returns the file with its cells trimmed, and with each row on the same line as before. A blank
+// row becomes an empty line, which a reader skips before it finds the header or counts cells.
 fn tidied(text: Str) -> Text {
   var reader = csv.reader_with_blank_lines(text.trim_prefix("\u{feff}"), ','), tidy = ""
   while reader.next() {
@@ -114,10 +120,11 @@ fn tidied(text: Str) -> Text {
       fail InvalidRow { line: reader.line, problem: :line_break }
     }
 
-    if reader.row.all(cell => cell.is_blank()) {
+    cells = reader.row.map(trimmed)
+    if cells.all(cell => cell.is_empty()) {
       tidy.add("\n")
     } else {
-      csv.add_exact_row(edit tidy, reader.row, ',')
+      csv.add_exact_row(edit tidy, cells, ',')
     }
   }
 
@@ -129,7 +136,7 @@ pub fn parse(text: Str) -> List<Row> {
   var reader = csv.named_reader(tidy, ','), rows = List<Row>()
   while reader.next() {
     line = reader.line
-    cells = reader.decode<Cells>(csv.RecordOptions { trim_cells: true })
+    cells = reader.decode<Cells>()
     rows.push(cells.row(line) catch problem { fail InvalidRow { line, problem } })
   }
 
