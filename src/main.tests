@@ -80,6 +80,16 @@ test "another machine is answered once it repeats its own token" {
   })
 }
 
+test "another machine is told that its JSON is broken, and isn't asked for a token forever" {
+  with_server(() => {
+    fields = `"code":"F1","date":"2005-01-01","target_date":"2009-01-01","count":NaN`
+    :token_needed(challenge) = json.decode<protocol.Reply>(send_from("desk", "\{{fields}}"))
+      else panic("a stranger is challenged")
+    expect send_from("desk", "\{{fields},\"token\":\"{challenge.token}\"}")
+      .starts_with(`{"status":"refused","error":"bad_request"`)
+  })
+}
+
 test "a token stops working within two hours" {
   with_server(() => {
     fields = `"code":"F1","date":"2005-01-01","target_date":"2009-01-01"`
