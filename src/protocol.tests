@@ -151,3 +151,28 @@ test "even the shortest request leaves room for a challenge" {
   reply = handle(history_of(rows), Tokens(), :v4(0xc000_0201), Clock.now(), request)
   expect reply is some(text) and text.starts_with(`{"status":"token_needed"`)
 }
+
+test "with its token, another machine gets what loopback gets, however broken the rest is" (
+  at: u8,
+  removed: u8,
+  junk: List<u8>,
+) {
+  history = history_of(rows)
+  tokens = Tokens()
+  now = Clock.now()
+  stranger = Addr.v4(0xc000_0201)
+  fields = `"id":1234567890123456,"code":"F1","date":"2001-01-01","target_date":"2016-01-01"`.bytes
+  start = at % fields.size
+  damaged = concat([fields[..start], junk, fields[min(start + removed % 9, fields.size)..]])
+  for quote in ["\"", "'", ""] {
+    token = "{quote}token{quote}: {quote}{tokens.issue(stranger, now)}{quote}"
+    for datagram in [concat(["\{", damaged, ",{token}}"]), concat(["\{{token},", damaged, "}"])] {
+      expect handle(history, tokens, stranger, now, datagram)
+        == handle(history, tokens, :v4(0x7f00_0001), now, datagram)
+
+      // The token is no use from any other address.
+      reply = handle(history, tokens, :v4(0xc000_0202), now, datagram)
+      expect reply is some(text) and text.starts_with(`{"status":"token_needed"`)
+    }
+  }
+}
