@@ -39,6 +39,8 @@
 - A `rename` row can't move a facility to another district. A `transfer` may also rename it.
 - A history with no rows is refused. So is one with a fault, and the message gives the line.
 - A request with an unknown field is refused, so that a misspelled `count` isn't ignored.
+- A token counts even in a request that isn't valid JSON, or that repeats a field. The refusal of
+  such a request has no `id`.
 - There's no reply to a datagram that's over 4,096 bytes, doesn't begin with `{`, or begins as a
   reply does. Nor is there to a sender without a token, if `token_needed` would be longer than its
   datagram, which no valid request is.

@@ -270,12 +270,22 @@ fn refusal(id: Int?, reason: Reason) -> Reply {
   :refused(Refusal { id, error: reason, message: reason.message })
 }
 
-// What can be read even from a request that's otherwise invalid.
-data Envelope { id: Int? = none, token: Text? = none }
+// What can be read even from a request that's otherwise invalid. `offered` may hold its token.
+data Envelope { id: Int?, offered: List<Text> }
+
+const punctuation = ascii_set_where(c => not c.is_letter() and not c.is_digit())
 
 fn envelope_of(datagram: [u8]) -> Envelope {
-  document = json.parse(datagram) catch _ { return Envelope {} }
-  Envelope { id: document.at("id").as_int(), token: document.at("token").as_text() }
+  document = json.parse(datagram) catch _ {
+    // Any word may be the token. Without it, the sender couldn't be told what's wrong.
+    text = datagram.utf8_lossy()
+    return Envelope { id: none, offered: text.split_in(punctuation).map(word => "{word}") }
+  }
+
+  Envelope {
+    id: document.at("id").as_int(),
+    offered: if document.at("token").as_text() is some(token) { [token] } else { [] },
+  }
 }
 
 fn reply_to(history: History, request: Request) -> Reply {
@@ -313,12 +323,12 @@ pub fn handle(
   datagram: [u8],
 ) -> Text? {
   claim if result is some(reply) {
-    reply.size <= datagram.size or tokens.admits(sender, envelope_of(datagram).token, now)
+    reply.size <= datagram.size or tokens.admits(sender, envelope_of(datagram).offered, now)
   }
 
   if not is_request(datagram) { return none }
-  Envelope { id, token } = envelope_of(datagram)
-  if tokens.admits(sender, token, now) { return respond(history, datagram) }
+  Envelope { id, offered } = envelope_of(datagram)
+  if tokens.admits(sender, offered, now) { return respond(history, datagram) }
 
   // Every valid request is longer than its challenge.
   challenge = json.encode(Reply.token_needed(Challenge { id, token: tokens.issue(sender, now) }))

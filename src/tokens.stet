@@ -27,10 +27,10 @@ fn number_of(token: Str) -> u64? {
 }
 
 // Loopback needs no token, since the system drops outside datagrams that claim to come from it.
-pub fn Tokens.admits(self, sender: Addr, token: Str?, now: Moment) -> Bool {
+pub fn Tokens.admits(self, sender: Addr, offered: [Text], now: Moment) -> Bool {
   if sender.unmapped().scope() is :loopback { return true }
 
   // Comparing numbers takes the same time however much of a guess is right.
-  given = number_of(token else return false) else return false
-  given == @code(sender, now) or given == @code(sender, now - period)
+  accepted = [@code(sender, now), @code(sender, now - period)]
+  offered.any(token => number_of(token) is some(given) and accepted.has(given))
 }

@@ -4,11 +4,20 @@ test "a token admits only the address that it was sent to, and only on this run"
   tokens = Tokens()
   now = Clock.now()
   token = tokens.issue(address("192.0.2.1"), now)
-  expect tokens.admits(address("192.0.2.1"), token, now)
-  expect not tokens.admits(address("192.0.2.2"), token, now)
-  expect not tokens.admits(address("192.0.2.1"), none, now)
-  expect not tokens.admits(address("192.0.2.1"), each("", "0", "not hex", "{token}00"), now)
-  expect not Tokens().admits(address("192.0.2.1"), token, now)
+  expect tokens.admits(address("192.0.2.1"), [token], now)
+  expect not tokens.admits(address("192.0.2.2"), [token], now)
+  expect not tokens.admits(address("192.0.2.1"), [], now)
+  expect not tokens.admits(address("192.0.2.1"), [each("", "0", "not hex", "{token}00")], now)
+  expect not Tokens().admits(address("192.0.2.1"), [token], now)
+}
+
+test "a token is found among other words, even those that look like one" {
+  tokens = Tokens()
+  sender = address("192.0.2.1")
+  now = Clock.now()
+  decoy = "1234567890123456"
+  expect tokens.admits(sender, [decoy, "token", tokens.issue(sender, now), decoy], now)
+  expect not tokens.admits(sender, [decoy, "token", decoy], now)
 }
 
 test "a token lasts at least an hour, and under two" (seconds: u32) {
@@ -16,12 +25,12 @@ test "a token lasts at least an hour, and under two" (seconds: u32) {
   sender = address("2001:db8::1")
   issued = Moment.from_seconds(seconds)
   token = tokens.issue(sender, issued)
-  expect tokens.admits(sender, token, issued + 1h)
-  expect not tokens.admits(sender, token, issued + 2h)
+  expect tokens.admits(sender, [token], issued + 1h)
+  expect not tokens.admits(sender, [token], issued + 2h)
 }
 
 test "loopback needs no token" {
-  expect Tokens().admits(address(each("127.0.0.1", "::1", "::ffff:127.0.0.1")), none, Clock.now())
+  expect Tokens().admits(address(each("127.0.0.1", "::1", "::ffff:127.0.0.1")), [], Clock.now())
 }
 
 test "every other address needs one, even on the same network" {
@@ -41,7 +50,7 @@ test "every other address needs one, even on the same network" {
       "::ffff:10.0.0.1",
     )
   )
-  expect not Tokens().admits(sender, none, Clock.now())
+  expect not Tokens().admits(sender, [], Clock.now())
 }
 
 test "a token with any one digit wrong is refused" (seconds: u32) {
@@ -51,6 +60,6 @@ test "a token with any one digit wrong is refused" (seconds: u32) {
   token = tokens.issue(sender, now)
   for at in 0..token.size {
     wrong = if token[at] == '0' { "1" } else { "0" }
-    expect not tokens.admits(sender, "{token[..at]}{wrong}{token[at + 1..]}", now)
+    expect not tokens.admits(sender, ["{token[..at]}{wrong}{token[at + 1..]}"], now)
   }
 }
