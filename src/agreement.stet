@@ -162,6 +162,14 @@ pub spec fn are_applied(holders: [Holder], rows: [Row]) -> Bool {
   }
 }
 
+// The claims about answers say `is_in_use`, as the code does, so this ties it to the rows' dates. A
+// report from the day of a change belongs to the new holder, and one from before it to the old.
+pub proof fn change_holds_from_its_date(holder: Holder, first: Row, last: Row, date: Date) {
+  require begins(first, holder)
+  claim if ends(last, holder) { holder.is_in_use(date) == (first.date <= date < last.date) }
+  claim if holder.end is none { holder.is_in_use(date) == (first.date <= date) }
+}
+
 spec fn is_cut_by(row: Row, earlier: Holder, later: Holder) -> Bool {
   (row.change is :close and ends(row, earlier)) or (row.change is :open and begins(row, later))
 }
