@@ -87,7 +87,7 @@ pub spec fn is_consistent(holders: [Holder]) -> Bool {
 pub type History { pub readonly holders: List<Holder>, by_code: Map<Text, List<HolderId>> }
   claim is_consistent(@holders)
   claim every code, ids in @by_code {
-    every id in ids { id < @holders.size and @holders[id].code == code }
+    ids.size > 0 and every id in ids { id < @holders.size and @holders[id].code == code }
   }
   claim every _, ids in @by_code {
     every j, id in ids {
@@ -114,7 +114,11 @@ pub fn History.new(take holders: List<Holder>) -> History {
   History { holders, by_code }
 }
 
-pub fn History.has_code(self, code: Str) -> Bool { @by_code.has(code) }
+pub fn History.has_code(self, code: Str) -> Bool {
+  claim result == any holder in @holders { holder.code == code }
+
+  @by_code.has(code)
+}
 
 // A facility and a district may have the same code, so there can be two.
 pub fn History.holders_on(self, code: Str, date: Date) -> List<HolderId> {

@@ -88,6 +88,20 @@ spec fn is_asked_for(holder: Holder, request: Request) -> Bool {
     and (request.level is none or request.level == holder.level)
 }
 
+// Whether `reason` says truly why no one holder fits the request.
+spec fn has_no_source(history: History, request: Request, reason: Reason) -> Bool {
+  is_known = any holder in history.holders { holder.code == request.code }
+  match reason {
+    :unknown_code => not is_known
+    :not_in_use => is_known
+      and every holder in history.holders { not is_asked_for(holder, request) }
+    :ambiguous_code => every level: Level {
+      any holder in history.holders { is_asked_for(holder, request) and holder.level == level }
+    }
+    :bad_request | :too_large => false
+  }
+}
+
 fn find_source(history: History, request: Request) -> HolderId fails Reason {
   claim if succeeds {
     history.holders[result].code == request.code and history.holders[result].is_in_use(request.date)
@@ -98,14 +112,7 @@ fn find_source(history: History, request: Request) -> HolderId fails Reason {
     every id, holder in history.holders { is_asked_for(holder, request) == (id == result) }
   }
 
-  claim if fails :ambiguous_code {
-    (any holder in history.holders { is_asked_for(holder, request) and holder.level is :district })
-      and any holder in history.holders {
-        is_asked_for(holder, request) and holder.level is :facility
-      }
-  } else if fails {
-    every holder in history.holders { not is_asked_for(holder, request) }
-  }
+  claim if fails reason { has_no_source(history, request, reason) }
 
   if not history.has_code(request.code) { fail :unknown_code }
   found = history.holders_on(request.code, request.date)
@@ -215,10 +222,27 @@ spec fn was_in_use(history: History, level: Level, code: Str, date: Date) -> Boo
   }
 }
 
+// A request is only refused for its code, or for a translation that takes too many steps.
+spec fn is_refusable(history: History, request: Request, reason: Reason) -> Bool {
+  if find_source(history, request) returns asked {
+    reason is :too_large
+      and translate.translate(
+        history,
+        asked,
+        request.target_date,
+        request.count else 0,
+      ) fails TooManySteps(_)
+  } else {
+    has_no_source(history, request, reason)
+  }
+}
+
 fn answer(history: History, request: Request) -> Answer fails Reason {
   claim if succeeds and request.count is some(count) {
     shown(result.matches) + shown(result.unmatched) + shown(result.unresolved) == count
   }
+
+  claim if fails reason { is_refusable(history, request, reason) }
 
   // It shows all that was found from the holder that was asked for, and nothing else.
   claim if succeeds {
@@ -293,7 +317,7 @@ fn reply_to(history: History, request: Request) -> Reply {
     result
       == if whole.unresolved.is_empty() { Reply.resolved(whole) } else { Reply.unresolved(whole) }
   } else {
-    result is :refused(_)
+    result is :refused(refused) and is_refusable(history, request, refused.error)
   }
 
   found = answer(history, request) catch reason { return refusal(request.id, reason) }
