@@ -1,6 +1,15 @@
 # Notes
 
 ## Open questions about the spec
+- **Must `at_least` be a strict minimum?** It's what a code gets from the part of the count that
+  isn't held up, rounded as usual, so it can be a little too high. Shares of 6, 6 and 2 divide 10 as
+  4, 4 and 2, but 11 as 5, 5 and 1. Rounding down would make it strict, but then the remainder would
+  need a new kind of entry in the answer, for the amounts to add up.
+- **Should a split district's facilities go with the part that keeps its code?** They do, unless a
+  row moves them, whatever the shares. If districts are renumbered and redrawn on one day, that can
+  be wrong: when 99% of D1 becomes D2, and 1% joins a neighbor that's now called D1, all its
+  facilities are put in the neighbor. The alternative is to require a row for each facility whenever
+  that part also takes in another district.
 - **What happens to a count that's taken back across a merger?** The spec only speaks of shares for
   splits. Going back, a merger is a split, so it needs shares of its own (`back_share`), and is
   unresolved without them.
@@ -9,7 +18,11 @@
 - **Does a facility's transfer move part of its old district's count?** No, since no share is
   recorded for it. To move some, record a split of the district, with shares.
 - **Is a count rounded once, or at each split?** At each split, so that every change in an answer
-  shows a whole number. After several splits, a part can be more than 1 from its exact share.
+  shows a whole number. After several splits, a part can be more than 1 from its exact share. Five
+  splits that each take 4% from a count of 12 leave all 12, where the exact share is 9.8.
+- **Is it enough that a forged address gets no more bytes than were sent?** That's how rule 7 is
+  kept, so a forger gains no volume, but can still bounce `token_needed` replies off the server.
+  Stopping that would take a limit on their rate, or a list of the addresses that may ask.
 
 ## Rules that must always hold
 1. Nothing I delivered is lost or invented. The parts of my count are whole numbers, none is
@@ -36,8 +49,11 @@
 - The history's blank rows are skipped, and columns with other names are ignored. Every other row
   has as many cells as the header.
 - A code can change only once a day, and not on the day that it comes into use.
-- A `rename` row can't move a facility to another district. A `transfer` may also rename it.
-- A history with no rows is refused. So is one with a fault, and the message gives the line.
+- A `rename` row can't move a facility to another district, unless that's one of its own district's
+  successors that day. A `transfer` may also rename it, and is accepted even if its district is the
+  same.
+- A history with no rows is refused. So is one with a fault, and the message gives the line, unless
+  the file isn't UTF-8. A missing column is reported at the first row below the header.
 - A request with an unknown field is refused, so that a misspelled `count` isn't ignored.
 - A token counts even in a request that isn't valid JSON, or that repeats a field. The refusal of
   such a request has no `id`.
@@ -47,4 +63,5 @@
 - An answer that doesn't fit in one datagram is refused as `too_large`, and never cut short. That
   takes some 200 to 300 changes.
 - A token only shows that an address isn't forged. Anyone who can reach the port may ask, and
-  nothing is encrypted.
+  nothing is encrypted. Behind a UDP relay on the same machine, every sender looks like loopback and
+  needs no token, so the relay has to keep rule 7.

@@ -54,7 +54,9 @@ crossed, and three lists, whose amounts together add up to the count:
 - `unmatched` has those with no counterpart then. The `reason` is `closed` or `not_yet_open`.
 - `unresolved` has the splits with no shares, each with the amount that's held up there.
 
-The codes beyond an unresolved split are still listed, but with `at_least` in place of `count`.
+The codes beyond an unresolved split are still listed, but with `at_least` in place of `count`. That's
+their part of what isn't held up. If it was rounded up at a later split, it can be a little more than
+they'd get once the missing shares are recorded.
 
 ## The history file
 
@@ -89,6 +91,7 @@ Proved of any history that's accepted:
 - It has all that its rows say, with their codes, dates, names, districts and shares. The only other
   change is a facility that follows its district as described above, and no row of that date has
   that facility's code.
+- A change holds from its row's date on, and not before.
 - A reused code's holders are kept apart. Nothing leads from one that was closed to a later one, or
   from one that was opened to an earlier one, in either direction.
 - It doesn't contradict itself in any of these ways. A code has two holders at one level, changes
@@ -98,7 +101,7 @@ Proved of any history that's accepted:
 Proved of any answer:
 
 - It starts from the only facility or district that held the code on the request's date, at the
-  level that was asked for. If there's just one, it's found.
+  level that was asked for.
 - It follows every recorded change from there toward the target date, once, and no others. It lists
   each place where the count comes to rest, once.
 - Its amounts are whole numbers, none is negative, and they add up to the count.
@@ -110,18 +113,24 @@ Proved of any answer:
 - Every match was in use on the target date, and so was its district.
 - Each code, name and amount is shown as it was found, and so is each change's kind, date and share.
 
+Proved of any request that's been read: `unknown_code`, `not_in_use` and `ambiguous_code` are given
+just when they're true. Otherwise it's answered, unless it's refused as `too_large`.
+
 Proved of the socket: handling a datagram sends at most one reply, to its sender, and nothing else
 sends any. A sender that the token check doesn't admit gets no more bytes than it sent.
 
 Only tested:
 
-- Reading the CSV, and refusing a row that has the wrong cells for its change.
+- Reading the CSV, with no line lost and no space left around a cell, and refusing a row that has the
+  wrong cells for its change.
 - That a valid history is accepted, that a `rename` which moves a facility is refused, and the line
   and the message of a refusal.
 - Which part gets the odd 1 in rounding, the order of an answer's lists, its `id` and `level`, and
   the `reason` and `date` of a part with no match.
-- Reading and writing JSON, and the `bad_request` and `too_large` refusals.
-- The token check, and that the server passes the file, the request and the time to the proved code.
+- Reading and writing JSON, and when a request is refused as `bad_request` or `too_large`.
+- The token check, and that a sender who passes it is answered.
+- That the server handles each datagram once, and passes the file, the request, its sender and the
+  time to the proved code.
 
 Whole replies are compared with a plain model, on generated histories that have every kind of change
 at both levels. The same histories are tried with a slip in a row, and have to be refused just when
