@@ -134,3 +134,23 @@ test "the server doesn't start on a history that's missing or contradicts itself
     expect outcome.stderr.contains("line 4: the code in to is still in use")
   })
 }
+
+test "the server doesn't start if it can't tell which part of a district a facility is in" {
+  reform = """
+    date,level,change,from,to,name,district,share,back_share
+    2001-01-01,district,open,,D1,Huye,,,
+    2001-01-01,district,open,,D3,Gisagara,,,
+    2001-01-01,facility,open,,F1,Rango,D1,,
+    2001-01-01,facility,open,,F2,Save,D3,,
+    2006-01-01,district,split,D1,D2,Huye,,99,
+    2006-01-01,district,split,D1,D1,Gisagara,,1,
+    2006-01-01,district,merge,D3,D1,Gisagara,,,
+    """
+  scenarios.run(main, autostart: false, files: [("reform.csv", reform)], () => {
+    outcome = run_command("--listen 127.0.0.1:8090 --history reform.csv")
+    expect outcome.exit_code == 2 and outcome.stdout == ""
+    expect outcome.stderr.contains(
+      "line 7: each facility of this district needs a row of this date, but F1 has none"
+    )
+  })
+}

@@ -1,0 +1,117 @@
+// Where facilities go when their districts are renumbered and redrawn.
+import json
+import ./fixtures { history_of }
+import ./protocol { Answer, Reply }
+import ./rows { InvalidRow }
+
+// A reform's rows come after these, so they begin on line 6.
+const base = """
+  2001-01-01,district,open,,D1,Huye
+  2001-01-01,district,open,,D3,Gisagara
+  2001-01-01,facility,open,,F1,Rango,D1
+  2001-01-01,facility,open,,F2,Save,D3
+  """
+
+fn answer_after(reform: Str, code: Str) -> Answer {
+  request = json.object()
+    .put("code", code)
+    .put("date", "2002-01-01")
+    .put("target_date", "2007-01-01")
+    .put("count", 100)
+    .finish()
+  reply = protocol.respond(history_of("{base}\n{reform}"), request)
+  :resolved(answer) = json.decode<Reply>(reply) else panic("the request is resolved")
+  answer
+}
+
+// Sums up where a count of 100 goes, as in "100 at F1 in D1, Huye".
+fn matches_after(reform: Str, code: Str) -> List<Text> {
+  answer_after(reform, code).matches.map(found => {
+    place = found.place.value
+    count = found.amount.value.count else panic("a resolved answer has counts")
+    district = place.district else return "{count} at {place.code}"
+    "{count} at {place.code} in {district}, {place.district_name else ""}"
+  })
+}
+
+// Returns the line and the facility of the refusal, if the reform leaves one without a district.
+fn stranded_by(reform: Str) -> (Int, Text)? {
+  _ = history_of("{base}\n{reform}") catch InvalidRow(e) {
+    expect e.problem is :stranded_facility
+    return (e.line, e.facility else panic("the refusal names a facility"))
+  }
+
+  none
+}
+
+// Nearly all of Huye goes on as D2, and its old code is given to Gisagara.
+const renumbering = """
+  2006-01-01,district,split,D1,D2,Huye,,99
+  2006-01-01,district,split,D1,D1,Gisagara,,1
+  2006-01-01,district,merge,D3,D1,Gisagara
+  """
+
+test "a facility isn't handed to the neighbor that got its district's code" {
+  expect stranded_by(renumbering) == (7, "F1")
+}
+
+test "a row says which part of a renumbered district a facility is in" {
+  to_huye = "{renumbering}\n2006-01-01,facility,transfer,F1,F1,Rango,D2"
+  expect matches_after(to_huye, "F1") == ["100 at F1 in D2, Huye"]
+  expect matches_after(to_huye, "F2") == ["100 at F2 in D1, Gisagara"]
+  expect answer_after(to_huye, "F2").changes.map(each => each.change) == [:district_change]
+  expect matches_after(to_huye, "D1") == ["1 at D1", "99 at D2"]
+
+  to_gisagara = "{renumbering}\n2006-01-01,facility,transfer,F1,F1,Rango,D1"
+  expect matches_after(to_gisagara, "F1") == ["100 at F1 in D1, Gisagara"]
+}
+
+test "a part that keeps only the code gets no facility without a row, whatever the shares" {
+  (first, second) = each(("60", "40"), ("", ""), ("1", "0"))
+  expect stranded_by("""
+    2006-01-01,district,split,D1,D1,{each("Huye Town", "huye")},,{first}
+    2006-01-01,district,split,D1,D2,Maraba,,{second}
+    """)
+    == (6, "F1")
+}
+
+test "a part that keeps the code and the name keeps the facilities, however small its share" {
+  reform = """
+    2006-01-01,district,split,D1,D0,{each("Maraba", "Huye")},,99
+    2006-01-01,district,split,D1,D1,Huye,,{each(0, 1)}
+    """
+  expect matches_after(reform, "F1") == ["100 at F1 in D1, Huye"]
+}
+
+test "facilities stay in their districts when a border is moved" {
+  reform = """
+    2006-01-01,district,split,D1,D1,Huye,,90
+    2006-01-01,district,split,D1,D3,Gisagara,,10
+    2006-01-01,district,split,D3,D1,Huye,,5
+    2006-01-01,district,split,D3,D3,Gisagara,,95
+    """
+  expect matches_after(reform, "F1") == ["100 at F1 in D1, Huye"]
+  expect matches_after(reform, "F2") == ["100 at F2 in D3, Gisagara"]
+}
+
+fn renamed_and_then_split(name: Str) -> Text {
+  """
+    2004-01-01,district,rename,D1,D1,Butare
+    2006-01-01,district,split,D1,D1,{name},,60
+    2006-01-01,district,split,D1,D2,Maraba,,40
+    """
+}
+
+test "the name to keep is the one from the day before the split" {
+  expect matches_after(renamed_and_then_split("Butare"), "F1") == ["100 at F1 in D1, Butare"]
+  expect stranded_by(renamed_and_then_split("Huye")) == (7, "F1")
+}
+
+test "a facility follows its district's only successor, whatever its code and name" {
+  reform = """
+    2006-01-01,district,rename,D1,D3,Butare
+    2006-01-01,district,rename,D3,D1,Gisagara
+    """
+  expect matches_after(reform, "F1") == ["100 at F1 in D3, Butare"]
+  expect matches_after(reform, "F2") == ["100 at F2 in D1, Gisagara"]
+}
