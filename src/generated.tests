@@ -3,7 +3,7 @@ import json
 import time { Date }
 import ./fixtures { history_of }
 import ./history { History, Level }
-import ./model { Year, date_of, rows_of }
+import ./model { Line, Year, codes_of, date_of, rows_of }
 import ./plans { Pick, Plan, codes, slips_in, years_of }
 import ./protocol { Refusal, Reply, Request }
 import ./rows { InvalidRow }
@@ -58,7 +58,41 @@ test "every code, between every two years, gets the model's whole reply" (
   }
 }
 
-// The slip is in the last year, so that no later row can be what gets the history refused.
+// Tries `lines` as the last year, so that no later row can be what gets the history refused.
+fn expect_refused_or_modeled(first: Year, second: Year, lines: [Line]) {
+  is_valid = model.is_valid(second.world, lines)
+  history = history_of(rows_of([first.lines, second.lines, lines])) catch InvalidRow(e) {
+    expect not is_valid
+
+    // These rows come first in the file, just below its header.
+    expect 2 <= e.line < 2 + lines.size
+    return
+  }
+
+  expect is_valid
+  years = [first, second, model.after(second.world, lines)]
+  for code in codes {
+    for level in Level.all {
+      forward = Request {
+        id: none,
+        code,
+        level,
+        date: date_of(1),
+        target_date: date_of(2),
+        count: 10,
+        token: none,
+      }
+
+      expect_modeled(history, years, forward)
+      expect_modeled(history, years, Request {
+        ..forward,
+        date: date_of(2),
+        target_date: date_of(1),
+      })
+    }
+  }
+}
+
 test "a history with a slip is refused if the model refuses it, and otherwise served as it says" (
   plans: [Plan; 2],
   places: [(u8, Pick); 3],
@@ -67,37 +101,20 @@ test "a history with a slip is refused if the model refuses it, and otherwise se
   if last.lines.is_empty() { return }
   for (at, pick) in places {
     for lines in slips_in(last.lines, at % last.lines.size, pick) {
-      is_valid = model.is_valid(second.world, lines)
-      history = history_of(rows_of([first.lines, second.lines, lines])) catch InvalidRow(e) {
-        expect not is_valid
-
-        // These rows come first in the file, just below its header.
-        expect 2 <= e.line < 2 + lines.size
-        continue
-      }
-
-      expect is_valid
-      years = [first, second, model.after(second.world, lines)]
-      for code in codes {
-        for level in Level.all {
-          forward = Request {
-            id: none,
-            code,
-            level,
-            date: date_of(1),
-            target_date: date_of(2),
-            count: 10,
-            token: none,
-          }
-
-          expect_modeled(history, years, forward)
-          expect_modeled(history, years, Request {
-            ..forward,
-            date: date_of(2),
-            target_date: date_of(1),
-          })
-        }
-      }
+      expect_refused_or_modeled(first, second, lines)
     }
+  }
+}
+
+test "a facility with no row in a reform goes where the model says, or the history is refused" (
+  plans: [Plan; 2],
+) {
+  [first, second, last] = years_of(plans)[..] else panic("each plan makes a year")
+  reform = last.lines.filter(line => line.level is :district)
+  for code in codes_of(second.world, :facility) {
+    // The others are closed, so that only this one can get the history refused.
+    others = codes_of(second.world, :facility).filter(other => other != code)
+    closings = others.map(other => Line { level: :facility, change: :close, from: other })
+    expect_refused_or_modeled(first, second, reform + closings)
   }
 }

@@ -57,10 +57,14 @@ pub fn successors(district: Str, lines: [Line]) -> List<Text> {
 }
 
 // Where a facility of `district` is after `lines`, if it has none of its own.
-pub fn heir(district: Str, lines: [Line]) -> Text? {
+pub fn heir(district: Str, before: World, lines: [Line]) -> Text? {
   match successors(district, lines) {
     [only] => only
-    several => if several.has(district) { district } else { none }
+    several => {
+      was = unit_of(before, :district, district)
+      now = unit_of(applied(before, lines), :district, district)
+      if several.has(district) and now?.name == was?.name { district } else { none }
+    }
   }
 }
 
@@ -89,7 +93,7 @@ pub fn after(before: World, lines: [Line]) -> Year {
         from: code,
         to: code,
         name: unit.name,
-        district: heir(district, lines),
+        district: heir(district, before, lines),
       })
     }
   }

@@ -1,6 +1,6 @@
 // Turns generated plans into the rows of a valid history, with every kind of change at both levels.
 import ./history { Change, Level }
-import ./model { Line, World, Year, after, codes_of, successors }
+import ./model { Line, World, Year, after, codes_of, successors, unit_of }
 
 // With so few codes, they're reused all the time, and facilities and districts share them. They
 // differ by case and by a leading zero, and don't sort as numbers.
@@ -18,8 +18,15 @@ data Changes {
   lacks_shares: Pick,  // the code whose split or merger has no shares
 }
 
-// `homes` picks the district for each facility code that gets a row.
-pub type Plan { districts: Changes, facilities: Changes, homes: [Pick; 5] }
+// A district's name is new, or is one from the year before: its own code's, which may be put in
+// capitals, or any code's.
+type Naming = new | kept | capitalized | taken_from(Pick)
+
+// `namings` picks the name for each district code that gets a row, and `homes` picks the district
+// for each facility code that does.
+pub type Plan { districts: Changes, facilities: Changes, namings: [Naming; 5], homes: [Pick; 5] }
+
+fn pick_of(code: Str) -> Int { codes.find(code) else panic("it's a code") }
 
 fn valid_moves(changes: Changes, in_use: [Text]) -> List<Move> {
   var moves = List<Move>()
@@ -82,25 +89,40 @@ fn lines_of(changes: Changes, level: Level, before: World) -> List<Line> {
   lines
 }
 
+fn earlier_name(naming: Naming, code: Str, before: World) -> Text? {
+  match naming {
+    :new => none
+    :kept => unit_of(before, :district, code)?.name
+    :capitalized => unit_of(before, :district, code).map(unit => unit.name.upper_ascii())
+    :taken_from(pick) => unit_of(before, :district, codes[pick])?.name
+  }
+}
+
 fn realize(plan: Plan, before: World, number: Int) -> List<Line> {
   var lines = lines_of(plan.districts, :district, before)
+  for edit line in lines {
+    code = line.to else continue
+    line.name =
+      earlier_name(plan.namings[pick_of(code)], code, before) else "district {code} of {number}"
+  }
+
   districts = codes_of(model.applied(before, lines), :district)
   lines.append(lines_of(plan.facilities, :facility, before))
   for (level, code), unit in before {
     has_line = lines.any(line => line.level == level and line.from == code)
-    if unit.district is some(district) and not has_line and model.heir(district, lines) is none {
+    if unit.district is some(district)
+        and not has_line
+        and model.heir(district, before, lines) is none {
       lines.push(Line { level, change: :transfer, from: code, to: code })
     }
   }
 
   lines.map(bare => {
+    if bare.level is :district { return bare }
     code = bare.to else return bare
-    var line = Line { ..bare, name: "{bare.level} {code} of {number}" }
-    if line.level is :district { return line }
-
-    home = districts[plan.homes[codes.find(code) else panic("it's a code")] % districts.size]
-    line.district = home
-    if model.unit_of(before, :facility, line.from)?.district is some(district) {
+    home = districts[plan.homes[pick_of(code)] % districts.size]
+    var line = Line { ..bare, name: "facility {code} of {number}", district: home }
+    if unit_of(before, :facility, line.from)?.district is some(district) {
       if line.change is :rename and not successors(district, lines).has(home) {
         line.change = :transfer
       }
