@@ -1,7 +1,7 @@
 // What it means for a history to agree with the rows of its file. Only claims use this module.
 // It builds up to `are_recorded` and `are_applied`, which `load.from_csv` claims.
 import time { Date }
-import ./history { Boundary, Holder, Level, Link }
+import ./history { Boundary, Holder, Level, Link, is_consistent, is_housed, is_in_sequence }
 import ./rows { Row }
 
 // Rows with the same date, level and `from` are a single change, or a split into different codes.
@@ -96,10 +96,12 @@ pub spec fn batch_of(file: [Row], date: Date, level: Level) -> [Row] {
 }
 
 // Whether district `from` is followed by `to` on `date`, as its only successor or as the part that
-// keeps its code.
-pub spec fn is_heir(file: [Row], date: Date, from: Str, to: Str) -> Bool {
-  exits = leaving(batch_of(file, date, :district), from)
-  any row in exits { row.to?.code == to and (exits.size == 1 or to == from) }
+// keeps its code and its name.
+pub spec fn is_heir(file: [Row], date: Date, from: Holder, to: Str) -> Bool {
+  exits = leaving(batch_of(file, date, :district), from.code)
+  any row in exits {
+    row.to?.code == to and (exits.size == 1 or (to == from.code and row.to?.name == from.name))
+  }
 }
 
 pub spec fn has_no_row(file: [Row], date: Date, facility: Str) -> Bool {
@@ -121,7 +123,7 @@ pub spec fn follows(holders: [Holder], file: [Row], earlier: Holder, later: Hold
     and later.district is some(now)
     and was < holders.size
     and now < holders.size
-    and is_heir(file, date, holders[was].code, holders[now].code)
+    and is_heir(file, date, holders[was], holders[now].code)
 }
 
 pub spec fn is_implied(boundary: Boundary) -> Bool {
@@ -221,6 +223,60 @@ pub proof fn reuse_is_not_linked(
       prove any each in entries { ends(each, other) }
       prove every each in entries {
         if ends(each, other) { leaving(batch, other.code).has(each) }
+      }
+    }
+  }
+}
+
+// The harm that a reform could do. A facility that's still in a district when it ends has a row of
+// that date, or else goes on in a district that the old one leads to, and not in one that just has
+// its code. After a split, its district has the same code and name as before.
+pub proof fn facility_is_not_moved_by_a_guess(
+  holders: [Holder],
+  file: [Row],
+  facility: Holder,
+  district: Holder,
+  reform: Boundary,
+) {
+  require is_consistent(holders) and are_recorded(holders, file) and holders.has(facility)
+  require facility.district is some(id) and holders.get(id) == district and district.end == reform
+  require not (facility.end is some(end) and end.date < reform.date)
+  claim (any row in file { row.date == reform.date and ends(row, facility) })
+    or (facility.end is some(end)
+      and end.links.size == 1
+      and holders[end.links[0].other].district is some(now)
+      and any link in reform.links {
+        link.other == now
+          and if link.change is :split {
+            holders[now].code == district.code and holders[now].name == district.name
+          }
+      })
+
+  date = reform.date
+  prove is_housed(holders, facility) and facility.end?.date == date and district.level is :district
+  prove is_end_recorded(holders, facility, file) and is_end_recorded(holders, district, file)
+
+  exits = leaving(batch_of(file, date, :district), district.code)
+  prove is_ended_by(holders, district, exits)
+
+  own_rows = leaving(batch_of(file, date, facility.level), facility.code)
+  if is_ended_by(holders, facility, own_rows) {
+    prove file.has(own_rows[0]) and ends(own_rows[0], facility)
+  } else if facility.end is some(end) {
+    later = holders[end.links[0].other]
+    prove is_implied(end) and follows(holders, file, facility, later)
+    if later.district is some(now) {
+      heir = holders[now]
+      prove is_in_sequence(holders, later) and is_housed(holders, later)
+      prove heir.level is :district and heir.is_in_use(date)
+      prove is_heir(file, date, district, heir.code)
+
+      // A code has one holder at a time, so the heir is the district that its row began.
+      prove every i, link in reform.links {
+        if exits[i].to?.code == heir.code { link.other == now and exits[i].to?.name == heir.name }
+      } by {
+        prove begins(exits[i], holders[link.other]) and exits[i].date == date
+        prove is_in_sequence(holders, holders[link.other])
       }
     }
   }

@@ -232,7 +232,7 @@ spec fn is_move(holders: [Holder], file: [Row], row: Row) -> Bool {
         holder.name == target.name
           and holder.district is some(id)
           and id < holders.size
-          and is_heir(file, row.date, holders[id].code, heir)
+          and is_heir(file, row.date, holders[id], heir)
       }
     }
 }
@@ -337,7 +337,7 @@ spec fn moves_one_of(holders: [Holder], district: HolderId, row: Row) -> Bool {
     and any link in end.links {
       holders.get(link.other) is some(heir)
         and target.district == heir.code
-        and (end.links.size == 1 or heir.code == was.code)
+        and (end.links.size == 1 or (heir.code == was.code and heir.name == was.name))
     }
 }
 
