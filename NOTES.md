@@ -5,11 +5,6 @@
   isn't held up, rounded as usual, so it can be a little too high. Shares of 6, 6 and 2 divide 10 as
   4, 4 and 2, but 11 as 5, 5 and 1. Rounding down would make it strict, but then the remainder would
   need a new kind of entry in the answer, for the amounts to add up.
-- **Should a split district's facilities go with the part that keeps its code?** They do, unless a
-  row moves them, whatever the shares. If districts are renumbered and redrawn on one day, that can
-  be wrong: when 99% of D1 becomes D2, and 1% joins a neighbor that's now called D1, all its
-  facilities are put in the neighbor. The alternative is to require a row for each facility whenever
-  that part also takes in another district.
 - **What happens to a count that's taken back across a merger?** The spec only speaks of shares for
   splits. Going back, a merger is a split, so it needs shares of its own (`back_share`), and is
   unresolved without them.
@@ -35,6 +30,10 @@
 5. Every code that I'm given as a match was in use on my target date.
 6. A history that contradicts itself is refused, and not served.
 7. Nobody can use the server to flood someone else by forging their address.
+8. A facility is never put in another district just because that district now has its old district's
+   code.
+9. Where the history doesn't say which part of a split district a facility went to, and no part keeps
+   the code and the name, the history is refused.
 
 ## Other rules
 - A split rounds by largest remainder. A tie goes to the code that sorts first, as text.

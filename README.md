@@ -77,9 +77,14 @@ See sample/history.csv. Each row is one line, so a cell can't have a line break,
 - A split has a row for each part, and a merger for each member, including one that keeps its code.
   To redraw borders, give a `split` row the same `to` as other rows.
 - A split or a merger has all of its shares, or none.
-- When a district changes, its facilities follow it to its only successor, or to the part that keeps
-  its code. Answers show that as a `district_change`. If there's neither, each facility needs a row
-  of that date.
+- When a district changes, a facility with no row of that date follows it to its only successor,
+  whatever that one's code and name. If the district is split, the facility follows only the part
+  that keeps both the code and the exact name that the district had on the day before. That part may
+  also take in pieces of other districts. Answers show either as a `district_change`.
+- If there's no such successor or part, each of the district's facilities needs a row of that date,
+  whatever the shares, or the history is refused.
+- A part with the same code and name is taken to be the same district, however small its share. So
+  give a row to each facility that went to another part.
 
 ## What's proved, and what's tested
 
@@ -91,6 +96,9 @@ Proved of any history that's accepted:
 - It has all that its rows say, with their codes, dates, names, districts and shares. The only other
   change is a facility that follows its district as described above, and no row of that date has
   that facility's code.
+- A facility that's in a district when it changes has a row of that date, or goes on in one of that
+  district's own successors, and not in one that just has its code. After a split, that successor
+  has the same code and name.
 - A change holds from its row's date on, and not before.
 - A reused code's holders are kept apart. Nothing leads from one that was closed to a later one, or
   from one that was opened to an earlier one, in either direction.

@@ -345,12 +345,15 @@ fn Builder.apply(edit self, level: Level, batch: [Row]) -> Ended {
 }
 
 // Where a district's facilities go if no row moves them: to its only successor, or to the part of
-// it that keeps its code.
+// it that keeps its code and its name. The code alone may have been given to a neighbor.
 fn Builder.heir(self, district: HolderId) -> HolderId? {
   holder = @holders[district]
   links = (try holder.end).links
   if links.size == 1 { return links[0].other }
-  links.first_where(link => @holders[link.other].code == holder.code)?.other
+  links.first_where(link => {
+    successor = @holders[link.other]
+    successor.code == holder.code and successor.name == holder.name
+  })?.other
 }
 
 // Returns a row for each facility that's still in `district`, which `cause` has just ended.

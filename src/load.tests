@@ -167,15 +167,15 @@ test "a facility follows its district, and not the district's code" {
   expect districts_on(history, "F1", "2006-01-01") == ["Huye"]
 }
 
-test "a facility stays with the part of a split district that keeps the code" {
+test "a facility stays with the part of a split district that keeps the code and the name" {
   history = history_of("""
     {base}
     2000-01-01,facility,open,,F2,Save,D1
     2006-01-01,district,split,D1,D0,Gisagara
-    2006-01-01,district,split,D1,D1,Huye
+    2006-01-01,district,split,D1,D1,Butare
     2006-01-01,facility,transfer,F2,F2,Save,D0
     """)
-  expect districts_on(history, "F1", "2006-01-01") == ["Huye"]
+  expect districts_on(history, "F1", "2006-01-01") == ["Butare"]
   expect districts_on(history, "F2", "2006-01-01") == ["Gisagara"]
 }
 
