@@ -66,6 +66,12 @@ test "a row says which part of a renumbered district a facility is in" {
   expect matches_after(to_gisagara, "F1") == ["100 at F1 in D1, Gisagara"]
 }
 
+test "a rename row also says which part a facility is in" {
+  renamed = "{renumbering}\n2006-01-01,facility,rename,F1,F9,Rango"
+  expect matches_after("{renamed},D2", "F1") == ["100 at F9 in D2, Huye"]
+  expect matches_after("{renamed},D1", "F1") == ["100 at F9 in D1, Gisagara"]
+}
+
 test "a part that keeps only the code gets no facility without a row, whatever the shares" {
   (first, second) = each(("60", "40"), ("", ""), ("1", "0"))
   expect stranded_by("""
