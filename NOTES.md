@@ -1,23 +1,11 @@
 # Notes
 
 ## Open questions about the spec
-- **Must `at_least` be a strict minimum?** It's what a code gets from the part of the count that
-  isn't held up, rounded as usual, so it can be a little too high. Shares of 6, 6 and 2 divide 10 as
-  4, 4 and 2, but 11 as 5, 5 and 1. Rounding down would make it strict, but then the remainder would
-  need a new kind of entry in the answer, for the amounts to add up.
-- **What happens to a count that's taken back across a merger?** The spec only speaks of shares for
-  splits. Going back, a merger is a split, so it needs shares of its own (`back_share`), and is
-  unresolved without them.
-- **Is a split without shares still unresolved if its parts later merge again?** The total could be
-  worked out then, but the spec makes no exception, so it's unresolved.
-- **Does a facility's transfer move part of its old district's count?** No, since no share is
-  recorded for it. To move some, record a split of the district, with shares.
-- **Is a count rounded once, or at each split?** At each split, so that every change in an answer
-  shows a whole number. After several splits, a part can be more than 1 from its exact share. Five
-  splits that each take 4% from a count of 12 leave all 12, where the exact share is 9.8.
-- **Is it enough that a forged address gets no more bytes than were sent?** That's how rule 7 is
-  kept, so a forger gains no volume, but can still bounce `token_needed` replies off the server.
-  Stopping that would take a limit on their rate, or a list of the addresses that may ask.
+- **Is a `rename` row enough to say which part of a split district a facility went to?** It is, like
+  any other row of that date, since it gives the district from that day on. So if 1% of D1 joins a
+  neighbor that's now called D1, and a facility's `rename` row still says D1 by mistake, it's put in
+  the neighbor. The alternative is to require a `transfer` for any part that doesn't keep both the
+  code and the name.
 
 ## Rules that must always hold
 1. Nothing I delivered is lost or invented. The parts of my count are whole numbers, none is
@@ -29,7 +17,8 @@
    guess.
 5. Every code that I'm given as a match was in use on my target date.
 6. A history that contradicts itself is refused, and not served.
-7. Nobody can use the server to flood someone else by forging their address.
+7. Nobody can use the server to flood someone else by forging their address. It's enough that a
+   forged address gets no more bytes than were sent, so there's no rate limit or list of addresses.
 8. A facility is never put in another district just because that district now has its old district's
    code.
 9. Where the history doesn't say which part of a split district a facility went to, and no part keeps
@@ -37,9 +26,14 @@
 
 ## Other rules
 - A split rounds by largest remainder. A tie goes to the code that sorts first, as text.
+- A count is rounded at each split, so after several, a part can be more than 1 from its exact share.
+- `at_least` is rounded like any other amount, so it can be a little too high.
 - Parts of a count that meet again are added up before they're next divided.
 - Going back across a split, the whole count goes to the facility or district that was split.
-- A split without shares is unresolved even if the request has no count, or a count of 0.
+- Going back across a merger needs `back_share`, and is unresolved without it.
+- A split without shares is unresolved even if its parts merge again, or the request has no count, or
+  a count of 0.
+- A facility's transfer moves none of its district's count.
 - A share may be 0, but not all the shares of a split or a merger.
 - A `share` is refused unless its row is one of several with the same `from`, and a `back_share`
   unless it's one of several with the same `to`. So an opening or a closing has neither.
