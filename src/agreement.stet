@@ -254,7 +254,6 @@ pub proof fn facility_is_not_moved_by_a_guess(
 
   date = reform.date
   prove is_housed(holders, facility) and facility.end?.date == date and district.level is :district
-  prove is_end_recorded(holders, facility, file) and is_end_recorded(holders, district, file)
 
   exits = leaving(batch_of(file, date, :district), district.code)
   prove is_ended_by(holders, district, exits)
@@ -267,8 +266,6 @@ pub proof fn facility_is_not_moved_by_a_guess(
     prove is_implied(end) and follows(holders, file, facility, later)
     if later.district is some(now) {
       heir = holders[now]
-      prove is_in_sequence(holders, later) and is_housed(holders, later)
-      prove heir.level is :district and heir.is_in_use(date)
       prove is_heir(file, date, district, heir.code)
 
       // A code has one holder at a time, so the heir is the district that its row began.
