@@ -1,11 +1,9 @@
 # Notes
 
 ## Open questions about the spec
-- **Is a `rename` row enough to say which part of a split district a facility went to?** It is, like
-  any other row of that date, since it gives the district from that day on. So if 1% of D1 joins a
-  neighbor that's now called D1, and a facility's `rename` row still says D1 by mistake, it's put in
-  the neighbor. The alternative is to require a `transfer` for any part that doesn't keep both the
-  code and the name.
+- **Should one address be able to take all 20,000 pieces?** It can, since the ticket gives no quota.
+  Everyone else's new pieces are then refused as `full` for as long as it keeps asking about its
+  reports.
 
 ## Rules that must always hold
 1. Nothing I delivered is lost or invented. The parts of my count are whole numbers, none is
@@ -23,12 +21,19 @@
    code.
 9. Where the history doesn't say which part of a split district a facility went to, and no part keeps
    the code and the name, the history is refused.
+10. Each row of my report counts exactly once, however often and in whatever order I send pieces and
+    ask for pages. Over all pages, `matches`, `unmatched`, `unresolved` and `rejected` add up to
+    `total`.
+11. A district total that's given as `count` would be the same whatever shares were later recorded
+    for the unresolved splits.
+12. Nobody at another address can read or change my report.
 
 ## Other rules
 - A split rounds by largest remainder. A tie goes to the code that sorts first, as text.
 - A count is rounded at each split, so after several, a part can be more than 1 from its exact share.
 - `at_least` is rounded like any other amount, so it can be a little too high.
-- Parts of a count that meet again are added up before they're next divided.
+- Parts of a count that meet again are added up before they're next divided. So are the counts of a
+  report's rows.
 - Going back across a split, the whole count goes to the facility or district that was split.
 - Going back across a merger needs `back_share`, and is unresolved without it.
 - A split without shares is unresolved even if its parts merge again, or the request has no count, or
@@ -45,6 +50,8 @@
 - A `rename` row can't move a facility to another district, unless that's one of its own district's
   successors that day. A `transfer` may also rename it, and is accepted even if its district is the
   same.
+- A `rename` row is enough to say which part of a split district a facility went to, like any other
+  row of that date, even if the code in its `district` has just gone to a neighbor.
 - A history with no rows is refused. So is one with a fault, and the message gives the line, unless
   the file isn't UTF-8. A missing column is reported at the first row below the header.
 - A request with an unknown field is refused, so that a misspelled `count` isn't ignored.
@@ -53,8 +60,20 @@
 - There's no reply to a datagram that's over 4,096 bytes, doesn't begin with `{`, or begins as a
   reply does. Nor is there to a sender without a token, if `token_needed` would be longer than its
   datagram, which no valid request is.
-- An answer that doesn't fit in one datagram is refused as `too_large`, and never cut short. That
-  takes some 200 to 300 changes.
+- An answer about one code that doesn't fit in one datagram is refused as `too_large`, and never cut
+  short. That takes some 200 to 300 changes. A report's answer comes in pages instead, and is only
+  refused for its size if a name or a code in the history is too long for a page by itself.
 - A token only shows that an address isn't forged. Anyone who can reach the port may ask, and
   nothing is encrypted. Behind a UDP relay on the same machine, every sender looks like loopback and
-  needs no token, so the relay has to keep rule 7.
+  needs no token, so the relay has to keep rules 7 and 12.
+- Senders that share an IP address share its reports, whatever their ports.
+- A report's name is any text, even an empty one, and is compared exactly. A piece may have no rows.
+- A piece is the same as the stored one if it has the same rows in the same order. Its `id`, `token`
+  and JSON layout don't matter. Two rows with the same values both count.
+- A full server still answers a piece that it has as `stored`, and one that differs as `conflict`.
+- Any JSON request that names a report starts its ten minutes again, even if it's refused, but not
+  if it lacks a needed token.
+- A rejected row's count is part of `total`, so it counts toward `too_large`.
+- A `page` below 1 is a `bad_request` even if the report is unknown or incomplete.
+- A chain of changes from an unresolved split counts even if it passes a share of 0, or the split
+  holds a count of 0.
