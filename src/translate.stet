@@ -1,11 +1,11 @@
-// Carries a count from one holder through the history, forward or back, to a target date.
+// Carries counts from their holders through the history, forward or back, to a target date.
 part proofs/translate
 
 import decimal
 import time { Date }
 import ./history { Boundary, Change, History, HolderId, Share, is_in_sequence }
 
-// Bounds the work for one request. More steps than this couldn't fit in a datagram.
+// Bounds the work for a request about one code. More steps than this couldn't fit in a datagram.
 pub const max_steps = 1000
 
 pub type Count = Int where it >= 0
@@ -34,9 +34,9 @@ spec fn lacks_shares(boundary: Boundary) -> Bool {
   boundary.links.size > 1 and boundary.shares.is_empty()
 }
 
-// Whether `holder` is the source, or one of `steps` leads to it.
-pub spec fn is_reached(holder: HolderId, source: HolderId, steps: [Step]) -> Bool {
-  holder == source or any step in steps { step.to.holder == holder }
+// Whether `holder` is a source, or one of `steps` leads to it.
+pub spec fn is_reached(holder: HolderId, sources: [Portion], steps: [Step]) -> Bool {
+  is_among(holder, sources) or any step in steps { step.to.holder == holder }
 }
 
 spec fn boundary_of(history: History, holder: HolderId, target: Date) -> Boundary? {
@@ -53,9 +53,9 @@ spec fn is_unshared_split(history: History, holder: HolderId, target: Date) -> B
   boundary_of(history, holder, target) is some(boundary) and lacks_shares(boundary)
 }
 
-// All of the count that has come to `holder`, by every route.
-spec fn received(holder: HolderId, source: HolderId, count: Int, steps: [Step]) -> Int {
-  (if holder == source { count } else { 0 }) + sent_to(holder, steps)
+// All that has come to `holder`, from every source and by every route.
+spec fn received(holder: HolderId, sources: [Portion], steps: [Step]) -> Int {
+  held(holder, sources) + sent_to(holder, steps)
 }
 
 spec fn sent_to(holder: HolderId, steps: [Step]) -> Int {
@@ -161,43 +161,102 @@ fn steps_across(boundary: Boundary, portion: Portion, parts: List<Int>?) -> List
   })
 }
 
-// Portions that meet at a holder are pooled, so that they're divided and rounded as one.
-fn pool(edit pending: List<Portion>, arrival: Portion) {
-  claim total(pending) == total(old pending) + arrival.count
-  claim every portion in pending {
-    portion.holder == arrival.holder
-      or any earlier in old pending { earlier.holder == portion.holder }
-  }
+// A holder's place in line. The one whose next change is farthest from the target goes first, since
+// nothing more can reach it. The steps then come out in the order of travel.
+data Turn { days_left: Int, code: Text, holder: HolderId }
 
-  claim if are_distinct(old pending) { are_distinct(pending) }
+fn goes_before(a: Turn, b: Turn) -> Bool {
+  a.days_left > b.days_left or (a.days_left == b.days_left and a.code < b.code)
+}
+
+fn turn_of(history: History, target: Date, id: HolderId) -> Turn {
+  claim result.holder == id and result.days_left == distance(history, id, target)
+
+  holder = history.holders[id]
+  days_left = holder.boundary_toward(target).map(next => time.days_between(next.date, target).abs())
+  Turn { days_left: days_left else -1, code: holder.code, holder: id }
+}
+
+type Waiting = Map<HolderId, Portion>
+
+// The portions that are yet to be settled, each with its turn.
+type Pending { portions: Waiting = Map(), turns: Heap<Turn> = Heap() }
+
+// Portions that meet at a holder are pooled, so that they're divided and rounded as one.
+fn Pending.pool(edit self, history: History, target: Date, arrival: Portion) {
+  proved require is_in_line(history, target, self)
+  claim is_in_line(history, target, self)
+  claim total_waiting(@portions) == total_waiting(old @portions) + arrival.count
   claim every holder: HolderId {
     if holder == arrival.holder {
-      held(holder, pending) == held(holder, old pending) + arrival.count
-        and is_among(holder, pending)
-        and is_partial_in(holder, pending)
-          == (is_partial_in(holder, old pending) or arrival.is_partial)
+      waiting_at(holder, @portions) == waiting_at(holder, old @portions) + arrival.count
+        and @portions.has(holder)
+        and is_partial_at(holder, @portions)
+          == (is_partial_at(holder, old @portions) or arrival.is_partial)
     } else {
-      held(holder, pending) == held(holder, old pending)
-        and is_among(holder, pending) == is_among(holder, old pending)
-        and is_partial_in(holder, pending) == is_partial_in(holder, old pending)
+      @portions.get(holder) == (old @portions).get(holder)
     }
   }
 
-  at = pending.find_where(portion => portion.holder == arrival.holder)
-    else return pending.push(arrival)
-  pending[at].count += arrival.count
-  if arrival.is_partial { pending[at].is_partial = true }
+  edit waiting = @portions.get(arrival.holder) else {
+    @portions[arrival.holder] = arrival
+    return @turns.push(turn_of(history, target, arrival.holder), goes_before)
+  }
+
+  waiting.count += arrival.count
+  if arrival.is_partial { waiting.is_partial = true }
 }
 
-fn pool_all(edit pending: List<Portion>, steps: [Step]) {
-  claim total(pending) == total(old pending) + carried(steps)
-  claim is_pooled(old pending, pending, steps)
+fn Pending.pool_all(edit self, history: History, target: Date, steps: [Step]) {
+  proved require is_in_line(history, target, self)
+  claim is_in_line(history, target, self)
+  claim total_waiting(@portions) == total_waiting(old @portions) + carried(steps)
+  claim is_pooled(old @portions, @portions, steps)
 
-  for step in steps { pool(edit pending, step.to) }
+  for at, step in steps {
+    invariant is_in_line(history, target, self)
+    invariant total_waiting(@portions) == total_waiting(old @portions) + carried(steps[..at])
+    invariant is_pooled(old @portions, @portions, steps[..at])
+
+    @pool(history, target, step.to)
+  }
+}
+
+fn Pending.new(history: History, target: Date, sources: [Portion]) -> Pending {
+  claim is_in_line(history, target, result)
+  claim total_waiting(result.portions) == total(sources) and holds(result.portions, sources)
+
+  var pending = Pending {}
+  for at, source in sources {
+    invariant is_in_line(history, target, pending)
+    invariant total_waiting(pending.portions) == total(sources[..at])
+    invariant holds(pending.portions, sources[..at])
+
+    pending.pool(history, target, source)
+  }
+
+  pending
+}
+
+fn Pending.take_next(edit self, history: ProofOnly<History>, target: ProofOnly<Date>) -> Portion {
+  proved require is_in_line(history, target, self)
+  claim is_in_line(history, target, self)
+  claim total_waiting(@portions) == total_waiting(old @portions) - result.count
+  claim is_taken(old @portions, @portions, result)
+  claim is_farthest(history, target, result.holder, old @portions)
+
+  turn = @turns.pop(goes_before) else panic("each portion has a turn")
+  @portions.swap_remove(turn.holder) else panic("each turn has a portion")
 }
 
 // Lists `portion` if it has come to rest or is held up, and returns the steps that lead on from it.
-fn Translation.settle(edit self, history: History, target: Date, portion: Portion) -> List<Step> {
+fn Translation.settle(
+  edit self,
+  history: History,
+  target: Date,
+  portion: Portion,
+  step_limit: Int?,
+) -> List<Step> {
   claim if succeeds {
     portion.holder < history.holders.size and @steps == old @steps
   }
@@ -205,6 +264,8 @@ fn Translation.settle(edit self, history: History, target: Date, portion: Portio
   claim if succeeds {
     is_move(old self, self, portion, boundary_of(history, portion.holder, target), result)
   }
+
+  claim if step_limit is none { succeeds }
 
   boundary = history.holders[portion.holder].boundary_toward(target) else {
     @matches.push(portion)
@@ -216,49 +277,40 @@ fn Translation.settle(edit self, history: History, target: Date, portion: Portio
     return []
   }
 
-  if @steps.size + boundary.links.size > max_steps { fail TooManySteps {} }
+  if step_limit is some(limit) and @steps.size + boundary.links.size > limit {
+    fail TooManySteps {}
+  }
+
   parts = divide(portion.count, boundary)
   if parts is none { @unresolved.push(portion) }
   steps_across(boundary, portion, parts)
 }
 
-// Picks the portion whose next change is farthest from the target. Nothing more can reach its
-// holder, and the steps come out in the order of travel.
-fn next_to_move(history: History, pending: [Portion], target: Date) -> Size? {
-  claim (result is none) == pending.is_empty()
-  claim if result is some(at) {
-    at < pending.size and every each in pending {
-      distance(history, each.holder, target) <= distance(history, pending[at].holder, target)
-    }
-  }
-
-  pending.find_min_by(portion => {
-    holder = history.holders[portion.holder]
-    days_left =
-      holder.boundary_toward(target).map(next => time.days_between(next.date, target).abs())
-    (-(days_left else -1), holder.code[..])
-  })
-}
-
-pub fn translate(history: History, source: HolderId, target: Date, count: Count) -> Translation {
+// Moves all of `sources` together, so each split divides once all that reaches it.
+pub fn translate_all(
+  history: History,
+  sources: [Portion],
+  target: Date,
+  step_limit: Int?,
+) -> Translation {
   claim if succeeds {
-    total(result.matches) + total(result.unmatched) + total(result.unresolved) == count
+    total(result.matches) + total(result.unmatched) + total(result.unresolved) == total(sources)
   }
 
   claim if succeeds {
     every portion in result.matches { history.holders[portion.holder].is_in_use(target) }
   }
 
-  // Every holder in the result is joined to the source by a chain of recorded links.
+  // Every holder in the result is joined to a source by a chain of recorded links.
   claim if succeeds {
     every i, step in result.steps {
-      is_recorded(history, step, target) and is_reached(step.from, source, result.steps[..i])
+      is_recorded(history, step, target) and is_reached(step.from, sources, result.steps[..i])
     }
   }
 
   claim if succeeds {
     every portion in result.matches + result.unmatched + result.unresolved {
-      is_reached(portion.holder, source, result.steps)
+      is_reached(portion.holder, sources, result.steps)
     }
   }
 
@@ -281,33 +333,34 @@ pub fn translate(history: History, source: HolderId, target: Date, count: Count)
   // followed, and each part goes to the holder whose share it is.
   claim if succeeds {
     every holder: HolderId {
-      if is_reached(holder, source, result.steps) {
+      if is_reached(holder, sources, result.steps) {
         is_settled(
           result,
           holder,
           boundary_of(history, holder, target),
-          received(holder, source, count, result.steps),
-          may_be_due_more(holder, result.steps),
+          received(holder, sources, result.steps),
+          is_partial_in(holder, sources) or may_be_due_more(holder, result.steps),
         )
       }
     }
   }
 
-  var found = Translation {}
-  var pending: List<Portion> = [Portion { holder: source, count, is_partial: false }]
-  while next_to_move(history, pending, target) is some(at) {
-    invariant total(pending)
+  claim if step_limit is none { succeeds }
+
+  var found = Translation {}, pending = Pending(history, target, sources)
+  while not pending.portions.is_empty() {
+    invariant total_waiting(pending.portions)
         + total(found.matches)
         + total(found.unmatched)
         + total(found.unresolved)
-      == count
+      == total(sources)
     invariant every each in found.matches { history.holders[each.holder].is_in_use(target) }
 
     invariant every i, step in found.steps {
-      is_recorded(history, step, target) and is_reached(step.from, source, found.steps[..i])
+      is_recorded(history, step, target) and is_reached(step.from, sources, found.steps[..i])
     }
 
-    invariant every each in pending { is_reached(each.holder, source, found.steps) }
+    invariant every holder, _ in pending.portions { is_reached(holder, sources, found.steps) }
     invariant every step in found.steps {
       if is_unshared_split(history, step.from, target) {
         step.to.count == 0
@@ -316,21 +369,43 @@ pub fn translate(history: History, source: HolderId, target: Date, count: Count)
       }
     }
 
-    invariant is_on_course(history, target, source, count, pending, found)
+    invariant is_in_line(history, target, pending)
+    invariant is_on_course(history, target, sources, pending.portions, found)
 
-    spec waiting = pending
+    spec waiting = pending.portions
     spec was = found
-    portion = pending.swap_remove(at)
-    spec rest = pending
-    proof takes_one(waiting, at, rest)
-    steps = found.settle(history, target, portion)
-    pool_all(edit pending, steps)
+    portion = pending.take_next(proof_only(history), proof_only(target))
+    spec rest = pending.portions
+    steps = found.settle(history, target, portion, step_limit)
+    pending.pool_all(history, target, steps)
     spec taken = steps
     found.steps.append(steps)
     proof stays_on_course(
-      history, target, source, count, waiting, was, portion, rest, taken, pending, found,
+      history, target, sources, waiting, was, portion, rest, taken, pending.portions, found,
     )
   }
 
   found
+}
+
+pub fn translate(history: History, source: HolderId, target: Date, count: Count) -> Translation {
+  claim if succeeds {
+    total(result.matches) + total(result.unmatched) + total(result.unresolved) == count
+  }
+
+  claim if succeeds {
+    every portion in result.matches { history.holders[portion.holder].is_in_use(target) }
+  }
+
+  // The whole count starts from `source`, and nothing else does.
+  claim if succeeds {
+    translate_all(
+      history,
+      [Portion { holder: source, count, is_partial: false }],
+      target,
+      max_steps,
+    ) returns whole and whole == result
+  }
+
+  translate_all(history, [Portion { holder: source, count, is_partial: false }], target, max_steps)
 }

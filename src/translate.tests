@@ -2,11 +2,26 @@ import ./fixtures { day, history_of }
 
 const district = "1990-01-01,district,open,,D,Butare"
 
-// Sums up a translation, as in "B=6 C>=0 unmatched:A=4".
+fn portion_at(history: History, code: Str, date: Str, count: Count) -> Portion {
+  [holder] = history.holders_on(code, day(date))[..] else panic("the code has one holder")
+  Portion { holder, count, is_partial: false }
+}
+
 fn summary(rows: Str, code: Str, date: Str, target: Str, count: Count) -> Text {
   history = history_of("{district}\n{rows}")
-  [source] = history.holders_on(code, day(date))[..] else panic("the code has one holder")
-  found = translate(history, source, day(target), count)
+  source = portion_at(history, code, date, count).holder
+  in_words(history, translate(history, source, day(target), count))
+}
+
+// Each source is a code, its date and a count.
+fn summary_of_all(rows: Str, sources: [(Str, Str, Count)], target: Str) -> Text {
+  history = history_of("{district}\n{rows}")
+  portions = sources.map(((code, date, count)) => portion_at(history, code, date, count))
+  in_words(history, translate_all(history, portions, day(target), none))
+}
+
+// Sums up a translation, as in "B=6 C>=0 unmatched:A=4".
+fn in_words(history: History, found: Translation) -> Text {
   var words = List<Text>()
   for (label, portions) in [
     ("", found.matches),
@@ -106,4 +121,26 @@ test "a translation can take max_steps and no more" {
   rows = renamings.join("\n")
   expect summary(rows, "D", "2000-01-01", "{2000 + max_steps}-01-01", 3) == "D=3"
   expect summary(rows, "D", "2000-01-01", "9999-01-01", 3) fails TooManySteps {}
+}
+
+test "counts that reach a split from several sources are divided as one" {
+  rows = """
+    2000-01-01,facility,open,,Z,Rango,D
+    2002-01-01,facility,rename,Z,A,Rango,D
+    2005-01-01,facility,split,A,C,Sovu,D,1
+    2005-01-01,facility,split,A,B,Save,D,1
+    """
+  expect summary_of_all(rows, [("A", "2003-01-01", 1), ("Z", "2001-01-01", 1)], "2010-01-01")
+    == "B=1 C=1"
+}
+
+test "counts from before and after the target come to rest together" {
+  rows = "{split}\n2008-01-01,facility,rename,B,E,Save,D"
+  expect summary_of_all(rows, [("A", "2001-01-01", 10), ("E", "2009-01-01", 3)], "2006-01-01")
+    == "B=8 C=5"
+}
+
+test "with no limit, a translation can take more than max_steps" {
+  renamings = List.filled_by(max_steps + 1, i => "{2001 + i}-01-01,district,rename,D,D,Name {i}")
+  expect summary_of_all(renamings.join("\n"), [("D", "2000-01-01", 3)], "9999-01-01") == "D=3"
 }

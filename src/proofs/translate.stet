@@ -13,9 +13,30 @@ spec fn is_partial_in(holder: HolderId, portions: [Portion]) -> Bool {
   any each in portions { each.holder == holder and each.is_partial }
 }
 
-spec fn are_distinct(portions: [Portion]) -> Bool {
-  every j, later in portions {
-    every i in 0..j { portions[i].holder != later.holder }
+spec fn total_waiting(waiting: Waiting) -> Int { waiting.values().sum(portion => portion.count) }
+
+spec fn waiting_at(holder: HolderId, waiting: Waiting) -> Int { waiting.get(holder)?.count else 0 }
+
+spec fn is_partial_at(holder: HolderId, waiting: Waiting) -> Bool {
+  waiting.get(holder) is some(portion) and portion.is_partial
+}
+
+// Whether every portion has a turn, and the turns are in order of their holders' distances.
+spec fn is_in_line(history: History, target: Date, pending: Pending) -> Bool {
+  turns = pending.turns.items()
+  is_heap(turns, goes_before)
+    and (every turn in turns { turn.days_left == distance(history, turn.holder, target) })
+    and every holder, portion in pending.portions {
+      portion.holder == holder and any turn in turns { turn.holder == holder }
+    }
+}
+
+// Whether `waiting` has all of `portions`, and nothing else.
+spec fn holds(waiting: Waiting, portions: [Portion]) -> Bool {
+  every holder: HolderId {
+    waiting_at(holder, waiting) == held(holder, portions)
+      and waiting.has(holder) == is_among(holder, portions)
+      and is_partial_at(holder, waiting) == is_partial_in(holder, portions)
   }
 }
 
@@ -24,34 +45,22 @@ spec fn leads_to(holder: HolderId, steps: [Step]) -> Bool {
 }
 
 // Whether `after` is `before` with what `steps` carried.
-spec fn is_pooled(before: [Portion], after: [Portion], steps: [Step]) -> Bool {
-  (if are_distinct(before) { are_distinct(after) }) and every holder: HolderId {
-    held(holder, after) == held(holder, before) + sent_to(holder, steps)
-      and is_among(holder, after) == (is_among(holder, before) or leads_to(holder, steps))
-      and is_partial_in(holder, after)
-        == (is_partial_in(holder, before) or may_be_due_more(holder, steps))
+spec fn is_pooled(before: Waiting, after: Waiting, steps: [Step]) -> Bool {
+  every holder: HolderId {
+    waiting_at(holder, after) == waiting_at(holder, before) + sent_to(holder, steps)
+      and after.has(holder) == (before.has(holder) or leads_to(holder, steps))
+      and is_partial_at(holder, after)
+        == (is_partial_at(holder, before) or may_be_due_more(holder, steps))
   }
 }
 
 // Whether `after` is `before` with `portion` taken out.
-spec fn is_taken(before: [Portion], after: [Portion], portion: Portion) -> Bool {
-  are_distinct(after)
-    and is_among(portion.holder, before)
-    and not is_among(portion.holder, after)
-    and held(portion.holder, before) == portion.count
-    and is_partial_in(portion.holder, before) == portion.is_partial
+spec fn is_taken(before: Waiting, after: Waiting, portion: Portion) -> Bool {
+  before.get(portion.holder) == portion
+    and not after.has(portion.holder)
     and every holder: HolderId {
-      holder == portion.holder
-        or (held(holder, after) == held(holder, before)
-          and is_among(holder, after) == is_among(holder, before)
-          and is_partial_in(holder, after) == is_partial_in(holder, before))
+      holder == portion.holder or after.get(holder) == before.get(holder)
     }
-}
-
-proof fn takes_one(before: [Portion], at: Int, after: [Portion]) {
-  require are_distinct(before) and 0 <= at < before.size
-  require after == before.with_item_at(at, before[before.size - 1])[..before.size - 1]
-  claim is_taken(before, after, before[at])
 }
 
 // Whether `after` is `before` with `portion` in the lists that it belongs in, and `steps` lead on
@@ -87,6 +96,14 @@ spec fn distance(history: History, holder: HolderId, target: Date) -> Int {
   }
 }
 
+spec fn is_farthest(history: History, target: Date, holder: HolderId, waiting: Waiting) -> Bool {
+  every other: HolderId {
+    if waiting.has(other) {
+      distance(history, other, target) <= distance(history, holder, target)
+    }
+  }
+}
+
 proof fn links_lead_nearer(history: History, holder: HolderId, target: Date, other: HolderId) {
   require boundary_of(history, holder, target) is some(next)
     and any link in next.links { link.other == other }
@@ -107,66 +124,56 @@ spec fn is_untouched(found: Translation, holder: HolderId) -> Bool {
 spec fn holder_is_on_course(
   history: History,
   target: Date,
-  source: HolderId,
-  count: Int,
-  pending: [Portion],
+  sources: [Portion],
+  pending: Waiting,
   found: Translation,
   holder: HolderId,
 ) -> Bool {
-  due = received(holder, source, count, found.steps)
-  is_partial = may_be_due_more(holder, found.steps)
-  if is_reached(holder, source, found.steps) and not is_among(holder, pending) {
+  due = received(holder, sources, found.steps)
+  is_partial = is_partial_in(holder, sources) or may_be_due_more(holder, found.steps)
+  if is_reached(holder, sources, found.steps) and not pending.has(holder) {
     is_settled(found, holder, boundary_of(history, holder, target), due, is_partial)
-      and every other: HolderId {
-        if is_among(other, pending) {
-          distance(history, other, target) <= distance(history, holder, target)
-        }
-      }
+      and is_farthest(history, target, holder, pending)
   } else {
     is_untouched(found, holder)
-      and held(holder, pending) == due
-      and is_partial_in(holder, pending) == is_partial
-      and is_among(holder, pending) == is_reached(holder, source, found.steps)
+      and waiting_at(holder, pending) == due
+      and is_partial_at(holder, pending) == is_partial
+      and pending.has(holder) == is_reached(holder, sources, found.steps)
   }
 }
 
 spec fn is_on_course(
   history: History,
   target: Date,
-  source: HolderId,
-  count: Int,
-  pending: [Portion],
+  sources: [Portion],
+  pending: Waiting,
   found: Translation,
 ) -> Bool {
-  are_distinct(pending) and every holder: HolderId {
-    holder_is_on_course(history, target, source, count, pending, found, holder)
+  every holder: HolderId {
+    holder_is_on_course(history, target, sources, pending, found, holder)
   }
 }
 
 proof fn stays_on_course(
   history: History,
   target: Date,
-  source: HolderId,
-  count: Int,
-  waiting: [Portion],
+  sources: [Portion],
+  waiting: Waiting,
   was: Translation,
   portion: Portion,
-  rest: [Portion],
+  rest: Waiting,
   steps: [Step],
-  pending: [Portion],
+  pending: Waiting,
   found: Translation,
 ) {
   spec next = boundary_of(history, portion.holder, target)
 
-  require is_on_course(history, target, source, count, waiting, was)
-  require every each in waiting {
-    distance(history, each.holder, target) <= distance(history, portion.holder, target)
-  }
-
+  require is_on_course(history, target, sources, waiting, was)
+  require is_farthest(history, target, portion.holder, waiting)
   require is_taken(waiting, rest, portion) and is_pooled(rest, pending, steps)
   require is_move(was, found, portion, next, steps) and found.steps == was.steps + steps
 
-  claim is_on_course(history, target, source, count, pending, found)
+  claim is_on_course(history, target, sources, pending, found)
 
   prove every holder: HolderId {
     if leads_to(holder, steps) {
@@ -177,24 +184,22 @@ proof fn stays_on_course(
   }
 
   prove every holder: HolderId {
-    if is_among(holder, pending) {
+    if pending.has(holder) {
       distance(history, holder, target) <= distance(history, portion.holder, target)
     }
   }
 
   prove every holder: HolderId {
-    holder_is_on_course(history, target, source, count, pending, found, holder)
+    holder_is_on_course(history, target, sources, pending, found, holder)
   } by {
     // Each holder was on course, and has since got only what these steps carried.
-    prove holder_is_on_course(history, target, source, count, waiting, was, holder)
+    prove holder_is_on_course(history, target, sources, waiting, was, holder)
     prove sent_to(holder, found.steps) == sent_to(holder, was.steps) + sent_to(holder, steps)
     prove may_be_due_more(holder, found.steps)
       == (may_be_due_more(holder, was.steps) or may_be_due_more(holder, steps))
     prove leads_to(holder, steps) or sent_to(holder, steps) == 0
     if holder == portion.holder {
-      prove not leads_to(holder, steps)
-        and not is_among(holder, pending)
-        and is_untouched(was, holder)
+      prove not leads_to(holder, steps) and not pending.has(holder) and is_untouched(was, holder)
       prove steps_from(holder, found.steps) == steps
     } else {
       // Nothing is listed for any other holder.
@@ -202,10 +207,10 @@ proof fn stays_on_course(
       prove portions_at(holder, found.matches) == portions_at(holder, was.matches)
       prove portions_at(holder, found.unmatched) == portions_at(holder, was.unmatched)
       prove portions_at(holder, found.unresolved) == portions_at(holder, was.unresolved)
-      if is_reached(holder, source, was.steps) and not is_among(holder, waiting) {
+      if is_reached(holder, sources, was.steps) and not waiting.has(holder) {
         // A settled holder is too far from the target for these steps to reach it.
         prove distance(history, portion.holder, target) <= distance(history, holder, target)
-        prove not leads_to(holder, steps) and not is_among(holder, pending)
+        prove not leads_to(holder, steps) and not pending.has(holder)
       }
     }
   }
