@@ -1,0 +1,82 @@
+// The pieces of reports that senders have stored. They're only kept in memory.
+//
+// All requests share the store, and a panic while it's being changed would end the server.
+must not panic
+
+import addr { Addr }
+import json { Json }
+import time { Date }
+import ./history { Level }
+import ./translate { Count }
+
+pub const max_pieces = 20_000
+
+// A report is forgotten once its sender has made no request about it for this long.
+const idle_limit = 10m
+
+pub type PieceNumber = Int where 1 <= it <= 1000
+
+pub data Row is Json { code: Text, date: Date, count: Count }
+
+pub data Piece { level: Level, number: PieceNumber, pieces: PieceNumber, rows: List<Row> }
+
+// A name only means something together with its sender's address.
+pub data ReportId { owner: Addr, name: Text }
+
+pub data Report { level: Level, pieces: PieceNumber, received: Map<Int, List<Row>> }
+
+// The numbers of the pieces that are still to come, in order.
+pub fn Report.missing(self) -> List<Int> {
+  var numbers = List<Int>()
+  for number in 1..@pieces + 1 {
+    if not @received.has(number) { numbers.push(number) }
+  }
+
+  numbers
+}
+
+fn Report.conflicts_with(self, piece: Piece) -> Bool {
+  piece.level != @level
+    or piece.pieces != @pieces
+    or (@received.get(piece.number) is some(rows) and rows != piece.rows)
+}
+
+data Entry { report: Report, last_used: MonotonicTime }
+
+pub type Store { entries: Map<ReportId, Entry> }
+
+pub shared port Reports = Store { note_request, add }
+
+pub fn Store.new() -> Store { Store { entries: Map() } }
+
+// Call this first for each request about a report. It forgets every report that has been idle for
+// too long, which may include this one.
+pub fn Store.note_request(edit self, id: ReportId, now: MonotonicTime) {
+  @entries.retain((_, entry) => now - entry.last_used < idle_limit)
+  if edit @entries.get(id) is some(entry) { entry.last_used = now }
+}
+
+fn Store.is_full(self) -> Bool {
+  var room = max_pieces
+  for _, entry in @entries {
+    room -= entry.report.received.size
+    if room <= 0 { return true }
+  }
+
+  false
+}
+
+pub type Outcome = stored(missing: List<Int>) | conflict | full
+
+pub fn Store.add(edit self, id: ReportId, take piece: Piece, now: MonotonicTime) -> Outcome {
+  if @entries.get(id) is some(entry) {
+    if entry.report.conflicts_with(piece) { return :conflict }
+    if entry.report.received.has(piece.number) { return :stored(entry.report.missing()) }
+  }
+
+  if @is_full() { return :full }
+  empty = Report { level: piece.level, pieces: piece.pieces, received: Map() }
+  edit report = @entries.get_or_insert(id, Entry { report: empty, last_used: now }).report
+  report.received[piece.number] = piece.rows
+  :stored(report.missing())
+}
