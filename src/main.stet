@@ -10,6 +10,7 @@ import tasks
 import ./history { History }
 import ./load
 import ./protocol
+import ./reports { Reports, Store }
 import ./tokens { Tokens }
 
 // A longer datagram is dropped.
@@ -60,11 +61,14 @@ fn handle_datagram(socket: net.Socket, history: History, tokens: Tokens, datagra
 // Returns true if it was canceled, and false if the socket failed.
 fn serve(socket: net.Socket, history: History) -> Bool {
   tokens = Tokens()
-  tasks.workers<Datagram>(
-    limits: tasks.request_limits,
-    () => next_datagram(socket),
-    datagram => handle_datagram(socket, history, tokens, datagram),
-  )
+  with Reports = Store() {
+    tasks.workers<Datagram>(
+      limits: tasks.request_limits,
+      () => next_datagram(socket),
+      datagram => handle_datagram(socket, history, tokens, datagram),
+    )
+  }
+
   tasks.is_canceled()
 }
 

@@ -4,6 +4,7 @@ import format { Flat }
 import json { Json }
 import time { Date }
 import ./history { Boundary, Change, History, Holder, HolderId, Level, Share }
+import ./report_protocol
 import ./tokens { Tokens }
 import ./translate { Count, Portion, Step, TooManySteps, Translation }
 
@@ -62,6 +63,8 @@ pub table Reason | message: Str {
   not_in_use     | "this code wasn't in use on that date"
   ambiguous_code | "a facility and a district both had this code on that date, so give a level"
   too_large      | "the answer doesn't fit in a datagram, so try a nearer target date"
+  conflict       | "this piece differs from the stored one, or from the report's level or pieces"
+  full           | "the server holds all the pieces that it can, so try again later"
 }
 
 // Every reply begins like this, and no request does.
@@ -98,7 +101,7 @@ spec fn has_no_source(history: History, request: Request, reason: Reason) -> Boo
     :ambiguous_code => every level: Level {
       any holder in history.holders { is_asked_for(holder, request) and holder.level == level }
     }
-    :bad_request | :too_large => false
+    else => false
   }
 }
 
@@ -294,8 +297,12 @@ fn refusal(id: Int?, reason: Reason) -> Reply {
   :refused(Refusal { id, error: reason, message: reason.message })
 }
 
+pub fn bad_request(id: Int?, cause: json.Error) -> Refusal {
+  Refusal { id, error: :bad_request, message: "{Reason.bad_request.message}: {cause}" }
+}
+
 // What can be read even from a request that's otherwise invalid. `offered` may hold its token.
-data Envelope { id: Int?, offered: List<Text> }
+data Envelope { id: Int?, offered: List<Text>, about_report: json.Doc? = none }
 
 const punctuation = ascii_set_where(c => not c.is_letter() and not c.is_digit())
 
@@ -309,6 +316,7 @@ fn envelope_of(datagram: [u8]) -> Envelope {
   Envelope {
     id: document.at("id").as_int(),
     offered: if document.at("token").as_text() is some(token) { [token] } else { [] },
+    about_report: if report_protocol.is_about_report(document) { document } else { none },
   }
 }
 
@@ -326,12 +334,7 @@ fn reply_to(history: History, request: Request) -> Reply {
 
 pub fn respond(history: History, datagram: [u8]) -> Text {
   request = json.decode_strict<Request>(datagram) catch e {
-    message = "{Reason.bad_request.message}: {e}"
-    return json.encode(Reply.refused(Refusal {
-      id: envelope_of(datagram).id,
-      error: :bad_request,
-      message,
-    }))
+    return json.encode(Reply.refused(bad_request(envelope_of(datagram).id, e)))
   }
 
   reply = json.encode(reply_to(history, request))
@@ -351,8 +354,11 @@ pub fn handle(
   }
 
   if not is_request(datagram) { return none }
-  Envelope { id, offered } = envelope_of(datagram)
-  if tokens.admits(sender, offered, now) { return respond(history, datagram) }
+  Envelope { id, offered, about_report } = envelope_of(datagram)
+  if tokens.admits(sender, offered, now) {
+    document = about_report else return respond(history, datagram)
+    return report_protocol.respond(sender, document)
+  }
 
   // Every valid request is longer than its challenge.
   challenge = json.encode(Reply.token_needed(Challenge { id, token: tokens.issue(sender, now) }))

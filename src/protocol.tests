@@ -1,4 +1,7 @@
 import ./fixtures { history_of }
+import ./reports { Reports, Store }
+
+with Reports = Store()
 
 const rows = """
   2000-01-01,district,open,,D1,Butare
