@@ -105,7 +105,7 @@ spec fn has_no_source(history: History, request: Request, reason: Reason) -> Boo
   }
 }
 
-fn find_source(history: History, request: Request) -> HolderId fails Reason {
+pub fn find_source(history: History, request: Request) -> HolderId fails Reason {
   claim if succeeds {
     history.holders[result].code == request.code and history.holders[result].is_in_use(request.date)
   }
