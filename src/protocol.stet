@@ -52,7 +52,7 @@ pub data Answer is Json {
   changes: List<Passage>,
 }
 
-pub data Refusal is Json { id: Int?, error: Reason, message: Text }
+pub data Refusal is Json { id: Int?, error: Reason, message: Text, missing: List<Int>? = none }
 pub data Challenge is Json { id: Int?, token: Text }
 pub type Reply = resolved(Answer) | unresolved(Answer) | refused(Refusal) | token_needed(Challenge)
 pub Reply is Json { tag = :member("status") }
@@ -65,6 +65,8 @@ pub table Reason | message: Str {
   too_large      | "the answer doesn't fit in a datagram, so try a nearer target date"
   conflict       | "this piece differs from the stored one, or from the report's level or pieces"
   full           | "the server holds all the pieces that it can, so try again later"
+  unknown_report | "there's no report of this name from your address, or it has been forgotten"
+  incomplete     | "some of this report's pieces are still to come"
 }
 
 // Every reply begins like this, and no request does.
@@ -133,10 +135,13 @@ pub fn find_source(history: History, request: Request) -> HolderId fails Reason 
   }
 }
 
-fn amount(request: Request, portion: Portion) -> Amount {
-  if request.count is none { return Amount { count: none, at_least: none } }
+pub fn amount_of(portion: Portion) -> Amount {
   if portion.is_partial { return Amount { count: none, at_least: portion.count } }
   Amount { count: portion.count, at_least: none }
+}
+
+fn amount(request: Request, portion: Portion) -> Amount {
+  if request.count is none { Amount { count: none, at_least: none } } else { amount_of(portion) }
 }
 
 fn obstacle(boundary: Boundary, target: Date) -> Obstacle {
@@ -144,13 +149,13 @@ fn obstacle(boundary: Boundary, target: Date) -> Obstacle {
   if boundary.date <= target { :closed } else { :not_yet_open }
 }
 
-fn part(history: History, request: Request, portion: Portion) -> Part {
-  boundary = history.holders[portion.holder].boundary_toward(request.target_date)
+pub fn part(history: History, target: Date, id: HolderId, value: Amount) -> Part {
+  boundary = history.holders[id].boundary_toward(target)
   Part {
-    place: Flat { value: place(history, portion.holder) },
-    reason: boundary.map(next => obstacle(next, request.target_date)),
+    place: Flat { value: place(history, id) },
+    reason: boundary.map(next => obstacle(next, target)),
     date: boundary?.date,
-    amount: Flat { value: amount(request, portion) },
+    amount: Flat { value },
   }
 }
 
@@ -162,7 +167,9 @@ fn parts_of(history: History, request: Request, portions: [Portion]) -> List<Par
   claim if request.count is not none { shown(result) == translate.total(portions) }
   claim are_parts(history, request, portions, result)
 
-  portions.map(portion => part(history, request, portion))
+  portions.map(
+    portion => part(history, request.target_date, portion.holder, amount(request, portion))
+  )
 }
 
 fn passage(history: History, request: Request, step: Step) -> Passage {
@@ -357,7 +364,7 @@ pub fn handle(
   Envelope { id, offered, about_report } = envelope_of(datagram)
   if tokens.admits(sender, offered, now) {
     document = about_report else return respond(history, datagram)
-    return report_protocol.respond(sender, document)
+    return report_protocol.respond(history, sender, document)
   }
 
   // Every valid request is longer than its challenge.

@@ -1,5 +1,7 @@
+import ./fixtures { history_of }
 import ./history { History }
 import ./load
+import ./protocol { Part }
 import ./reports { Store }
 import ./tokens { Tokens }
 
@@ -98,4 +100,184 @@ test "an IPv4 address is the same sender when it's written as IPv6" {
   expect send(piece("a", "F100 2008-01-01 1", 1, 2)) == stored("2")
   expect send(piece("a", "F100 2008-01-01 1", 2, 2), sender: :v6(0, 0xffff_7f00_0001)) == stored("")
   expect send(piece("a", "F100 2008-01-01 1", 2, 2), sender: neighbor) == stored("1")
+}
+
+fn question(name: Str, target: Str, page: Int = 1) -> Text {
+  "\{\"report\":\"{name}\",\"target_date\":\"{target}\",\"page\":{page}}"
+}
+
+fn page_in(reply: Str) -> Page {
+  (:resolved(page) | :unresolved(page)) = json.decode<Reply>(reply) else panic("it's answered")
+  page
+}
+
+fn in_words(parts: [Part]) -> Text {
+  words = parts.map(part => {
+    part.place.value.code
+      + (part.amount.value.count.map(n => "={n}") else "")
+      + (part.amount.value.at_least.map(n => ">={n}") else "")
+      + (part.reason.map(reason => " {reason}") else "")
+      + (part.date.map(date => " {date}") else "")
+  })
+
+  words.join(", ")
+}
+
+// Sums up an answer of one page, with a line for each list that isn't empty.
+fn summary(name: Str, target: Str, history: History = sample()) -> List<Text> {
+  reply = send(question(name, target), history)
+  page = page_in(reply)
+  expect page.page == 1 and page.pages == 1
+
+  lists = page.lists.value
+  rejected = lists.rejected.map(row => "{row.piece}.{row.row} {row.code}={row.count} {row.error}")
+  var lines: List<Text> = ["{json.parse(reply).at("status").text()} {page.total}"]
+  for (label, words) in [
+    ("matches", in_words(lists.matches)),
+    ("unmatched", in_words(lists.unmatched)),
+    ("unresolved", in_words(lists.unresolved)),
+    ("rejected", rejected.join(", ")),
+  ] {
+    if not words.is_empty() { lines.push("{label} {words}") }
+  }
+
+  lines
+}
+
+fn monthly_rows(code: Str) -> List<Text> {
+  List.filled_by(12, month => "{code} 2008-{(month + 1).zero_pad(2)}-01 1")
+}
+
+test "twelve counts of 1 are divided once, and only their sender can see them" {
+  expect send(piece("a", monthly_rows("F100").join(","))) == stored("")
+  huye = `"district":"D24","district_name":"Huye"`
+  answer = `{"status":"resolved","page":1,"pages":1,"level":"facility","total":12,"matches":[`
+    + `{"code":"F200","name":"Rango Health Centre",`
+    + huye
+    + `,"count":7},`
+    + `{"code":"F201","name":"Tumba Health Post",`
+    + huye
+    + `,"count":5}],`
+    + `"unmatched":[],"unresolved":[],"rejected":[]}`
+  expect send(question("a", "2020-01-01")) == answer
+  expect error_of(send(question("a", "2020-01-01", each(2, 0, -1, Int.max_value()))))
+    == :bad_request
+
+  expect error_of(send(question("a", "2020-01-01"), sender: neighbor)) == :unknown_report
+  expect send(piece("a", "F101 2008-01-01 9"), sender: neighbor) == stored("")
+  expect send(question("a", "2020-01-01")) == answer
+}
+
+test "each row counts once, whatever the order of the pieces, and rejected rows are listed" {
+  second = "F100 2015-01-01 7, F999 2008-01-01 3"
+  expect send(piece("b", "F100 2012-01-01 4, F200 2011-01-01 10", 3, 3)) == stored("1,2")
+  early = send(question("b", "2023-01-01"))
+  expect error_of(early) == :incomplete and early.ends_with(`"missing":[1,2]}`)
+  for _ in 0..2 {
+    expect send(piece("b", "F100 2008-01-01 101", 1, 3)) == stored("2")
+  }
+
+  expect error_of(send(piece("b", "F100 2008-01-01 102", 1, 3))) == :conflict
+  expect error_of(send(piece("b", second, 2, 4))) == :conflict
+  expect error_of(send(piece("b", second, 4, 3))) == :bad_request
+  expect send(piece("b", second, 2, 3)) == stored("")
+
+  expect summary("b", "2023-01-01") == [
+    "unresolved 125",
+    "matches F100=7, F200=71",
+    "unmatched F201=40 closed 2022-01-01",
+    "rejected 2.2 F999=3 unknown_code, 3.1 F100=4 not_in_use",
+  ]
+  expect send(question("b", "2023-01-01")).contains(`"code":"F100","name":"Ndora Health Post"`)
+}
+
+test "rows from before and after the target date are added up" {
+  _ = send(
+    piece("c", "F100 2008-01-01 50, F200 2020-01-01 30, F201 2020-01-01 20, F100 2020-01-01 9")
+  )
+  (target, matches) = each(("2009-01-01", "F100=100"), ("2011-01-01", "F200=60, F201=40"))
+  expect summary("c", target)
+    == ["resolved 109", "matches {matches}", "unmatched F100=9 not_yet_open 2014-01-01"]
+
+  lists = page_in(send(question("c", target))).lists.value
+  expect lists.matches[0].place.value.name == "Rango Health Centre"
+  expect lists.unmatched[0].place.value.name == "Ndora Health Post"
+}
+
+const around_a_split = "F102 2008-01-01 80, F203 2019-01-01 5, F101 2008-01-01 6"
+
+test "an unresolved split holds up what reaches it" {
+  _ = send(piece("d", around_a_split))
+  expect summary("d", "2020-01-01") == [
+    "unresolved 91",
+    "matches F102>=0, F202=6, F203>=5",
+    "unresolved F102=80 no_shares 2018-01-01",
+  ]
+}
+
+test "a report of districts starts from districts" {
+  rows = "D12 2002-01-01 2, D12 2003-01-01 2, D10 2002-01-01 10, F100 2002-01-01 1"
+  _ = send(piece("e", rows, level: :district))
+  expect summary("e", "2007-01-01")
+    == ["unresolved 15", "matches D22=3, D24=11", "rejected 1.4 F100=1 not_in_use"]
+}
+
+test "a report's counts can add up to 2^63 - 1, and no more" {
+  most = Int.max_value()
+  expect send(piece("f", "F100 2008-01-01 {most}, F101 2008-01-01 1")) == stored("")
+  expect error_of(send(question("f", "2020-01-01"))) == :too_large
+
+  _ = send(piece("g", "F100 2008-01-01 {most}, F101 2008-01-01 0"))
+  expect summary("g", "2020-01-01")
+    == ["resolved {most}", "matches F200=5534023222112865484, F201=3689348814741910323, F202=0"]
+}
+
+test "a report with no rows has one empty page" {
+  expect send(`{"report":"","level":"facility","piece":1,"pieces":1,"rows":[]}`) == stored("")
+  expect summary("", "2020-01-01") == ["resolved 0"]
+}
+
+test "a malformed request for totals is refused, with its id" {
+  _ = send(piece("a", "F100 2008-01-01 1"))
+  fields = each(
+    `"page":1`,
+    `"target_date":"2020-01-01"`,
+    `"target_date":"2020-01-01","page":1,"level":"facility"`,
+  )
+  expect send("\{\"id\":4,\"report\":\"a\",{fields}}")
+    .starts_with(`{"status":"refused","id":4,"error":"bad_request"`)
+}
+
+// A report of one row, whose district is split into a part for each name.
+fn wide_split(names: [Text]) -> History {
+  parts =
+    List.filled_by(names.size, i => "2001-01-01,district,split,D,P{i.zero_pad(4)},{names[i]},,1")
+  history = history_of("2000-01-01,district,open,,D,Whole\n{parts.join("\n")}")
+  _ = send(piece("wide", "D 2000-01-01 {names.size}, X 2000-01-01 1", level: :district), history)
+  history
+}
+
+test "a long answer comes in pages that fit, and that break at the same places for any id" {
+  history = wide_split(List.filled(1200, "n".repeat(100)))
+  var listed = List<Part>()
+  for (number, id) in [(1, Int.min_value()), (2, 0), (3, 123_456)] {
+    reply = send(with_field(question("wide", "2001-01-01", number), "\"id\":{id}"), history)
+    expect reply.size <= max_reply_size and reply.starts_with(`{"status":"unresolved"`)
+
+    page = page_in(reply)
+    expect page.id == id and page.page == number and page.pages == 3 and page.total == 1201
+    expect page.lists.value.rejected.size == if number == 3 { 1 } else { 0 }
+    listed.append(page.lists.value.matches)
+  }
+
+  expect in_words(listed) == List.filled_by(1200, i => "P{i.zero_pad(4)}=1").join(", ")
+}
+
+test "an answer is refused if one of its entries is too long for a page" {
+  longest = page_room() - `{"code":"P0000","name":"","count":1},`.size
+  extra = each(0, 1)
+  history = wide_split(["Short", "n".repeat(longest + extra)])
+  reply = send(with_field(question("wide", "2001-01-01", 2), "\"id\":{Int.min_value()}"), history)
+  expect reply.size <= max_reply_size
+  expect error_of(reply) == if extra == 0 { none } else { some(Reason.too_large) }
 }

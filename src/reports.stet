@@ -45,7 +45,7 @@ data Entry { report: Report, last_used: MonotonicTime }
 
 pub type Store { entries: Map<ReportId, Entry> }
 
-pub shared port Reports = Store { note_request, add }
+pub shared port Reports = Store { note_request, add, find }
 
 pub fn Store.new() -> Store { Store { entries: Map() } }
 
@@ -79,4 +79,19 @@ pub fn Store.add(edit self, id: ReportId, take piece: Piece, now: MonotonicTime)
   edit report = @entries.get_or_insert(id, Entry { report: empty, last_used: now }).report
   report.received[piece.number] = piece.rows
   :stored(report.missing())
+}
+
+// The rows of each piece of a report, in the order of their numbers.
+pub data Whole { level: Level, pieces: List<List<Row>> }
+
+pub type Lookup = whole(Whole) | incomplete(missing: List<Int>) | unknown
+
+pub fn Store.find(self, id: ReportId) -> Lookup {
+  report = (@entries.get(id) else return :unknown).report
+  var pieces = List<List<Row>>()
+  for number in 1..report.pieces + 1 {
+    pieces.push(report.received.get(number) else return :incomplete(report.missing()))
+  }
+
+  :whole(Whole { level: report.level, pieces })
 }

@@ -1,4 +1,5 @@
 // Translates all the rows of a report together.
+import json { Json }
 import time { Date }
 import ./history { History, Level }
 import ./protocol { Reason, Request }
@@ -6,7 +7,7 @@ import ./reports { Row }
 import ./translate { Count, Portion, TooManySteps }
 
 // A row whose code stood for nobody on its date. `piece` and `row` count from 1.
-pub data Rejection { piece: Int, row: Int, code: Text, count: Count, error: Reason }
+pub data Rejection is Json { piece: Int, row: Int, code: Text, count: Count, error: Reason }
 
 pub data Totals {
   total: Count,
