@@ -60,6 +60,8 @@
 - There's no reply to a datagram that's over 4,096 bytes, doesn't begin with `{`, or begins as a
   reply does. Nor is there to a sender without a token, if `token_needed` would be longer than its
   datagram, which no valid request is.
+- A token has 16 characters, or 13 if the request was too short to be sent 16, as one for a report's
+  totals can be.
 - An answer about one code that doesn't fit in one datagram is refused as `too_large`, and never cut
   short. That takes some 200 to 300 changes. A report's answer comes in pages instead, and is only
   refused for its size if a name or a code in the history is too long for a page by itself.

@@ -367,7 +367,11 @@ pub fn handle(
     return report_protocol.respond(history, sender, document)
   }
 
-  // Every valid request is longer than its challenge.
-  challenge = json.encode(Reply.token_needed(Challenge { id, token: tokens.issue(sender, now) }))
-  if challenge.size <= datagram.size { challenge } else { none }
+  // Every valid request is long enough for one of these.
+  for token in [tokens.issue(sender, now), tokens.issue_short(sender, now)] {
+    challenge = json.encode(Reply.token_needed(Challenge { id, token }))
+    if challenge.size <= datagram.size { return challenge }
+  }
+
+  none
 }

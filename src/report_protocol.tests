@@ -281,3 +281,18 @@ test "an answer is refused if one of its entries is too long for a page" {
   expect reply.size <= max_reply_size
   expect error_of(reply) == if extra == 0 { none } else { some(Reason.too_large) }
 }
+
+test "even the shortest request for totals is sent a token, in no more bytes than it had" {
+  stranger = Addr.v4(0xc000_0201)
+  tokens = Tokens()
+  now = Clock.now()
+  bare = question(each("", "a", "ab", "abc"), "2020-01-01")
+  request = each(bare, with_field(bare, `"id":-12`))
+  reply = protocol.handle(sample(), tokens, stranger, now, request) else ""
+  expect 0 < reply.size <= request.size
+
+  token = json.parse(reply).at("token").json()
+  answer =
+    protocol.handle(sample(), tokens, stranger, now, with_field(request, "\"token\":{token}"))
+  expect error_of(answer else "") == :unknown_report
+}

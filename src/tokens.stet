@@ -21,8 +21,21 @@ fn Tokens.code(self, sender: Addr, time: Moment) -> u64 {
 
 pub fn Tokens.issue(self, sender: Addr, now: Moment) -> Text { @code(sender, now).hex(16) }
 
+const base32 = codec.Base32Options { hex: false, padded: false }
+const short_size = 13
+
+// The same token in fewer characters, for a request that's too short to be sent the usual one.
+pub fn Tokens.issue_short(self, sender: Addr, now: Moment) -> Text {
+  codec.base32_with(@code(sender, now).be_bytes(), base32)
+}
+
 fn number_of(token: Str) -> u64? {
-  bytes = try codec.from_hex(token)
+  bytes = try if token.size == short_size {
+    codec.from_base32_exact(token, base32)
+  } else {
+    codec.from_hex(token)
+  }
+
   if bytes.size == 8 { bytes.be64(0) } else { none }
 }
 

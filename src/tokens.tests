@@ -63,3 +63,19 @@ test "a token with any one digit wrong is refused" (seconds: u32) {
     expect not tokens.admits(sender, ["{token[..at]}{wrong}{token[at + 1..]}"], now)
   }
 }
+
+test "a short token admits only its own address, and not with any one character wrong" (
+  seconds: u32,
+) {
+  tokens = Tokens()
+  sender = address("192.0.2.1")
+  now = Moment.from_seconds(seconds)
+  token = tokens.issue_short(sender, now)
+  expect tokens.admits(sender, [token], now + 1h)
+  expect not tokens.admits(sender, [token], now + 2h)
+  expect not tokens.admits(address("192.0.2.2"), [token], now)
+  for at in 0..token.size {
+    wrong = if token[at] == 'A' { "C" } else { "A" }
+    expect not tokens.admits(sender, ["{token[..at]}{wrong}{token[at + 1..]}"], now)
+  }
+}
