@@ -12,25 +12,37 @@ pub data Lists is Json {
   unmatched: List<Part>,
   unresolved: List<Part>,
   rejected: List<Rejection>,
+  districts: List<Part>?,  // in a report of facilities
 }
 
 // An entry doesn't fit even on a page by itself.
 pub data Oversized {}
 
-type Entry = matched(Part) | unmatched(Part) | unresolved(Part) | rejected(Rejection)
+type Entry =
+  | matched(Part)
+  | unmatched(Part)
+  | unresolved(Part)
+  | rejected(Rejection)
+  | district(Part)
 
 // The bytes that this adds to a page, with its comma.
 fn Entry.size(self) -> Size {
   written = match self {
-    :matched(part) | :unmatched(part) | :unresolved(part) => json.encode(part)
+    :matched(part) | :unmatched(part) | :unresolved(part) | :district(part) => json.encode(part)
     :rejected(rejection) => json.encode(rejection)
   }
 
   written.size + 1
 }
 
-pub fn Lists.empty() -> Lists {
-  Lists { matches: [], unmatched: [], unresolved: [], rejected: [] }
+pub fn Lists.empty(has_districts: Bool) -> Lists {
+  Lists {
+    matches: [],
+    unmatched: [],
+    unresolved: [],
+    rejected: [],
+    districts: if has_districts { some([]) } else { none },
+  }
 }
 
 fn Lists.add(edit self, take entry: Entry) {
@@ -39,6 +51,7 @@ fn Lists.add(edit self, take entry: Entry) {
     :unmatched(part) => @unmatched.push(part)
     :unresolved(part) => @unresolved.push(part)
     :rejected(rejection) => @rejected.push(rejection)
+    :district(part) => (@districts else panic("this report has districts")).push(part)
   }
 }
 
@@ -46,21 +59,38 @@ fn part_of(history: History, target: Date, portion: Portion) -> Part {
   protocol.part(history, target, portion.holder, protocol.amount_of(portion))
 }
 
+fn unresolved_part(history: History, target: Date, totals: Totals, portion: Portion) -> Part {
+  district = if totals.districts is some(known) {
+    known.counted_in.get(portion.holder)
+  } else {
+    none
+  }
+
+  Part {
+    ..part_of(history, target, portion),
+    counted_in: district.map(id => history.holders[id].code),
+  }
+}
+
 fn entries_of(history: History, target: Date, totals: Totals) -> List<Entry> {
   totals.matches.map(portion => Entry.matched(part_of(history, target, portion)))
     + totals.unmatched.map(portion => Entry.unmatched(part_of(history, target, portion)))
-    + totals.unresolved.map(portion => Entry.unresolved(part_of(history, target, portion)))
+    + totals.unresolved.map(
+      portion => Entry.unresolved(unresolved_part(history, target, totals, portion))
+    )
     + totals.rejected.map(rejection => Entry.rejected(rejection))
+    + (totals.districts?.sums else []).map(sum => Entry.district(part_of(history, target, sum)))
 }
 
 // Fills each page in turn with up to `room` bytes of entries. There's always at least one.
 pub fn pages_of(history: History, target: Date, totals: Totals, room: Int) -> List<Lists> {
-  var pages = List<Lists>(), page = Lists.empty(), used = 0
+  empty = Lists.empty(has_districts: totals.districts is not none)
+  var pages = List<Lists>(), page = empty, used = 0
   for entry in entries_of(history, target, totals) {
     size = entry.size()
     if size > room { fail Oversized {} }
     if used + size > room {
-      pages.push(replace(edit page, Lists.empty()))
+      pages.push(replace(edit page, empty))
       used = 0
     }
 

@@ -30,8 +30,15 @@ pub data Amount is Json { count: Count?, at_least: Count? }
 // Why a part of the count has no match.
 pub type Obstacle = closed | not_yet_open | no_shares
 
-// A part of the count, and where it came to rest. `date` is the date of its obstacle.
-pub data Part is Json { place: Flat<Place>, reason: Obstacle?, date: Date?, amount: Flat<Amount> }
+// A part of the count, and where it came to rest. `date` is the date of its obstacle. In a report,
+// `counted_in` is the code of the district whose sum has what's held at an unresolved split.
+pub data Part is Json {
+  place: Flat<Place>,
+  reason: Obstacle?,
+  date: Date?,
+  amount: Flat<Amount>,
+  counted_in: Text? = none,
+}
 
 pub data Passage is Json {
   date: Date,

@@ -73,7 +73,7 @@ fn page_room() -> Int {
     pages: most,
     level: :facility,
     total: most,
-    lists: Flat { value: Lists.empty() },
+    lists: Flat { value: Lists.empty(has_districts: true) },
   }
 
   max_reply_size - json.encode(Reply.unresolved(longest)).size

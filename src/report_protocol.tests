@@ -118,6 +118,7 @@ fn in_words(parts: [Part]) -> Text {
       + (part.amount.value.at_least.map(n => ">={n}") else "")
       + (part.reason.map(reason => " {reason}") else "")
       + (part.date.map(date => " {date}") else "")
+      + (part.counted_in.map(code => " in {code}") else "")
   })
 
   words.join(", ")
@@ -137,6 +138,7 @@ fn summary(name: Str, target: Str, history: History = sample()) -> List<Text> {
     ("unmatched", in_words(lists.unmatched)),
     ("unresolved", in_words(lists.unresolved)),
     ("rejected", rejected.join(", ")),
+    ("districts", in_words(lists.districts else [])),
   ] {
     if not words.is_empty() { lines.push("{label} {words}") }
   }
@@ -158,7 +160,8 @@ test "twelve counts of 1 are divided once, and only their sender can see them" {
     + `{"code":"F201","name":"Tumba Health Post",`
     + huye
     + `,"count":5}],`
-    + `"unmatched":[],"unresolved":[],"rejected":[]}`
+    + `"unmatched":[],"unresolved":[],"rejected":[],`
+    + `"districts":[{"code":"D24","name":"Huye","count":12}]}`
   expect send(question("a", "2020-01-01")) == answer
   expect error_of(send(question("a", "2020-01-01", each(2, 0, -1, Int.max_value()))))
     == :bad_request
@@ -187,6 +190,7 @@ test "each row counts once, whatever the order of the pieces, and rejected rows 
     "matches F100=7, F200=71",
     "unmatched F201=40 closed 2022-01-01",
     "rejected 2.2 F999=3 unknown_code, 3.1 F100=4 not_in_use",
+    "districts D22=7, D24=71",
   ]
   expect send(question("b", "2023-01-01")).contains(`"code":"F100","name":"Ndora Health Post"`)
 }
@@ -196,8 +200,12 @@ test "rows from before and after the target date are added up" {
     piece("c", "F100 2008-01-01 50, F200 2020-01-01 30, F201 2020-01-01 20, F100 2020-01-01 9")
   )
   (target, matches) = each(("2009-01-01", "F100=100"), ("2011-01-01", "F200=60, F201=40"))
-  expect summary("c", target)
-    == ["resolved 109", "matches {matches}", "unmatched F100=9 not_yet_open 2014-01-01"]
+  expect summary("c", target) == [
+    "resolved 109",
+    "matches {matches}",
+    "unmatched F100=9 not_yet_open 2014-01-01",
+    "districts D24=100",
+  ]
 
   lists = page_in(send(question("c", target))).lists.value
   expect lists.matches[0].place.value.name == "Rango Health Centre"
@@ -206,12 +214,48 @@ test "rows from before and after the target date are added up" {
 
 const around_a_split = "F102 2008-01-01 80, F203 2019-01-01 5, F101 2008-01-01 6"
 
-test "an unresolved split holds up what reaches it" {
+test "what's held at an unresolved split is counted in the district that has all its parts" {
   _ = send(piece("d", around_a_split))
   expect summary("d", "2020-01-01") == [
     "unresolved 91",
     "matches F102>=0, F202=6, F203>=5",
+    "unresolved F102=80 no_shares 2018-01-01 in D22",
+    "districts D22=85, D24=6",
+  ]
+}
+
+test "it's in no district if a part moves to another, and both districts get at_least" {
+  history = sample("2019-06-01,facility,transfer,F203,F203,Munazi Health Post,D24,,")
+  _ = send(piece("d", around_a_split), history)
+  expect summary("d", "2020-01-01", history) == [
+    "unresolved 91",
+    "matches F102>=0, F202=6, F203>=5",
     "unresolved F102=80 no_shares 2018-01-01",
+    "districts D22>=0, D24>=11",
+  ]
+}
+
+test "it's in no district if a part is closed" {
+  history = sample("2019-06-01,facility,close,F203,,,,,")
+  _ = send(piece("d", around_a_split), history)
+  expect summary("d", "2020-01-01", history) == [
+    "unresolved 91",
+    "matches F102>=0, F202=6",
+    "unmatched F203>=5 closed 2019-06-01",
+    "unresolved F102=80 no_shares 2018-01-01",
+    "districts D22>=0, D24=6",
+  ]
+}
+
+test "a second unresolved split is counted in its district, even if the first isn't" {
+  history = sample("""
+    2019-06-01,facility,split,F203,F204,Mbazi,D24,,
+    2019-06-01,facility,split,F203,F205,Sovu,D24,,
+    """)
+  _ = send(piece("d", around_a_split), history)
+  expect summary("d", "2020-01-01", history)[2..] == [
+    "unresolved F102=80 no_shares 2018-01-01, F203>=5 no_shares 2019-06-01 in D24",
+    "districts D22>=0, D24>=11",
   ]
 }
 
@@ -220,6 +264,7 @@ test "a report of districts starts from districts" {
   _ = send(piece("e", rows, level: :district))
   expect summary("e", "2007-01-01")
     == ["unresolved 15", "matches D22=3, D24=11", "rejected 1.4 F100=1 not_in_use"]
+  expect not send(question("e", "2007-01-01")).contains(`"districts"`)
 }
 
 test "a report's counts can add up to 2^63 - 1, and no more" {
@@ -228,8 +273,11 @@ test "a report's counts can add up to 2^63 - 1, and no more" {
   expect error_of(send(question("f", "2020-01-01"))) == :too_large
 
   _ = send(piece("g", "F100 2008-01-01 {most}, F101 2008-01-01 0"))
-  expect summary("g", "2020-01-01")
-    == ["resolved {most}", "matches F200=5534023222112865484, F201=3689348814741910323, F202=0"]
+  expect summary("g", "2020-01-01") == [
+    "resolved {most}",
+    "matches F200=5534023222112865484, F201=3689348814741910323, F202=0",
+    "districts D24={most}",
+  ]
 }
 
 test "a report with no rows has one empty page" {

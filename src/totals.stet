@@ -1,6 +1,7 @@
 // Translates all the rows of a report together.
 import json { Json }
 import time { Date }
+import ./districts { Districts }
 import ./history { History, Level }
 import ./protocol { Reason, Request }
 import ./reports { Row }
@@ -15,6 +16,7 @@ pub data Totals {
   unmatched: List<Portion>,
   unresolved: List<Portion>,
   rejected: List<Rejection>,
+  districts: Districts?,  // in a report of facilities
 }
 
 // The counts add up to more than a Count can hold.
@@ -83,11 +85,16 @@ pub fn totals_of(history: History, level: Level, pieces: [List<Row>], target: Da
     panic("there's no limit on steps")
   }
 
+  by_district = if level is :facility { some(districts.districts_of(history, found)) } else { none }
   Totals {
     total,
     matches: in_order(history, target, found.matches),
     unmatched: in_order(history, target, found.unmatched),
     unresolved: in_order(history, target, found.unresolved),
     rejected,
+    districts: by_district.map(each => Districts {
+      ..each,
+      sums: in_order(history, target, each.sums),
+    }),
   }
 }
