@@ -157,7 +157,7 @@ pub fn is_valid(before: World, lines: [Line]) -> Bool {
 }
 
 // Hands out one at a time, each to whoever is furthest below their exact share.
-fn apportion(count: Int, weights: [Int]) -> List<Int> {
+pub fn apportion(count: Int, weights: [Int]) -> List<Int> {
   var parts = weights.map(_ => 0)
   for _ in 0..count {
     var neediest = 0
@@ -185,22 +185,22 @@ fn amount_of(held: Held, request: Request) -> Flat<Amount> {
   Flat { value }
 }
 
-fn place_of(world: World, level: Level, code: Str) -> Place {
+pub fn place_of(world: World, level: Level, code: Str) -> Place {
   unit = unit_of(world, level, code) else panic("a count is only at a code that's in use")
   district_name = unit_of(world, :district, unit.district)?.name
   Place { code, name: unit.name, district: unit.district, district_name }
 }
 
 // The number of the last year whose changes hold on `date`, which is -1 before the first.
-fn year_on(years: [Year], date: Date) -> Int {
+pub fn year_on(years: [Year], date: Date) -> Int {
   var number = -1
   while number + 1 < years.size and date_of(number + 1) <= date { number += 1 }
   number
 }
 
-fn world_in(years: [Year], number: Int) -> World { years.get(number)?.world else World() }
+pub fn world_in(years: [Year], number: Int) -> World { years.get(number)?.world else World() }
 
-fn level_of(years: [Year], request: Request) -> Level fails Reason {
+pub fn level_of(years: [Year], request: Request) -> Level fails Reason {
   if not years.any(year => year.lines.any(line => line.to == request.code)) { fail :unknown_code }
   world = world_in(years, year_on(years, request.date))
   levels = Level.all.filter(

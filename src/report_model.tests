@@ -1,0 +1,193 @@
+// A plain model of a report's totals. Like model.tests, it moves counts between codes a year at a
+// time. It tries every chain from an unresolved split, one by one.
+import format { Flat }
+import time { Date }
+import ./history { Level }
+import ./model { Line, Year, apportion, date_of, level_of, place_of, world_in, year_on }
+import ./pages { Lists }
+import ./protocol { Amount, Obstacle, Part, Request }
+import ./report_protocol { Page, Reply }
+import ./reports { Row }
+import ./totals { Rejection }
+
+data Held { count: Int = 0, is_partial: Bool = false }
+type Counts = Map<Text, Held>
+
+fn add(edit counts: Counts, code: Str, count: Int, is_partial: Bool) {
+  edit held = counts.get_or_insert(code, Held {})
+  held.count += count
+  if is_partial { held.is_partial = true }
+}
+
+// `target` is the number of a year.
+data Journey { years: List<Year>, level: Level, target: Int }
+
+fn Journey.next(self, year: Int) -> Int { year + (@target - year).sign() }
+
+// The lines that take `code` from `year` to the next one toward the target, turned that way.
+fn Journey.exits(self, year: Int, code: Str) -> List<Line> {
+  crossed = @years[max(year, @next(year))]
+  (crossed.lines + crossed.implied)
+    .map(line => if year < @target {
+      line
+    } else {
+      Line { ..line, from: line.to, to: line.from, share: line.back_share }
+    })
+    .filter(line => line.level == @level and line.from == code)
+    .sorted_by(line => line.to else "")
+}
+
+// The district where each chain from `code` ends, or none for one that ends without a match.
+fn Journey.ends(self, year: Int, code: Str) -> List<Text?> {
+  if year == @target {
+    return [place_of(world_in(@years, year), @level, code).district]
+  }
+
+  exits = @exits(year, code)
+  if exits.is_empty() { return @ends(@next(year), code) }
+
+  var found = List<Text?>()
+  for line in exits {
+    if line.to is some(to) { found.append(@ends(@next(year), to)) } else { found.push(none) }
+  }
+
+  found
+}
+
+fn Journey.part(self, year: Int, level: Level, code: Str, held: Held) -> Part {
+  amount = if held.is_partial {
+    Amount { count: none, at_least: held.count }
+  } else {
+    Amount { count: held.count, at_least: none }
+  }
+
+  Part {
+    place: Flat { value: place_of(world_in(@years, year), level, code) },
+    reason: none,
+    date: none,
+    amount: Flat { value: amount },
+  }
+}
+
+data Tally {
+  by_year: Map<Int, Counts> = Map(),
+  districts: Counts = Map(),
+  unmatched: List<Part> = [],
+  unresolved: List<Part> = [],
+}
+
+// Returns the district that the amount is counted in, if any.
+fn Tally.hold_up(edit self, ends: [Text?], count: Int) -> Text? {
+  if ends[0] is some(only) and ends.all(end => end == only) {
+    add(edit @districts, only, count, false)
+    return only
+  }
+
+  for end in ends { add(edit @districts, end else continue, 0, true) }
+  none
+}
+
+// Moves all that's in `year` one year toward the target.
+fn Tally.cross(edit self, journey: Journey, year: Int) {
+  var next = @by_year.swap_remove(journey.next(year)) else Counts()
+  for code, held in @by_year.swap_remove(year) else Counts() {
+    exits = journey.exits(year, code)
+    if exits.is_empty() {
+      add(edit next, code, held.count, held.is_partial)
+      continue
+    }
+
+    stopped = Part {
+      ..journey.part(year, journey.level, code, held),
+      date: date_of(max(year, journey.next(year))),
+    }
+
+    is_unresolved = exits.size > 1 and exits[0].share is none
+    if is_unresolved {
+      counted_in = @hold_up(journey.ends(year, code), held.count)
+      @unresolved.push(Part { ..stopped, reason: :no_shares, counted_in })
+    }
+
+    parts =
+      apportion(if is_unresolved { 0 } else { held.count }, exits.map(line => line.share else 1))
+    for i, line in exits {
+      if line.to is some(to) {
+        add(edit next, to, parts[i], held.is_partial or is_unresolved)
+      } else {
+        reason: Obstacle = if year < journey.target { :closed } else { :not_yet_open }
+        @unmatched.push(Part { ..stopped, reason })
+      }
+    }
+  }
+
+  @by_year[journey.next(year)] = next
+}
+
+fn in_order(parts: [Part]) -> List<Part> {
+  parts.sorted_by(part => "{part.place.value.code} {part.date.map(date => "{date}") else ""}")
+}
+
+// The answer, if it fits on one page.
+pub fn answer_to(years: [Year], level: Level, pieces: [List<Row>], target_date: Date) -> Reply {
+  journey = Journey { years, level, target: year_on(years, target_date) }
+  var tally = Tally {}, rejected = List<Rejection>(), total = 0
+  for i, rows in pieces {
+    for j, row in rows {
+      total += row.count
+      alone = Request {
+        id: none,
+        code: row.code,
+        level,
+        date: row.date,
+        target_date,
+        count: none,
+        token: none,
+      }
+
+      _ = level_of(years, alone) catch error {
+        rejected.push(Rejection {
+          piece: i + 1,
+          row: j + 1,
+          code: row.code,
+          count: row.count,
+          error,
+        })
+
+        continue
+      }
+
+      add(
+        edit tally.by_year.get_or_insert(year_on(years, row.date), Counts()),
+        row.code,
+        row.count,
+        false,
+      )
+    }
+  }
+
+  for year in 0..journey.target { tally.cross(journey, year) }
+  for year in reverse journey.target + 1..years.size { tally.cross(journey, year) }
+
+  var matches = List<Part>()
+  for code, held in copy tally.by_year.get(journey.target) else Counts() {
+    part = journey.part(journey.target, level, code, held)
+    matches.push(part)
+    add(edit tally.districts, part.place.value.district else continue, held.count, false)
+  }
+
+  sums = tally.districts.map((code, held) => journey.part(journey.target, :district, code, held))
+  lists = Lists {
+    matches: in_order(matches),
+    unmatched: in_order(tally.unmatched),
+    unresolved: in_order(tally.unresolved),
+    rejected,
+    districts: if level is :facility { some(in_order(sums)) } else { none },
+  }
+
+  page = Page { id: none, page: 1, pages: 1, level, total, lists: Flat { value: lists } }
+  if tally.unresolved.is_empty() and rejected.is_empty() {
+    :resolved(page)
+  } else {
+    :unresolved(page)
+  }
+}
