@@ -2,7 +2,8 @@
 import json
 import tasks
 import server/scenarios {
-  checkpoint, host, run_command, send_sigterm, udp_connect_to, wait, write_bytes,
+  checkpoint, host, kill, move_clock, run_command, send_sigterm, start, udp_connect_to, wait,
+  write_bytes,
 }
 
 with scenarios
@@ -152,5 +153,97 @@ test "the server doesn't start if it can't tell which part of a district a facil
     expect outcome.stderr.contains(
       "line 7: each facility of this district needs a row of this date, but F1 has none"
     )
+  })
+}
+
+fn piece(number: Int, pieces: Int, count: Int) -> Text {
+  "\{\"report\":\"a\",\"level\":\"facility\",\"piece\":{number},\"pieces\":{pieces},"
+    + "\"rows\":[\{\"code\":\"F1\",\"date\":\"2005-01-01\",\"count\":{count}}]}"
+}
+
+const question = `{"report":"a","target_date":"2009-01-01","page":1}`
+
+// An answer's total, or else the reply's error or its status.
+fn gist(reply: Str) -> Text {
+  document = json.parse(reply)
+  document.at("total").as_int().map(total => "total {total}")
+    else document.at("error").opt_text()
+    else document.at("status").text()
+}
+
+// Sends `request` from another machine, and again with the token that it gets.
+fn send_with_token(machine: Str, request: Str) -> Text {
+  token = json.parse(send_from(machine, request)).at("token").json()
+  send_from(machine, "\{\"token\":{token},{request[1..]}")
+}
+
+test "a report belongs to its sender's address, and not to its port" {
+  with_server(() => {
+    expect gist(send_with_token("desk", piece(1, 1, 5))) == "stored"
+    expect gist(send_with_token("laptop", question)) == "unknown_report"
+    expect gist(send("a", question)) == "unknown_report"
+    expect gist(send_with_token("laptop", piece(1, 1, 6))) == "stored"
+    expect gist(send("a", piece(1, 1, 7))) == "stored"
+
+    expect gist(send_with_token("desk", question)) == "total 5"
+    expect gist(send_with_token("laptop", question)) == "total 6"
+    expect gist(send("b", question)) == "total 7"
+  })
+}
+
+test "any request from its sender keeps a report for ten more minutes" {
+  with_server(() => {
+    _ = send("a", piece(1, 1, 5))
+    for request in [
+      question[..],
+      piece(1, 1, 5),
+      piece(1, 1, 6),
+      piece(2, 1, 5),
+      question.replace(":1", ":2"),
+    ] {
+      wait(9m)
+      _ = send("a", request)
+    }
+
+    wait(9m)
+    expect gist(send("a", question)) == "total 5"
+    wait(10m)
+    expect gist(send("a", question)) == "unknown_report"
+  })
+}
+
+test "a request that lacks its token doesn't keep a report" {
+  with_server(() => {
+    _ = send_with_token("desk", piece(1, 1, 5))
+    wait(9m)
+    expect gist(send_from("desk", question)) == "token_needed"
+    wait(1m)
+    expect gist(send_with_token("desk", question)) == "unknown_report"
+  })
+}
+
+test "a report is forgotten on a restart, but not when the clock is set" {
+  with_server(() => {
+    _ = send("a", piece(1, 1, 5))
+    move_clock(1h)
+    expect gist(send("a", question)) == "total 5"
+    kill()
+    start(arguments)
+    expect gist(send("a", question)) == "unknown_report"
+  })
+}
+
+test "of the pieces that are sent at once, just one counts for each number" {
+  with_server(() => {
+    requests = [piece(1, 2, 1), piece(1, 2, 2), piece(2, 2, 10), piece(2, 2, 10), question]
+    replies = simulate(
+      only: [],
+      () => tasks.map_index(requests.size, i => gist(send("client-{i}", requests[i]))),
+    )
+    expect replies[..2].sorted() == ["conflict", "stored"] and replies[2..4] == ["stored", "stored"]
+
+    total = if replies[0] == "stored" { "total 11" } else { "total 12" }
+    expect ["unknown_report", "incomplete", total].has(replies[4])
+    expect gist(send("a", question)) == total
   })
 }

@@ -13,6 +13,7 @@ MAX_COUNT = 2**63 - 1
 MAX_REQUEST = 4096
 MAX_REPLY = 65_507
 FACILITIES = 50_000
+MAX_PIECES = 20_000
 
 
 @contextlib.contextmanager
@@ -28,8 +29,9 @@ def server(history):
             process.kill()
 
 
-def send(datagram):
+def send(datagram, sender="127.0.0.1"):
     client = socket.socket(socket.AF_INET, socket.SOCK_DGRAM)
+    client.bind((sender, 0))
     client.settimeout(30)
     client.sendto(datagram, ADDRESS)
     return client
@@ -50,6 +52,47 @@ def ask(*fields):
 
 def counts(parts):
     return {part["code"]: part["count"] for part in parts}
+
+
+def call(sender="127.0.0.1", **fields):
+    return receive(send(json.dumps(fields, separators=(",", ":")).encode(), sender))
+
+
+def send_report(name, rows, per_piece, level="facility", sender="127.0.0.1"):
+    pieces = [rows[at:at + per_piece] for at in range(0, len(rows), per_piece)]
+    for number, piece in enumerate(pieces, 1):
+        reply = call(sender, report=name, level=level, piece=number, pieces=len(pieces), rows=piece)
+        assert reply == dict(status="stored", missing=list(range(number + 1, len(pieces) + 1)))
+
+
+def whole_answer(name, target_date, status, total):
+    """Asks for the pages last first, with ids of different lengths, and joins their lists."""
+    pages = call(report=name, target_date=target_date, page=1)["pages"]
+    lists = dict(matches=[], unmatched=[], unresolved=[], rejected=[], districts=[])
+    for page in range(pages, 0, -1):
+        id = -(10 ** (page % 19))
+        reply = call(id=id, report=name, target_date=target_date, page=page)
+        assert [reply[key] for key in ["id", "page", "pages", "status", "total"]] == [id, page, pages, status, total]
+        for key in lists:
+            lists[key][:0] = reply.get(key, [])
+    return pages, lists
+
+
+def pairs(parts):
+    return [(part["code"], part["count"]) for part in parts]
+
+
+def monthly_rows(code):
+    return [dict(code=code, date=f"2008-{month:02}-01", count=1) for month in range(1, 13)]
+
+
+def check_two_addresses():
+    question = dict(report="a", target_date="2020-01-01", page=1)
+    send_report("a", monthly_rows("F100"), 12)
+    assert call("127.0.0.2", **question)["error"] == "unknown_report"
+    send_report("a", monthly_rows("F101"), 6, sender="127.0.0.2")
+    assert pairs(call(**question)["matches"]) == [("F200", 7), ("F201", 5)]
+    assert pairs(call("127.0.0.2", **question)["matches"]) == [("F202", 12)]
 
 
 def check_sample():
@@ -93,9 +136,58 @@ def check_large():
         assert ask(code, "2000-01-01", "2030-01-01", MAX_COUNT)["error"] == "too_large"
 
 
+def check_largest_report():
+    """1,000 pieces, each about as long as it can be, with rows for every facility."""
+    rows = [dict(code=f"F{i % FACILITIES}", date="2000-01-01", count=3) for i in range(83_000)]
+    send_report("largest", rows, 83)
+    _, lists = whole_answer("largest", "2030-01-01", "resolved", 3 * len(rows))
+    sent = [2 if f < len(rows) - FACILITIES else 1 for f in range(FACILITIES)]
+    expected = [(f"{part}{f}", share * n) for f, n in enumerate(sent) for part, share in [("A", 2), ("B", 1)]]
+    assert pairs(lists["matches"]) == sorted(expected)
+    assert pairs(lists["districts"]) == sorted((f"D{d}", 3 * len(rows) // 100) for d in range(100))
+
+    send_report("widest", [dict(code="W20000", date="2000-01-01", count=MAX_COUNT)], 1, "district")
+    _, lists = whole_answer("widest", "2030-01-01", "resolved", MAX_COUNT)
+    assert len(lists["matches"]) == 20_000 and sum(counts(lists["matches"]).values()) == MAX_COUNT
+
+
+def national_history():
+    yield "date,level,change,from,to,name,district,share,back_share"
+    yield "2001-01-01,district,open,,D1,Huye,,,"
+    for f in range(1, 3001):
+        yield f"2001-01-01,facility,open,,F{f:04},Whole,D1,,"
+        for part, share in [("A", 60), ("B", 40)]:
+            yield f"2010-07-01,facility,split,F{f:04},{part}{f:04},Part,D1,{share},"
+
+
+def check_national():
+    send_report("year", [row for f in range(1, 3001) for row in monthly_rows(f"F{f:04}")], 80)
+    pages, lists = whole_answer("year", "2020-01-01", "resolved", 36_000)
+    assert pages > 1 and pairs(lists["districts"]) == [("D1", 36_000)]
+    assert pairs(lists["matches"]) == [(f"{part}{f:04}", n) for part, n in [("A", 7), ("B", 5)] for f in range(1, 3001)]
+
+
+def check_full():
+    piece = dict(level="facility", piece=1, pieces=1000, rows=monthly_rows("F100") * 7)
+    for n in range(MAX_PIECES):
+        assert call(report=str(n), **piece)["status"] == "stored"
+    assert call("127.0.0.2", report="0", **piece)["error"] == "full"
+    assert call(report="0", **piece)["status"] == "stored"
+    check_sample()
+
+
 with server(SAMPLE):
     check_sample()
+    check_two_addresses()
+
+with server(SAMPLE):
+    check_full()
+
+pathlib.Path("national.csv").write_text("\n".join(national_history()))
+with server("national.csv"):
+    check_national()
 
 pathlib.Path("large.csv").write_text("\n".join(large_history()))
 with server("large.csv"):
     check_large()
+    check_largest_report()
