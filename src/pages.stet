@@ -1,10 +1,11 @@
 // Lays out a report's totals as pages, each of which fits in a datagram.
 import json { Json }
 import time { Date }
-import ./history { History }
+import ./history { History, Level }
 import ./protocol { Part }
+import ./reports { Whole }
 import ./totals { Rejection, Totals }
-import ./translate { Portion }
+import ./translate { Count, Portion }
 
 // One page's share of each list.
 pub data Lists is Json {
@@ -14,6 +15,9 @@ pub data Lists is Json {
   rejected: List<Rejection>,
   districts: List<Part>?,  // in a report of facilities
 }
+
+// The whole answer about one report and one target date.
+pub data Answer { target: Date, level: Level, total: Count, is_resolved: Bool, pages: List<Lists> }
 
 // An entry doesn't fit even on a page by itself.
 pub data Oversized {}
@@ -59,8 +63,8 @@ fn part_of(history: History, target: Date, portion: Portion) -> Part {
   protocol.part(history, target, portion.holder, protocol.amount_of(portion))
 }
 
-fn unresolved_part(history: History, target: Date, totals: Totals, portion: Portion) -> Part {
-  district = if totals.districts is some(known) {
+fn unresolved_part(history: History, target: Date, found: Totals, portion: Portion) -> Part {
+  district = if found.districts is some(known) {
     known.counted_in.get(portion.holder)
   } else {
     none
@@ -72,21 +76,21 @@ fn unresolved_part(history: History, target: Date, totals: Totals, portion: Port
   }
 }
 
-fn entries_of(history: History, target: Date, totals: Totals) -> List<Entry> {
-  totals.matches.map(portion => Entry.matched(part_of(history, target, portion)))
-    + totals.unmatched.map(portion => Entry.unmatched(part_of(history, target, portion)))
-    + totals.unresolved.map(
-      portion => Entry.unresolved(unresolved_part(history, target, totals, portion))
+fn entries_of(history: History, target: Date, found: Totals) -> List<Entry> {
+  found.matches.map(portion => Entry.matched(part_of(history, target, portion)))
+    + found.unmatched.map(portion => Entry.unmatched(part_of(history, target, portion)))
+    + found.unresolved.map(
+      portion => Entry.unresolved(unresolved_part(history, target, found, portion))
     )
-    + totals.rejected.map(rejection => Entry.rejected(rejection))
-    + (totals.districts?.sums else []).map(sum => Entry.district(part_of(history, target, sum)))
+    + found.rejected.map(rejection => Entry.rejected(rejection))
+    + (found.districts?.sums else []).map(sum => Entry.district(part_of(history, target, sum)))
 }
 
 // Fills each page in turn with up to `room` bytes of entries. There's always at least one.
-pub fn pages_of(history: History, target: Date, totals: Totals, room: Int) -> List<Lists> {
-  empty = Lists.empty(has_districts: totals.districts is not none)
+fn pages_of(history: History, target: Date, found: Totals, room: Int) -> List<Lists> {
+  empty = Lists.empty(has_districts: found.districts is not none)
   var pages = List<Lists>(), page = empty, used = 0
-  for entry in entries_of(history, target, totals) {
+  for entry in entries_of(history, target, found) {
     size = entry.size()
     if size > room { fail Oversized {} }
     if used + size > room {
@@ -100,4 +104,15 @@ pub fn pages_of(history: History, target: Date, totals: Totals, room: Int) -> Li
 
   pages.push(page)
   pages
+}
+
+pub fn answer_of(history: History, report: Whole, target: Date, room: Int) -> Answer {
+  found = totals.totals_of(history, report.level, report.pieces, target)
+  Answer {
+    target,
+    level: report.level,
+    total: found.total,
+    is_resolved: found.unresolved.is_empty() and found.rejected.is_empty(),
+    pages: pages_of(history, target, found, room),
+  }
 }

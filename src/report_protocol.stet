@@ -4,9 +4,9 @@ import format { Flat }
 import json { Json }
 import time { Date }
 import ./history { History, Level }
-import ./pages { Lists, Oversized }
+import ./pages { Answer, Lists, Oversized }
 import ./protocol { Reason, Refusal, max_reply_size }
-import ./reports { Piece, PieceNumber, ReportId, Reports, Row, Whole }
+import ./reports { Piece, PieceNumber, ReportId, Reports, Row }
 import ./totals { Overflow }
 import ./translate { Count }
 
@@ -79,39 +79,41 @@ fn page_room() -> Int {
   max_reply_size - json.encode(Reply.unresolved(longest)).size
 }
 
-fn page_of(history: History, report: Whole, request: TotalsRequest) -> Reply {
-  TotalsRequest { id, target_date, page, .. } = request
-  found = totals.totals_of(history, report.level, report.pieces, target_date) catch Overflow(_) {
-    return refusal(id, :too_large, "this report's counts add up to over 2^63 - 1")
-  }
-
-  all = pages.pages_of(history, target_date, found, page_room()) catch Oversized(_) {
-    return refusal(id, :too_large, "a name or a code in the answer doesn't fit in a datagram")
-  }
-
-  lists = all.get(page - 1) else return refusal(id, :bad_request, "the last page is {all.size}")
+fn page_of(answer: Answer, id: Int?, page: PageNumber) -> Reply {
+  last = answer.pages.size
+  lists =
+    answer.pages.get(page - 1) else return refusal(id, :bad_request, "the last page is {last}")
   written = Page {
     id,
     page,
-    pages: all.size,
-    level: report.level,
-    total: found.total,
+    pages: last,
+    level: answer.level,
+    total: answer.total,
     lists: Flat { value: lists },
   }
 
-  if found.unresolved.is_empty() and found.rejected.is_empty() {
-    :resolved(written)
-  } else {
-    :unresolved(written)
-  }
+  if answer.is_resolved { :resolved(written) } else { :unresolved(written) }
 }
 
 fn answer_totals(history: History, report: ReportId, request: TotalsRequest) -> Reply {
-  match Reports.find(report) {
-    :whole(whole) => page_of(history, whole, request)
-    :incomplete(missing) => refusal(request.id, :incomplete, missing: missing)
-    :unknown => refusal(request.id, :unknown_report)
+  TotalsRequest { id, target_date, page, .. } = request
+  if Reports.kept_answer(report, target_date) is some(kept) { return page_of(kept.value, id, page) }
+  whole = match Reports.find(report) {
+    :whole(found) => found
+    :incomplete(missing) => return refusal(id, :incomplete, missing: missing)
+    :unknown => return refusal(id, :unknown_report)
   }
+
+  answer = pages.answer_of(history, whole, target_date, page_room()) catch e {
+    return refusal(id, :too_large, match e {
+      Overflow(_) => "this report's counts add up to over 2^63 - 1"
+      Oversized(_) => "a name or a code in the answer doesn't fit in a datagram"
+    })
+  }
+
+  reply = page_of(answer, id, page)
+  if answer.pages.size > 1 { Reports.keep_answer(report, Frozen.of(answer)) }
+  reply
 }
 
 // Whether `document` is meant as a request about a report, even if it's malformed.

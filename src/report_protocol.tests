@@ -1,3 +1,4 @@
+import tasks
 import ./fixtures { history_of }
 import ./history { History }
 import ./load
@@ -319,6 +320,29 @@ test "a long answer comes in pages that fit, and that break at the same places f
   }
 
   expect in_words(listed) == List.filled_by(1200, i => "P{i.zero_pad(4)}=1").join(", ")
+}
+
+test "a long answer is only given again for the same sender, report and target date" {
+  history = wide_split(List.filled(3, "n".repeat(30_000)))
+  request = question("wide", "2001-01-01")
+  first = send(request, history)
+  expect page_in(first).pages == 2
+  expect error_of(send(request, history, neighbor)) == :unknown_report
+  expect error_of(send(question("other", "2001-01-01"), history)) == :unknown_report
+  expect in_words(page_in(send(question("wide", "2000-01-01"), history)).lists.value.matches)
+    == "D=3"
+  expect send(request, history) == first
+
+  // Another long answer takes its place.
+  _ = send(piece("wide", "D 2000-01-01 6", level: :district), history, neighbor)
+  expect page_in(send(request, history, neighbor)).total == 6
+  expect send(request, history) == first
+
+  // Its name is used again, once it's forgotten.
+  _ = tasks.sleep(10m)
+  expect error_of(send(request, history)) == :unknown_report
+  _ = send(piece("wide", "D 2000-01-01 9", level: :district), history)
+  expect page_in(send(request, history)).total == 9
 }
 
 test "an answer is refused if one of its entries is too long for a page" {

@@ -7,6 +7,7 @@ import addr { Addr }
 import json { Json }
 import time { Date }
 import ./history { Level }
+import ./pages { Answer }
 import ./translate { Count }
 
 pub const max_pieces = 20_000
@@ -41,11 +42,12 @@ fn Report.conflicts_with(self, piece: Piece) -> Bool {
     or (@received.get(piece.number) is some(rows) and rows != piece.rows)
 }
 
-data Entry { report: Report, last_used: MonotonicTime }
+// A report can't change once it's whole, so its `answer` holds until they're forgotten together.
+data Entry { report: Report, last_used: MonotonicTime, answer: Frozen<Answer>? = none }
 
 pub type Store { entries: Map<ReportId, Entry> }
 
-pub shared port Reports = Store { note_request, add, find }
+pub shared port Reports = Store { note_request, add, find, keep_answer, kept_answer }
 
 pub fn Store.new() -> Store { Store { entries: Map() } }
 
@@ -94,4 +96,16 @@ pub fn Store.find(self, id: ReportId) -> Lookup {
   }
 
   :whole(Whole { level: report.level, pieces })
+}
+
+// Saves working out a long answer again for each of its pages. Only the latest is kept, since even
+// a report of one row can have an answer as large as the history.
+pub fn Store.keep_answer(edit self, id: ReportId, answer: Frozen<Answer>) {
+  for _, edit entry in @entries { entry.answer = none }
+  if edit @entries.get(id) is some(entry) { entry.answer = answer }
+}
+
+pub fn Store.kept_answer(self, id: ReportId, target: Date) -> Frozen<Answer>? {
+  answer = try @entries.get(id)?.answer
+  if answer.target == target { answer } else { none }
 }
