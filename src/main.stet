@@ -22,6 +22,9 @@ claim never uses Udp.reply_all
 claim never uses Udp.send
 claim never uses Udp.write
 
+// Nothing else reaches the stored reports.
+claim never uses Reports except [protocol.handle]
+
 data Options is cli.Cli {
   listen: net.Address,  // where requests arrive
   history: cli.File,    // the CSV file of changes

@@ -5,6 +5,7 @@ import json { Json }
 import time { Date }
 import ./history { Boundary, Change, History, Holder, HolderId, Level, Share }
 import ./report_protocol
+import ./reports { Reports }
 import ./tokens { Tokens }
 import ./translate { Count, Portion, Step, TooManySteps, Translation }
 
@@ -366,6 +367,15 @@ pub fn handle(
   claim if result is some(reply) {
     reply.size <= datagram.size or tokens.admits(sender, envelope_of(datagram).offered, now)
   }
+
+  // Only the sender's own reports are read or changed, and only if the token check admits it.
+  spec owner = sender.unmapped()
+  spec is_admitted = tokens.admits(sender, envelope_of(datagram).offered, now)
+  claim before Reports.note_request(report, _) { is_admitted and report.owner == owner }
+  claim before Reports.add(report, _, _) { is_admitted and report.owner == owner }
+  claim before Reports.find(report) { is_admitted and report.owner == owner }
+  claim before Reports.keep_answer(report, _) { is_admitted and report.owner == owner }
+  claim before Reports.kept_answer(report, _) { is_admitted and report.owner == owner }
 
   if not is_request(datagram) { return none }
   Envelope { id, offered, about_report } = envelope_of(datagram)

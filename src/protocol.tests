@@ -1,5 +1,5 @@
 import ./fixtures { history_of }
-import ./reports { Reports, Store }
+import ./reports { Store }
 
 with Reports = Store()
 

@@ -1,8 +1,4 @@
 // The pieces of reports that senders have stored. They're only kept in memory.
-//
-// All requests share the store, and a panic while it's being changed would end the server.
-must not panic
-
 import addr { Addr }
 import json { Json }
 import time { Date }
@@ -20,6 +16,7 @@ pub type PieceNumber = Int where 1 <= it <= 1000
 pub data Row is Json { code: Text, date: Date, count: Count }
 
 pub data Piece { level: Level, number: PieceNumber, pieces: PieceNumber, rows: List<Row> }
+  where number <= pieces
 
 // A name only means something together with its sender's address.
 pub data ReportId { owner: Addr, name: Text }
@@ -28,8 +25,15 @@ pub data Report { level: Level, pieces: PieceNumber, received: Map<Int, List<Row
 
 // The numbers of the pieces that are still to come, in order.
 pub fn Report.missing(self) -> List<Int> {
+  claim are_missing(result, self)
+  claim never panics
+
   var numbers = List<Int>()
   for number in 1..@pieces + 1 {
+    invariant every each: Int {
+      numbers.has(each) == (1 <= each < number and not @received.has(each))
+    }
+
     if not @received.has(number) { numbers.push(number) }
   }
 
@@ -45,8 +49,37 @@ fn Report.conflicts_with(self, piece: Piece) -> Bool {
 // A report can't change once it's whole, so its `answer` holds until they're forgotten together.
 data Entry { report: Report, last_used: MonotonicTime, answer: Frozen<Answer>? = none }
 
-pub type Store { entries: Map<ReportId, Entry> }
+spec fn pieces_in(entries: Map<ReportId, Entry>) -> Int {
+  entries.values().sum(entry => entry.report.received.size)
+}
 
+pub type Store { entries: Map<ReportId, Entry> }
+  claim pieces_in(@entries) <= max_pieces
+  claim every _, entry in @entries {
+    every number, _ in entry.report.received { 1 <= number <= entry.report.pieces }
+  }
+
+spec fn Store.report(self, id: ReportId) -> Report? { @entries.get(id)?.report }
+
+spec fn Store.rows(self, id: ReportId, number: Int) -> List<Row>? {
+  (try @report(id)).received.get(number)
+}
+
+// Whether `piece` differs from the stored one, or from its report's level or number of pieces.
+spec fn Store.is_contradicted_by(self, id: ReportId, piece: Piece) -> Bool {
+  @report(id) is some(report)
+    and not (report.level == piece.level
+      and report.pieces == piece.pieces
+      and (@rows(id, piece.number) else piece.rows) == piece.rows)
+}
+
+spec fn are_missing(numbers: [Int], report: Report) -> Bool {
+  every number: Int {
+    numbers.has(number) == (1 <= number <= report.pieces and not report.received.has(number))
+  }
+}
+
+// A panic in a method that edits the store would end the server, so each claims not to.
 pub shared port Reports = Store { note_request, add, find, keep_answer, kept_answer }
 
 pub fn Store.new() -> Store { Store { entries: Map() } }
@@ -54,23 +87,63 @@ pub fn Store.new() -> Store { Store { entries: Map() } }
 // Call this first for each request about a report. It forgets every report that has been idle for
 // too long, which may include this one.
 pub fn Store.note_request(edit self, id: ReportId, now: MonotonicTime) {
+  claim never panics
+
+  // A report is forgotten just when it has been idle, and is otherwise left as it was.
+  claim every each: ReportId {
+    if (old @entries).get(each) is some(was) and now - was.last_used < 10m {
+      @entries.get(each) is some(entry)
+        and identical(entry.report, was.report)
+        and identical(entry.answer, was.answer)
+        and entry.last_used == if each == id { now } else { was.last_used }
+    } else {
+      not @entries.has(each)
+    }
+  }
+
   @entries.retain((_, entry) => now - entry.last_used < idle_limit)
   if edit @entries.get(id) is some(entry) { entry.last_used = now }
 }
 
 fn Store.is_full(self) -> Bool {
-  var room = max_pieces
-  for _, entry in @entries {
-    room -= entry.report.received.size
-    if room <= 0 { return true }
-  }
+  claim result == (pieces_in(@entries) == max_pieces)
+  claim never panics
 
-  false
+  var held = 0
+  for _, entry in @entries { held += entry.report.received.size }
+  held == max_pieces
 }
 
 pub type Outcome = stored(missing: List<Int>) | conflict | full
 
 pub fn Store.add(edit self, id: ReportId, take piece: Piece, now: MonotonicTime) -> Outcome {
+  claim never panics
+
+  spec sent = old piece
+  spec is_new = (old self).rows(id, sent.number) is none
+  claim (result is :conflict) == (old self).is_contradicted_by(id, sent)
+  claim (result is :full)
+    == (result is not :conflict and is_new and pieces_in(old @entries) == 20_000)
+
+  // A refused piece stores nothing, and nor does one that's sent again.
+  claim if result is not :stored(_) or not is_new { identical(@entries, old @entries) }
+
+  // A piece is stored as it was sent, and the report's other pieces stay as they were.
+  claim if result is :stored(missing) {
+    @report(id) is some(report)
+      and report.level == sent.level
+      and report.pieces == sent.pieces
+      and are_missing(missing, report)
+      and every number: Int {
+        @rows(id, number)
+          == if number == sent.number { some(sent.rows) } else { (old self).rows(id, number) }
+      }
+  }
+
+  claim every other: ReportId {
+    other == id or identical(@entries.get(other), (old @entries).get(other))
+  }
+
   if @entries.get(id) is some(entry) {
     if entry.report.conflicts_with(piece) { return :conflict }
     if entry.report.received.has(piece.number) { return :stored(entry.report.missing()) }
@@ -89,6 +162,16 @@ pub data Whole { level: Level, pieces: List<List<Row>> }
 pub type Lookup = whole(Whole) | incomplete(missing: List<Int>) | unknown
 
 pub fn Store.find(self, id: ReportId) -> Lookup {
+  claim match result {
+    :whole(whole) => @report(id) is some(stored)
+      and whole.level == stored.level
+      and whole.pieces.size == stored.pieces
+      and every i, rows in whole.pieces { @rows(id, i + 1) == rows }
+    :incomplete(missing) =>
+      @report(id) is some(stored) and are_missing(missing, stored) and missing.size > 0
+    :unknown => @report(id) is none
+  }
+
   report = (@entries.get(id) else return :unknown).report
   var pieces = List<List<Row>>()
   for number in 1..report.pieces + 1 {
@@ -101,11 +184,22 @@ pub fn Store.find(self, id: ReportId) -> Lookup {
 // Saves working out a long answer again for each of its pages. Only the latest is kept, since even
 // a report of one row can have an answer as large as the history.
 pub fn Store.keep_answer(edit self, id: ReportId, answer: Frozen<Answer>) {
+  claim never panics
+  claim every each: ReportId {
+    identical(@report(each), (old self).report(each))
+      and @entries.get(each)?.last_used == (old @entries).get(each)?.last_used
+      and if @entries.get(each)?.answer is some(kept) { each == id and identical(kept, answer) }
+  }
+
   for _, edit entry in @entries { entry.answer = none }
   if edit @entries.get(id) is some(entry) { entry.answer = answer }
 }
 
 pub fn Store.kept_answer(self, id: ReportId, target: Date) -> Frozen<Answer>? {
+  claim if result is some(kept) {
+    kept.target == target and identical(@entries.get(id)?.answer, result)
+  }
+
   answer = try @entries.get(id)?.answer
   if answer.target == target { answer } else { none }
 }
