@@ -2,9 +2,9 @@
 import json { Json }
 import time { Date }
 import ./history { History, Level }
-import ./protocol { Part }
+import ./protocol { Part, shown }
 import ./reports { Whole }
-import ./totals { Rejection, Totals }
+import ./totals { Overflow, Rejection, Totals }
 import ./translate { Count, Portion }
 
 // One page's share of each list.
@@ -29,6 +29,23 @@ type Entry =
   | rejected(Rejection)
   | district(Part)
 
+// What a page's lists add up to. The districts only repeat those amounts.
+pub spec fn listed(page: Lists) -> Int {
+  shown(page.matches)
+    + shown(page.unmatched)
+    + shown(page.unresolved)
+    + totals.set_aside(page.rejected)
+}
+
+spec fn Entry.amount(self) -> Int {
+  match self {
+    :matched(part) | :unmatched(part) | :unresolved(part) =>
+      (part.amount.value.count else 0) + (part.amount.value.at_least else 0)
+    :rejected(rejection) => rejection.count
+    :district(_) => 0
+  }
+}
+
 // The bytes that this adds to a page, with its comma.
 fn Entry.size(self) -> Size {
   written = match self {
@@ -50,6 +67,8 @@ pub fn Lists.empty(has_districts: Bool) -> Lists {
 }
 
 fn Lists.add(edit self, take entry: Entry) {
+  claim listed(self) == listed(old self) + (old entry).amount()
+
   match take entry {
     :matched(part) => @matches.push(part)
     :unmatched(part) => @unmatched.push(part)
@@ -76,21 +95,39 @@ fn unresolved_part(history: History, target: Date, found: Totals, portion: Porti
   }
 }
 
+spec fn amount_in(entries: [Entry]) -> Int { entries.sum(entry => entry.amount()) }
+
 fn entries_of(history: History, target: Date, found: Totals) -> List<Entry> {
-  found.matches.map(portion => Entry.matched(part_of(history, target, portion)))
-    + found.unmatched.map(portion => Entry.unmatched(part_of(history, target, portion)))
-    + found.unresolved.map(
-      portion => Entry.unresolved(unresolved_part(history, target, found, portion))
-    )
-    + found.rejected.map(rejection => Entry.rejected(rejection))
-    + (found.districts?.sums else []).map(sum => Entry.district(part_of(history, target, sum)))
+  claim amount_in(result)
+    == translate.total(found.matches)
+      + translate.total(found.unmatched)
+      + translate.total(found.unresolved)
+      + totals.set_aside(found.rejected)
+
+  matches = found.matches.map(portion => Entry.matched(part_of(history, target, portion)))
+  unmatched = found.unmatched.map(portion => Entry.unmatched(part_of(history, target, portion)))
+  unresolved = found.unresolved.map(
+    portion => Entry.unresolved(unresolved_part(history, target, found, portion))
+  )
+  rejected = found.rejected.map(rejection => Entry.rejected(rejection))
+  sums = (found.districts?.sums else []).map(sum => Entry.district(part_of(history, target, sum)))
+  prove amount_in(matches) == translate.total(found.matches)
+  prove amount_in(unmatched) == translate.total(found.unmatched)
+  prove amount_in(unresolved) == translate.total(found.unresolved)
+  prove amount_in(rejected) == totals.set_aside(found.rejected)
+  prove amount_in(sums) == 0
+  matches + unmatched + unresolved + rejected + sums
 }
 
 // Fills each page in turn with up to `room` bytes of entries. There's always at least one.
-fn pages_of(history: History, target: Date, found: Totals, room: Int) -> List<Lists> {
-  empty = Lists.empty(has_districts: found.districts is not none)
+fn pages_of(entries: [Entry], empty: Lists, room: Int) -> List<Lists> {
+  proved require listed(empty) == 0
+  claim if succeeds { result.size > 0 and result.sum(listed) == amount_in(entries) }
+
   var pages = List<Lists>(), page = empty, used = 0
-  for entry in entries_of(history, target, found) {
+  for at, entry in entries {
+    invariant pages.sum(listed) + listed(page) == amount_in(entries[..at])
+
     size = entry.size()
     if size > room { fail Oversized {} }
     if used + size > room {
@@ -107,12 +144,20 @@ fn pages_of(history: History, target: Date, found: Totals, room: Int) -> List<Li
 }
 
 pub fn answer_of(history: History, report: Whole, target: Date, room: Int) -> Answer {
+  // Over all the pages, the lists add up to the total, which is the sum of all the rows.
+  claim if succeeds {
+    result.total == totals.sent(report.pieces) and result.pages.sum(listed) == result.total
+  }
+
+  claim (fails Overflow(_)) == (totals.sent(report.pieces) > Int.max_value())
+
   found = totals.totals_of(history, report.level, report.pieces, target)
+  empty = Lists.empty(has_districts: found.districts is not none)
   Answer {
     target,
     level: report.level,
     total: found.total,
     is_resolved: found.unresolved.is_empty() and found.rejected.is_empty(),
-    pages: pages_of(history, target, found, room),
+    pages: pages_of(entries_of(history, target, found), empty, room),
   }
 }

@@ -102,7 +102,7 @@ spec fn is_asked_for(holder: Holder, request: Request) -> Bool {
 }
 
 // Whether `reason` says truly why no one holder fits the request.
-spec fn has_no_source(history: History, request: Request, reason: Reason) -> Bool {
+pub spec fn has_no_source(history: History, request: Request, reason: Reason) -> Bool {
   is_known = any holder in history.holders { holder.code == request.code }
   match reason {
     :unknown_code => not is_known
@@ -167,7 +167,7 @@ pub fn part(history: History, target: Date, id: HolderId, value: Amount) -> Part
   }
 }
 
-spec fn shown(parts: [Part]) -> Int {
+pub spec fn shown(parts: [Part]) -> Int {
   parts.sum(each => (each.amount.value.count else 0) + (each.amount.value.at_least else 0))
 }
 
@@ -191,7 +191,7 @@ fn passage(history: History, request: Request, step: Step) -> Passage {
   }
 }
 
-spec fn is_place(history: History, id: HolderId, written: Place) -> Bool {
+pub spec fn is_place(history: History, id: HolderId, written: Place) -> Bool {
   history.holders.get(id) is some(holder)
     and written.code == holder.code
     and written.name == holder.name

@@ -80,6 +80,16 @@ fn page_room() -> Int {
 }
 
 fn page_of(answer: Answer, id: Int?, page: PageNumber) -> Reply {
+  claim match result {
+    :resolved(shown) | :unresolved(shown) => answer.pages.get(page - 1) == shown.lists.value
+      and shown.page == page
+      and shown.pages == answer.pages.size
+      and shown.total == answer.total
+      and (result is :resolved(_)) == answer.is_resolved
+    :refused(refused) => refused.error is :bad_request and page > answer.pages.size
+    :stored(_) => false
+  }
+
   last = answer.pages.size
   lists =
     answer.pages.get(page - 1) else return refusal(id, :bad_request, "the last page is {last}")

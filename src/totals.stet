@@ -2,10 +2,10 @@
 import json { Json }
 import time { Date }
 import ./districts { Districts }
-import ./history { History, Level }
+import ./history { History, HolderId, Level }
 import ./protocol { Reason, Request }
 import ./reports { Row }
-import ./translate { Count, Portion, TooManySteps }
+import ./translate { Count, Portion, TooManySteps, held }
 
 // A row whose code stood for nobody on its date. `piece` and `row` count from 1.
 pub data Rejection is Json { piece: Int, row: Int, code: Text, count: Count, error: Reason }
@@ -22,10 +22,53 @@ pub data Totals {
 // The counts add up to more than a Count can hold.
 pub data Overflow {}
 
+pub spec fn sent(pieces: [List<Row>]) -> Int { pieces.sum(rows => rows.sum(row => row.count)) }
+
+pub spec fn set_aside(rejected: [Rejection]) -> Int { rejected.sum(each => each.count) }
+
+// Whether `id` held the code of `row`, at this level and on the row's own date.
+spec fn starts_from(history: History, level: Level, row: Row, id: HolderId) -> Bool {
+  history.holders.get(id) is some(holder)
+    and holder.level == level
+    and holder.code == row.code
+    and holder.is_in_use(row.date)
+}
+
+spec fn due_to(history: History, level: Level, rows: [Row], id: HolderId) -> Int {
+  rows.sum(row => if starts_from(history, level, row, id) { row.count } else { 0 })
+}
+
+// Whether `rejection` shows a row of the report, and says truly why nobody held its code.
+spec fn is_fair(history: History, level: Level, pieces: [List<Row>], rejection: Rejection) -> Bool {
+  pieces.get(rejection.piece - 1) is some(rows)
+    and rows.get(rejection.row - 1) is some(row)
+    and rejection.code == row.code
+    and rejection.count == row.count
+    and (every id: HolderId { not starts_from(history, level, row, id) })
+    and rejection.error
+      == if any holder in history.holders { holder.code == row.code } {
+        Reason.not_in_use
+      } else {
+        Reason.unknown_code
+      }
+}
+
 fn total_of(pieces: [List<Row>]) -> Count {
-  var total = 0
-  for rows in pieces {
-    for row in rows { total = total.checked_add(row.count) else fail Overflow {} }
+  claim if sent(pieces) <= Int.max_value() {
+    succeeds and result == sent(pieces)
+  } else {
+    fails Overflow(_)
+  }
+
+  var total: Count = 0
+  for i, rows in pieces {
+    invariant total == sent(pieces[..i])
+
+    for j, row in rows {
+      invariant total == sent(pieces[..i]) + rows[..j].sum(each => each.count)
+
+      total = total.checked_add(row.count) else fail Overflow {}
+    }
   }
 
   total
@@ -48,9 +91,30 @@ fn request_for(row: Row, level: Level, target_date: Date) -> Request {
 data Intake { sources: List<Portion> = [], rejected: List<Rejection> = [] }
 
 fn intake_of(history: History, level: Level, pieces: [List<Row>], target: Date) -> Intake {
+  claim translate.total(result.sources) + set_aside(result.rejected) == sent(pieces)
+  claim every id: HolderId {
+    held(id, result.sources) == pieces.sum(rows => due_to(history, level, rows, id))
+  }
+
+  claim every source in result.sources { not source.is_partial }
+  claim every rejection in result.rejected { is_fair(history, level, pieces, rejection) }
+
   var intake = Intake {}
   for i, rows in pieces {
+    invariant translate.total(intake.sources) + set_aside(intake.rejected) == sent(pieces[..i])
+    invariant every id: HolderId {
+      held(id, intake.sources) == pieces[..i].sum(each => due_to(history, level, each, id))
+    }
+
     for j, row in rows {
+      invariant translate.total(intake.sources) + set_aside(intake.rejected)
+        == sent(pieces[..i]) + rows[..j].sum(each => each.count)
+      invariant every id: HolderId {
+        held(id, intake.sources)
+          == pieces[..i].sum(each => due_to(history, level, each, id))
+            + due_to(history, level, rows[..j], id)
+      }
+
       holder = protocol.find_source(history, request_for(row, level, target)) catch error {
         intake.rejected.push(Rejection {
           piece: i + 1,
@@ -72,6 +136,8 @@ fn intake_of(history: History, level: Level, pieces: [List<Row>], target: Date) 
 
 // Sorts by code, and then by the date that an answer shows.
 fn in_order(history: History, target: Date, portions: [Portion]) -> List<Portion> {
+  claim is_permutation(result, portions)
+
   portions.sorted_by(portion => {
     holder = history.holders[portion.holder]
     (holder.code[..], holder.boundary_toward(target)?.date else target)
@@ -79,6 +145,30 @@ fn in_order(history: History, target: Date, portions: [Portion]) -> List<Portion
 }
 
 pub fn totals_of(history: History, level: Level, pieces: [List<Row>], target: Date) -> Totals {
+  claim fails == (sent(pieces) > Int.max_value())
+  claim if succeeds {
+    result.total == sent(pieces)
+      and translate.total(result.matches)
+          + translate.total(result.unmatched)
+          + translate.total(result.unresolved)
+          + set_aside(result.rejected)
+        == result.total
+  }
+
+  claim if succeeds {
+    every portion in result.matches { history.holders[portion.holder].is_in_use(target) }
+  }
+
+  // It has all that was found from the rows' holders, and nothing else.
+  claim if succeeds {
+    intake = intake_of(history, level, pieces, target)
+    result.rejected == intake.rejected
+      and translate.translate_all(history, intake.sources, target, none) returns whole
+      and is_permutation(result.matches, whole.matches)
+      and is_permutation(result.unmatched, whole.unmatched)
+      and is_permutation(result.unresolved, whole.unresolved)
+  }
+
   total = total_of(pieces)
   Intake { sources, rejected } = intake_of(history, level, pieces, target)
   found = translate.translate_all(history, sources, target, none) catch TooManySteps(_) {

@@ -1,7 +1,7 @@
 // The terms and lemmas that the proofs in translate.stet use.
 part of translate
 
-spec fn held(holder: HolderId, portions: [Portion]) -> Int {
+pub spec fn held(holder: HolderId, portions: [Portion]) -> Int {
   portions.sum(each => if each.holder == holder { each.count } else { 0 })
 }
 
