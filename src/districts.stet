@@ -1,6 +1,8 @@
 // Adds up a translation of facilities by the districts of its target date.
+part proofs/districts
+
 import ./history { History, HolderId }
-import ./translate { Portion, Translation }
+import ./translate { Portion, Step, Translation, is_among, is_traced }
 
 // For each holder that was reached, the one district in which every chain of changes from it ends
 // at a match, or none if there's no such district.
@@ -11,20 +13,76 @@ pub data Districts {
   counted_in: Map<HolderId, HolderId>,  // the district of each unresolved split that's in a sum
 }
 
+spec fn matched_in(history: History, district: HolderId, matches: [Portion]) -> Int {
+  matches.sum(each => if history.holders.get(each.holder)?.district == district {
+    each.count
+  } else {
+    0
+  })
+}
+
+spec fn held_in(
+  counted_in: Map<HolderId, HolderId>,
+  district: HolderId,
+  unresolved: [Portion],
+) -> Int {
+  unresolved.sum(each => if counted_in.get(each.holder) == district { each.count } else { 0 })
+}
+
+// Whether `chain` is a run of steps that begins at an unresolved split.
+spec fn is_chain(found: Translation, chain: [Step]) -> Bool {
+  chain.size > 0 and is_among(chain[0].from, found.unresolved) and every i, step in chain {
+    found.steps.has(step) and (i == 0 or step.from == chain[i - 1].to.holder)
+  }
+}
+
+// If the chain's split is counted in a district, the chain can't come to rest anywhere else.
+// Otherwise, if it ends at a match, that district's sum is partial.
+spec fn is_allowed_for(
+  history: History,
+  found: Translation,
+  districts: Districts,
+  chain: [Step],
+) -> Bool {
+  require chain.size > 0
+
+  end = chain[chain.size - 1].to.holder
+  reached = history.holders.get(end)?.district
+  if districts.counted_in.get(chain[0].from) is some(district) {
+    not is_among(end, found.unmatched) and if is_among(end, found.matches) { reached == district }
+  } else {
+    every sum in districts.sums {
+      if is_among(end, found.matches) and reached == sum.holder { sum.is_partial }
+    }
+  }
+}
+
 fn home_of(homes: Homes, holder: HolderId) -> HolderId? {
   homes.get(holder) else panic("every holder that was reached has been settled")
 }
 
 fn homes_of(history: History, found: Translation) -> Homes {
+  proved require is_traced(found)
+  claim are_homes(history, found, result, found.steps)
+
   var homes = Homes()
-  for portion in found.matches {
+  for at, portion in found.matches {
+    invariant every each in found.matches[..at] { is_at_home(history, homes, each.holder) }
+
     homes[portion.holder] = history.holders[portion.holder].district
   }
 
-  for portion in found.unmatched { homes[portion.holder] = none }
+  for at, portion in found.unmatched {
+    invariant every each in found.matches { is_at_home(history, homes, each.holder) }
+    invariant every each in found.unmatched[..at] { home_in(homes, each.holder) is none }
+
+    homes[portion.holder] = none
+  }
 
   // Going backward, all the steps from a holder come before any that leads to it.
-  for step in reverse found.steps {
+  for at, step in reverse found.steps {
+    invariant are_homes(history, found, homes, found.steps[at..])
+
     beyond = home_of(homes, step.to.holder)
     edit home = homes.get_or_insert(step.from, beyond)
     if home != beyond { home = none }
@@ -33,26 +91,87 @@ fn homes_of(history: History, found: Translation) -> Homes {
   homes
 }
 
-pub fn districts_of(history: History, found: Translation) -> Districts {
-  homes = homes_of(history, found)
-  var sums = Map<HolderId, Portion>(), counted_in = Map<HolderId, HolderId>()
-  for portion in found.matches {
-    district = history.holders[portion.holder].district else panic("a facility has a district")
-    sums.get_or_insert(district, Portion {
-      holder: district,
-      count: 0,
-      is_partial: false,
-    }).count += portion.count
+type Sums = Map<HolderId, Portion>
+
+fn sums_of_matches(history: History, matches: [Portion]) -> Sums {
+  claim every id: HolderId {
+    result.has(id) == any each in matches { history.holders.get(each.holder)?.district == id }
   }
 
-  for portion in found.unresolved {
-    district = home_of(homes, portion.holder) else continue
+  claim every id, sum in result {
+    sum.holder == id and sum.count == matched_in(history, id, matches)
+  }
+
+  var sums = Sums()
+  for at, portion in matches {
+    invariant every id: HolderId {
+      sums.has(id) == any each in matches[..at] { history.holders.get(each.holder)?.district == id }
+    }
+
+    invariant every id: HolderId {
+      (sums.get(id)?.count else 0) == matched_in(history, id, matches[..at])
+    }
+
+    district = history.holders[portion.holder].district else panic("a facility has a district")
+    edit sum =
+      sums.get_or_insert(district, Portion { holder: district, count: 0, is_partial: false })
+    sum.count += portion.count
+  }
+
+  sums
+}
+
+pub fn districts_of(history: History, found: Translation) -> Districts {
+  proved require is_traced(found)
+
+  // A district's sum is that of its matches, and of the splits that are said to be counted in it.
+  claim every sum in result.sums {
+    sum.count
+      == matched_in(history, sum.holder, found.matches)
+        + held_in(result.counted_in, sum.holder, found.unresolved)
+  }
+
+  // Wherever an amount that's held up may go, a sum that isn't partial already allows for it.
+  claim every chain: List<Step> {
+    if is_chain(found, chain) { is_allowed_for(history, found, result, chain) }
+  }
+
+  homes = homes_of(history, found)
+  var counted_in = Map<HolderId, HolderId>()
+  for at, portion in found.unresolved {
+    invariant every id: HolderId {
+      counted_in.get(id)
+        == if is_among(id, found.unresolved[..at]) { home_in(homes, id) } else { none }
+    }
+
+    counted_in[portion.holder] = home_of(homes, portion.holder) else continue
+  }
+
+  var sums = sums_of_matches(history, found.matches)
+  for at, portion in found.unresolved {
+    invariant every id, sum in sums {
+      sum.holder == id
+        and sum.count
+          == matched_in(history, id, found.matches)
+            + held_in(counted_in, id, found.unresolved[..at])
+    }
+
+    district = counted_in.get(portion.holder) else continue
     sums[district].count += portion.count
-    counted_in[portion.holder] = district
   }
 
   // A chain from an unresolved split with no home has such a step, if it ends at a match.
-  for step in found.steps {
+  for at, step in found.steps {
+    invariant every id, sum in sums {
+      sum.holder == id
+        and sum.count
+          == matched_in(history, id, found.matches) + held_in(counted_in, id, found.unresolved)
+    }
+
+    invariant every each in found.steps[..at] {
+      if doubted_by(homes, each) is some(id) { sums.get(id) is some(sum) and sum.is_partial }
+    }
+
     if step.to.is_partial
         and home_of(homes, step.from) is none
         and home_of(homes, step.to.holder) is some(district) {
@@ -60,5 +179,18 @@ pub fn districts_of(history: History, found: Translation) -> Districts {
     }
   }
 
-  Districts { sums: sums.values(), counted_in }
+  districts = Districts { sums: sums.values(), counted_in }
+  prove every step in found.steps {
+    every sum in districts.sums {
+      if doubted_by(homes, step) == sum.holder { sum.is_partial }
+    }
+  }
+
+  prove every chain: List<Step> {
+    if is_chain(found, chain) { is_allowed_for(history, found, districts, chain) }
+  } by {
+    follows_chain(history, found, homes, chain)
+  }
+
+  districts
 }

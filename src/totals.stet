@@ -167,6 +167,13 @@ pub fn totals_of(history: History, level: Level, pieces: [List<Row>], target: Da
       and is_permutation(result.matches, whole.matches)
       and is_permutation(result.unmatched, whole.unmatched)
       and is_permutation(result.unresolved, whole.unresolved)
+      and if result.districts is some(shown) {
+        level is :facility
+          and shown.counted_in == districts.districts_of(history, whole).counted_in
+          and is_permutation(shown.sums, districts.districts_of(history, whole).sums)
+      } else {
+        level is :district
+      }
   }
 
   total = total_of(pieces)

@@ -66,6 +66,27 @@ spec fn may_be_due_more(holder: HolderId, steps: [Step]) -> Bool {
   any step in steps { step.to.holder == holder and step.to.is_partial }
 }
 
+// Every step that leads to a holder comes before any step from it.
+pub spec fn are_in_order(steps: [Step]) -> Bool {
+  every j, later in steps {
+    every i in 0..j + 1 { steps[i].from != later.to.holder }
+  }
+}
+
+// Nothing leads on from where a count has come to rest, and every step at or beyond an unresolved
+// split is partial.
+pub spec fn is_traced(found: Translation) -> Bool {
+  are_in_order(found.steps)
+    and (every portion in found.matches { not is_among(portion.holder, found.unmatched) })
+    and every step in found.steps {
+      not is_among(step.from, found.matches)
+        and not is_among(step.from, found.unmatched)
+        and if is_among(step.from, found.unresolved) or may_be_due_more(step.from, found.steps) {
+          step.to.is_partial
+        }
+    }
+}
+
 // Whether `steps` follow each link of `boundary` once, and take to the holder at its far end that
 // link's own share of `count`, to within less than 1.
 spec fn is_crossing(steps: [Step], boundary: Boundary, count: Int, is_partial: Bool) -> Bool {
@@ -345,6 +366,7 @@ pub fn translate_all(
     }
   }
 
+  claim if succeeds { is_traced(result) }
   claim if step_limit is none { succeeds }
 
   var found = Translation {}, pending = Pending(history, target, sources)
@@ -369,6 +391,7 @@ pub fn translate_all(
       }
     }
 
+    invariant are_in_order(found.steps)
     invariant is_in_line(history, target, pending)
     invariant is_on_course(history, target, sources, pending.portions, found)
 
@@ -380,11 +403,13 @@ pub fn translate_all(
     pending.pool_all(history, target, steps)
     spec taken = steps
     found.steps.append(steps)
+    proof stays_in_order(history, target, sources, waiting, was, portion, taken, found)
     proof stays_on_course(
       history, target, sources, waiting, was, portion, rest, taken, pending.portions, found,
     )
   }
 
+  proof ends_traced(history, target, sources, pending.portions, found)
   found
 }
 

@@ -5,7 +5,7 @@ pub spec fn held(holder: HolderId, portions: [Portion]) -> Int {
   portions.sum(each => if each.holder == holder { each.count } else { 0 })
 }
 
-spec fn is_among(holder: HolderId, portions: [Portion]) -> Bool {
+pub spec fn is_among(holder: HolderId, portions: [Portion]) -> Bool {
   any each in portions { each.holder == holder }
 }
 
@@ -213,5 +213,75 @@ proof fn stays_on_course(
         prove not leads_to(holder, steps) and not pending.has(holder)
       }
     }
+  }
+}
+
+proof fn step_is_among_its_own(steps: [Step], step: Step) {
+  require steps.has(step)
+  claim steps_from(step.from, steps).has(step)
+}
+
+proof fn stays_in_order(
+  history: History,
+  target: Date,
+  sources: [Portion],
+  waiting: Waiting,
+  was: Translation,
+  portion: Portion,
+  steps: [Step],
+  found: Translation,
+) {
+  require is_on_course(history, target, sources, waiting, was) and waiting.has(portion.holder)
+  require is_move(was, found, portion, boundary_of(history, portion.holder, target), steps)
+  require are_in_order(was.steps) and found.steps == was.steps + steps
+  claim are_in_order(found.steps)
+
+  // The new steps lead nearer to the target than any holder that has been settled.
+  prove every step in steps {
+    distance(history, step.to.holder, target) < distance(history, portion.holder, target)
+  } by {
+    links_lead_nearer(history, portion.holder, target, step.to.holder)
+  }
+
+  prove every step in was.steps {
+    distance(history, portion.holder, target) <= distance(history, step.from, target)
+  } by {
+    step_is_among_its_own(was.steps, step)
+    prove holder_is_on_course(history, target, sources, waiting, was, step.from)
+  }
+}
+
+proof fn listed_at(holder: HolderId, portions: [Portion]) {
+  claim is_among(holder, portions) == not portions_at(holder, portions).is_empty()
+}
+
+proof fn ends_traced(
+  history: History,
+  target: Date,
+  sources: [Portion],
+  pending: Waiting,
+  found: Translation,
+) {
+  require is_on_course(history, target, sources, pending, found) and are_in_order(found.steps)
+  claim is_traced(found)
+
+  prove every portion in found.matches { not is_among(portion.holder, found.unmatched) } by {
+    prove holder_is_on_course(history, target, sources, pending, found, portion.holder)
+    listed_at(portion.holder, found.matches)
+    listed_at(portion.holder, found.unmatched)
+  }
+
+  prove every step in found.steps {
+    not is_among(step.from, found.matches)
+      and not is_among(step.from, found.unmatched)
+      and if is_among(step.from, found.unresolved) or may_be_due_more(step.from, found.steps) {
+        step.to.is_partial
+      }
+  } by {
+    step_is_among_its_own(found.steps, step)
+    prove holder_is_on_course(history, target, sources, pending, found, step.from)
+    listed_at(step.from, found.matches)
+    listed_at(step.from, found.unmatched)
+    listed_at(step.from, found.unresolved)
   }
 }
