@@ -125,9 +125,7 @@ fn pages_of(entries: [Entry], empty: Lists, room: Int) -> List<Lists> {
   claim if succeeds { result.size > 0 and result.sum(listed) == amount_in(entries) }
 
   var pages = List<Lists>(), page = empty, used = 0
-  for at, entry in entries {
-    invariant pages.sum(listed) + listed(page) == amount_in(entries[..at])
-
+  for entry in entries {
     size = entry.size()
     if size > room { fail Oversized {} }
     if used + size > room {

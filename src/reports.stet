@@ -30,10 +30,6 @@ pub fn Report.missing(self) -> List<Int> {
 
   var numbers = List<Int>()
   for number in 1..@pieces + 1 {
-    invariant every each: Int {
-      numbers.has(each) == (1 <= each < number and not @received.has(each))
-    }
-
     if not @received.has(number) { numbers.push(number) }
   }
 

@@ -235,8 +235,6 @@ fn Pending.pool_all(edit self, history: History, target: Date, steps: [Step]) {
   claim is_pooled(old @portions, @portions, steps)
 
   for at, step in steps {
-    invariant is_in_line(history, target, self)
-    invariant total_waiting(@portions) == total_waiting(old @portions) + carried(steps[..at])
     invariant is_pooled(old @portions, @portions, steps[..at])
 
     @pool(history, target, step.to)
@@ -249,8 +247,6 @@ fn Pending.new(history: History, target: Date, sources: [Portion]) -> Pending {
 
   var pending = Pending {}
   for at, source in sources {
-    invariant is_in_line(history, target, pending)
-    invariant total_waiting(pending.portions) == total(sources[..at])
     invariant holds(pending.portions, sources[..at])
 
     pending.pool(history, target, source)

@@ -46,6 +46,5 @@ proof fn follows_chain(history: History, found: Translation, homes: Homes, chain
   prove found.steps.has(last)
   if chain.size > 1 {
     follows_chain(history, found, homes, chain[..chain.size - 1])
-    prove found.steps.has(chain[chain.size - 2])
   }
 }

@@ -216,11 +216,6 @@ proof fn stays_on_course(
   }
 }
 
-proof fn step_is_among_its_own(steps: [Step], step: Step) {
-  require steps.has(step)
-  claim steps_from(step.from, steps).has(step)
-}
-
 proof fn stays_in_order(
   history: History,
   target: Date,
@@ -245,14 +240,7 @@ proof fn stays_in_order(
 
   prove every step in was.steps {
     distance(history, portion.holder, target) <= distance(history, step.from, target)
-  } by {
-    step_is_among_its_own(was.steps, step)
-    prove holder_is_on_course(history, target, sources, waiting, was, step.from)
   }
-}
-
-proof fn listed_at(holder: HolderId, portions: [Portion]) {
-  claim is_among(holder, portions) == not portions_at(holder, portions).is_empty()
 }
 
 proof fn ends_traced(
@@ -265,11 +253,7 @@ proof fn ends_traced(
   require is_on_course(history, target, sources, pending, found) and are_in_order(found.steps)
   claim is_traced(found)
 
-  prove every portion in found.matches { not is_among(portion.holder, found.unmatched) } by {
-    prove holder_is_on_course(history, target, sources, pending, found, portion.holder)
-    listed_at(portion.holder, found.matches)
-    listed_at(portion.holder, found.unmatched)
-  }
+  prove every portion in found.matches { not is_among(portion.holder, found.unmatched) }
 
   prove every step in found.steps {
     not is_among(step.from, found.matches)
@@ -278,10 +262,6 @@ proof fn ends_traced(
         step.to.is_partial
       }
   } by {
-    step_is_among_its_own(found.steps, step)
     prove holder_is_on_course(history, target, sources, pending, found, step.from)
-    listed_at(step.from, found.matches)
-    listed_at(step.from, found.unmatched)
-    listed_at(step.from, found.unresolved)
   }
 }
