@@ -84,40 +84,79 @@ pub spec fn is_consistent(holders: [Holder]) -> Bool {
   }
 }
 
-pub type History { pub readonly holders: List<Holder>, by_code: Map<Text, List<HolderId>> }
-  claim is_consistent(@holders)
-  claim every code, ids in @by_code {
-    ids.size > 0 and every id in ids { id < @holders.size and @holders[id].code == code }
-  }
-  claim every _, ids in @by_code {
-    every j, id in ids {
-      every i in 0..j { ids[i] < id }
+// The holders that each code has had at one level, from the earliest to the latest.
+type Index = Map<Text, List<HolderId>>
+
+spec fn is_index(index: Index, holders: [Holder], level: Level) -> Bool {
+  (every code, ids in index {
+    ids.size > 0 and every j, id in ids {
+      id < holders.size
+        and holders[id].code == code
+        and holders[id].level == level
+        and every i in 0..j { ids[i] < id }
     }
+  })
+    and every id, holder in holders {
+      if holder.level == level { index.get(holder.code) is some(ids) and ids.has(id) }
+    }
+}
+
+fn index_of(holders: [Holder], level: Level) -> Index {
+  claim is_index(result, holders, level)
+
+  var index = Index()
+  for id, holder in holders {
+    invariant is_index(index, holders[..id], level)
+
+    if holder.level == level { index.get_or_insert(holder.code, []).push(id) }
   }
-  claim every id, holder in @holders { @by_code.get(holder.code) is some(ids) and ids.has(id) }
+
+  index
+}
+
+pub type History { pub readonly holders: List<Holder>, districts: Index, facilities: Index }
+  claim is_consistent(@holders)
+  claim is_index(@districts, @holders, :district) and is_index(@facilities, @holders, :facility)
 
 pub fn History.new(take holders: List<Holder>) -> History {
   proved require is_consistent(holders)
   claim result.holders == old holders
 
-  var by_code = Map<Text, List<HolderId>>()
-  for id, holder in holders {
-    invariant every _, ids in by_code {
-      every j, each in ids {
-        each < id and every i in 0..j { ids[i] < each }
-      }
-    }
-
-    by_code.get_or_insert(holder.code, []).push(id)
-  }
-
-  History { holders, by_code }
+  districts = index_of(holders, :district)
+  facilities = index_of(holders, :facility)
+  History { holders, districts, facilities }
 }
 
 pub fn History.has_code(self, code: Str) -> Bool {
   claim result == any holder in @holders { holder.code == code }
 
-  @by_code.has(code)
+  @districts.has(code) or @facilities.has(code)
+}
+
+// This is a binary search, since it's made for each row of a report.
+fn History.holder_on(self, level: Level, code: Str, date: Date) -> HolderId? {
+  claim every id: HolderId {
+    (result == id)
+      == (@holders.get(id) is some(holder)
+        and holder.level == level
+        and holder.code == code
+        and holder.is_in_use(date))
+  }
+
+  index: read Index = if level is :district { @districts } else { @facilities }
+  ids = index.get(code) else return none
+
+  // A code's holders begin in the order of their ids.
+  prove every j, id in ids {
+    every i in 0..j {
+      @holders[ids[i]].end is some(end)
+        and @holders[ids[i]].start.date < end.date <= @holders[id].start.date
+    }
+  }
+
+  begun = ids.partition_point(id => @holders[id].start.date <= date)
+  latest = try ids.get(begun - 1)
+  if @holders[latest].is_in_use(date) { latest } else { none }
 }
 
 // A facility and a district may have the same code, so there can be two.
@@ -131,6 +170,9 @@ pub fn History.holders_on(self, code: Str, date: Date) -> List<HolderId> {
     every i in 0..j { result[i] < id }
   }
 
-  ids = @by_code.get(code) else return []
-  ids.filter(id => @holders[id].is_in_use(date))
+  match (@holder_on(:district, code, date), @holder_on(:facility, code, date)) {
+    (some(district), some(facility)) => [min(district, facility), max(district, facility)]
+    (some(only), none) | (none, some(only)) => [only]
+    (none, none) => []
+  }
 }

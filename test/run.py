@@ -1,6 +1,7 @@
 #!/usr/bin/env python3
 """Runs the built server on real sockets, with the sample history and with the largest inputs."""
 import contextlib
+import datetime
 import json
 import os
 import pathlib
@@ -13,6 +14,7 @@ MAX_COUNT = 2**63 - 1
 MAX_REQUEST = 4096
 MAX_REPLY = 65_507
 FACILITIES = 50_000
+RENAMINGS = 50_000
 MAX_PIECES = 20_000
 
 
@@ -167,6 +169,25 @@ def check_national():
     assert pairs(lists["matches"]) == [(f"{part}{f:04}", n) for part, n in [("A", 7), ("B", 5)] for f in range(1, 3001)]
 
 
+def nth_day(n):
+    return (datetime.date(2000, 1, 1) + datetime.timedelta(n)).isoformat()
+
+
+def deep_history():
+    """One facility that keeps its code through a renaming every day."""
+    yield "date,level,change,from,to,name,district,share,back_share"
+    yield "2000-01-01,district,open,,D,Huye,,,"
+    yield "2000-01-01,facility,open,,F,Name 0,D,,"
+    for n in range(1, RENAMINGS + 1):
+        yield f"{nth_day(n)},facility,rename,F,F,Name {n},D,,"
+
+
+def check_deep():
+    send_report("deep", [dict(code="F", date=nth_day(n % RENAMINGS), count=1) for n in range(93_000)], 93)
+    _, lists = whole_answer("deep", nth_day(20_000), "resolved", 93_000)
+    assert [(part["name"], part["count"]) for part in lists["matches"]] == [("Name 20000", 93_000)]
+
+
 def check_full():
     piece = dict(level="facility", piece=1, pieces=1000, rows=monthly_rows("F100") * 7)
     for n in range(MAX_PIECES):
@@ -186,6 +207,10 @@ with server(SAMPLE):
 pathlib.Path("national.csv").write_text("\n".join(national_history()))
 with server("national.csv"):
     check_national()
+
+pathlib.Path("deep.csv").write_text("\n".join(deep_history()))
+with server("deep.csv"):
+    check_deep()
 
 pathlib.Path("large.csv").write_text("\n".join(large_history()))
 with server("large.csv"):
