@@ -63,8 +63,8 @@
 - A token has 16 characters, or 13 if the request was too short to be sent 16, as one for a report's
   totals can be.
 - An answer about one code that doesn't fit in one datagram is refused as `too_large`, and never cut
-  short. That takes some 200 to 300 changes. A report's answer comes in pages instead, and is only
-  refused for its size if a name or a code in the history is too long for a page by itself.
+  short. That takes some 200 to 300 changes. A report's answer comes in pages instead, but all of
+  them are refused if a name or a code in the history makes one entry too long for a page.
 - A token only shows that an address isn't forged. Anyone who can reach the port may ask, and
   nothing is encrypted. Behind a UDP relay on the same machine, every sender looks like loopback and
   needs no token, so the relay has to keep rules 7 and 12.
@@ -73,8 +73,8 @@
 - A piece is the same as the stored one if it has the same rows in the same order. Its `id`, `token`
   and JSON layout don't matter. Two rows with the same values both count.
 - A full server still answers a piece that it has as `stored`, and one that differs as `conflict`.
-- Any JSON request that names a report starts its ten minutes again, even if it's refused, but not
-  if it lacks a needed token.
+- Any request about a report starts its ten minutes again, even if it's refused, but not if it lacks
+  a needed token or isn't valid JSON. A request with a `code` of its own isn't about a report.
 - A rejected row's count is part of `total`, so it counts toward `too_large`.
 - A `page` below 1 is a `bad_request` even if the report is unknown or incomplete.
 - A chain of changes from an unresolved split counts even if it passes a share of 0, or the split

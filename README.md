@@ -2,7 +2,8 @@
 
 A UDP server that translates facility and district codes between dates, forward or back. It follows
 a history of openings, closings, renamings, transfers, mergers and splits, and divides a count by
-the recorded shares, so that old reports stay comparable.
+the recorded shares, so that old reports stay comparable. It translates one code at a time, or a
+whole report, with totals by facility and district.
 
 ## Running it
 
@@ -31,6 +32,8 @@ The reply, shortened:
 A request is one JSON object in one datagram, of up to 4,096 bytes, and so is its reply, of up to
 65,507. Datagrams can be lost, so ask again if no reply comes. That's always safe.
 
+### Translating one code
+
 | Request field | |
 |-|-|
 | `code`, `date` | The code, as a string, and the date of the report that used it |
@@ -57,6 +60,50 @@ crossed, and three lists, whose amounts together add up to the count:
 The codes beyond an unresolved split are still listed, but with `at_least` in place of `count`. That's
 their part of what isn't held up. If it was rounded up at a later split, it can be a little more than
 they'd get once the missing shares are recorded.
+
+### Translating a whole report
+
+Send the report in 1 to 1,000 numbered pieces, in any order. Every field here is required, and `id`
+and `token` work as above.
+
+    {"report":"a","level":"facility","piece":1,"pieces":2,"rows":[{"code":"F100","date":"2008-01-01","count":1}]}
+
+The reply's status is `stored`, and `missing` has the numbers of the pieces that are still to come.
+Sending the same values again changes nothing. Once none is missing, ask for the totals on any date:
+
+    {"report":"a","target_date":"2020-01-01","page":1}
+
+The report's name belongs to your IP address. The report is forgotten on a restart, or after ten
+minutes in which you made no request about it.
+
+| `error` of a refusal | |
+|-|-|
+| `bad_request` | The request is malformed, or its `page` is out of range |
+| `conflict` | The piece differs from the stored one, or from the report's `level` or `pieces` |
+| `full` | The piece is new, and the server already holds 20,000 |
+| `unknown_report` | Your address has no report of that name |
+| `incomplete` | Some pieces are still to come. They're listed in `missing` |
+| `too_large` | The counts add up to over 2^63 - 1, or one entry of the answer is too long for a datagram |
+
+A refused piece stores nothing. Each row starts from whoever held its code, at the report's level,
+on its own date. All that reaches a split, from any rows, is added up and divided once.
+
+| Answer field | |
+|-|-|
+| `status` | `unresolved` if anything in the report is unresolved or rejected, and otherwise `resolved` |
+| `page`, `pages` | A long answer comes in pages. Ask for each, in any order, and join their lists |
+| `level`, `total` | The report's level, and the sum of all its rows. Like `status`, they're the same on each page |
+| `matches`, `unmatched`, `unresolved` | As above, with one entry for each place where amounts come to rest. It's an `at_least` if any of them is |
+| `rejected` | The rows whose code is `unknown_code` or `not_in_use`, each with its `piece`, `row` (from 1), `code`, `count` and `error` |
+| `districts` | In a report of facilities, each district that has a match, with its `code`, `name` and the sum of its matches |
+
+Over all the pages, `matches`, `unmatched`, `unresolved` and `rejected` add up to `total`. Lists are
+sorted by code, as text, and then by date, but `rejected` by piece and row.
+
+An amount that's held at an unresolved split is added to a district's sum if every chain of changes
+from that split ends at a match in that district. The split's entry then has `counted_in`, the
+district's code. Otherwise the amount is in no district, and each district that such a chain reaches
+has `at_least` in place of `count`.
 
 ## The history file
 
@@ -106,7 +153,7 @@ Proved of any history that's accepted:
   while it isn't in use, or changes twice in a day. A facility's district isn't in use. A merger's
   rows disagree on its name or district. A split or a merger has just some of its shares, or only 0s.
 
-Proved of any answer:
+Proved of any answer about one code:
 
 - It starts from the only facility or district that held the code on the request's date, at the
   level that was asked for.
@@ -121,8 +168,31 @@ Proved of any answer:
 - Every match was in use on the target date, and so was its district.
 - Each code, name and amount is shown as it was found, and so is each change's kind, date and share.
 
-Proved of any request that's been read: `unknown_code`, `not_in_use` and `ambiguous_code` are given
+Proved of any request about one code that's been read: `unknown_code`, `not_in_use` and `ambiguous_code` are given
 just when they're true. Otherwise it's answered, unless it's refused as `too_large`.
+
+Proved of the stored reports:
+
+- A request only reads or changes the reports of its sender's address, and none unless the token
+  check admits it. Any request about a report may clear away others that have been idle too long.
+- A piece is stored as it was read, and leaves every other piece alone. One that's refused or sent
+  again changes no piece. `conflict`, `full` and `missing` are given just when they're true, and the
+  store never has more than 20,000 pieces.
+- A report is forgotten just when it has been idle for ten minutes. Otherwise looking it up gives
+  each of its pieces once, or the numbers of those that are missing.
+- Changing the store can't panic.
+
+Proved of any report's totals, once its pieces have been looked up:
+
+- Each row's count starts from the holder of its code, at the report's level and on its own date. A
+  row is only rejected if there's none, and is then shown with its own place, values and true error.
+- From there, the rules above for following changes, dividing and unresolved splits hold for all the
+  rows together, with no limit on the changes. Every match was in use on the target date.
+- `total` is the sum of the rows, and over all the pages the four lists add up to it. A sum over
+  2^63 - 1 is refused, and no other is refused for its sum.
+- A district's sum is that of its matches and of the splits that are counted in it. No chain of
+  changes from such a split comes to rest anywhere else. If a chain from any other unresolved split
+  ends at a match, that district's sum is an `at_least`.
 
 Proved of the socket: handling a datagram sends at most one reply, to its sender, and nothing else
 sends any. A sender that the token check doesn't admit gets no more bytes than it sent.
@@ -136,13 +206,20 @@ Only tested:
 - Which part gets the odd 1 in rounding, the order of an answer's lists, its `id` and `level`, and
   the `reason` and `date` of a part with no match.
 - Reading and writing JSON, and when a request is refused as `bad_request` or `too_large`.
+- That a district's `count` stays the same when shares are recorded later, that a split is counted in
+  a district whenever it can be, and that a district's sum isn't an `at_least` needlessly.
+- Copying a report's codes, names, districts and kinds of amount onto its pages, its status, and that
+  each page fits in a datagram and breaks at the same place for every request.
+- That a report's requests are passed to the proved code and its outcomes become the right replies,
+  and that a long answer which is kept for its later pages is never out of date.
 - The token check, and that a sender who passes it is answered.
 - That the server handles each datagram once, and passes the file, the request, its sender and the
   time to the proved code.
 
 Whole replies are compared with a plain model, on generated histories that have every kind of change
 at both levels. The same histories are tried with a slip in a row, and have to be refused just when
-the model refuses them. A script runs the built server on 50,000 facilities.
+the model refuses them. Generated reports are compared with a model too. A script runs the built
+server on 50,000 facilities, with reports of 1,000 pieces, and fills its store.
 
 Indexes, overflow and the `where` rules on types are checked at run time. A failure would end only
 that request or, during loading, stop the server from starting.
@@ -153,5 +230,9 @@ In src/, rows.stet and load.stet turn the file into the holders and links of his
 agreement.stet says what it means for those to agree with the file. translate.stet carries a count
 along them. protocol.stet and tokens.stet make the replies, and main.stet has the socket.
 
+For whole reports, reports.stet stores the pieces, totals.stet and districts.stet add them up,
+pages.stet lays out the answer, and report_protocol.stet makes the replies.
+
 The lemmas are in src/proofs/. model.tests is the plain model, plans.tests makes the histories, and
-generated.tests compares the server with the model on them.
+generated.tests compares the server with the model on them. report_model.tests and
+generated_reports.tests do the same for reports.
