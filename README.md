@@ -208,6 +208,7 @@ Only tested:
 - Reading and writing JSON, and when a request is refused as `bad_request` or `too_large`.
 - That a district's `count` stays the same when shares are recorded later, that a split is counted in
   a district whenever it can be, and that a district's sum isn't an `at_least` needlessly.
+- That a row with a count of 0 still gets its entries, and that each district is listed once.
 - Copying a report's codes, names, districts and kinds of amount onto its pages, its status, and that
   each page fits in a datagram and breaks at the same place for every request.
 - That a report's requests are passed to the proved code and its outcomes become the right replies,

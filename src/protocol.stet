@@ -102,7 +102,7 @@ spec fn is_asked_for(holder: Holder, request: Request) -> Bool {
 }
 
 // Whether `reason` says truly why no one holder fits the request.
-pub spec fn has_no_source(history: History, request: Request, reason: Reason) -> Bool {
+spec fn has_no_source(history: History, request: Request, reason: Reason) -> Bool {
   is_known = any holder in history.holders { holder.code == request.code }
   match reason {
     :unknown_code => not is_known
@@ -111,7 +111,7 @@ pub spec fn has_no_source(history: History, request: Request, reason: Reason) ->
     :ambiguous_code => every level: Level {
       any holder in history.holders { is_asked_for(holder, request) and holder.level == level }
     }
-    else => false
+    :bad_request | :too_large | :conflict | :full | :unknown_report | :incomplete => false
   }
 }
 
@@ -191,7 +191,7 @@ fn passage(history: History, request: Request, step: Step) -> Passage {
   }
 }
 
-pub spec fn is_place(history: History, id: HolderId, written: Place) -> Bool {
+spec fn is_place(history: History, id: HolderId, written: Place) -> Bool {
   history.holders.get(id) is some(holder)
     and written.code == holder.code
     and written.name == holder.name
