@@ -1,9 +1,11 @@
 # Notes
 
 ## Open questions about the spec
-- **Should one address be able to take all 20,000 pieces?** It can, since the ticket gives no quota.
-  Everyone else's new pieces are then refused as `full` for as long as it keeps asking about its
-  reports.
+- **Where should a closed facility count if its district is gone by the target date?** The ticket
+  doesn't say. Its amount follows the district through renamings and mergers, and through a split to
+  the part that keeps the code and the name. If there's no such part, or the district was closed,
+  it's in no district's sum and has no `counted_in`, since anything else would be a guess. The parts
+  of that district still get a `count`, so an analyst has to place such an entry by hand.
 
 ## Rules that must always hold
 1. Nothing I delivered is lost or invented. The parts of my count are whole numbers, none is
@@ -27,6 +29,8 @@
 11. A district total that's given as `count` would be the same whatever shares were later recorded
     for the unresolved splits.
 12. Nobody at another address can read or change my report.
+13. A closed facility's amount is in one district's sum at most, and only once. Each district's sum
+    is that of its matches and of the entries whose `counted_in` names it.
 
 ## Other rules
 - A split rounds by largest remainder. A tie goes to the code that sorts first, as text.
@@ -72,6 +76,8 @@
 - A report's name is any text, even an empty one, and is compared exactly. A piece may have no rows.
 - A piece is the same as the stored one if it has the same rows in the same order. Its `id`, `token`
   and JSON layout don't matter. Two rows with the same values both count.
+- There's no quota. One address may take all 20,000 pieces, since the senders are the ministry's own
+  tools.
 - A full server still answers a piece that it has as `stored`, and one that differs as `conflict`.
 - Any request about a report starts its ten minutes again, even if it's refused, but not if it lacks
   a needed token or isn't valid JSON. A request with a `code` of its own isn't about a report.
@@ -79,3 +85,10 @@
 - A `page` below 1 is a `bad_request` even if the report is unknown or incomplete.
 - A chain of changes from an unresolved split counts even if it passes a share of 0, or the split
   holds a count of 0.
+- With `include_closed`, a closed facility counts in the district that it was in on its last day,
+  under that district's code on the target date. The district's shares never divide its amount.
+- With `include_closed`, a chain from an unresolved split that ends at a closed facility is treated
+  like one that ends at a match in the district where that facility counts. So the split may gain a
+  `counted_in`, and a district's `at_least` may become a `count`, or the other way around.
+- An `include_closed` of `null` in a request for totals is the same as leaving it out, as with the
+  other optional fields.
