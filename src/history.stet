@@ -42,6 +42,18 @@ pub fn Holder.boundary_toward(self, date: Date) -> read Boundary? {
   none
 }
 
+// Where a district's facilities go if no row moves them: to its only successor, or to the part of
+// it that keeps its code and its name. The code alone may have been given to a neighbor.
+pub fn heir_of(holders: [Holder], district: HolderId) -> HolderId? {
+  holder = holders[district]
+  links = (try holder.end).links
+  if links.size == 1 { return links[0].other }
+  links.first_where(link => {
+    successor = holders[link.other]
+    successor.code == holder.code and successor.name == holder.name
+  })?.other
+}
+
 // A code has one holder at a time, at each level.
 pub spec fn are_apart(holders: [Holder]) -> Bool {
   every j, later in holders {

@@ -12,8 +12,8 @@ import ./agreement {
   is_start_recorded, is_target, leaving, on_date, starts_as,
 }
 import ./history {
-  Boundary, History, Holder, HolderId, Level, Link, Share, are_apart, is_consistent, is_housed,
-  is_in_sequence,
+  Boundary, History, Holder, HolderId, Level, Link, Share, are_apart, heir_of, is_consistent,
+  is_housed, is_in_sequence,
 }
 import ./rows { InvalidRow, Problem, Row, Target }
 
@@ -344,18 +344,6 @@ fn Builder.apply(edit self, level: Level, batch: [Row]) -> Ended {
   ended
 }
 
-// Where a district's facilities go if no row moves them: to its only successor, or to the part of
-// it that keeps its code and its name. The code alone may have been given to a neighbor.
-fn Builder.heir(self, district: HolderId) -> HolderId? {
-  holder = @holders[district]
-  links = (try holder.end).links
-  if links.size == 1 { return links[0].other }
-  links.first_where(link => {
-    successor = @holders[link.other]
-    successor.code == holder.code and successor.name == holder.name
-  })?.other
-}
-
 // Returns a row for each facility that's still in `district`, which `cause` has just ended.
 fn Builder.rows_to_follow(self, district: HolderId, cause: Row) -> List<Row> {
   claim if succeeds {
@@ -383,7 +371,7 @@ fn Builder.rows_to_follow(self, district: HolderId, cause: Row) -> List<Row> {
 
     facility = @holders[id]
     if facility.end is not none { continue }
-    heir = @heir(district) else fail InvalidRow {
+    heir = heir_of(@holders, district) else fail InvalidRow {
       line: cause.line,
       problem: :stranded_facility,
       facility: facility.code,
