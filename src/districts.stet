@@ -1,16 +1,18 @@
 // Adds up a translation of facilities by the districts of its target date.
 part proofs/districts
 
+import ./closed { Placings }
 import ./history { History, HolderId }
 import ./translate { Portion, Step, Translation, is_among, is_traced }
 
-// For each holder that was reached, the one district in which every chain of changes from it ends
-// at a match, or none if there's no such district.
+// For each holder that was reached, the one district in which every chain of changes from it ends,
+// at a match or at a closed facility that's counted there, or none if there's no such district.
 type Homes = Map<HolderId, HolderId?>
 
 pub data Districts {
-  sums: List<Portion>,                  // one for each district that has a match
-  counted_in: Map<HolderId, HolderId>,  // the district of each unresolved split that's in a sum
+  sums: List<Portion>,  // one for each district that has a match or is in counted_in
+  // the district of each closed facility and split that's in a sum
+  counted_in: Map<HolderId, HolderId>,
 }
 
 spec fn matched_in(history: History, district: HolderId, matches: [Portion]) -> Int {
@@ -24,9 +26,9 @@ spec fn matched_in(history: History, district: HolderId, matches: [Portion]) -> 
 spec fn held_in(
   counted_in: Map<HolderId, HolderId>,
   district: HolderId,
-  unresolved: [Portion],
+  portions: [Portion],
 ) -> Int {
-  unresolved.sum(each => if counted_in.get(each.holder) == district { each.count } else { 0 })
+  portions.sum(each => if counted_in.get(each.holder) == district { each.count } else { 0 })
 }
 
 // Whether `chain` is a run of steps that begins at an unresolved split.
@@ -61,7 +63,7 @@ fn home_of(homes: Homes, holder: HolderId) -> HolderId? {
   homes.get(holder) else panic("every holder that was reached has been settled")
 }
 
-fn homes_of(history: History, found: Translation) -> Homes {
+fn homes_of(history: History, found: Translation, placings: Placings) -> Homes {
   proved require is_traced(found)
   claim are_homes(history, found, result, found.steps)
 
@@ -76,7 +78,7 @@ fn homes_of(history: History, found: Translation) -> Homes {
     invariant every each in found.matches { is_at_home(history, homes, each.holder) }
     invariant every each in found.unmatched[..at] { home_in(homes, each.holder) is none }
 
-    homes[portion.holder] = none
+    homes[portion.holder] = placings.get(portion.holder)
   }
 
   // Going backward, all the steps from a holder come before any that leads to it.
@@ -92,6 +94,10 @@ fn homes_of(history: History, found: Translation) -> Homes {
 }
 
 type Sums = Map<HolderId, Portion>
+
+fn empty_sum(district: HolderId) -> Portion {
+  Portion { holder: district, count: 0, is_partial: false }
+}
 
 fn sums_of_matches(history: History, matches: [Portion]) -> Sums {
   claim every id: HolderId {
@@ -113,21 +119,21 @@ fn sums_of_matches(history: History, matches: [Portion]) -> Sums {
     }
 
     district = history.holders[portion.holder].district else panic("a facility has a district")
-    edit sum =
-      sums.get_or_insert(district, Portion { holder: district, count: 0, is_partial: false })
-    sum.count += portion.count
+    sums.get_or_insert(district, empty_sum(district)).count += portion.count
   }
 
   sums
 }
 
-pub fn districts_of(history: History, found: Translation) -> Districts {
+// `placings` has the closed facilities that are to be counted.
+pub fn districts_of(history: History, found: Translation, placings: Placings) -> Districts {
   proved require is_traced(found)
 
-  // A district's sum is that of its matches, and of the splits that are said to be counted in it.
+  // A district's sum is that of its matches, and of the entries that are said to be counted in it.
   claim every sum in result.sums {
     sum.count
       == matched_in(history, sum.holder, found.matches)
+        + held_in(result.counted_in, sum.holder, found.unmatched)
         + held_in(result.counted_in, sum.holder, found.unresolved)
   }
 
@@ -136,36 +142,34 @@ pub fn districts_of(history: History, found: Translation) -> Districts {
     if is_chain(found, chain) { is_allowed_for(history, found, result, chain) }
   }
 
-  homes = homes_of(history, found)
+  homes = homes_of(history, found, placings)
+  stopped = found.unmatched + found.unresolved
   var counted_in = Map<HolderId, HolderId>()
-  for at, portion in found.unresolved {
+  for at, portion in stopped {
     invariant every id: HolderId {
-      counted_in.get(id)
-        == if is_among(id, found.unresolved[..at]) { home_in(homes, id) } else { none }
+      counted_in.get(id) == if is_among(id, stopped[..at]) { home_in(homes, id) } else { none }
     }
 
     counted_in[portion.holder] = home_of(homes, portion.holder) else continue
   }
 
   var sums = sums_of_matches(history, found.matches)
-  for at, portion in found.unresolved {
+  for at, portion in stopped {
     invariant every id, sum in sums {
       sum.holder == id
         and sum.count
-          == matched_in(history, id, found.matches)
-            + held_in(counted_in, id, found.unresolved[..at])
+          == matched_in(history, id, found.matches) + held_in(counted_in, id, stopped[..at])
     }
 
     district = counted_in.get(portion.holder) else continue
-    sums[district].count += portion.count
+    sums.get_or_insert(district, empty_sum(district)).count += portion.count
   }
 
-  // A chain from an unresolved split with no home has such a step, if it ends at a match.
+  // A chain from an unresolved split with no home has such a step, if it ends in a district.
   for at, step in found.steps {
     invariant every id, sum in sums {
       sum.holder == id
-        and sum.count
-          == matched_in(history, id, found.matches) + held_in(counted_in, id, found.unresolved)
+        and sum.count == matched_in(history, id, found.matches) + held_in(counted_in, id, stopped)
     }
 
     invariant every each in found.steps[..at] {

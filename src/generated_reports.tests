@@ -45,6 +45,7 @@ fn ask(history: History, name: Str, target_date: Date) -> Text {
     report: name,
     target_date,
     page: 1,
+    include_closed: none,
     token: none,
   }))
 }

@@ -16,8 +16,17 @@ pub data Lists is Json {
   districts: List<Part>?,  // in a report of facilities
 }
 
-// The whole answer about one report and one target date.
-pub data Answer { target: Date, level: Level, total: Count, is_resolved: Bool, pages: List<Lists> }
+// All that an answer depends on, apart from its report.
+pub data Question { target: Date, include_closed: Bool }
+
+// The whole answer to one question about one report.
+pub data Answer {
+  question: Question,
+  level: Level,
+  total: Count,
+  is_resolved: Bool,
+  pages: List<Lists>,
+}
 
 // An entry doesn't fit even on a page by itself.
 pub data Oversized {}
@@ -82,7 +91,8 @@ fn part_of(history: History, target: Date, portion: Portion) -> Part {
   protocol.part(history, target, portion.holder, protocol.amount_of(portion))
 }
 
-fn unresolved_part(history: History, target: Date, found: Totals, portion: Portion) -> Part {
+// An unmatched or unresolved entry, with the district that it's counted in, if any.
+fn stopped_part(history: History, target: Date, found: Totals, portion: Portion) -> Part {
   district = if found.districts is some(known) {
     known.counted_in.get(portion.holder)
   } else {
@@ -105,10 +115,10 @@ fn entries_of(history: History, target: Date, found: Totals) -> List<Entry> {
       + totals.set_aside(found.rejected)
 
   matches = found.matches.map(portion => Entry.matched(part_of(history, target, portion)))
-  unmatched = found.unmatched.map(portion => Entry.unmatched(part_of(history, target, portion)))
-  unresolved = found.unresolved.map(
-    portion => Entry.unresolved(unresolved_part(history, target, found, portion))
-  )
+  unmatched =
+    found.unmatched.map(portion => Entry.unmatched(stopped_part(history, target, found, portion)))
+  unresolved =
+    found.unresolved.map(portion => Entry.unresolved(stopped_part(history, target, found, portion)))
   rejected = found.rejected.map(rejection => Entry.rejected(rejection))
   sums = (found.districts?.sums else []).map(sum => Entry.district(part_of(history, target, sum)))
   prove amount_in(matches) == translate.total(found.matches)
@@ -141,7 +151,7 @@ fn pages_of(entries: [Entry], empty: Lists, room: Int) -> List<Lists> {
   pages
 }
 
-pub fn answer_of(history: History, report: Whole, target: Date, room: Int) -> Answer {
+pub fn answer_of(history: History, report: Whole, question: Question, room: Int) -> Answer {
   // Over all the pages, the lists add up to the total, which is the sum of all the rows.
   claim if succeeds {
     result.total == totals.sent(report.pieces) and result.pages.sum(listed) == result.total
@@ -149,10 +159,11 @@ pub fn answer_of(history: History, report: Whole, target: Date, room: Int) -> An
 
   claim (fails Overflow(_)) == (totals.sent(report.pieces) > Int.max_value())
 
-  found = totals.totals_of(history, report.level, report.pieces, target)
+  Question { target, include_closed } = question
+  found = totals.totals_of(history, report.level, report.pieces, target, include_closed)
   empty = Lists.empty(has_districts: found.districts is not none)
   Answer {
-    target,
+    question,
     level: report.level,
     total: found.total,
     is_resolved: found.unresolved.is_empty() and found.rejected.is_empty(),

@@ -32,7 +32,7 @@ pub data Amount is Json { count: Count?, at_least: Count? }
 pub type Obstacle = closed | not_yet_open | no_shares
 
 // A part of the count, and where it came to rest. `date` is the date of its obstacle. In a report,
-// `counted_in` is the code of the district whose sum has what's held at an unresolved split.
+// `counted_in` is the code of the district whose sum has this part, though it isn't a match.
 pub data Part is Json {
   place: Flat<Place>,
   reason: Obstacle?,

@@ -4,7 +4,7 @@ import format { Flat }
 import json { Json }
 import time { Date }
 import ./history { History, Level }
-import ./pages { Answer, Lists, Oversized }
+import ./pages { Answer, Lists, Oversized, Question }
 import ./protocol { Reason, Refusal, max_reply_size }
 import ./reports { Piece, PieceNumber, ReportId, Reports, Row }
 import ./totals { Overflow }
@@ -27,6 +27,7 @@ pub data TotalsRequest is Json {
   report: Text,
   target_date: Date,
   page: PageNumber,
+  include_closed: Bool?,
   token: Text?,
 }
 
@@ -106,15 +107,20 @@ fn page_of(answer: Answer, id: Int?, page: PageNumber) -> Reply {
 }
 
 fn answer_totals(history: History, report: ReportId, request: TotalsRequest) -> Reply {
-  TotalsRequest { id, target_date, page, .. } = request
-  if Reports.kept_answer(report, target_date) is some(kept) { return page_of(kept.value, id, page) }
+  TotalsRequest { id, page, .. } = request
+  question = Question {
+    target: request.target_date,
+    include_closed: request.include_closed == true,
+  }
+
+  if Reports.kept_answer(report, question) is some(kept) { return page_of(kept.value, id, page) }
   whole = match Reports.find(report) {
     :whole(found) => found
     :incomplete(missing) => return refusal(id, :incomplete, missing: missing)
     :unknown => return refusal(id, :unknown_report)
   }
 
-  answer = pages.answer_of(history, whole, target_date, page_room()) catch e {
+  answer = pages.answer_of(history, whole, question, page_room()) catch e {
     return refusal(id, :too_large, match e {
       Overflow(_) => "this report's counts add up to over 2^63 - 1"
       Oversized(_) => "a name or a code in the answer doesn't fit in a datagram"

@@ -126,8 +126,7 @@ fn in_words(parts: [Part]) -> Text {
 }
 
 // Sums up an answer of one page, with a line for each list that isn't empty.
-fn summary(name: Str, target: Str, history: History = sample()) -> List<Text> {
-  reply = send(question(name, target), history)
+fn summary_of(reply: Str) -> List<Text> {
   page = page_in(reply)
   expect page.page == 1 and page.pages == 1
 
@@ -145,6 +144,10 @@ fn summary(name: Str, target: Str, history: History = sample()) -> List<Text> {
   }
 
   lines
+}
+
+fn summary(name: Str, target: Str, history: History = sample()) -> List<Text> {
+  summary_of(send(question(name, target), history))
 }
 
 fn monthly_rows(code: Str) -> List<Text> {
@@ -367,4 +370,175 @@ test "even the shortest request for totals is sent a token, in no more bytes tha
   answer =
     protocol.handle(sample(), tokens, stranger, now, with_field(request, "\"token\":{token}"))
   expect error_of(answer else "") == :unknown_report
+}
+
+fn with_closed(request: Str, value: Str = "true") -> Text {
+  with_field(request, "\"include_closed\":{value}")
+}
+
+// Also checks that `false` and `null` are the same as leaving the field out.
+fn closed_summary(name: Str, target: Str, history: History = sample()) -> List<Text> {
+  request = question(name, target)
+  for value in ["false", "null"] {
+    expect send(with_closed(request, value), history) == send(request, history)
+  }
+
+  summary_of(send(with_closed(request), history))
+}
+
+const around_a_closing = "F100 2008-01-01 101, F100 2015-01-01 7"
+
+test "a closed facility is counted in its district on request, from the day that it closes" {
+  _ = send(piece("a", around_a_closing))
+  target = each("2023-01-01", "2022-01-01")
+  expect closed_summary("a", target) == [
+    "resolved 108",
+    "matches F100=7, F200=61",
+    "unmatched F201=40 closed 2022-01-01 in D24",
+    "districts D22=7, D24=101",
+  ]
+  expect send(with_closed(question("a", target))).contains(`"F100","name":"Ndora Health Post"`)
+  expect summary("a", target)[2..]
+    == ["unmatched F201=40 closed 2022-01-01", "districts D22=7, D24=61"]
+
+  expect closed_summary("a", "2021-12-31")
+    == ["resolved 108", "matches F100=7, F200=61, F201=40", "districts D22=7, D24=101"]
+  expect summary("a", "2021-12-31") == closed_summary("a", "2021-12-31")
+}
+
+test "a district with only closed facilities is listed, even if its sum is 0" {
+  count = each(12, 0)
+  _ = send(piece("b", "F201 2015-01-01 {count}"))
+  expect send(with_closed(question("b", "2023-01-01")))
+    == "\{\"status\":\"resolved\",\"page\":1,\"pages\":1,\"level\":\"facility\",\"total\":{count},"
+      + `"matches":[],"unmatched":[{"code":"F201","name":"Tumba Health Post","district":"D24",`
+      + `"district_name":"Huye","reason":"closed","date":"2022-01-01",`
+      + "\"count\":{count},\"counted_in\":\"D24\"}],\"unresolved\":[],\"rejected\":[],"
+      + "\"districts\":[\{\"code\":\"D24\",\"name\":\"Huye\",\"count\":{count}}]}"
+  expect send(question("b", "2023-01-01")).ends_with(`"districts":[]}`)
+}
+
+test "a closed facility is counted in the district that it was last in" {
+  history = sample("2020-01-01,facility,transfer,F201,F201,Tumba Health Post,D22,,")
+  _ = send(piece("a", around_a_closing), history)
+  expect closed_summary("a", "2023-01-01", history)[2..]
+    == ["unmatched F201=40 closed 2022-01-01 in D22", "districts D22=47, D24=61"]
+}
+
+test "a facility that isn't open yet is in no district" {
+  _ = send(piece("d", "F100 2020-01-01 9, F200 2020-01-01 30"))
+  expect closed_summary("d", "2011-01-01") == [
+    "resolved 39",
+    "matches F200=30",
+    "unmatched F100=9 not_yet_open 2014-01-01",
+    "districts D24=30",
+  ]
+  expect summary("d", "2011-01-01") == closed_summary("d", "2011-01-01")
+}
+
+test "a closed facility's row from after its closing is rejected, and is in no district" {
+  _ = send(piece("e", "F102 2008-01-01 80, F201 2015-01-01 12, F201 2022-06-01 3"))
+  expect closed_summary("e", "2023-01-01") == [
+    "unresolved 95",
+    "matches F102>=0, F203>=0",
+    "unmatched F201=12 closed 2022-01-01 in D24",
+    "unresolved F102=80 no_shares 2018-01-01 in D22",
+    "rejected 1.3 F201=3 not_in_use",
+    "districts D22=80, D24=12",
+  ]
+}
+
+test "include_closed changes nothing in a report of districts, even for one that's closed" {
+  _ = send(piece("f", "D12 2002-01-01 4", level: :district))
+  expect closed_summary("f", "2023-01-01") == ["resolved 4", "matches D22=3, D24=1"]
+
+  request = question("f", "2023-01-01")
+  expect not send(with_closed(request)).contains(`"districts"`)
+
+  history = sample("2002-01-01,district,open,,D9,Gone,,,\n2003-01-01,district,close,D9,,,,,")
+  _ = send(piece("g", "D9 2002-01-01 4", level: :district), history)
+  expect closed_summary("g", "2023-01-01", history)
+    == ["resolved 4", "unmatched D9=4 closed 2003-01-01"]
+}
+
+test "include_closed can't be text or a number, or be in another kind of request" {
+  _ = send(piece("a", around_a_closing))
+  for value in [`"yes"`, `"true"`, "1", "0", "[]"] {
+    expect error_of(send(with_closed(question("a", "2023-01-01"), value))) == :bad_request
+  }
+
+  one_code = `{"code":"F201","date":"2015-01-01","target_date":"2023-01-01"}`
+  for value in ["true", "false", "null"] {
+    expect error_of(send(with_closed(piece("g", around_a_closing), value))) == :bad_request
+    expect error_of(send(with_closed(question("g", "2023-01-01")))) == :unknown_report
+    expect error_of(send(with_closed(one_code, value))) == :bad_request
+  }
+}
+
+test "a closed facility's district is listed under its code on the target date" {
+  history = sample("""
+    2022-06-01,district,rename,D24,D22,Huye,,,
+    2022-06-01,district,rename,D22,D24,Gisagara,,,
+    """)
+  _ = send(piece("a", around_a_closing), history)
+  expect closed_summary("a", "2023-01-01", history)[2..]
+    == ["unmatched F201=40 closed 2022-01-01 in D22", "districts D22=101, D24=7"]
+}
+
+test "a closed facility is in no sum if the history doesn't say what became of its district" {
+  history = sample("""
+    2022-06-01,district,split,D24,D24,Ngoma,,60,
+    2022-06-01,district,split,D24,D25,Huye,,40,
+    2022-06-01,facility,transfer,F200,F200,Rango Health Centre,D24,,
+    2022-06-01,facility,transfer,F202,F202,Simbi Medical Centre,D25,,
+    """)
+  _ = send(piece("a", around_a_closing), history)
+  expect closed_summary("a", "2023-01-01", history)[2..]
+    == ["unmatched F201=40 closed 2022-01-01", "districts D22=7, D24=61"]
+}
+
+test "what's held at a split is counted in the district that has all its parts, open or closed" {
+  history = sample("2019-06-01,facility,close,F203,,,,,")
+  _ = send(piece("d", around_a_split), history)
+  expect closed_summary("d", "2020-01-01", history) == [
+    "unresolved 91",
+    "matches F102>=0, F202=6",
+    "unmatched F203>=5 closed 2019-06-01 in D22",
+    "unresolved F102=80 no_shares 2018-01-01 in D22",
+    "districts D22=85, D24=6",
+  ]
+}
+
+test "a district gets at_least if one of its closed facilities may be due more" {
+  history = sample("""
+    2019-03-01,facility,transfer,F203,F203,Munazi Health Post,D24,,
+    2019-06-01,facility,close,F203,,,,,
+    """)
+  _ = send(piece("d", around_a_split), history)
+  expect summary("d", "2020-01-01", history)[4] == "districts D22>=0, D24=6"
+  expect closed_summary("d", "2020-01-01", history)[2..] == [
+    "unmatched F203>=5 closed 2019-06-01 in D24",
+    "unresolved F102=80 no_shares 2018-01-01",
+    "districts D22>=0, D24>=11",
+  ]
+}
+
+test "a long answer with closed facilities is never given for one without, or the other way" {
+  name = "n".repeat(30_000)
+  rows = List.filled_by(
+    3,
+    i => "2000-01-01,facility,open,,F{i},{name},D\n2001-01-01,facility,close,F{i}",
+  )
+  history = history_of("2000-01-01,district,open,,D,Huye\n{rows.join("\n")}")
+  _ = send(piece("a", "F0 2000-01-01 1, F1 2000-01-01 2, F2 2000-01-01 4"), history)
+  request = question("a", "2002-01-01", 2)
+  for is_included in [false, true, true, false] {
+    lists = page_in(send(with_closed(request, "{is_included}"), history)).lists.value
+    expect (in_words(lists.unmatched), in_words(lists.districts else []))
+      == if is_included {
+        ("F2=4 closed 2001-01-01 in D", "D=7")
+      } else {
+        ("F2=4 closed 2001-01-01", "")
+      }
+  }
 }

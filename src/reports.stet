@@ -3,7 +3,7 @@ import addr { Addr }
 import json { Json }
 import time { Date }
 import ./history { Level }
-import ./pages { Answer }
+import ./pages { Answer, Question }
 import ./translate { Count }
 
 pub const max_pieces = 20_000
@@ -191,11 +191,11 @@ pub fn Store.keep_answer(edit self, id: ReportId, answer: Frozen<Answer>) {
   if edit @entries.get(id) is some(entry) { entry.answer = answer }
 }
 
-pub fn Store.kept_answer(self, id: ReportId, target: Date) -> Frozen<Answer>? {
+pub fn Store.kept_answer(self, id: ReportId, question: Question) -> Frozen<Answer>? {
   claim if result is some(kept) {
-    kept.target == target and identical(@entries.get(id)?.answer, result)
+    kept.question == question and identical(@entries.get(id)?.answer, result)
   }
 
   answer = try @entries.get(id)?.answer
-  if answer.target == target { answer } else { none }
+  if answer.question == question { answer } else { none }
 }

@@ -1,11 +1,12 @@
 // Translates all the rows of a report together.
 import json { Json }
 import time { Date }
+import ./closed { Placings }
 import ./districts { Districts }
 import ./history { History, HolderId, Level }
 import ./protocol { Reason, Request }
 import ./reports { Row }
-import ./translate { Count, Portion, TooManySteps, held }
+import ./translate { Count, Portion, TooManySteps, Translation, held, is_traced }
 
 // A row whose code stood for nobody on its date. `piece` and `row` count from 1.
 pub data Rejection is Json { piece: Int, row: Int, code: Text, count: Count, error: Reason }
@@ -144,7 +145,30 @@ fn in_order(history: History, target: Date, portions: [Portion]) -> List<Portion
   })
 }
 
-pub fn totals_of(history: History, level: Level, pieces: [List<Row>], target: Date) -> Totals {
+fn by_district(
+  history: History,
+  found: Translation,
+  target: Date,
+  include_closed: Bool,
+) -> Districts {
+  proved require is_traced(found)
+
+  placings = if include_closed {
+    closed.placings_of(history, target, found.unmatched)
+  } else {
+    Placings()
+  }
+
+  districts.districts_of(history, found, placings)
+}
+
+pub fn totals_of(
+  history: History,
+  level: Level,
+  pieces: [List<Row>],
+  target: Date,
+  include_closed: Bool = false,
+) -> Totals {
   claim fails == (sent(pieces) > Int.max_value())
   claim if succeeds {
     result.total == sent(pieces)
@@ -169,8 +193,8 @@ pub fn totals_of(history: History, level: Level, pieces: [List<Row>], target: Da
       and is_permutation(result.unresolved, whole.unresolved)
       and if result.districts is some(shown) {
         level is :facility
-          and shown.counted_in == districts.districts_of(history, whole).counted_in
-          and is_permutation(shown.sums, districts.districts_of(history, whole).sums)
+          and shown.counted_in == by_district(history, whole, target, include_closed).counted_in
+          and is_permutation(shown.sums, by_district(history, whole, target, include_closed).sums)
       } else {
         level is :district
       }
@@ -182,14 +206,19 @@ pub fn totals_of(history: History, level: Level, pieces: [List<Row>], target: Da
     panic("there's no limit on steps")
   }
 
-  by_district = if level is :facility { some(districts.districts_of(history, found)) } else { none }
+  added_up = if level is :facility {
+    some(by_district(history, found, target, include_closed))
+  } else {
+    none
+  }
+
   Totals {
     total,
     matches: in_order(history, target, found.matches),
     unmatched: in_order(history, target, found.unmatched),
     unresolved: in_order(history, target, found.unresolved),
     rejected,
-    districts: by_district.map(each => Districts {
+    districts: added_up.map(each => Districts {
       ..each,
       sums: in_order(history, target, each.sums),
     }),
