@@ -6,6 +6,7 @@ import ./fixtures { history_of }
 import ./history { History, Level }
 import ./model { Line, Year, codes_of, date_of, rows_of }
 import ./plans { Pick, Plan, codes, years_of }
+import ./pages { Lists }
 import ./protocol { Part }
 import ./report_model
 import ./report_protocol { PieceRequest, Reply, TotalsRequest }
@@ -39,13 +40,13 @@ fn send_piece(history: History, name: Str, level: Level, pieces: [List<Row>], at
   expect send(history, json.encode(request)).starts_with(`{"status":"stored"`)
 }
 
-fn ask(history: History, name: Str, target_date: Date) -> Text {
+fn ask(history: History, name: Str, target_date: Date, include_closed: Bool) -> Text {
   send(history, json.encode(TotalsRequest {
     id: none,
     report: name,
     target_date,
     page: 1,
-    include_closed: none,
+    include_closed: if include_closed { true } else { none },
     token: none,
   }))
 }
@@ -72,8 +73,11 @@ test "a report gets the model's whole reply, however its pieces are repeated and
     for at in sent_first.first_items(5) { send_piece(history, level.name, level, pieces, at % 3) }
     for at in reverse 0..3 { send_piece(history, level.name, level, pieces, at) }
     for year in -1..years.size {
-      expect ask(history, level.name, date_of(year))
-        == json.encode(report_model.answer_to(years, level, pieces, date_of(year)))
+      for include_closed in [false, true] {
+        expect ask(history, level.name, date_of(year), include_closed) == json.encode(
+          report_model.answer_to(years, level, pieces, date_of(year), include_closed)
+        )
+      }
     }
   }
 }
@@ -102,9 +106,13 @@ fn with_shares(lines: [Line], weights: [u8; 7]) -> List<Line> {
   })
 }
 
-fn districts_in(reply: Str) -> List<Part> {
+fn lists_in(reply: Str) -> Lists {
   (:resolved(page) | :unresolved(page)) = json.decode<Reply>(reply) else panic("it's answered")
-  page.lists.value.districts else panic("it's a report of facilities")
+  page.lists.value
+}
+
+fn districts_in(reply: Str) -> List<Part> {
+  lists_in(reply).districts else panic("it's a report of facilities")
 }
 
 test "a district's count stays the same whatever shares are recorded later" (
@@ -123,12 +131,46 @@ test "a district's count stays the same whatever shares are recorded later" (
   pieces = List.filled_by(years.size, year => full_year(years, :facility, year, counts[year]))
   for at in 0..pieces.size { send_piece(before, "a", :facility, pieces, at) }
   for year in 0..years.size {
-    known = districts_in(ask(before, "a", date_of(year)))
-      .filter(sum => sum.amount.value.count is not none)
-    resolved = ask(all_shared, "a", date_of(year))
-    expect resolved.starts_with(`{"status":"resolved"`)
-    for reply in [resolved, ask(some_shared, "a", date_of(year))] {
-      for sum in known { expect districts_in(reply).has(sum) }
+    for include_closed in [false, true] {
+      known = districts_in(ask(before, "a", date_of(year), include_closed))
+        .filter(sum => sum.amount.value.count is not none)
+      resolved = ask(all_shared, "a", date_of(year), include_closed)
+      expect resolved.starts_with(`{"status":"resolved"`)
+      for reply in [resolved, ask(some_shared, "a", date_of(year), include_closed)] {
+        for sum in known { expect districts_in(reply).has(sum) }
+      }
     }
+  }
+}
+
+fn amount_in(part: Part) -> Int {
+  part.amount.value.count else part.amount.value.at_least else panic("it has an amount")
+}
+
+// This checks a reply against itself, as an analyst would, and doesn't use the model.
+test "with closed facilities, each code in districts has just the amounts that name it" (
+  plans: [Plan; 4],
+  counts: [SmallCount; 5],
+) {
+  years = years_of(plans)
+  history = history_of(rows_of(years.map(year => year.lines)))
+  pieces = List.filled_by(years.size, year => full_year(years, :facility, year, counts[year]))
+  for at in 0..pieces.size { send_piece(history, "a", :facility, pieces, at) }
+  for year in 0..years.size {
+    reply = ask(history, "a", date_of(year), include_closed: true)
+    lists = lists_in(reply)
+    var due = Map<Text, Int>()
+    for part in lists.matches + lists.unmatched + lists.unresolved {
+      code = if part.reason is none { part.place.value.district } else { part.counted_in }
+      due.get_or_insert(code else continue, 0) += amount_in(part)
+    }
+
+    expect districts_in(reply).map(sum => (sum.place.value.code, amount_in(sum)))
+      == due.keys().sorted().map(code => (code, due[code]))
+    for code, _ in due { expect years[year].world.has((:district, code)) }
+
+    without = lists_in(ask(history, "a", date_of(year), include_closed: false))
+    expect lists.matches == without.matches
+    expect lists.unmatched.map(part => Part { ..part, counted_in: none }) == without.unmatched
   }
 }

@@ -3,7 +3,7 @@
 import format { Flat }
 import time { Date }
 import ./history { Level }
-import ./model { Line, Year, apportion, date_of, level_of, place_of, world_in, year_on }
+import ./model { Line, Year, apportion, date_of, heir, level_of, place_of, world_in, year_on }
 import ./pages { Lists }
 import ./protocol { Amount, Obstacle, Part, Request }
 import ./report_protocol { Page, Reply }
@@ -20,7 +20,7 @@ fn add(edit counts: Counts, code: Str, count: Int, is_partial: Bool) {
 }
 
 // `target` is the number of a year.
-data Journey { years: List<Year>, level: Level, target: Int }
+data Journey { years: List<Year>, level: Level, target: Int, include_closed: Bool }
 
 fn Journey.next(self, year: Int) -> Int { year + (@target - year).sign() }
 
@@ -37,7 +37,19 @@ fn Journey.exits(self, year: Int, code: Str) -> List<Line> {
     .sorted_by(line => line.to else "")
 }
 
-// The district where each chain from `code` ends, or none for one that ends without a match.
+// The district that counts `code`, which has no successor after `year`, if any does.
+fn Journey.district_of_closed(self, year: Int, code: Str) -> Text? {
+  if not @include_closed or year > @target { return none }
+
+  var district = try place_of(@years[year].world, @level, code).district
+  for next in year + 1..=@target {
+    district = try heir(district, @years[next - 1].world, @years[next].lines)
+  }
+
+  district
+}
+
+// The district where each chain from `code` ends, or none for one that ends outside all of them.
 fn Journey.ends(self, year: Int, code: Str) -> List<Text?> {
   if year == @target {
     return [place_of(world_in(@years, year), @level, code).district]
@@ -48,7 +60,11 @@ fn Journey.ends(self, year: Int, code: Str) -> List<Text?> {
 
   var found = List<Text?>()
   for line in exits {
-    if line.to is some(to) { found.append(@ends(@next(year), to)) } else { found.push(none) }
+    if line.to is some(to) {
+      found.append(@ends(@next(year), to))
+    } else {
+      found.push(@district_of_closed(year, code))
+    }
   }
 
   found
@@ -115,7 +131,9 @@ fn Tally.cross(edit self, journey: Journey, year: Int) {
         add(edit next, to, parts[i], held.is_partial or is_unresolved)
       } else {
         reason: Obstacle = if year < journey.target { :closed } else { :not_yet_open }
-        @unmatched.push(Part { ..stopped, reason })
+        counted_in = journey.district_of_closed(year, code)
+        if counted_in is some(district) { add(edit @districts, district, held.count, false) }
+        @unmatched.push(Part { ..stopped, reason, counted_in })
       }
     }
   }
@@ -128,8 +146,14 @@ fn in_order(parts: [Part]) -> List<Part> {
 }
 
 // The answer, if it fits on one page.
-pub fn answer_to(years: [Year], level: Level, pieces: [List<Row>], target_date: Date) -> Reply {
-  journey = Journey { years, level, target: year_on(years, target_date) }
+pub fn answer_to(
+  years: [Year],
+  level: Level,
+  pieces: [List<Row>],
+  target_date: Date,
+  include_closed: Bool,
+) -> Reply {
+  journey = Journey { years, level, target: year_on(years, target_date), include_closed }
   var tally = Tally {}, rejected = List<Rejection>(), total = 0
   for i, rows in pieces {
     for j, row in rows {
