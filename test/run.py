@@ -67,13 +67,13 @@ def send_report(name, rows, per_piece, level="facility", sender="127.0.0.1"):
         assert reply == dict(status="stored", missing=list(range(number + 1, len(pieces) + 1)))
 
 
-def whole_answer(name, target_date, status, total):
+def whole_answer(name, target_date, status, total, **options):
     """Asks for the pages last first, with ids of different lengths, and joins their lists."""
-    pages = call(report=name, target_date=target_date, page=1)["pages"]
+    pages = call(report=name, target_date=target_date, page=1, **options)["pages"]
     lists = dict(matches=[], unmatched=[], unresolved=[], rejected=[], districts=[])
     for page in range(pages, 0, -1):
         id = -(10 ** (page % 19))
-        reply = call(id=id, report=name, target_date=target_date, page=page)
+        reply = call(id=id, report=name, target_date=target_date, page=page, **options)
         assert [reply[key] for key in ["id", "page", "pages", "status", "total"]] == [id, page, pages, status, total]
         for key in lists:
             lists[key][:0] = reply.get(key, [])
@@ -188,6 +188,25 @@ def check_deep():
     assert [(part["name"], part["count"]) for part in lists["matches"]] == [("Name 20000", 93_000)]
 
 
+def closing_history():
+    """Each facility is open for a day, in a district that has a new code every day."""
+    yield "date,level,change,from,to,name,district,share,back_share"
+    yield "2000-01-01,district,open,,D0,Huye,,,"
+    for f in range(FACILITIES):
+        yield f"{nth_day(f)},facility,open,,F{f},Post,D{f},,"
+        yield f"{nth_day(f + 1)},facility,close,F{f},,,,,"
+        yield f"{nth_day(f + 1)},district,rename,D{f},D{f + 1},Huye,,,"
+
+
+def check_closed():
+    rows = [dict(code=f"F{i % FACILITIES}", date=nth_day(i % FACILITIES), count=1) for i in range(83_000)]
+    send_report("closed", rows, 83)
+    for include_closed, district in [(True, f"D{FACILITIES}"), (False, None)]:
+        _, lists = whole_answer("closed", nth_day(FACILITIES), "resolved", len(rows), include_closed=include_closed)
+        assert [part.get("counted_in") for part in lists["unmatched"]] == [district] * FACILITIES
+        assert pairs(lists["districts"]) == ([(district, len(rows))] if include_closed else [])
+
+
 def check_full():
     piece = dict(level="facility", piece=1, pieces=1000, rows=monthly_rows("F100") * 7)
     for n in range(MAX_PIECES):
@@ -211,6 +230,10 @@ with server("national.csv"):
 pathlib.Path("deep.csv").write_text("\n".join(deep_history()))
 with server("deep.csv"):
     check_deep()
+
+pathlib.Path("closing.csv").write_text("\n".join(closing_history()))
+with server("closing.csv"):
+    check_closed()
 
 pathlib.Path("large.csv").write_text("\n".join(large_history()))
 with server("large.csv"):
