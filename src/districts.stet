@@ -39,7 +39,7 @@ spec fn is_chain(found: Translation, chain: [Step]) -> Bool {
 }
 
 // If the chain's split is counted in a district, the chain can't come to rest anywhere else.
-// Otherwise, if it ends at a match, that district's sum is partial.
+// Otherwise, if it ends at a match or at a closed facility that's counted, that sum is partial.
 spec fn is_allowed_for(
   history: History,
   found: Translation,
@@ -49,12 +49,18 @@ spec fn is_allowed_for(
   require chain.size > 0
 
   end = chain[chain.size - 1].to.holder
-  reached = history.holders.get(end)?.district
+  is_at_rest = is_among(end, found.matches) or is_among(end, found.unmatched)
+  reached = if is_among(end, found.unmatched) {
+    districts.counted_in.get(end)
+  } else {
+    history.holders.get(end)?.district
+  }
+
   if districts.counted_in.get(chain[0].from) is some(district) {
-    not is_among(end, found.unmatched) and if is_among(end, found.matches) { reached == district }
+    if is_at_rest { reached == district }
   } else {
     every sum in districts.sums {
-      if is_among(end, found.matches) and reached == sum.holder { sum.is_partial }
+      if is_at_rest and reached == sum.holder { sum.is_partial }
     }
   }
 }
@@ -65,7 +71,7 @@ fn home_of(homes: Homes, holder: HolderId) -> HolderId? {
 
 fn homes_of(history: History, found: Translation, placings: Placings) -> Homes {
   proved require is_traced(found)
-  claim are_homes(history, found, result, found.steps)
+  claim are_homes(history, found, placings, result, found.steps)
 
   var homes = Homes()
   for at, portion in found.matches {
@@ -76,14 +82,16 @@ fn homes_of(history: History, found: Translation, placings: Placings) -> Homes {
 
   for at, portion in found.unmatched {
     invariant every each in found.matches { is_at_home(history, homes, each.holder) }
-    invariant every each in found.unmatched[..at] { home_in(homes, each.holder) is none }
+    invariant every each in found.unmatched[..at] {
+      home_in(homes, each.holder) == placings.get(each.holder)
+    }
 
     homes[portion.holder] = placings.get(portion.holder)
   }
 
   // Going backward, all the steps from a holder come before any that leads to it.
   for at, step in reverse found.steps {
-    invariant are_homes(history, found, homes, found.steps[at..])
+    invariant are_homes(history, found, placings, homes, found.steps[at..])
 
     beyond = home_of(homes, step.to.holder)
     edit home = homes.get_or_insert(step.from, beyond)
@@ -104,8 +112,9 @@ fn sums_of_matches(history: History, matches: [Portion]) -> Sums {
     result.has(id) == any each in matches { history.holders.get(each.holder)?.district == id }
   }
 
-  claim every id, sum in result {
-    sum.holder == id and sum.count == matched_in(history, id, matches)
+  claim every id, sum in result { sum.holder == id }
+  claim every id: HolderId {
+    (result.get(id)?.count else 0) == matched_in(history, id, matches)
   }
 
   var sums = Sums()
@@ -137,6 +146,16 @@ pub fn districts_of(history: History, found: Translation, placings: Placings) ->
         + held_in(result.counted_in, sum.holder, found.unresolved)
   }
 
+  // An unmatched facility is counted just where it's placed, and that district is listed, once.
+  claim every each in found.unmatched {
+    result.counted_in.get(each.holder) == placings.get(each.holder)
+      and if placings.get(each.holder) is some(district) { is_among(district, result.sums) }
+  }
+
+  claim every j, later in result.sums {
+    every i in 0..j { result.sums[i].holder != later.holder }
+  }
+
   // Wherever an amount that's held up may go, a sum that isn't partial already allows for it.
   claim every chain: List<Step> {
     if is_chain(found, chain) { is_allowed_for(history, found, result, chain) }
@@ -155,10 +174,14 @@ pub fn districts_of(history: History, found: Translation, placings: Placings) ->
 
   var sums = sums_of_matches(history, found.matches)
   for at, portion in stopped {
-    invariant every id, sum in sums {
-      sum.holder == id
-        and sum.count
-          == matched_in(history, id, found.matches) + held_in(counted_in, id, stopped[..at])
+    invariant every id, sum in sums { sum.holder == id }
+    invariant every id: HolderId {
+      (sums.get(id)?.count else 0)
+        == matched_in(history, id, found.matches) + held_in(counted_in, id, stopped[..at])
+    }
+
+    invariant every each in stopped[..at] {
+      if counted_in.get(each.holder) is some(id) { sums.has(id) }
     }
 
     district = counted_in.get(portion.holder) else continue
@@ -193,7 +216,7 @@ pub fn districts_of(history: History, found: Translation, placings: Placings) ->
   prove every chain: List<Step> {
     if is_chain(found, chain) { is_allowed_for(history, found, districts, chain) }
   } by {
-    follows_chain(history, found, homes, chain)
+    follows_chain(history, found, placings, homes, chain)
   }
 
   districts

@@ -42,9 +42,22 @@ pub fn Holder.boundary_toward(self, date: Date) -> read Boundary? {
   none
 }
 
+// The first of a district's successors that's its only one, or has both its code and its name.
+pub spec fn heir_in(holders: [Holder], district: Holder) -> HolderId? {
+  links = (try district.end).links
+  links.first_where(
+    link => links.size == 1
+      or (holders.get(link.other) is some(part)
+        and part.code == district.code
+        and part.name == district.name)
+  )?.other
+}
+
 // Where a district's facilities go if no row moves them: to its only successor, or to the part of
 // it that keeps its code and its name. The code alone may have been given to a neighbor.
 pub fn heir_of(holders: [Holder], district: HolderId) -> HolderId? {
+  claim result == heir_in(holders, holders[district])
+
   holder = holders[district]
   links = (try holder.end).links
   if links.size == 1 { return links[0].other }

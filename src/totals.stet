@@ -153,6 +153,12 @@ fn by_district(
 ) -> Districts {
   proved require is_traced(found)
 
+  // An unmatched facility is only counted on request, and then just where it belongs.
+  claim every each in found.unmatched {
+    result.counted_in.get(each.holder)
+      == if include_closed { closed.placing_of(history, target, each.holder) } else { none }
+  }
+
   placings = if include_closed {
     closed.placings_of(history, target, found.unmatched)
   } else {

@@ -8,9 +8,15 @@ spec fn is_at_home(history: History, homes: Homes, id: HolderId) -> Bool {
 }
 
 // None of `steps` leads from a holder that has a home to one with another home, or with none.
-spec fn are_homes(history: History, found: Translation, homes: Homes, steps: [Step]) -> Bool {
+spec fn are_homes(
+  history: History,
+  found: Translation,
+  placings: Placings,
+  homes: Homes,
+  steps: [Step],
+) -> Bool {
   (every each in found.matches { is_at_home(history, homes, each.holder) })
-    and (every each in found.unmatched { home_in(homes, each.holder) is none })
+    and (every each in found.unmatched { home_in(homes, each.holder) == placings.get(each.holder) })
     and every step in steps {
       homes.has(step.from)
         and (home_in(homes, step.from) is none
@@ -29,9 +35,15 @@ spec fn doubted_by(homes: Homes, step: Step) -> HolderId? {
 
 // A chain keeps its split's home. If the split has none and the chain's end has one, then one of
 // its steps was the first to have it.
-proof fn follows_chain(history: History, found: Translation, homes: Homes, chain: [Step]) {
+proof fn follows_chain(
+  history: History,
+  found: Translation,
+  placings: Placings,
+  homes: Homes,
+  chain: [Step],
+) {
   require is_traced(found)
-    and are_homes(history, found, homes, found.steps)
+    and are_homes(history, found, placings, homes, found.steps)
     and is_chain(found, chain)
 
   spec last = chain[chain.size - 1]
@@ -45,6 +57,6 @@ proof fn follows_chain(history: History, found: Translation, homes: Homes, chain
 
   prove found.steps.has(last)
   if chain.size > 1 {
-    follows_chain(history, found, homes, chain[..chain.size - 1])
+    follows_chain(history, found, placings, homes, chain[..chain.size - 1])
   }
 }
