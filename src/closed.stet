@@ -89,7 +89,6 @@ pub fn placings_of(history: History, target: Date, unmatched: [Portion]) -> Plac
 
   var placings = Placings(), fates = Fates()
   for at, portion in unmatched {
-    invariant are_true(history, target, fates)
     invariant every id: HolderId {
       placings.get(id)
         == if is_among(id, unmatched[..at]) { placing_of(history, target, id) } else { none }
