@@ -95,7 +95,7 @@ on its own date. All that reaches a split, from any rows, is added up and divide
 | `level`, `total` | The report's level, and the sum of all its rows. Like `status`, they're the same on each page |
 | `matches`, `unmatched`, `unresolved` | As above, with one entry for each place where amounts come to rest. It's an `at_least` if any of them is |
 | `rejected` | The rows whose code is `unknown_code` or `not_in_use`, each with its `piece`, `row` (from 1), `code`, `count` and `error` |
-| `districts` | In a report of facilities, each district that has a match, with its `code`, `name` and the sum of its matches |
+| `districts` | In a report of facilities, each district that has a match or is named by a `counted_in`, with its `code`, `name` and the sum of those entries |
 
 Over all the pages, `matches`, `unmatched`, `unresolved` and `rejected` add up to `total`. Lists are
 sorted by code, as text, and then by date, but `rejected` by piece and row.
@@ -104,6 +104,26 @@ An amount that's held at an unresolved split is added to a district's sum if eve
 from that split ends at a match in that district. The split's entry then has `counted_in`, the
 district's code. Otherwise the amount is in no district, and each district that such a chain reaches
 has `at_least` in place of `count`.
+
+### Counting closed facilities
+
+A closed facility is in no district's sum, unless the request for totals has `include_closed`:
+
+    {"report":"a","target_date":"2023-01-01","page":1,"include_closed":true}
+
+Give it with every page. `false` is the same as leaving it out, and in a report of districts it
+changes nothing. In a report of facilities:
+
+- The amount of each `unmatched` entry that's `closed` is added to the district that the facility was
+  in when it closed. The entry stays in `unmatched` and gains `counted_in`, the code of that sum in
+  `districts`. The district is listed even if it has no match.
+- If that district has changed since, the amount follows it as an open facility with no row would:
+  to its only successor, or to the part of a split that keeps its code and its name. So `counted_in`
+  can differ from the entry's `district`. If there's no such successor or part, the entry is in no
+  sum and has no `counted_in`, like one that's `not_yet_open`.
+- A chain from an unresolved split that ends at a closed facility with a `counted_in` is treated like
+  one that ends at a match in that district.
+- The status, `total`, `matches` and `rejected` are the same as without it.
 
 ## The history file
 
@@ -190,9 +210,13 @@ Proved of any report's totals, once its pieces have been looked up:
   rows together, with no limit on the changes. Every match was in use on the target date.
 - `total` is the sum of the rows, and over all the pages the four lists add up to it. A sum over
   2^63 - 1 is refused, and no other is refused for its sum.
-- A district's sum is that of its matches and of the splits that are counted in it. No chain of
-  changes from such a split comes to rest anywhere else. If a chain from any other unresolved split
-  ends at a match, that district's sum is an `at_least`.
+- A district has one sum, which is that of its matches and of the closed facilities and splits that
+  are counted in it. Each of those is counted in one district at most. No chain of changes from such
+  a split comes to rest anywhere else. If a chain from any other unresolved split ends at a match, or
+  at a closed facility that's counted, that district's sum is an `at_least`.
+- An unmatched facility is counted just when `include_closed` is true, it has closed by the target
+  date, and its last district can be followed to that date as described above. It's counted in the
+  district that this leads to, which is in use then, and is listed.
 
 Proved of the socket: handling a datagram sends at most one reply, to its sender, and nothing else
 sends any. A sender that the token check doesn't admit gets no more bytes than it sent.
@@ -208,9 +232,10 @@ Only tested:
 - Reading and writing JSON, and when a request is refused as `bad_request` or `too_large`.
 - That a district's `count` stays the same when shares are recorded later, that a split is counted in
   a district whenever it can be, and that a district's sum isn't an `at_least` needlessly.
-- That a row with a count of 0 still gets its entries, and that each district is listed once.
-- Copying a report's codes, names, districts and kinds of amount onto its pages, its status, and that
-  each page fits in a datagram and breaks at the same place for every request.
+- That a row with a count of 0 still gets its entries.
+- That `include_closed` changes no other part of an answer than those described above.
+- Copying a report's codes, names, districts, `counted_in` and kinds of amount onto its pages, its
+  status, and that each page fits in a datagram and breaks at the same place for every request.
 - That a report's requests are passed to the proved code and its outcomes become the right replies,
   and that a long answer which is kept for its later pages is never out of date.
 - The token check, and that a sender who passes it is answered.
@@ -232,7 +257,8 @@ agreement.stet says what it means for those to agree with the file. translate.st
 along them. protocol.stet and tokens.stet make the replies, and main.stet has the socket.
 
 For whole reports, reports.stet stores the pieces, totals.stet and districts.stet add them up,
-pages.stet lays out the answer, and report_protocol.stet makes the replies.
+closed.stet finds each closed facility's district, pages.stet lays out the answer, and
+report_protocol.stet makes the replies.
 
 The lemmas are in src/proofs/. model.tests is the plain model, plans.tests makes the histories, and
 generated.tests compares the server with the model on them. report_model.tests and
