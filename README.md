@@ -155,8 +155,10 @@ See sample/history.csv. Each row is one line, so a cell can't have a line break,
 
 ## What's proved, and what's tested
 
-The proofs run from the file's rows, once they've been read, to the reply, before it's written as
-JSON. They don't show that a valid history is accepted, or that an answer fits in a datagram.
+The proofs start from the file's rows and the request, once they've been read. For one code, they end
+at the reply, before it's written as JSON. For a report, they end at its totals. Copying those onto
+the pages is only tested, except that the pages are proved to add up to `total`. The proofs don't
+show that a valid history is accepted, or that an answer fits in a datagram.
 
 Proved of any history that's accepted:
 
@@ -188,8 +190,9 @@ Proved of any answer about one code:
 - Every match was in use on the target date, and so was its district.
 - Each code, name and amount is shown as it was found, and so is each change's kind, date and share.
 
-Proved of any request about one code that's been read: `unknown_code`, `not_in_use` and `ambiguous_code` are given
-just when they're true. Otherwise it's answered, unless it's refused as `too_large`.
+Proved of any request about one code that's been read: `unknown_code`, `not_in_use` and
+`ambiguous_code` are given just when they're true. Otherwise it's answered, unless it's refused as
+`too_large`.
 
 Proved of the stored reports:
 
@@ -198,25 +201,31 @@ Proved of the stored reports:
 - A piece is stored as it was read, and leaves every other piece alone. One that's refused or sent
   again changes no piece. `conflict`, `full` and `missing` are given just when they're true, and the
   store never has more than 20,000 pieces.
-- A report is forgotten just when it has been idle for ten minutes. Otherwise looking it up gives
-  each of its pieces once, or the numbers of those that are missing.
-- Changing the store can't panic.
+- A running server forgets a report just when its ten minutes have run out. That they start when its
+  first piece is stored is only tested.
+- Looking up a report gives each of its pieces once, or the numbers of those that are missing.
+- Storing or forgetting a report can't crash the server.
 
 Proved of any report's totals, once its pieces have been looked up:
 
 - Each row's count starts from the holder of its code, at the report's level and on its own date. A
-  row is only rejected if there's none, and is then shown with its own place, values and true error.
+  row is only rejected if there's none, and then has its own `piece`, `row`, `code` and `count`, and
+  the true `error`.
 - From there, the rules above for following changes, dividing and unresolved splits hold for all the
   rows together, with no limit on the changes. Every match was in use on the target date.
-- `total` is the sum of the rows, and over all the pages the four lists add up to it. A sum over
-  2^63 - 1 is refused, and no other is refused for its sum.
-- A district has one sum, which is that of its matches and of the closed facilities and splits that
-  are counted in it. Each of those is counted in one district at most. No chain of changes from such
-  a split comes to rest anywhere else. If a chain from any other unresolved split ends at a match, or
-  at a closed facility that's counted, that district's sum is an `at_least`.
+- `total` is the sum of the rows. Over all the pages, `matches`, `unmatched`, `unresolved` and
+  `rejected` add up to it. A report is refused for its sum just when that's over 2^63 - 1.
+
+Proved of the district sums in a report of facilities:
+
+- No district is listed twice. That every district with a match is listed is only tested.
+- A listed district's sum is that of its matches, and of the closed facilities and unresolved splits
+  that are counted in it. Each of those is counted in one district at most.
+- An amount that's held at an unresolved split is only counted in a district if it can't end up
+  anywhere else. If it's counted in none, each listed district that it could add to is an `at_least`.
 - An unmatched facility is counted just when `include_closed` is true, it has closed by the target
-  date, and its last district can be followed to that date as described above. It's counted in the
-  district that this leads to, which is in use then, and is listed.
+  date, and its last district can be followed to that date, as in "Counting closed facilities". It's
+  counted in the district that this leads to, which is in use then, and is listed.
 
 Proved of the socket: handling a datagram sends at most one reply, to its sender, and nothing else
 sends any. A sender that the token check doesn't admit gets no more bytes than it sent.
@@ -234,10 +243,13 @@ Only tested:
   a district whenever it can be, and that a district's sum isn't an `at_least` needlessly.
 - That a row with a count of 0 still gets its entries.
 - That `include_closed` changes no other part of an answer than those described above.
-- Copying a report's codes, names, districts, `counted_in` and kinds of amount onto its pages, its
-  status, and that each page fits in a datagram and breaks at the same place for every request.
-- That a report's requests are passed to the proved code and its outcomes become the right replies,
-  and that a long answer which is kept for its later pages is never out of date.
+- Copying a report's totals onto its pages: that each entry is there once, in the right list, with
+  its own code, name, district, amount and `counted_in`. That includes the district sums.
+- A report's status, and that each page fits in a datagram and breaks at the same place for every
+  request.
+- That a report's requests, with their `level`, `target_date` and `include_closed`, are passed to the
+  proved code, and that its outcomes become the right replies.
+- That a long answer which is kept for its later pages is never out of date.
 - The token check, and that a sender who passes it is answered.
 - That the server handles each datagram once, and passes the file, the request, its sender and the
   time to the proved code.
