@@ -62,3 +62,62 @@ README.md, NOTES.md or the code names each of these, so I don't count them as bu
 5. **May `at_least` be too high?** A district that gets a known 10, and more from an unresolved split,
    is then split 6:6:2. Its last part shows `at_least` 2. Once recorded shares bring the 10 to 11, that
    part has `count` 1.
+
+## 2027-01-07, at 629ce75
+
+I looked where the review above didn't. I found two more small bugs, and no wrong answer, lost data
+or panic. That review's bugs and questions are still open.
+
+### What I tried
+
+All of it was on the built server, over loopback.
+
+- The token check, in a scratch copy where loopback needs a token too: the shortest requests, the
+  longest ids, another port, another address and a restart. None of 6,000 requests without a token,
+  most of them mangled, got more bytes than it sent. I didn't wait for a token to expire.
+- Bad options, a history from a pipe, a second server on the same port, IPv6, empty and huge
+  datagrams, senders that had gone before their reply, and SIGTERM just after a burst.
+- Some 60 histories with a typist's or a spreadsheet's slips, the line that each refusal names, and
+  shares and counts of 2^63 - 1.
+- 266 pages of 16 answers for two addresses, asked for in a shuffled order, with quotes, control
+  characters and emoji in the codes and names. The total was 2^63 - 1. All were right, and all fitted.
+- 1,000 pieces sent in bursts, of which most were lost and sent again, and 200 requests for pages at
+  once. Memory didn't grow over 300 long answers.
+
+### Bugs
+
+1. **A history is refused if two columns that it should ignore have the same name.** Add
+   `,source,source` to the sample's header, and `,,` to each row. The server should start, since
+   NOTES.md says that columns with other names are ignored. It does with `,a,b`, or with two columns
+   that have no name. But it exits with 2 and "two columns have the same name, on line 1", and doesn't
+   say which.
+
+2. **The refusal of a report's request doesn't say which field isn't allowed.** Send this piece, as in
+   the ticket's case 8:
+
+       {"report":"g","level":"facility","piece":1,"pieces":1,"rows":[],"include_closed":true}
+
+   `bad_request` is right, but its message should point to `include_closed`, as it does by column in a
+   request about one code. It says `"*": isn't allowed here`, and the request has no `*`. A stray field
+   in a row or in a request for totals gets a `*` too. And `{"page":1,"target_date":"2023-01-01"}`
+   only lacks `report`, but is told that `page` isn't allowed, much as in bug 2 above.
+
+### For the owner to decide
+
+Each of these follows from README.md or NOTES.md, so I don't count them as bugs. I saw each one.
+
+1. **Should there be a way to replace a report, or to tell that the stored one is an older version?**
+   Send `a` in two pieces, F200 2015-01-01 5 and F202 2015-01-01 700. Correct the 700 to 70, and start
+   again under the same name. Piece 1 is `stored` with `"missing":[]`, so a tool that only sends what's
+   missing stops there, and its totals are `resolved` with the old 705. A tool that does send piece 2
+   gets `conflict`, and each new try starts the ten minutes again. README.md doesn't say that a
+   corrected report needs a new name.
+2. **Should a piece that's too long get a refusal, or its token not count toward the 4,096 bytes?** A
+   piece named `supplies-2008`, with 87 rows of F100 2008-01-01 1, has 4,077 bytes and is stored from
+   loopback. In the scratch copy it gets `token_needed`. With the token it has 4,104 bytes, and gets
+   no reply. So a tool that fills its pieces works on the server's machine, but from another it asks
+   again forever, as README.md tells it to.
+3. **Does it matter that rounding can lean the same way all through a district's sum?** Split 20
+   facilities 60:40, each with its larger part in D1 and its smaller in D2, and report 1 for each. D1
+   has `count` 20 and D2 has `count` 0, where the shares give 12 and 8. Each split keeps rule 2. It
+   takes small counts, such as deaths, and many splits across one border.
