@@ -497,6 +497,46 @@ test "a closed facility is in no sum if the history doesn't say what became of i
     == ["unmatched F201=40 closed 2022-01-01", "districts D22=7, D24=61"]
 }
 
+const split_and_merged = """
+  2024-01-01,district,split,D24,D30,Huye North,,50,
+  2024-01-01,district,split,D24,D31,Huye South,,50,
+  2024-01-01,facility,transfer,F200,F200,Rango Health Centre,D30,,
+  2024-01-01,facility,transfer,F202,F202,Simbi Medical Centre,D31,,
+  2025-01-01,district,merge,D30,D24,Huye,,,
+  2025-01-01,district,merge,D31,D24,Huye,,,
+  """
+
+test "a closed facility is counted where the parts of its district have merged again" {
+  history = sample(split_and_merged)
+  _ = send(piece("a", "F100 2008-01-01 101"), history)
+  expect closed_summary("a", "2026-01-01", history) == [
+    "resolved 101",
+    "matches F200=61",
+    "unmatched F201=40 closed 2022-01-01 in D24",
+    "districts D24=101",
+  ]
+  expect summary("a", "2026-01-01", history)[2..]
+    == ["unmatched F201=40 closed 2022-01-01", "districts D24=61"]
+}
+
+test "each listed district that a closed facility could lie in gets at_least, and no more are listed" {
+  history = sample(split_and_merged)
+  _ = send(piece("b", "F100 2008-01-01 101, F202 2015-01-01 6, F100 2015-01-01 7"), history)
+  expect closed_summary("b", "2024-06-01", history) == [
+    "resolved 114",
+    "matches F100=7, F200=61, F202=6",
+    "unmatched F201=40 closed 2022-01-01",
+    "districts D22=7, D30>=61, D31>=6",
+  ]
+  expect summary("b", "2024-06-01", history)[3] == "districts D22=7, D30=61, D31=6"
+
+  _ = send(piece("a", "F100 2008-01-01 101"), history)
+  expect closed_summary("a", "2024-06-01", history)[3] == "districts D30>=61"
+
+  _ = send(piece("c", "F200 2015-01-01 5, F201 2015-01-01 0"), history)
+  expect closed_summary("c", "2024-06-01", history)[3] == "districts D30>=5"
+}
+
 test "what's held at a split is counted in the district that has all its parts, open or closed" {
   history = sample("2019-06-01,facility,close,F203,,,,,")
   _ = send(piece("d", around_a_split), history)
