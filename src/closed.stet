@@ -17,6 +17,30 @@ spec fn days_left(history: History, target: Date, id: HolderId) -> Int {
   }
 }
 
+// Whether a closed facility of the district `id` could lie in `end` on the target date. An `end` of
+// none stands for a district's closing.
+spec fn could_end_in(history: History, target: Date, id: HolderId, end: HolderId?) -> Bool {
+  decreases days_left(history, target, id)
+
+  district = history.holders.get(id) else return false
+  change = district.end else return end == id
+  if target < change.date { return end == id }
+  if change.links.is_empty() { return end is none }
+  heir = heir_in(history.holders, district)
+  any link in change.links {
+    (heir is none or heir == link.other) and could_end_in(history, target, link.other, end)
+  }
+}
+
+// Whether the unmatched facility `id` has closed by the target date, and could lie in `end` then.
+pub spec fn could_lie_in(history: History, target: Date, id: HolderId, end: HolderId?) -> Bool {
+  history.holders.get(id) is some(facility)
+    and facility.end is some(closing)
+    and closing.date <= target
+    and facility.district is some(district)
+    and could_end_in(history, target, district, end)
+}
+
 // The district that `id` has become by the target date, if it has an heir at every change.
 spec fn fate_of(history: History, target: Date, id: HolderId) -> HolderId? {
   decreases days_left(history, target, id)

@@ -3,7 +3,9 @@
 import format { Flat }
 import time { Date }
 import ./history { Level }
-import ./model { Line, Year, apportion, date_of, heir, level_of, place_of, world_in, year_on }
+import ./model {
+  Line, Year, apportion, date_of, heir, level_of, place_of, successors, world_in, year_on,
+}
 import ./pages { Lists }
 import ./protocol { Amount, Obstacle, Part, Request }
 import ./report_protocol { Page, Reply }
@@ -37,16 +39,30 @@ fn Journey.exits(self, year: Int, code: Str) -> List<Line> {
     .sorted_by(line => line.to else "")
 }
 
-// The district that counts `code`, which has no successor after `year`, if any does.
-fn Journey.district_of_closed(self, year: Int, code: Str) -> Text? {
-  if not @include_closed or year > @target { return none }
+// Each district that `code` could lie in, if it closed after `year`, or none for one that's closed.
+fn Journey.places_of_closed(self, year: Int, code: Str) -> List<Text?> {
+  if not @include_closed or year > @target { return [none] }
 
-  var district = try place_of(@years[year].world, @level, code).district
+  var places: List<Text?> = [place_of(@years[year].world, @level, code).district]
   for next in year + 1..=@target {
-    district = try heir(district, @years[next - 1].world, @years[next].lines)
+    lines = @years[next].lines
+    for place in replace(edit places, []) {
+      if place is some(district) and not successors(district, lines).is_empty() {
+        only = heir(district, @years[next - 1].world, lines)
+        for part in successors(district, lines) { places.push_unique(only else part) }
+      } else {
+        places.push_unique(none)
+      }
+    }
   }
 
-  district
+  places
+}
+
+// The district that counts `code`, which has no successor after `year`, if any does.
+fn Journey.district_of_closed(self, year: Int, code: Str) -> Text? {
+  [only] = @places_of_closed(year, code)[..] else return none
+  only
 }
 
 // The district where each chain from `code` ends, or none for one that ends outside all of them.
@@ -88,6 +104,7 @@ fn Journey.part(self, year: Int, level: Level, code: Str, held: Held) -> Part {
 data Tally {
   by_year: Map<Int, Counts> = Map(),
   districts: Counts = Map(),
+  doubted: List<Text?> = [],  // where the closed facilities that are in no sum could lie
   unmatched: List<Part> = [],
   unresolved: List<Part> = [],
 }
@@ -132,7 +149,12 @@ fn Tally.cross(edit self, journey: Journey, year: Int) {
       } else {
         reason: Obstacle = if year < journey.target { :closed } else { :not_yet_open }
         counted_in = journey.district_of_closed(year, code)
-        if counted_in is some(district) { add(edit @districts, district, held.count, false) }
+        if counted_in is some(district) {
+          add(edit @districts, district, held.count, false)
+        } else {
+          @doubted.append(journey.places_of_closed(year, code))
+        }
+
         @unmatched.push(Part { ..stopped, reason, counted_in })
       }
     }
@@ -197,6 +219,10 @@ pub fn answer_to(
     part = journey.part(journey.target, level, code, held)
     matches.push(part)
     add(edit tally.districts, part.place.value.district else continue, held.count, false)
+  }
+
+  for code, edit held in tally.districts {
+    if tally.doubted.has(code) { held.is_partial = true }
   }
 
   sums = tally.districts.map((code, held) => journey.part(journey.target, :district, code, held))

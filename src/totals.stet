@@ -159,6 +159,15 @@ fn by_district(
       == if include_closed { closed.placing_of(history, target, each.holder) } else { none }
   }
 
+  // A sum that isn't partial leaves out no closed facility that could lie in its district.
+  claim every each in found.unmatched {
+    every sum in result.sums {
+      if include_closed and closed.could_lie_in(history, target, each.holder, sum.holder) {
+        sum.is_partial or result.counted_in.get(each.holder) == sum.holder
+      }
+    }
+  }
+
   placings = if include_closed {
     closed.placings_of(history, target, found.unmatched)
   } else {
