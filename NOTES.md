@@ -1,11 +1,7 @@
 # Notes
 
 ## Open questions about the spec
-- **Where should a closed facility count if its district is gone by the target date?** The ticket
-  doesn't say. Its amount follows the district through renamings and mergers, and through a split to
-  the part that keeps the code and the name. If there's no such part, or the district was closed,
-  it's in no district's sum and has no `counted_in`, since anything else would be a guess. The parts
-  of that district still get a `count`, so an analyst has to place such an entry by hand.
+None.
 
 ## Rules that must always hold
 1. Nothing I delivered is lost or invented. The parts of my count are whole numbers, none is
@@ -31,6 +27,8 @@
 12. Nobody at another address can read or change my report.
 13. A closed facility's amount is in one district's sum at most, and only once. Each district's sum
     is that of its matches and of the entries whose `counted_in` names it.
+14. With `include_closed`, a district's `count` never leaves out a closed facility of my report that
+    could lie in it.
 
 ## Other rules
 - A split rounds by largest remainder. A tie goes to the code that sorts first, as text.
@@ -85,8 +83,9 @@
 - A `page` below 1 is a `bad_request` even if the report is unknown or incomplete.
 - A chain of changes from an unresolved split counts even if it passes a share of 0, or the split
   holds a count of 0.
-- With `include_closed`, a closed facility counts in the district that it was in on its last day,
-  under that district's code on the target date. The district's shares never divide its amount.
+- With `include_closed`, a closed facility is followed from the district that it was in on its last
+  day, even if that district changes on the day of the closing. The district's shares never divide
+  its amount.
 - With `include_closed`, a chain from an unresolved split that ends at a closed facility is treated
   like one that ends at a match in the district where that facility counts. So the split may gain a
   `counted_in`, and a district's `at_least` may become a `count`, or the other way around.

@@ -119,8 +119,12 @@ changes nothing. In a report of facilities:
   `districts`. The district is listed even if it has no match.
 - If that district has changed since, the amount follows it as an open facility with no row would:
   to its only successor, or to the part of a split that keeps its code and its name. So `counted_in`
-  can differ from the entry's `district`. If there's no such successor or part, the entry is in no
-  sum and has no `counted_in`, like one that's `not_yet_open`.
+  can differ from the entry's `district`.
+- If a split has no such part, the facility could lie in any of its parts, whatever the shares, and
+  each is followed on in the same way. If all end in one district, the amount counts there.
+- If they end in several, or any ends in a district's closing, the entry is in no sum and has no
+  `counted_in`, like one that's `not_yet_open`. Each listed district that it could lie in then has
+  `at_least`, even if the amount is 0. That alone lists no district.
 - A chain from an unresolved split that ends at a closed facility with a `counted_in` is treated like
   one that ends at a match in that district.
 - The status, `total`, `matches` and `rejected` are the same as without it.
@@ -224,8 +228,10 @@ Proved of the district sums in a report of facilities:
 - An amount that's held at an unresolved split is only counted in a district if it can't end up
   anywhere else. If it's counted in none, each listed district that it could add to is an `at_least`.
 - An unmatched facility is counted just when `include_closed` is true, it has closed by the target
-  date, and its last district can be followed to that date, as in "Counting closed facilities". It's
-  counted in the district that this leads to, which is in use then, and is listed.
+  date, and it could lie in just one district then, and in none that has closed, as in "Counting
+  closed facilities". It's counted in that district, which is in use then, and is listed.
+- With `include_closed`, a listed district that a closed facility could lie in either counts it or is
+  an `at_least`.
 
 Proved of the socket: handling a datagram sends at most one reply, to its sender, and nothing else
 sends any. A sender that the token check doesn't admit gets no more bytes than it sent.

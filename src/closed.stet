@@ -1,34 +1,48 @@
-// Finds the district of the target date in which each closed facility's amount is counted.
+// Finds the districts of the target date that each closed facility could lie in.
+part proofs/closed
+
 import time { Date }
 import ./history { History, Holder, HolderId, heir_in, heir_of }
 import ./translate { Portion, is_among }
 
-// The district of each closed facility that has one.
-pub type Placings = Map<HolderId, HolderId>
+pub data Placings {
+  // the district of each closed facility that can only lie in one
+  counted_in: Map<HolderId, HolderId> = Map(),
+  // every district that the other closed facilities could lie in, on the target date or before it
+  doubted: Set<HolderId> = Set(),
+}
 
-// What each district that's been followed so far has become by the target date, if anything.
+// For each district that's been followed so far, the one district that its closed facilities must
+// lie in on the target date, or none if there's no such district.
 type Fates = Map<HolderId, HolderId?>
 
-spec fn days_left(history: History, target: Date, id: HolderId) -> Int {
-  if history.holders.get(id) is some(holder) {
-    max(time.days_between(holder.start.date, target), 0)
-  } else {
-    0
-  }
+// Whether a closed facility of the district `id` could pass straight to `part`, by the target date.
+spec fn could_pass_to(history: History, target: Date, id: HolderId, part: HolderId) -> Bool {
+  history.holders.get(id) is some(district)
+    and district.end is some(change)
+    and change.date <= target
+    and (heir_in(history.holders, district) else part) == part
+    and any link in change.links { link.other == part }
 }
 
 // Whether a closed facility of the district `id` could lie in `end` on the target date. An `end` of
 // none stands for a district's closing.
 spec fn could_end_in(history: History, target: Date, id: HolderId, end: HolderId?) -> Bool {
   decreases days_left(history, target, id)
+  claim if result
+      and end is some(at)
+      and history.holders.get(id) is some(first)
+      and first.start.date <= target {
+    history.holders.get(at) is some(last) and last.is_in_use(target)
+  }
 
   district = history.holders.get(id) else return false
   change = district.end else return end == id
   if target < change.date { return end == id }
   if change.links.is_empty() { return end is none }
-  heir = heir_in(history.holders, district)
   any link in change.links {
-    (heir is none or heir == link.other) and could_end_in(history, target, link.other, end)
+    could_pass_to(history, target, id, link.other)
+      and could_end_in(history, target, link.other, end)
   }
 }
 
@@ -41,88 +55,135 @@ pub spec fn could_lie_in(history: History, target: Date, id: HolderId, end: Hold
     and could_end_in(history, target, district, end)
 }
 
-// The district that `id` has become by the target date, if it has an heir at every change.
-spec fn fate_of(history: History, target: Date, id: HolderId) -> HolderId? {
-  decreases days_left(history, target, id)
-  claim if result is some(at)
-      and history.holders.get(id) is some(first)
-      and first.start.date <= target {
-    history.holders.get(at) is some(last) and last.is_in_use(target)
-  }
-
-  district = try history.holders.get(id)
-  if district.end is some(end) and end.date <= target {
-    fate_of(history, target, try heir_in(history.holders, district))
-  } else {
-    id
-  }
-}
-
-// Where the unmatched facility `id` belongs, which is nowhere unless it was closed by `target`.
-pub spec fn placing_of(history: History, target: Date, id: HolderId) -> HolderId? {
+// Whether the unmatched facility `id` could lie in `district`, and nowhere else.
+pub spec fn belongs_in(history: History, target: Date, id: HolderId, district: HolderId) -> Bool {
   // So its code can't stand for another district that day.
-  claim if result is some(at) {
-    history.holders.get(at) is some(district) and district.is_in_use(target)
+  claim if result {
+    history.holders.get(district) is some(holder) and holder.is_in_use(target)
   }
 
-  facility = try history.holders.get(id)
-  if (try facility.end).date <= target {
-    fate_of(history, target, try facility.district)
-  } else {
-    none
+  could_lie_in(history, target, id, district) and every end: HolderId? {
+    if could_lie_in(history, target, id, end) { end == district }
   }
-}
-
-spec fn are_true(history: History, target: Date, fates: Fates) -> Bool {
-  every id, fate in fates { fate == fate_of(history, target, id) }
-}
-
-// Follows `district` to the target date, as a facility with no rows of its own would. `fates` saves
-// following a long run of changes again for each facility that closed along it.
-fn follow(history: History, target: Date, district: HolderId, edit fates: Fates) -> HolderId? {
-  proved require are_true(history, target, fates)
-  claim are_true(history, target, fates)
-  claim result == fate_of(history, target, district)
-
-  spec goal = fate_of(history, target, district)
-  var passed = List<HolderId>(), fate = some(district)
-  while fate is some(at) and has_ended(history.holders[at], target) {
-    invariant goal == if fate is some(id) { fate_of(history, target, id) } else { none }
-    invariant every id in passed { fate_of(history, target, id) == goal }
-
-    if fates.get(at) is some(known) {
-      fate = known
-      break
-    }
-
-    passed.push(at)
-    fate = heir_of(history.holders, at)
-  }
-
-  for id in passed { fates[id] = fate }
-  fate
 }
 
 fn has_ended(holder: Holder, date: Date) -> Bool { holder.end is some(end) and end.date <= date }
 
+fn parts_of(history: History, target: Date, district: HolderId) -> List<HolderId> {
+  claim every part: HolderId {
+    result.has(part) == could_pass_to(history, target, district, part)
+  }
+
+  claim every end: HolderId? {
+    could_end_in(history, target, district, end)
+      == if result.is_empty() {
+        if has_ended(history.holders[district], target) { end is none } else { end == district }
+      } else {
+        any part in result { could_end_in(history, target, part, end) }
+      }
+  }
+
+  change = history.holders[district].end else return []
+  if target < change.date { return [] }
+  if heir_of(history.holders, district) is some(heir) { return [heir] }
+  change.links.map(link => link.other)
+}
+
+// Follows every part of `district` to the target date. `fates` saves following a district again for
+// each route to it, and for each facility that closed on the way.
+fn follow(history: History, target: Date, district: HolderId, edit fates: Fates) -> HolderId? {
+  proved require are_true(history, target, fates)
+  claim are_true(history, target, fates)
+  claim is_fate(history, target, district, result)
+
+  // A history can be too deep for recursion.
+  var waiting: List<HolderId> = [district]
+  while waiting.pop() is some(at) {
+    invariant are_true(history, target, fates)
+
+    if fates.has(at) { continue }
+    parts = parts_of(history, target, at)
+    if parts.is_empty() {
+      fates[at] = if has_ended(history.holders[at], target) { none } else { at }
+    } else if parts.all(part => fates.has(part)) {
+      first = fates[parts[0]]
+      fates[at] = if parts.all(part => fates[part] == first) { first } else { none }
+    } else {
+      waiting.push(at)
+      waiting.append(parts)
+    }
+  }
+
+  fates[district]
+}
+
+// Returns `districts`, and all that their closed facilities could pass to by the target date.
+fn reached_from(history: History, target: Date, districts: [HolderId]) -> Set<HolderId> {
+  claim every district in districts {
+    every end: HolderId {
+      if could_end_in(history, target, district, end) { result.has(end) }
+    }
+  }
+
+  var reached = Set<HolderId>(), waiting = copy districts
+  while waiting.pop() is some(at) {
+    invariant is_explored(history, target, reached, waiting)
+    invariant every district in districts { reached.has(district) or waiting.has(district) }
+
+    if reached.add(at) { waiting.append(parts_of(history, target, at)) }
+  }
+
+  prove every district in districts {
+    every end: HolderId {
+      if could_end_in(history, target, district, end) { reached.has(end) }
+    }
+  } by {
+    has_every_end(history, target, reached, district, end)
+  }
+
+  reached
+}
+
 // Those of `unmatched` that haven't ended by the target date aren't open yet, and are left out.
 pub fn placings_of(history: History, target: Date, unmatched: [Portion]) -> Placings {
   claim every id: HolderId {
-    result.get(id) == if is_among(id, unmatched) { placing_of(history, target, id) } else { none }
+    every district: HolderId {
+      (result.counted_in.get(id) == district)
+        == (is_among(id, unmatched) and belongs_in(history, target, id, district))
+    }
   }
 
-  var placings = Placings(), fates = Fates()
+  claim every each in unmatched {
+    every district: HolderId {
+      if could_lie_in(history, target, each.holder, district) {
+        result.counted_in.has(each.holder) or result.doubted.has(district)
+      }
+    }
+  }
+
+  var counted_in = Map<HolderId, HolderId>(), scattered = List<HolderId>(), fates = Fates()
   for at, portion in unmatched {
     invariant every id: HolderId {
-      placings.get(id)
-        == if is_among(id, unmatched[..at]) { placing_of(history, target, id) } else { none }
+      every district: HolderId {
+        (counted_in.get(id) == district)
+          == (is_among(id, unmatched[..at]) and belongs_in(history, target, id, district))
+      }
+    }
+
+    invariant every each in unmatched[..at] {
+      if history.holders.get(each.holder) is some(holder) and has_ended(holder, target) {
+        counted_in.has(each.holder) or (holder.district is some(last) and scattered.has(last))
+      }
     }
 
     facility = history.holders[portion.holder]
     if not has_ended(facility, target) { continue }
     last_district = facility.district else panic("a facility has a district")
-    placings[portion.holder] = follow(history, target, last_district, edit fates) else continue
+    match follow(history, target, last_district, edit fates) {
+      some(district) => counted_in[portion.holder] = district
+      none => scattered.push(last_district)
+    }
   }
 
-  placings
+  Placings { counted_in, doubted: reached_from(history, target, scattered) }
 }

@@ -7,7 +7,8 @@ const base = """
   2005-01-01,facility,close,F1
   """
 
-// Where each facility that's ever closed is counted on `target`, as in "F1 in D1 Huye".
+// Where each facility that's ever closed is counted on `target`, as in "F1 in D1 Huye", and then
+// the districts of that date that any other could lie in, as in "maybe D2".
 fn placed(rows: Str, target: Str = "2020-01-01") -> Text {
   history = history_of("{base}\n{rows}")
   var unmatched = List<Portion>()
@@ -17,12 +18,16 @@ fn placed(rows: Str, target: Str = "2020-01-01") -> Text {
     }
   }
 
-  words = placings_of(history, day(target), unmatched).map((facility, id) => {
+  placings = placings_of(history, day(target), unmatched)
+  words = placings.counted_in.map((facility, id) => {
     district = history.holders[id]
     "{history.holders[facility].code} in {district.code} {district.name}"
   })
 
-  words.join(", ")
+  doubts = placings.doubted
+    .filter(id => history.holders[id].is_in_use(day(target)))
+    .map(id => "maybe {history.holders[id].code}")
+  (words + doubts.sorted()).join(", ")
 }
 
 test "a facility is placed from the day that it closes, in the district that it was last in" {
@@ -48,12 +53,55 @@ test "it follows its district's renaming or merger from that day on, and not the
 
 test "after a split, it's only in a part that keeps the code and the name, whatever the shares" {
   (first, second) = each(("99", "1"), ("", ""), ("1", "0"))
-  (part, expected) = each(("D1,Huye", "F1 in D1 Huye"), ("D1,Maraba", ""), ("D2,Huye", ""))
+  (part, expected) = each(
+    ("D1,Huye", "F1 in D1 Huye"),
+    ("D1,Maraba", "maybe D0, maybe D1"),
+    ("D2,Huye", "maybe D0, maybe D2"),
+  )
   expect placed("""
     2006-01-01,district,split,D1,D0,Save,,{first}
     2006-01-01,district,split,D1,{part},,{second}
     """)
     == expected
+}
+
+// D1 is split into A and B, and then `rows` follow.
+fn placed_after_split(rows: Str) -> Text {
+  (first, second) = each(("1", "1"), ("", ""), ("1", "0"))
+  placed("""
+    2006-01-01,district,split,D1,A,North,,{first}
+    2006-01-01,district,split,D1,B,South,,{second}
+    {rows}
+    """)
+}
+
+test "it's placed if all the parts of its district meet again, by routes of any length" {
+  expect placed_after_split("""
+    2007-01-01,district,split,A,A1,East
+    2007-01-01,district,split,A,A2,West
+    2008-01-01,district,merge,A1,D3,Gisagara
+    2008-01-01,district,merge,D3,D3,Gisagara
+    2009-01-01,district,merge,A2,C,Huye
+    2009-01-01,district,merge,B,C,Huye
+    2009-01-01,district,merge,D3,C,Huye
+    """)
+    == "F1 in C Huye"
+}
+
+test "a part that's split again is only followed to a part that keeps its code and name" {
+  (name, expected) = each(("North", "F1 in C Huye"), ("East", "maybe A2, maybe C"))
+  expect placed_after_split("""
+    2007-01-01,district,split,A,A,{name}
+    2007-01-01,district,split,A,A2,West
+    2008-01-01,district,merge,A,C,Huye
+    2008-01-01,district,merge,B,C,Huye
+    """)
+    == expected
+}
+
+test "it isn't placed if a part is closed, and can't lie in a district that reuses that code" {
+  expect placed_after_split("2007-01-01,district,close,B\n2008-01-01,district,open,,B,South")
+    == "maybe A"
 }
 
 test "it's nowhere once its district is closed, even if another gets the same code and name" {

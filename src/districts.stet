@@ -83,10 +83,10 @@ fn homes_of(history: History, found: Translation, placings: Placings) -> Homes {
   for at, portion in found.unmatched {
     invariant every each in found.matches { is_at_home(history, homes, each.holder) }
     invariant every each in found.unmatched[..at] {
-      home_in(homes, each.holder) == placings.get(each.holder)
+      home_in(homes, each.holder) == placings.counted_in.get(each.holder)
     }
 
-    homes[portion.holder] = placings.get(portion.holder)
+    homes[portion.holder] = placings.counted_in.get(portion.holder)
   }
 
   // Going backward, all the steps from a holder come before any that leads to it.
@@ -134,7 +134,7 @@ fn sums_of_matches(history: History, matches: [Portion]) -> Sums {
   sums
 }
 
-// `placings` has the closed facilities that are to be counted.
+// `placings` is empty unless closed facilities are to be counted.
 pub fn districts_of(history: History, found: Translation, placings: Placings) -> Districts {
   proved require is_traced(found)
 
@@ -148,8 +148,10 @@ pub fn districts_of(history: History, found: Translation, placings: Placings) ->
 
   // An unmatched facility is counted just where it's placed, and that district is listed, once.
   claim every each in found.unmatched {
-    result.counted_in.get(each.holder) == placings.get(each.holder)
-      and if placings.get(each.holder) is some(district) { is_among(district, result.sums) }
+    result.counted_in.get(each.holder) == placings.counted_in.get(each.holder)
+      and if placings.counted_in.get(each.holder) is some(district) {
+        is_among(district, result.sums)
+      }
   }
 
   claim every j, later in result.sums {
@@ -159,6 +161,10 @@ pub fn districts_of(history: History, found: Translation, placings: Placings) ->
   // Wherever an amount that's held up may go, a sum that isn't partial already allows for it.
   claim every chain: List<Step> {
     if is_chain(found, chain) { is_allowed_for(history, found, result, chain) }
+  }
+
+  claim every sum in result.sums {
+    if placings.doubted.has(sum.holder) { sum.is_partial }
   }
 
   homes = homes_of(history, found, placings)
@@ -204,6 +210,10 @@ pub fn districts_of(history: History, found: Translation, placings: Placings) ->
         and home_of(homes, step.to.holder) is some(district) {
       sums[district].is_partial = true
     }
+  }
+
+  for district, edit sum in sums {
+    if placings.doubted.has(district) { sum.is_partial = true }
   }
 
   districts = Districts { sums: sums.values(), counted_in }

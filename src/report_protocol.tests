@@ -494,7 +494,7 @@ test "a closed facility is in no sum if the history doesn't say what became of i
     """)
   _ = send(piece("a", around_a_closing), history)
   expect closed_summary("a", "2023-01-01", history)[2..]
-    == ["unmatched F201=40 closed 2022-01-01", "districts D22=7, D24=61"]
+    == ["unmatched F201=40 closed 2022-01-01", "districts D22=7, D24>=61"]
 }
 
 const split_and_merged = """

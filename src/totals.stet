@@ -155,8 +155,10 @@ fn by_district(
 
   // An unmatched facility is only counted on request, and then just where it belongs.
   claim every each in found.unmatched {
-    result.counted_in.get(each.holder)
-      == if include_closed { closed.placing_of(history, target, each.holder) } else { none }
+    every district: HolderId {
+      (result.counted_in.get(each.holder) == district)
+        == (include_closed and closed.belongs_in(history, target, each.holder, district))
+    }
   }
 
   // A sum that isn't partial leaves out no closed facility that could lie in its district.
@@ -171,7 +173,7 @@ fn by_district(
   placings = if include_closed {
     closed.placings_of(history, target, found.unmatched)
   } else {
-    Placings()
+    Placings {}
   }
 
   districts.districts_of(history, found, placings)

@@ -16,7 +16,9 @@ spec fn are_homes(
   steps: [Step],
 ) -> Bool {
   (every each in found.matches { is_at_home(history, homes, each.holder) })
-    and (every each in found.unmatched { home_in(homes, each.holder) == placings.get(each.holder) })
+    and (every each in found.unmatched {
+      home_in(homes, each.holder) == placings.counted_in.get(each.holder)
+    })
     and every step in steps {
       homes.has(step.from)
         and (home_in(homes, step.from) is none

@@ -1,0 +1,58 @@
+// The terms and lemmas that the proofs in closed.stet use.
+part of closed
+
+spec fn days_left(history: History, target: Date, id: HolderId) -> Int {
+  if history.holders.get(id) is some(holder) {
+    max(time.days_between(holder.start.date, target), 0)
+  } else {
+    0
+  }
+}
+
+spec fn is_fate(history: History, target: Date, id: HolderId, fate: HolderId?) -> Bool {
+  if fate is some(district) {
+    every end: HolderId? { could_end_in(history, target, id, end) == (end == district) }
+  } else {
+    every district: HolderId {
+      any end: HolderId? { end != district and could_end_in(history, target, id, end) }
+    }
+  }
+}
+
+spec fn are_true(history: History, target: Date, fates: Fates) -> Bool {
+  every id, fate in fates { is_fate(history, target, id, fate) }
+}
+
+// Whatever a district in `reached` could pass to is there too, or is waiting.
+spec fn is_explored(
+  history: History,
+  target: Date,
+  reached: Set<HolderId>,
+  waiting: [HolderId],
+) -> Bool {
+  every id in reached {
+    every part: HolderId {
+      if could_pass_to(history, target, id, part) { reached.has(part) or waiting.has(part) }
+    }
+  }
+}
+
+proof fn has_every_end(
+  history: History,
+  target: Date,
+  reached: Set<HolderId>,
+  id: HolderId,
+  end: HolderId,
+) {
+  require is_explored(history, target, reached, []) and reached.has(id)
+  decreases days_left(history, target, id)
+  claim if could_end_in(history, target, id, end) { reached.has(end) }
+
+  prove every part: HolderId {
+    if could_pass_to(history, target, id, part) and could_end_in(history, target, part, end) {
+      reached.has(end)
+    }
+  } by {
+    has_every_end(history, target, reached, part, end)
+  }
+}
