@@ -207,6 +207,33 @@ def check_closed():
         assert pairs(lists["districts"]) == ([(district, len(rows))] if include_closed else [])
 
 
+def redrawn_history():
+    """Each facility is open for a day. Its district and another are redrawn daily, and merge at last."""
+    yield "date,level,change,from,to,name,district,share,back_share"
+    for side in "NS":
+        yield f"2000-01-01,district,open,,{side}0,Part,,,"
+        yield f"{nth_day(FACILITIES)},facility,open,,{side},Post,{side}{FACILITIES},,"
+        yield f"{nth_day(FACILITIES + 1)},district,merge,{side}{FACILITIES},D,Huye,,,"
+    for f in range(FACILITIES):
+        yield f"{nth_day(f)},facility,open,,F{f},Post,N{f},,"
+        yield f"{nth_day(f + 1)},facility,close,F{f},,,,,"
+        for old, new in ["NN", "NS", "SN", "SS"]:
+            yield f"{nth_day(f + 1)},district,split,{old}{f},{new}{f + 1},Part,,,"
+
+
+def check_redrawn():
+    rows = [dict(code=f"F{f}", date=nth_day(f), count=1) for f in range(FACILITIES)]
+    rows.append(dict(code="S", date=nth_day(FACILITIES), count=1))
+    send_report("redrawn", rows, 83)
+    for day, counted_in, district in [
+        (FACILITIES, None, dict(code=f"S{FACILITIES}", name="Part", at_least=1)),
+        (FACILITIES + 1, "D", dict(code="D", name="Huye", count=len(rows))),
+    ]:
+        _, lists = whole_answer("redrawn", nth_day(day), "resolved", len(rows), include_closed=True)
+        assert [part.get("counted_in") for part in lists["unmatched"]] == [counted_in] * FACILITIES
+        assert lists["districts"] == [district]
+
+
 def check_full():
     piece = dict(level="facility", piece=1, pieces=1000, rows=monthly_rows("F100") * 7)
     for n in range(MAX_PIECES):
@@ -234,6 +261,10 @@ with server("deep.csv"):
 pathlib.Path("closing.csv").write_text("\n".join(closing_history()))
 with server("closing.csv"):
     check_closed()
+
+pathlib.Path("redrawn.csv").write_text("\n".join(redrawn_history()))
+with server("redrawn.csv"):
+    check_redrawn()
 
 pathlib.Path("large.csv").write_text("\n".join(large_history()))
 with server("large.csv"):
