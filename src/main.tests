@@ -156,6 +156,28 @@ test "the server doesn't start if it can't tell which part of a district a facil
   })
 }
 
+const sample_file: [u8] = embed "../sample/history.csv"
+
+// Returns what the server says as it refuses to start on `history`.
+fn complaint_about(history: Str) -> Text {
+  var complaint = ""
+  scenarios.run(main, autostart: false, files: [("history.csv", history)], () => {
+    outcome = run_command("--listen 127.0.0.1:8090 --history history.csv")
+    expect outcome.exit_code == 2 and outcome.stdout == ""
+    complaint = outcome.stderr
+  })
+
+  complaint
+}
+
+test "the server doesn't start if two stray quotes hide rows that end in a lone CR" {
+  rows = "2023-01-01,facility,open,,F300,\"Alpha,D22,,\r"
+    + "2023-02-01,facility,close,F200,,,,,\r"
+    + "2023-03-01,facility,open,,F301,Beta\",D22,,\n"
+  expect complaint_about(sample_file.utf8_lossy() + rows)
+    .contains("line 20: a quote isn't closed on its line")
+}
+
 fn piece(number: Int, pieces: Int, count: Int) -> Text {
   "\{\"report\":\"a\",\"level\":\"facility\",\"piece\":{number},\"pieces\":{pieces},"
     + "\"rows\":[\{\"code\":\"F1\",\"date\":\"2005-01-01\",\"count\":{count}}]}"
