@@ -46,6 +46,30 @@ test "wherever quotes are typed, a file is refused or each of its lines is a row
   }
 }
 
+table Ending | characters: Str {
+  lf         | "\n"
+  crlf       | "\r\n"
+  cr         | "\r"
+}
+
+test "however the lines between two quotes end, a file is refused at the first of them" (
+  first: Spot,
+  endings: [Ending; 3],
+) {
+  for span in 1..=endings.size {
+    var cells = sample_cells(), file = ""
+    top = first.line % (cells.size - span)
+    cell_at(edit cells, Spot { ..first, line: u8(top) }).insert(0, "\"")
+    cell_at(edit cells, Spot { ..first, line: u8(top + span) }).add("\"")
+    for at, line in cells {
+      ending = if top <= at < top + span { endings[at - top] } else { Ending.lf }
+      file.add("{line.join(",")}{ending.characters}")
+    }
+
+    expect parse(file) fails InvalidRow { line, problem: :line_break, .. } and line == top + 1
+  }
+}
+
 test "a blank row is skipped, however many cells it has, and even above the header" {
   row = "2005-01-01,district,open,,D1,Huye,,,"
   file = each("{header}\n \n{row}", "{header}\n,,\n{row}", ",,,,,,,,\n{header}\n{row}")
