@@ -29,6 +29,7 @@ None.
     is that of its matches and of the entries whose `counted_in` names it.
 14. With `include_closed`, a district's `count` never leaves out a closed facility of my report that
     could lie in it.
+15. No row of my history is lost without a refusal.
 
 ## Other rules
 - A split rounds by largest remainder. A tie goes to the code that sorts first, as text.

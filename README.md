@@ -132,7 +132,8 @@ changes nothing. In a report of facilities:
 ## The history file
 
 It's a UTF-8 CSV file with these columns, and one row for each link from an old code to a new one.
-See sample/history.csv. Each row is one line, so a cell can't have a line break, even in quotes.
+See sample/history.csv. Each row is one line, which ends in LF or CR LF, so a cell can't have an LF
+or a CR, even in quotes.
 
 | Column | |
 |-|-|

@@ -116,7 +116,7 @@ fn tidied(text: Str) -> Text {
   var reader = csv.reader_with_blank_lines(text.trim_prefix("\u{feff}"), ','), tidy = ""
   while reader.next() {
     // CSV allows a line break between quotes, but then two stray ones would hide the rows between.
-    if reader.row.any(cell => cell.has('\n')) {
+    if reader.row.any(cell => cell.has('\n') or cell.has('\r')) {
       fail InvalidRow { line: reader.line, problem: :line_break }
     }
 
