@@ -104,14 +104,6 @@ test "a token stops working within two hours" {
   })
 }
 
-test "a datagram of over 4,096 bytes gets no reply" {
-  with_server(() => {
-    request = `{"code":"F1","date":"2005-01-01","target_date":"2009-01-01"}`
-    expect send("a", request.pad_end(4097)) == ""
-    expect send("a", request.pad_end(4096)).starts_with(`{"status":"resolved"`)
-  })
-}
-
 test "clients that ask at once each get their own answer" {
   with_server(() => {
     replies = simulate(only: [], () => tasks.map_index(3, i => {
@@ -187,6 +179,7 @@ const question = `{"report":"a","target_date":"2009-01-01","page":1}`
 
 // An answer's total, or else the reply's error or its status.
 fn gist(reply: Str) -> Text {
+  if reply.is_empty() { return "no reply" }
   document = json.parse(reply)
   document.at("total").as_int().map(total => "total {total}")
     else document.at("error").opt_text()
@@ -241,6 +234,48 @@ test "a request that lacks its token doesn't keep a report" {
     expect gist(send_from("desk", question)) == "token_needed"
     wait(1m)
     expect gist(send_with_token("desk", question)) == "unknown_report"
+  })
+}
+
+test "a full piece is refused if its token takes it over 4,096 bytes, and stores nothing" {
+  with_server(() => {
+    row = `{"code":"F100","date":"2008-01-01","count":1}`
+    full = `{"report":"supplies-2008","level":"facility","piece":1,"pieces":1,"rows":[`
+      + "{"{row},".repeat(86)}{row}]}"
+    expect full.size == 4077 and gist(send_from("desk", full)) == "token_needed"
+
+    refusal = send_with_token("desk", full)
+    expect gist(refusal) == "too_large" and refusal.contains("4,096 bytes")
+    expect gist(send_with_token("desk", question.replace(`"a"`, `"supplies-2008"`)))
+      == "unknown_report"
+    expect gist(send_with_token("desk", full.replace("[{row},", "["))) == "stored"
+  })
+}
+
+test "a request of over 4,096 bytes is refused with its id, after the token check" {
+  with_server(() => {
+    request = `{"id":7,"code":"F1","date":"2015-01-01","target_date":"2020-01-01"}`
+    for (size, outcome) in [(4096, "resolved"), (4097, "too_large"), (65_507, "too_large")] {
+      reply = send("a", request.pad_end(size))
+      expect gist(reply) == outcome and json.parse(reply).at("id").as_int() == 7
+      expect gist(send_from("desk", request.pad_end(size))) == "token_needed"
+    }
+
+    expect send("a", "x".repeat(5000)) == ""
+    expect send("a", `{"status":"stored"}`.pad_end(5000)) == ""
+  })
+}
+
+test "a request that's too long doesn't keep a report" {
+  with_server(() => {
+    _ = send("a", piece(1, 1, 5))
+    wait(9m)
+    for request in [question[..], piece(1, 1, 5)] {
+      expect gist(send("a", request.pad_end(4097))) == "too_large"
+    }
+
+    wait(1m)
+    expect gist(send("a", question)) == "unknown_report"
   })
 }
 
