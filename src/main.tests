@@ -266,6 +266,28 @@ test "a request of over 4,096 bytes is refused with its id, after the token chec
   })
 }
 
+type DatagramSize = Int where 0 <= it <= 65_507
+
+test "a tool that repeats its token gets a final reply, whatever its request's size and faults" (
+  size: DatagramSize,
+  junk: Text,
+) {
+  with_server(() => {
+    for start in [piece(1, 1, 5), question, `{"code":"F1"}`, "\{{junk.first_bytes(100)}"] {
+      // No valid request is shorter than `question`.
+      bare = start + " ".repeat(max(max(size, question.size) - start.size, 0))
+      challenge = send_from("desk", bare)
+      expect gist(challenge) == "token_needed" and challenge.size <= bare.size
+
+      token = json.parse(challenge).at("token").json()
+      request = "\{\"token\":{token},{bare[1..]}"
+      outcome = gist(send_from("desk", request.first_bytes(65_507)))
+      expect outcome != "no reply" and outcome != "token_needed"
+      expect (outcome == "too_large") == (request.size > 4096)
+    }
+  })
+}
+
 test "a request that's too long doesn't keep a report" {
   with_server(() => {
     _ = send("a", piece(1, 1, 5))
