@@ -60,7 +60,7 @@ None.
 - A request with an unknown field is refused, so that a misspelled `count` isn't ignored.
 - A token counts even in a request that isn't valid JSON, or that repeats a field. The refusal of
   such a request has no `id`.
-- There's no reply to a datagram that's over 4,096 bytes, doesn't begin with `{`, or begins as a
+- There's no reply to a datagram that's over 65,507 bytes, doesn't begin with `{`, or begins as a
   reply does. Nor is there to a sender without a token, if `token_needed` would be longer than its
   datagram, which no valid request is.
 - A token has 16 characters, or 13 if the request was too short to be sent 16, as one for a report's
@@ -79,7 +79,8 @@ None.
   tools.
 - A full server still answers a piece that it has as `stored`, and one that differs as `conflict`.
 - Any request about a report starts its ten minutes again, even if it's refused, but not if it lacks
-  a needed token or isn't valid JSON. A request with a `code` of its own isn't about a report.
+  a needed token, is over 4,096 bytes, repeats a field or isn't valid JSON. A request with a `code`
+  of its own isn't about a report.
 - A rejected row's count is part of `total`, so it counts toward `too_large`.
 - A `page` below 1 is a `bad_request` even if the report is unknown or incomplete.
 - A chain of changes from an unresolved split counts even if it passes a share of 0, or the split

@@ -32,6 +32,10 @@ The reply, shortened:
 A request is one JSON object in one datagram, of up to 4,096 bytes, and so is its reply, of up to
 65,507. Datagrams can be lost, so ask again if no reply comes. That's always safe.
 
+The 4,096 bytes include the `token`, so leave room for it. A longer request, of up to 65,507 bytes,
+has the token check like any other, and is then refused as `too_large`, whatever else is wrong with
+it. It stores nothing, and doesn't start a report's ten minutes again.
+
 ### Translating one code
 
 | Request field | |
@@ -83,7 +87,7 @@ minutes in which you made no request about it.
 | `full` | The piece is new, and the server already holds 20,000 |
 | `unknown_report` | Your address has no report of that name |
 | `incomplete` | Some pieces are still to come. They're listed in `missing` |
-| `too_large` | The counts add up to over 2^63 - 1, or one entry of the answer is too long for a datagram |
+| `too_large` | The request is over 4,096 bytes, the counts add up to over 2^63 - 1, or one entry of the answer is too long for a datagram |
 
 A refused piece stores nothing. Each row starts from whoever held its code, at the report's level,
 on its own date. All that reaches a split, from any rows, is added up and divided once.
@@ -203,6 +207,7 @@ Proved of the stored reports:
 
 - A request only reads or changes the reports of its sender's address, and none unless the token
   check admits it. Any request about a report may clear away others that have been idle too long.
+- A request of over 4,096 bytes stores no piece, and doesn't start a report's ten minutes again.
 - A piece is stored as it was read, and leaves every other piece alone. One that's refused or sent
   again changes no piece. `conflict`, `full` and `missing` are given just when they're true, and the
   store never has more than 20,000 pieces.

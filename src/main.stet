@@ -13,9 +13,6 @@ import ./protocol
 import ./reports { Reports, Store }
 import ./tokens { Tokens }
 
-// A longer datagram is dropped.
-const max_request_size = 4096
-
 // Nothing else sends a datagram.
 claim never uses Udp.reply except [handle_datagram]
 claim never uses Udp.reply_all
@@ -34,7 +31,7 @@ data Datagram { sender: net.Peer, bytes: List<u8> }
 
 fn next_datagram(socket: net.Socket) -> tasks.Next<Datagram> {
   var bytes = List<u8>()
-  match Udp.receive(socket, edit bytes, max_request_size) {
+  match Udp.receive(socket, edit bytes, protocol.max_datagram_size) {
     :ok(_, sender) => :ok(Datagram { sender, bytes })
     :refused | :timed_out => :not_yet
     :closed | :canceled | :malformed => :done

@@ -10,7 +10,10 @@ import ./tokens { Tokens }
 import ./translate { Count, Portion, Step, TooManySteps, Translation }
 
 // The most that a datagram can carry over IPv4.
-pub const max_reply_size = 65_507
+pub const max_datagram_size = 65_507
+
+// This includes a request's token.
+const max_request_size = 4096
 
 pub data Request is Json {
   id: Int?,  // is copied to the reply, so that a client can match them up
@@ -353,7 +356,12 @@ pub fn respond(history: History, datagram: [u8]) -> Text {
   }
 
   reply = json.encode(reply_to(history, request))
-  if reply.size <= max_reply_size { reply } else { json.encode(refusal(request.id, :too_large)) }
+  if reply.size <= max_datagram_size { reply } else { json.encode(refusal(request.id, :too_large)) }
+}
+
+fn refuse_long_request(id: Int?) -> Text {
+  message = "a request can't be over {max_request_size.with_commas()} bytes, including its token"
+  json.encode(Reply.refused(Refusal { id, error: :too_large, message }))
 }
 
 // Returns what to send back to `sender`, if anything.
@@ -377,9 +385,15 @@ pub fn handle(
   claim before Reports.keep_answer(report, _) { is_admitted and report.owner == owner }
   claim before Reports.kept_answer(report, _) { is_admitted and report.owner == owner }
 
+  // A request that's too long stores nothing, and doesn't start a report's ten minutes again.
+  claim if datagram.size > 4096 {
+    Reports.add never called and Reports.note_request never called
+  }
+
   if not is_request(datagram) { return none }
   Envelope { id, offered, about_report } = envelope_of(datagram)
   if tokens.admits(sender, offered, now) {
+    if datagram.size > max_request_size { return refuse_long_request(id) }
     document = about_report else return respond(history, datagram)
     return report_protocol.respond(history, sender, document)
   }

@@ -5,7 +5,7 @@ import json { Json }
 import time { Date }
 import ./history { History, Level }
 import ./pages { Answer, Lists, Oversized, Question }
-import ./protocol { Reason, Refusal, max_reply_size }
+import ./protocol { Reason, Refusal, max_datagram_size }
 import ./reports { Piece, PieceNumber, ReportId, Reports, Row }
 import ./totals { Overflow }
 import ./translate { Count }
@@ -77,7 +77,7 @@ fn page_room() -> Int {
     lists: Flat { value: Lists.empty(has_districts: true) },
   }
 
-  max_reply_size - json.encode(Reply.unresolved(longest)).size
+  max_datagram_size - json.encode(Reply.unresolved(longest)).size
 }
 
 fn page_of(answer: Answer, id: Int?, page: PageNumber) -> Reply {

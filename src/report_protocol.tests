@@ -314,7 +314,7 @@ test "a long answer comes in pages that fit, and that break at the same places f
   var listed = List<Part>()
   for (number, id) in [(1, Int.min_value()), (2, 0), (3, 123_456)] {
     reply = send(with_field(question("wide", "2001-01-01", number), "\"id\":{id}"), history)
-    expect reply.size <= max_reply_size and reply.starts_with(`{"status":"unresolved"`)
+    expect reply.size <= max_datagram_size and reply.starts_with(`{"status":"unresolved"`)
 
     page = page_in(reply)
     expect page.id == id and page.page == number and page.pages == 3 and page.total == 1201
@@ -353,7 +353,7 @@ test "an answer is refused if one of its entries is too long for a page" {
   extra = each(0, 1)
   history = wide_split(["Short", "n".repeat(longest + extra)])
   reply = send(with_field(question("wide", "2001-01-01", 2), "\"id\":{Int.min_value()}"), history)
-  expect reply.size <= max_reply_size
+  expect reply.size <= max_datagram_size
   expect error_of(reply) == if extra == 0 { none } else { some(Reason.too_large) }
 }
 

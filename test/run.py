@@ -12,7 +12,7 @@ ADDRESS = ("127.0.0.1", int(os.environ["PORT"]))
 SAMPLE = pathlib.Path(__file__).resolve().parent.parent / "sample" / "history.csv"
 MAX_COUNT = 2**63 - 1
 MAX_REQUEST = 4096
-MAX_REPLY = 65_507
+MAX_DATAGRAM = 65_507
 FACILITIES = 50_000
 RENAMINGS = 50_000
 MAX_PIECES = 20_000
@@ -41,7 +41,7 @@ def send(datagram, sender="127.0.0.1"):
 
 def receive(client):
     with client:
-        return json.loads(client.recv(MAX_REPLY))
+        return json.loads(client.recv(MAX_DATAGRAM))
 
 
 def request(code, date, target_date, count):
@@ -105,6 +105,9 @@ def check_sample():
 
     longest = request("F100", "2008-01-01", "2008-01-01", 1).ljust(MAX_REQUEST)
     assert receive(send(longest))["status"] == "resolved"
+    for size in [MAX_REQUEST + 1, MAX_DATAGRAM]:
+        for start, filler in [(longest, b" "), (b'{"id":', b"["), (b'{"', b"\xff")]:
+            assert receive(send(start.ljust(size, filler)))["error"] == "too_large"
     for hostile in [b'{"id":' + b"[" * 4000, b'{"' + b"\xff" * 4000, b'{"' + b"\\u0001" * 680 + b'":1}']:
         assert receive(send(hostile))["error"] == "bad_request"
 
