@@ -170,6 +170,11 @@ test "the server doesn't start if two stray quotes hide rows that end in a lone 
     .contains("line 20: a quote isn't closed on its line")
 }
 
+test "the server doesn't start if a column that it reads is repeated, and names that column" {
+  file = sample_file.utf8_lossy().replace("\n", ",\n").replace("back_share,", "back_share,share")
+  expect complaint_about(file).contains("line 1: the header repeats a column: share")
+}
+
 fn piece(number: Int, pieces: Int, count: Int) -> Text {
   "\{\"report\":\"a\",\"level\":\"facility\",\"piece\":{number},\"pieces\":{pieces},"
     + "\"rows\":[\{\"code\":\"F1\",\"date\":\"2005-01-01\",\"count\":{count}}]}"

@@ -106,6 +106,12 @@ test "a row with too few or too many cells is refused, with its line" {
   expect parse("{header}\n,,\n{row}") fails csv.ParseError { line: 3, kind: :wrong_cell_count }
 }
 
+test "two extra columns are ignored, even if they have the same name" {
+  sample = sample_bytes.utf8_lossy()
+  file = sample.replace("\n", ",x,y\n").replace("{header},x,y", "{header},source,source")
+  expect parse(file) == parse(sample)
+}
+
 test "a no-break space after a code doesn't make it another code" {
   file = file_of("2005-01-01,facility,open,,F1\u{a0},Save,D1")
   expect parse(file)[0].to?.code == "F1"
