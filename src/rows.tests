@@ -112,6 +112,43 @@ test "two extra columns are ignored, even if they have the same name" {
   expect parse(file) == parse(sample)
 }
 
+// Adds a column at `spot`, whose line picks the heading.
+fn add_column(edit cells: List<List<Text>>, spot: Spot, headings: [Str]) {
+  for at, edit line in cells {
+    cell = if at == 0 { headings[spot.line % headings.size] } else { "7" }
+    line.insert(spot.column % (line.size + 1), cell)
+  }
+}
+
+fn with_extra_columns(extras: [Spot]) -> List<List<Text>> {
+  var cells = sample_cells()
+  for extra in extras {
+    add_column(edit cells, extra, ["note", " note", "", "Share", "shares"])
+  }
+
+  cells
+}
+
+test "extra columns change nothing, whatever their places and names" (extras: List<Spot>) {
+  expect parse(file_with(with_extra_columns(extras))) == parse(file_with(sample_cells()))
+}
+
+test "any column that's read is refused by name if it's repeated" (
+  extras: List<Spot>,
+  repeat: Spot,
+) {
+  for blank_lines, name in header.split(',').list() {
+    var cells = with_extra_columns(extras)
+    add_column(edit cells, repeat, [name, " {name}\u{a0}"])
+    _ = parse("\n".repeat(blank_lines) + file_with(cells)) catch e {
+      expect "{e}" == "line {blank_lines + 1}: the header repeats a column: {name}"
+      continue
+    }
+
+    panic("the file is refused")
+  }
+}
+
 test "a no-break space after a code doesn't make it another code" {
   file = file_of("2005-01-01,facility,open,,F1\u{a0},Save,D1")
   expect parse(file)[0].to?.code == "F1"
