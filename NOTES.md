@@ -47,8 +47,7 @@ None.
   unless it's one of several with the same `to`. So an opening or a closing has neither.
 - Codes are compared exactly, including their case and leading zeros. Spaces of any kind and
   invisible marks around a cell of the history are dropped, but those around a request's code aren't.
-- The history's blank rows are skipped, and columns with other names are ignored. Every other row
-  has as many cells as the header.
+- The history's blank rows are skipped. Every other row has as many cells as the header.
 - A code can change only once a day, and not on the day that it comes into use.
 - A `rename` row can't move a facility to another district, unless that's one of its own district's
   successors that day. A `transfer` may also rename it, and is accepted even if its district is the

@@ -137,7 +137,8 @@ changes nothing. In a report of facilities:
 
 It's a UTF-8 CSV file with these columns, and one row for each link from an old code to a new one.
 See sample/history.csv. Each row is one line, which ends in LF or CR LF, so a cell can't have an LF
-or a CR, even in quotes.
+or a CR, even in quotes. None of these columns may be repeated. Any others are ignored, even if they
+share a name.
 
 | Column | |
 |-|-|

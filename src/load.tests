@@ -184,6 +184,7 @@ test "no facility is left without a district" {
     line: 4,
     problem: :stranded_facility,
     facility: some("F1"),
+    column: none,
   }
 
   split = """

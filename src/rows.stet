@@ -24,6 +24,7 @@ pub data Row {
 pub table Problem   | message: Str {
   no_rows           | "the file has no changes"
   line_break        | "a quote isn't closed on its line, and a cell can't have a line break"
+  repeated_column   | "the header repeats a column"
   unknown_change    | "change must be open, close, rename, transfer, merge or split"
   missing_from      | "this change needs a code in from"
   missing_to        | "this change needs a code in to"
@@ -49,12 +50,13 @@ pub table Problem   | message: Str {
   zero_shares       | "the shares of this split or merge are all 0"
 }
 
-// `facility` names one that's left without a district.
-pub data InvalidRow { line: Int, problem: Problem, facility: Text? = none }
+// `facility` names one that's left without a district, and `column` one that's repeated.
+pub data InvalidRow { line: Int, problem: Problem, facility: Text? = none, column: Text? = none }
 
 pub InvalidRow is Shown {
   fn text(self) -> Text {
-    detail = @facility.map(code => ", but {code} has none") else ""
+    detail =
+      @facility.map(code => ", but {code} has none") else @column.map(name => ": {name}") else ""
     "line {@line}: {@problem.message}{detail}"
   }
 }
@@ -110,22 +112,40 @@ fn trimmed(cell: Str) -> Text {
   unicode.trim_where(cell, c => c.is_space() or unicode.is_default_ignorable(c))
 }
 
+// A reader refuses any name that's repeated, unless it's empty, even in a column that it ignores.
+fn clear_repeated_names(edit header: List<Text>, line: Int) {
+  needed = csv.column_names<Cells>()
+  var seen = Set<Text>()
+  for edit name in header {
+    if seen.add(name) { continue }
+    if needed.has(name) {
+      fail InvalidRow { line, problem: :repeated_column, column: name }
+    }
+
+    name.clear()
+  }
+}
+
 // Returns the file with its cells trimmed, and with each row on the same line as before. A blank
 // row becomes an empty line, which a reader skips before it finds the header or counts cells.
 fn tidied(text: Str) -> Text {
   var reader = csv.reader_with_blank_lines(text.trim_prefix("\u{feff}"), ','), tidy = ""
+  var is_header = true
   while reader.next() {
     // CSV allows a line break between quotes, but then two stray ones would hide the rows between.
     if reader.row.any(cell => cell.has('\n') or cell.has('\r')) {
       fail InvalidRow { line: reader.line, problem: :line_break }
     }
 
-    cells = reader.row.map(trimmed)
+    var cells = reader.row.map(trimmed)
     if cells.all(cell => cell.is_empty()) {
       tidy.add("\n")
-    } else {
-      csv.add_exact_row(edit tidy, cells, ',')
+      continue
     }
+
+    if is_header { clear_repeated_names(edit cells, reader.line) }
+    is_header = false
+    csv.add_exact_row(edit tidy, cells, ',')
   }
 
   tidy
