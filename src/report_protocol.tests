@@ -300,6 +300,33 @@ test "a malformed request for totals is refused, with its id" {
     .starts_with(`{"status":"refused","id":4,"error":"bad_request"`)
 }
 
+// The message of the `bad_request` that `request` gets.
+fn complaint_about(request: Str) -> Text {
+  :refused(refused) = json.decode<Reply>(send(request)) else panic("it's refused")
+  expect refused.error == :bad_request
+  refused.message
+}
+
+test "a repeated or stray field is named, and nothing is stored" {
+  one_row = piece("g", "F100 2008-01-01 1")
+  (request, name) = each(
+    (one_row.replace("}]", `,"count":2}]`), "count"),
+    (one_row.replace("]}", `],"include_closed":true}`), "include_closed"),
+    (one_row.replace("}]", `,"unit":"box"}]`), "unit"),
+    (question("g", "2023-01-01").replace("}", `,"year":2008}`), "year"),
+  )
+  expect complaint_about(request).contains(name)
+  expect error_of(send(question("g", "2023-01-01"))) == :unknown_report
+}
+
+test "a request that only lacks its report is told so" {
+  request = each(
+    `{"page":1,"target_date":"2023-01-01"}`,
+    `{"level":"facility","piece":1,"pieces":1,"rows":[]}`,
+  )
+  expect complaint_about(request).ends_with(`"report": is missing`)
+}
+
 // A report of one row, whose district is split into a part for each name.
 fn wide_split(names: [Text]) -> History {
   parts =
