@@ -327,6 +327,47 @@ test "a request that only lacks its report is told so" {
   expect complaint_about(request).ends_with(`"report": is missing`)
 }
 
+// Each kind of object in a request about a report, with the members that it has to have.
+table Shape | path: Str  | members: Str {
+  totals    | ""         | `"report":"g","target_date":"2023-01-01","page":1`
+  piece     | ""         | `"report":"g","level":"facility","piece":1,"pieces":1,"rows":[]`
+  row       | "rows[0]." | `"code":"F100","date":"2008-01-01","count":1`
+}
+
+fn members_of(shape: Shape) -> List<Text> { shape.members.split(',').map(member => "{member}") }
+
+test "whatever field is added to a valid request, and wherever, it's the one that's blamed" (
+  shape: Shape,
+  place: u8,
+  odd_name: Text,
+) {
+  odd_member = "{json.quote("{odd_name.first_bytes(500)}!")}:null"
+  repeats = ["id", "token", "include_closed"].map(name => "\"{name}\":null,\"{name}\":null")
+  for added in Shape.all.flat_map(members_of) + repeats + [odd_member, `"":1`] {
+    // With a code of its own, a request isn't about a report.
+    if added.starts_with(`"code"`) and shape is not :row { continue }
+
+    var members = members_of(shape)
+    members.insert(place % (members.size + 1), added)
+    var request = "\{{members.join(",")}}"
+    if shape is :row {
+      request = "\{{Shape.piece.members}}".replace("[]", "[{request}]")
+    }
+
+    name = added[1..].cut('"').0
+    column = (request.find_bytes(added) else panic("it was added")) + 1
+    complaint = complaint_about(request)
+    expect complaint.contains("\"{shape.path}{name}\": ") or complaint.contains("column {column} ")
+  }
+}
+
+test "a request with any field that only a report has is told that report is missing" {
+  name = each("page", "piece", "pieces", "rows")
+  others = each("", `"target_date":"2023-01-01",`, `"level":"x",`, `"date":1,"unit":2,`)
+  expect complaint_about("\{{others}\"{name}\":{each("1", "null")}}")
+    .ends_with(`"report": is missing`)
+}
+
 // A report of one row, whose district is split into a part for each name.
 fn wide_split(names: [Text]) -> History {
   parts =
