@@ -57,6 +57,11 @@ None.
 - A history with no rows is refused. So is one with a fault, and the message gives the line, unless
   the file isn't UTF-8. A missing column is reported at the first row below the header.
 - A request with an unknown field is refused, so that a misspelled `count` isn't ignored.
+- A `bad_request` for a repeated or stray field names it, or gives its column. A request that has
+  `page`, `piece`, `pieces` or `rows`, but neither `report` nor `code`, is told that `report` is
+  missing.
+- If a request mixes a piece's fields with those of a request for totals, the kind that it has fewer
+  of are the strays. In a tie, the piece's are.
 - A token counts even in a request that isn't valid JSON, or that repeats a field. The refusal of
   such a request has no `id`.
 - There's no reply to a datagram that's over 65,507 bytes, doesn't begin with `{`, or begins as a

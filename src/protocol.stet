@@ -315,8 +315,10 @@ fn refusal(id: Int?, reason: Reason) -> Reply {
   :refused(Refusal { id, error: reason, message: reason.message })
 }
 
-pub fn bad_request(id: Int?, cause: json.Error) -> Refusal {
-  Refusal { id, error: :bad_request, message: "{Reason.bad_request.message}: {cause}" }
+fn refuse_bad_request(datagram: [u8], cause: json.Error) -> Text {
+  fault = report_protocol.fault_in(datagram) else "{cause}"
+  message = "{Reason.bad_request.message}: {fault}"
+  json.encode(Reply.refused(Refusal { id: envelope_of(datagram).id, error: :bad_request, message }))
 }
 
 // What can be read even from a request that's otherwise invalid. `offered` may hold its token.
@@ -351,9 +353,7 @@ fn reply_to(history: History, request: Request) -> Reply {
 }
 
 pub fn respond(history: History, datagram: [u8]) -> Text {
-  request = json.decode_strict<Request>(datagram) catch e {
-    return json.encode(Reply.refused(bad_request(envelope_of(datagram).id, e)))
-  }
+  request = json.decode_strict<Request>(datagram) catch e { return refuse_bad_request(datagram, e) }
 
   reply = json.encode(reply_to(history, request))
   if reply.size <= max_datagram_size { reply } else { json.encode(refusal(request.id, :too_large)) }
@@ -395,7 +395,9 @@ pub fn handle(
   if tokens.admits(sender, offered, now) {
     if datagram.size > max_request_size { return refuse_long_request(id) }
     document = about_report else return respond(history, datagram)
-    return report_protocol.respond(history, sender, document)
+    return report_protocol.respond(history, sender, document) catch e {
+      refuse_bad_request(datagram, e)
+    }
   }
 
   // Every valid request is long enough for one of these.

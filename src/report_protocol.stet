@@ -132,25 +132,51 @@ fn answer_totals(history: History, report: ReportId, request: TotalsRequest) -> 
   reply
 }
 
-// Whether `document` is meant as a request about a report, even if it's malformed.
-pub fn is_about_report(document: json.Doc) -> Bool {
-  document.root().get("report") is not none and document.root().get("code") is none
+fn count_fields(document: json.Doc, names: [Str]) -> Int {
+  names.count(name => document.root().get(name) is not none)
 }
 
-fn reply_to(history: History, sender: Addr, document: json.Doc) -> Reply fails json.Error {
+// Whether `document` is meant as a request about a report, even if it's malformed.
+pub fn is_about_report(document: json.Doc) -> Bool {
+  count_fields(document, ["report", "page", "piece", "pieces", "rows"]) > 0
+    and document.root().get("code") is none
+}
+
+// A request with fields of both kinds is taken for the kind that leaves the fewest strays.
+fn is_for_totals(document: json.Doc) -> Bool {
+  count = count_fields(document, ["target_date", "page", "include_closed"])
+  count > 0 and count >= count_fields(document, ["level", "piece", "pieces", "rows"])
+}
+
+// Says what's wrong with `datagram`, if it's a malformed request about a report. It's read again
+// from its bytes, since a parsed document has no columns, and can't say which field is repeated.
+pub fn fault_in(datagram: [u8]) -> Text? {
+  options = json.Options { allow_duplicates: true, keep_deeper_raw: true }
+  document = json.parse_with(datagram, options) catch _ { return none }
+  if not is_about_report(document) { return none }
+  if document.root().get("report") is none { return `"report": is missing` }
+
+  {
+    if is_for_totals(document) {
+      _ = json.decode_strict<TotalsRequest>(datagram)
+    } else {
+      _ = json.decode_strict<PieceRequest>(datagram)
+    }
+  } catch e {
+    return e.public_message()
+  }
+
+  none
+}
+
+pub fn respond(history: History, sender: Addr, document: json.Doc) -> Text fails json.Error {
   report = ReportId { owner: sender.unmapped(), name: document.at("report").text() }
   now = Clock.monotonic()
   Reports.note_request(report, now)
-  if document.at("target_date").has_value() or document.at("page").has_value() {
+  reply = if is_for_totals(document) {
     answer_totals(history, report, document.root().decode_strict<TotalsRequest>())
   } else {
     store_piece(report, document.root().decode_strict<PieceRequest>(), now)
-  }
-}
-
-pub fn respond(history: History, sender: Addr, document: json.Doc) -> Text {
-  reply = reply_to(history, sender, document) catch e {
-    :refused(protocol.bad_request(document.at("id").as_int(), e))
   }
 
   json.encode(reply)

@@ -314,6 +314,7 @@ test "a repeated or stray field is named, and nothing is stored" {
     (one_row.replace("]}", `],"include_closed":true}`), "include_closed"),
     (one_row.replace("}]", `,"unit":"box"}]`), "unit"),
     (question("g", "2023-01-01").replace("}", `,"year":2008}`), "year"),
+    (with_field(one_row, "\"nest\":{"[".repeat(500)}{"]".repeat(500)}"), `"nest"`),
   )
   expect complaint_about(request).contains(name)
   expect error_of(send(question("g", "2023-01-01"))) == :unknown_report
@@ -355,7 +356,14 @@ test "whatever field is added to a valid request, and wherever, it's the one tha
     }
 
     name = added[1..].cut('"').0
-    column = (request.find_bytes(added) else panic("it was added")) + 1
+    var offset = request.find_bytes(added) else panic("it was added")
+
+    // If a name has quotes inside it, the JSON library points to the last of them.
+    if added == odd_member {
+      offset += added.cut_last('!').0.find_last('"') else panic("a name begins with a quote")
+    }
+
+    column = request[..offset].char_count() + 1
     complaint = complaint_about(request)
     expect complaint.contains("\"{shape.path}{name}\": ") or complaint.contains("column {column} ")
   }
