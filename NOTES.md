@@ -72,6 +72,7 @@ None.
 - An answer about one code that doesn't fit in one datagram is refused as `too_large`, and never cut
   short. That takes some 200 to 300 changes. A report's answer comes in pages instead, but all of
   them are refused if a name or a code in the history makes one entry too long for a page.
+- Only one long answer is kept at a time, so fetching the pages of two at once is slower.
 - A token only shows that an address isn't forged. Anyone who can reach the port may ask, and
   nothing is encrypted. Behind a UDP relay on the same machine, every sender looks like loopback and
   needs no token, so the relay has to keep rules 7 and 12.

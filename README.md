@@ -162,6 +162,16 @@ share a name.
   whatever the shares, or the history is refused.
 - A part with the same code and name is taken to be the same district, however small its share. So
   give a row to each facility that went to another part.
+- A facility's `split` row may name any district that's in use.
+
+## Limits
+
+- A corrected report needs a new name. Under the old one, an unchanged piece gets `"missing":[]`,
+  which may be about the old report, and so may the totals.
+- Rounding small counts can lean one way throughout a district's sum. If 20 facilities with a count of
+  1 are each split 60:40 across one border, the two districts get 20 and 0, and not 12 and 8.
+- The history can't say which part of a split district an already closed facility lay in, since that
+  facility can't have a row. "Counting closed facilities" says where it's counted.
 
 ## What's proved, and what's tested
 
@@ -246,12 +256,13 @@ sends any. A sender that the token check doesn't admit gets no more bytes than i
 Only tested:
 
 - Reading the CSV, with no line lost and no space left around a cell, and refusing a row that has the
-  wrong cells for its change.
+  wrong cells for its change, or a header that repeats a needed column.
 - That a valid history is accepted, that a `rename` which moves a facility is refused, and the line
   and the message of a refusal.
 - Which part gets the odd 1 in rounding, the order of an answer's lists, its `id` and `level`, and
   the `reason` and `date` of a part with no match.
-- Reading and writing JSON, and when a request is refused as `bad_request` or `too_large`.
+- Reading and writing JSON, when a request is refused as `bad_request` or `too_large`, and what the
+  message says.
 - That a district's `count` stays the same when shares are recorded later, that a split is counted in
   a district whenever it can be, and that a district's sum isn't an `at_least` needlessly.
 - That a row with a count of 0 still gets its entries.
@@ -282,7 +293,7 @@ agreement.stet says what it means for those to agree with the file. translate.st
 along them. protocol.stet and tokens.stet make the replies, and main.stet has the socket.
 
 For whole reports, reports.stet stores the pieces, totals.stet and districts.stet add them up,
-closed.stet finds each closed facility's district, pages.stet lays out the answer, and
+closed.stet finds where each closed facility could lie, pages.stet lays out the answer, and
 report_protocol.stet makes the replies.
 
 The lemmas are in src/proofs/. model.tests is the plain model, plans.tests makes the histories, and
