@@ -89,6 +89,24 @@ fn parts_of(history: History, target: Date, district: HolderId) -> List<HolderId
   change.links.map(link => link.other)
 }
 
+fn fate_from_parts(history: History, target: Date, district: HolderId, fates: Fates) -> HolderId? {
+  proved require are_true(history, target, fates)
+  claim is_fate(history, target, district, result)
+
+  parts = parts_of(history, target, district)
+  if parts.is_empty() {
+    return if has_ended(history.holders[district], target) { none } else { district }
+  }
+
+  prove every only: HolderId {
+    must_end_in(history, target, district, only)
+      == every part in parts { must_end_in(history, target, part, only) }
+  }
+
+  first = fates[parts[0]]
+  if parts.all(part => fates[part] == first) { first } else { none }
+}
+
 // Follows every part of `district` to the target date. `fates` saves following a district again for
 // each route to it, and for each facility that closed on the way.
 fn follow(history: History, target: Date, district: HolderId, edit fates: Fates) -> HolderId? {
@@ -102,15 +120,12 @@ fn follow(history: History, target: Date, district: HolderId, edit fates: Fates)
     invariant are_true(history, target, fates)
 
     if fates.has(at) { continue }
-    parts = parts_of(history, target, at)
-    if parts.is_empty() {
-      fates[at] = if has_ended(history.holders[at], target) { none } else { at }
-    } else if parts.all(part => fates.has(part)) {
-      first = fates[parts[0]]
-      fates[at] = if parts.all(part => fates[part] == first) { first } else { none }
+    unfollowed = parts_of(history, target, at).filter(part => not fates.has(part))
+    if unfollowed.is_empty() {
+      fates[at] = fate_from_parts(history, target, at, fates)
     } else {
       waiting.push(at)
-      waiting.append(parts)
+      waiting.append(unfollowed)
     }
   }
 

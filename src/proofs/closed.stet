@@ -9,13 +9,15 @@ spec fn days_left(history: History, target: Date, id: HolderId) -> Int {
   }
 }
 
+spec fn must_end_in(history: History, target: Date, id: HolderId, district: HolderId) -> Bool {
+  every end: HolderId? {
+    if could_end_in(history, target, id, end) { end == district }
+  }
+}
+
 spec fn is_fate(history: History, target: Date, id: HolderId, fate: HolderId?) -> Bool {
-  if fate is some(district) {
-    every end: HolderId? { could_end_in(history, target, id, end) == (end == district) }
-  } else {
-    every district: HolderId {
-      any end: HolderId? { end != district and could_end_in(history, target, id, end) }
-    }
+  (fate is none or could_end_in(history, target, id, fate)) and every district: HolderId {
+    (fate == district) == must_end_in(history, target, id, district)
   }
 }
 
