@@ -273,7 +273,6 @@ pub proof fn facility_is_not_moved_by_a_guess(
         if exits[i].to?.code == heir.code { link.other == now and exits[i].to?.name == heir.name }
       } by {
         prove begins(exits[i], holders[link.other]) and exits[i].date == date
-        prove is_in_sequence(holders, holders[link.other])
       }
     }
   }
