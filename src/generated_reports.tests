@@ -1,7 +1,7 @@
 // Tries generated reports on generated histories.
-import addr { Addr }
 import json
 import time { Date }
+import ./client { page_in, send }
 import ./fixtures { history_of }
 import ./history { History, Level }
 import ./model { Line, Year, codes_of, date_of, rows_of }
@@ -9,7 +9,7 @@ import ./plans { Pick, Plan, codes, years_of }
 import ./pages { Lists }
 import ./protocol { Part }
 import ./report_model
-import ./report_protocol { PieceRequest, Reply, TotalsRequest }
+import ./report_protocol { PieceRequest, TotalsRequest }
 import ./reports { Reports, Row, Store }
 
 with Reports = Store()
@@ -20,10 +20,6 @@ data Draft { code: Pick, year: YearNumber, count: SmallCount }
 
 fn row_of(draft: Draft) -> Row {
   Row { code: codes[draft.code], date: date_of(draft.year), count: draft.count }
-}
-
-fn send(history: History, request: Str) -> Text {
-  report_protocol.respond(history, Addr.v4(0x7f00_0001), json.parse(request))
 }
 
 fn send_piece(history: History, name: Str, level: Level, pieces: [List<Row>], at: Int) {
@@ -37,18 +33,20 @@ fn send_piece(history: History, name: Str, level: Level, pieces: [List<Row>], at
     token: none,
   }
 
-  expect send(history, json.encode(request)).starts_with(`{"status":"stored"`)
+  expect send(json.encode(request), history).starts_with(`{"status":"stored"`)
 }
 
 fn ask(history: History, name: Str, target_date: Date, include_closed: Bool) -> Text {
-  send(history, json.encode(TotalsRequest {
+  request = TotalsRequest {
     id: none,
     report: name,
     target_date,
     page: 1,
     include_closed: if include_closed { true } else { none },
     token: none,
-  }))
+  }
+
+  send(json.encode(request), history)
 }
 
 // A row for each code that's in use at `level` in `year`.
@@ -106,10 +104,7 @@ fn with_shares(lines: [Line], weights: [u8; 7]) -> List<Line> {
   })
 }
 
-fn lists_in(reply: Str) -> Lists {
-  (:resolved(page) | :unresolved(page)) = json.decode<Reply>(reply) else panic("it's answered")
-  page.lists.value
-}
+fn lists_in(reply: Str) -> Lists { page_in(reply).lists.value }
 
 fn districts_in(reply: Str) -> List<Part> {
   lists_in(reply).districts else panic("it's a report of facilities")

@@ -5,6 +5,8 @@ import server/scenarios {
   checkpoint, host, kill, move_clock, run_command, send_sigterm, start, udp_connect_to, wait,
   write_bytes,
 }
+import ./client { challenge_in, code_request, piece, question, with_token }
+import ./fixtures { sample_file }
 
 with scenarios
 
@@ -16,6 +18,9 @@ const history_file = """
   2000-01-01,facility,open,,F1,Rango,D1,,
   """
 
+const report_a = piece("a", "F1 2005-01-01 5")
+const totals_of_a = question("a", "2009-01-01")
+
 fn with_server(scenario: fn()) {
   scenarios.run(
     main,
@@ -25,10 +30,47 @@ fn with_server(scenario: fn()) {
   )
 }
 
+// Returns what the server says as it refuses to start on `history`.
+fn complaint_about(history: Str) -> Text {
+  var complaint = ""
+  scenarios.run(main, autostart: false, files: [("history.csv", history)], () => {
+    outcome = run_command("--listen 127.0.0.1:8090 --history history.csv")
+    expect outcome.exit_code == 2 and outcome.stdout == ""
+    complaint = outcome.stderr
+  })
+
+  complaint
+}
+
 // Returns the reply, which is empty if none comes.
 fn send(client: Str, request: Str) -> Text {
   udp_connect_to(client, 8090)
   write_bytes(client, request, 1s).bytes().utf8_lossy()
+}
+
+// Like `send`, from another machine.
+fn send_from(machine: Str, request: Str) -> Text {
+  host(machine).run_function(() => {
+    :ok(socket) = Udp.connect("server", 8090) else panic("the server has an address")
+    expect Udp.write(socket, request) is :sent
+    var reply = List<u8>()
+    _ = tasks.limit_waits(1s, () => Udp.receive(socket, edit reply, protocol.max_datagram_size))
+    reply.utf8_lossy()
+  })
+}
+
+// Sends `request` from another machine, and again with the token that it gets.
+fn send_with_token(machine: Str, request: Str) -> Text {
+  send_from(machine, with_token(request, send_from(machine, request)))
+}
+
+// An answer's total, or else the reply's error or its status.
+fn gist(reply: Str) -> Text {
+  if reply.is_empty() { return "no reply" }
+  document = json.parse(reply)
+  document.at("total").as_int().map(total => "total {total}")
+    else document.at("error").opt_text()
+    else document.at("status").text()
 }
 
 test "a request gets its reply" {
@@ -56,76 +98,56 @@ test "SIGTERM stops the server" {
   })
 }
 
-// Like `send`, from another machine.
-fn send_from(machine: Str, request: Str) -> Text {
-  host(machine).run_function(() => {
-    :ok(socket) = Udp.connect("server", 8090) else panic("the server has an address")
-    expect Udp.write(socket, request) is :sent
-    var reply = List<u8>()
-    _ = tasks.limit_waits(1s, () => Udp.receive(socket, edit reply, protocol.max_datagram_size))
-    reply.utf8_lossy()
-  })
-}
-
 test "another machine is answered once it repeats its own token" {
   with_server(() => {
-    fields = `"id":1,"code":"F1","date":"2005-01-01","target_date":"2009-01-01"`
-    :token_needed(challenge) = json.decode<protocol.Reply>(send_from("desk", "\{{fields}}"))
-      else panic("a stranger is challenged")
-    expect challenge.id == 1
+    request = code_request("F1", "2005-01-01", "2009-01-01", `,"id":1`)
+    challenge = send_from("desk", request)
+    expect challenge_in(challenge).id == 1
 
-    with_token = "\{{fields},\"token\":\"{challenge.token}\"}"
-    expect send_from("desk", with_token).starts_with(`{"status":"resolved"`)
-    expect send_from("laptop", with_token).starts_with(`{"status":"token_needed"`)
+    repeated = with_token(request, challenge)
+    expect send_from("desk", repeated).starts_with(`{"status":"resolved"`)
+    expect send_from("laptop", repeated).starts_with(`{"status":"token_needed"`)
     expect send_from("laptop", "\{}") == ""
   })
 }
 
 test "another machine is told that its JSON is broken, and isn't asked for a token forever" {
   with_server(() => {
-    fields = `"code":"F1","date":"2005-01-01","target_date":"2009-01-01","count":NaN`
-    :token_needed(challenge) = json.decode<protocol.Reply>(send_from("desk", "\{{fields}}"))
-      else panic("a stranger is challenged")
-    expect send_from("desk", "\{{fields},\"token\":\"{challenge.token}\"}")
-      .starts_with(`{"status":"refused","error":"bad_request"`)
+    request = code_request("F1", "2005-01-01", "2009-01-01", `,"count":NaN`)
+    expect send_with_token("desk", request).starts_with(`{"status":"refused","error":"bad_request"`)
   })
 }
 
 test "a token stops working within two hours" {
   with_server(() => {
-    fields = `"code":"F1","date":"2005-01-01","target_date":"2009-01-01"`
-    :token_needed(challenge) = json.decode<protocol.Reply>(send_from("desk", "\{{fields}}"))
-      else panic("a stranger is challenged")
-    with_token = "\{{fields},\"token\":\"{challenge.token}\"}"
+    request = code_request("F1", "2005-01-01", "2009-01-01")
+    repeated = with_token(request, send_from("desk", request))
     wait(59m)
-    expect send_from("desk", with_token).starts_with(`{"status":"resolved"`)
+    expect send_from("desk", repeated).starts_with(`{"status":"resolved"`)
     wait(61m)
-    expect send_from("desk", with_token).starts_with(`{"status":"token_needed"`)
+    expect send_from("desk", repeated).starts_with(`{"status":"token_needed"`)
   })
 }
 
 test "clients that ask at once each get their own answer" {
   with_server(() => {
     replies = simulate(only: [], () => tasks.map_index(3, i => {
-      send(
-        "client-{i}",
-        "\{\"code\":\"F1\",\"date\":\"2005-01-01\",\"target_date\":\"2009-01-01\",\"count\":{i}}",
-      )
+      send("client-{i}", code_request("F1", "2005-01-01", "2009-01-01", ",\"count\":{i}"))
     }))
 
     for i, reply in replies { expect reply.contains("\"count\":{i}}") }
   })
 }
 
-test "the server doesn't start on a history that's missing or contradicts itself" {
-  contradictory = "{history_file}\n2001-01-01,facility,open,,F1,Save,D1,,"
-  scenarios.run(main, autostart: false, files: [("bad.csv", contradictory)], () => {
+test "the server doesn't start on a history that's missing" {
+  scenarios.run(main, autostart: false, () => {
     expect run_command("--listen 127.0.0.1:8090 --history missing.csv").exit_code == 2
-
-    outcome = run_command("--listen 127.0.0.1:8090 --history bad.csv")
-    expect outcome.exit_code == 2 and outcome.stdout == ""
-    expect outcome.stderr.contains("line 4: the code in to is still in use")
   })
+}
+
+test "the server doesn't start on a history that contradicts itself" {
+  expect complaint_about("{history_file}\n2001-01-01,facility,open,,F1,Save,D1,,")
+    .contains("line 4: the code in to is still in use")
 }
 
 test "the server doesn't start if it can't tell which part of a district a facility is in" {
@@ -139,106 +161,64 @@ test "the server doesn't start if it can't tell which part of a district a facil
     2006-01-01,district,split,D1,D1,Gisagara,,1,
     2006-01-01,district,merge,D3,D1,Gisagara,,,
     """
-  scenarios.run(main, autostart: false, files: [("reform.csv", reform)], () => {
-    outcome = run_command("--listen 127.0.0.1:8090 --history reform.csv")
-    expect outcome.exit_code == 2 and outcome.stdout == ""
-    expect outcome.stderr.contains(
-      "line 7: each facility of this district needs a row of this date, but F1 has none"
-    )
-  })
-}
-
-const sample_file: [u8] = embed "../sample/history.csv"
-
-// Returns what the server says as it refuses to start on `history`.
-fn complaint_about(history: Str) -> Text {
-  var complaint = ""
-  scenarios.run(main, autostart: false, files: [("history.csv", history)], () => {
-    outcome = run_command("--listen 127.0.0.1:8090 --history history.csv")
-    expect outcome.exit_code == 2 and outcome.stdout == ""
-    complaint = outcome.stderr
-  })
-
-  complaint
+  expect complaint_about(reform)
+    .contains("line 7: each facility of this district needs a row of this date, but F1 has none")
 }
 
 test "the server doesn't start if two stray quotes hide rows that end in a lone CR" {
   rows = "2023-01-01,facility,open,,F300,\"Alpha,D22,,\r"
     + "2023-02-01,facility,close,F200,,,,,\r"
     + "2023-03-01,facility,open,,F301,Beta\",D22,,\n"
-  expect complaint_about(sample_file.utf8_lossy() + rows)
-    .contains("line 20: a quote isn't closed on its line")
+  expect complaint_about(sample_file() + rows).contains("line 20: a quote isn't closed on its line")
 }
 
 test "the server doesn't start if a column that it reads is repeated, and names that column" {
-  file = sample_file.utf8_lossy().replace("\n", ",\n").replace("back_share,", "back_share,share")
+  file = sample_file().replace("\n", ",\n").replace("back_share,", "back_share,share")
   expect complaint_about(file).contains("line 1: the header repeats a column: share")
-}
-
-fn piece(number: Int, pieces: Int, count: Int) -> Text {
-  "\{\"report\":\"a\",\"level\":\"facility\",\"piece\":{number},\"pieces\":{pieces},"
-    + "\"rows\":[\{\"code\":\"F1\",\"date\":\"2005-01-01\",\"count\":{count}}]}"
-}
-
-const question = `{"report":"a","target_date":"2009-01-01","page":1}`
-
-// An answer's total, or else the reply's error or its status.
-fn gist(reply: Str) -> Text {
-  if reply.is_empty() { return "no reply" }
-  document = json.parse(reply)
-  document.at("total").as_int().map(total => "total {total}")
-    else document.at("error").opt_text()
-    else document.at("status").text()
-}
-
-// Sends `request` from another machine, and again with the token that it gets.
-fn send_with_token(machine: Str, request: Str) -> Text {
-  token = json.parse(send_from(machine, request)).at("token").json()
-  send_from(machine, "\{\"token\":{token},{request[1..]}")
 }
 
 test "a report belongs to its sender's address, and not to its port" {
   with_server(() => {
-    expect gist(send_with_token("desk", piece(1, 1, 5))) == "stored"
-    expect gist(send_with_token("laptop", question)) == "unknown_report"
-    expect gist(send("a", question)) == "unknown_report"
-    expect gist(send_with_token("laptop", piece(1, 1, 6))) == "stored"
-    expect gist(send("a", piece(1, 1, 7))) == "stored"
+    expect gist(send_with_token("desk", report_a)) == "stored"
+    expect gist(send_with_token("laptop", totals_of_a)) == "unknown_report"
+    expect gist(send("a", totals_of_a)) == "unknown_report"
+    expect gist(send_with_token("laptop", piece("a", "F1 2005-01-01 6"))) == "stored"
+    expect gist(send("a", piece("a", "F1 2005-01-01 7"))) == "stored"
 
-    expect gist(send_with_token("desk", question)) == "total 5"
-    expect gist(send_with_token("laptop", question)) == "total 6"
-    expect gist(send("b", question)) == "total 7"
+    expect gist(send_with_token("desk", totals_of_a)) == "total 5"
+    expect gist(send_with_token("laptop", totals_of_a)) == "total 6"
+    expect gist(send("b", totals_of_a)) == "total 7"
   })
 }
 
 test "any request from its sender keeps a report for ten more minutes" {
   with_server(() => {
-    _ = send("a", piece(1, 1, 5))
+    _ = send("a", report_a)
     for request in [
-      question[..],
-      piece(1, 1, 5),
-      piece(1, 1, 6),
-      piece(2, 1, 5),
-      question.replace(":1", ":2"),
+      totals_of_a[..],
+      report_a,
+      piece("a", "F1 2005-01-01 6"),
+      piece("a", "F1 2005-01-01 5", 2, 1),
+      question("a", "2009-01-01", 2),
     ] {
       wait(9m)
       _ = send("a", request)
     }
 
     wait(9m)
-    expect gist(send("a", question)) == "total 5"
+    expect gist(send("a", totals_of_a)) == "total 5"
     wait(10m)
-    expect gist(send("a", question)) == "unknown_report"
+    expect gist(send("a", totals_of_a)) == "unknown_report"
   })
 }
 
 test "a request that lacks its token doesn't keep a report" {
   with_server(() => {
-    _ = send_with_token("desk", piece(1, 1, 5))
+    _ = send_with_token("desk", report_a)
     wait(9m)
-    expect gist(send_from("desk", question)) == "token_needed"
+    expect gist(send_from("desk", totals_of_a)) == "token_needed"
     wait(1m)
-    expect gist(send_with_token("desk", question)) == "unknown_report"
+    expect gist(send_with_token("desk", totals_of_a)) == "unknown_report"
   })
 }
 
@@ -251,7 +231,7 @@ test "a full piece is refused if its token takes it over 4,096 bytes, and stores
 
     refusal = send_with_token("desk", full)
     expect gist(refusal) == "too_large" and refusal.contains("4,096 bytes")
-    expect gist(send_with_token("desk", question.replace(`"a"`, `"supplies-2008"`)))
+    expect gist(send_with_token("desk", question("supplies-2008", "2009-01-01")))
       == "unknown_report"
     expect gist(send_with_token("desk", full.replace("[{row},", "["))) == "stored"
   })
@@ -278,14 +258,13 @@ test "a tool that repeats its token gets a final reply, whatever its request's s
   junk: Text,
 ) {
   with_server(() => {
-    for start in [piece(1, 1, 5), question, `{"code":"F1"}`, "\{{junk.first_bytes(100)}"] {
-      // No valid request is shorter than `question`.
-      bare = start + " ".repeat(max(max(size, question.size) - start.size, 0))
+    for start in [report_a, totals_of_a, `{"code":"F1"}`, "\{{junk.first_bytes(100)}"] {
+      // No valid request is shorter than `totals_of_a`.
+      bare = start + " ".repeat(max(max(size, totals_of_a.size) - start.size, 0))
       challenge = send_from("desk", bare)
       expect gist(challenge) == "token_needed" and challenge.size <= bare.size
 
-      token = json.parse(challenge).at("token").json()
-      request = "\{\"token\":{token},{bare[1..]}"
+      request = with_token(bare, challenge)
       outcome = gist(send_from("desk", request.first_bytes(65_507)))
       expect outcome != "no reply" and outcome != "token_needed"
       expect (outcome == "too_large") == (request.size > 4096)
@@ -295,31 +274,37 @@ test "a tool that repeats its token gets a final reply, whatever its request's s
 
 test "a request that's too long doesn't keep a report" {
   with_server(() => {
-    _ = send("a", piece(1, 1, 5))
+    _ = send("a", report_a)
     wait(9m)
-    for request in [question[..], piece(1, 1, 5)] {
+    for request in [totals_of_a[..], report_a] {
       expect gist(send("a", request.pad_end(4097))) == "too_large"
     }
 
     wait(1m)
-    expect gist(send("a", question)) == "unknown_report"
+    expect gist(send("a", totals_of_a)) == "unknown_report"
   })
 }
 
 test "a report is forgotten on a restart, but not when the clock is set" {
   with_server(() => {
-    _ = send("a", piece(1, 1, 5))
+    _ = send("a", report_a)
     move_clock(1h)
-    expect gist(send("a", question)) == "total 5"
+    expect gist(send("a", totals_of_a)) == "total 5"
     kill()
     start(arguments)
-    expect gist(send("a", question)) == "unknown_report"
+    expect gist(send("a", totals_of_a)) == "unknown_report"
   })
 }
 
 test "of the pieces that are sent at once, just one counts for each number" {
   with_server(() => {
-    requests = [piece(1, 2, 1), piece(1, 2, 2), piece(2, 2, 10), piece(2, 2, 10), question]
+    requests = [
+      piece("a", "F1 2005-01-01 1", 1, 2),
+      piece("a", "F1 2005-01-01 2", 1, 2),
+      piece("a", "F1 2005-01-01 10", 2, 2),
+      piece("a", "F1 2005-01-01 10", 2, 2),
+      totals_of_a,
+    ]
     replies = simulate(
       only: [],
       () => tasks.map_index(requests.size, i => gist(send("client-{i}", requests[i]))),
@@ -328,6 +313,6 @@ test "of the pieces that are sent at once, just one counts for each number" {
 
     total = if replies[0] == "stored" { "total 11" } else { "total 12" }
     expect ["unknown_report", "incomplete", total].has(replies[4])
-    expect gist(send("a", question)) == total
+    expect gist(send("a", totals_of_a)) == total
   })
 }

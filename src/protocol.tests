@@ -1,3 +1,4 @@
+import ./client { code_request, error_of, home, send, stranger }
 import ./fixtures { history_of }
 import ./reports { Store }
 
@@ -16,18 +17,10 @@ const rows = """
   """
 
 fn ask(code: Str, date: Str, target: Str, more: Str = "") -> Text {
-  respond(
-    history_of(rows),
-    "\{\"code\":\"{code}\",\"date\":\"{date}\",\"target_date\":\"{target}\"{more}}",
-  )
+  send(code_request(code, date, target, more), history_of(rows))
 }
 
 fn one_line(text: Str) -> Text { text.lines().map(line => line.trim()).join("") }
-
-fn error_of(reply: Str) -> Reason? {
-  :refused(refused) = json.decode<Reply>(reply) else return none
-  refused.error
-}
 
 test "an answer has the codes, their districts, the changes and the divided count" {
   rango = `"code":"F1","name":"Rango","district":"D1","district_name":"Butare"`
@@ -74,14 +67,9 @@ const reform = """
 
 // Sums up each change that a count of 8 crosses in `reform`, as in "merge F3 F1 share=3 count=6".
 fn changes_of(code: Str, date: Str, target: Str) -> List<Text> {
-  request = json.object()
-    .put("code", code)
-    .put("date", date)
-    .put("target_date", target)
-    .put("count", 8)
-    .finish()
+  request = code_request(code, date, target, `,"count":8`)
   (:resolved(found) | :unresolved(found)) =
-    json.decode<Reply>(respond(history_of(reform), request)) else panic("the request is answered")
+    json.decode<Reply>(send(request, history_of(reform))) else panic("the request is answered")
   found.changes.map(each => {
     "{each.change} {each.from.code} {each.to.code}"
       + (each.share.map(n => " share={n}") else "")
@@ -139,7 +127,7 @@ test "an invalid request is refused, with its id" {
 test "an answer that's too large for a datagram is refused" {
   parts = List.filled_by(each(600, 1001), i => "2001-01-01,district,split,D,P{i},Part,,1")
   history = history_of("2000-01-01,district,open,,D,Whole\n{parts.join("\n")}")
-  reply = respond(history, `{"code":"D","date":"2000-01-01","target_date":"2001-01-01"}`)
+  reply = send(code_request("D", "2000-01-01", "2001-01-01"), history)
   expect error_of(reply) == :too_large
 }
 
@@ -151,7 +139,7 @@ test "any datagram's reply can be read, and isn't taken for a request" (datagram
 
 test "even the shortest request leaves room for a challenge" {
   request = `{"code":"","date":"2000-01-01","target_date":"2000-01-01"}`
-  reply = handle(history_of(rows), Tokens(), :v4(0xc000_0201), Clock.now(), request)
+  reply = handle(history_of(rows), Tokens(), stranger, Clock.now(), request)
   expect reply is some(text) and text.starts_with(`{"status":"token_needed"`)
 }
 
@@ -163,7 +151,6 @@ test "with its token, another machine gets what loopback gets, however broken th
   history = history_of(rows)
   tokens = Tokens()
   now = Clock.now()
-  stranger = Addr.v4(0xc000_0201)
   fields = `"id":1234567890123456,"code":"F1","date":"2001-01-01","target_date":"2016-01-01"`.bytes
   start = at % fields.size
   damaged = concat([fields[..start], junk, fields[min(start + removed % 9, fields.size)..]])
@@ -171,7 +158,7 @@ test "with its token, another machine gets what loopback gets, however broken th
     token = "{quote}token{quote}: {quote}{tokens.issue(stranger, now)}{quote}"
     for datagram in [concat(["\{", damaged, ",{token}}"]), concat(["\{{token},", damaged, "}"])] {
       expect handle(history, tokens, stranger, now, datagram)
-        == handle(history, tokens, :v4(0x7f00_0001), now, datagram)
+        == handle(history, tokens, home, now, datagram)
 
       // The token is no use from any other address.
       reply = handle(history, tokens, :v4(0xc000_0202), now, datagram)

@@ -1,5 +1,6 @@
 // Where facilities go when their districts are renumbered and redrawn.
 import json
+import ./client { code_request }
 import ./fixtures { history_of }
 import ./protocol { Answer, Reply }
 import ./rows { InvalidRow }
@@ -13,12 +14,7 @@ const base = """
   """
 
 fn answer_after(reform: Str, code: Str) -> Answer {
-  request = json.object()
-    .put("code", code)
-    .put("date", "2002-01-01")
-    .put("target_date", "2007-01-01")
-    .put("count", 100)
-    .finish()
+  request = code_request(code, "2002-01-01", "2007-01-01", `,"count":100`)
   reply = protocol.respond(history_of("{base}\n{reform}"), request)
   :resolved(answer) = json.decode<Reply>(reply) else panic("the request is resolved")
   answer

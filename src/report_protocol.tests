@@ -1,42 +1,15 @@
 import tasks
-import ./fixtures { history_of }
+import ./client {
+  error_of, neighbor, page_in, parts_in_words, piece, question, refusal_in, send, stored, stranger,
+  summary, summary_of, with_closed, with_field,
+}
+import ./fixtures { history_of, sample }
 import ./history { History }
-import ./load
 import ./protocol { Part }
 import ./reports { Store }
 import ./tokens { Tokens }
 
 with Reports = Store()
-
-const sample_file: [u8] = embed "../sample/history.csv"
-const home = Addr.v4(0x7f00_0001)
-const neighbor = Addr.v4(0x7f00_0002)
-
-fn sample(more_rows: Str = "") -> History { load.from_csv(sample_file.utf8_lossy() + more_rows) }
-
-fn send(request: Str, history: History = sample(), sender: Addr = home) -> Text {
-  protocol.handle(history, Tokens(), sender, Clock.now(), request) else panic("there's a reply")
-}
-
-// `rows` are written as in "F100 2008-01-01 5, F101 2008-01-01 6".
-fn piece(name: Str, rows: Str, number: Int = 1, pieces: Int = 1, level: Level = :facility) -> Text {
-  objects = rows.split(',').map(row => {
-    [code, date, count] = row.words().list()[..] else panic("a row has three values")
-    "\{\"code\":\"{code}\",\"date\":\"{date}\",\"count\":{count}}"
-  })
-
-  "\{\"report\":\"{name}\",\"level\":\"{level}\",\"piece\":{number},\"pieces\":{pieces},"
-    + "\"rows\":[{objects.join(",")}]}"
-}
-
-fn with_field(request: Str, field: Str) -> Text { "\{{field},{request[1..]}" }
-
-fn stored(missing: Str) -> Text { "\{\"status\":\"stored\",\"missing\":[{missing}]}" }
-
-fn error_of(reply: Str) -> Reason? {
-  :refused(refused) = json.decode<Reply>(reply) else return none
-  refused.error
-}
 
 test "a piece is stored, and is the same piece with another id, token or layout" {
   request = piece("a", "F100 2008-01-01 1", 1, 2)
@@ -86,7 +59,6 @@ test "a request about one code is refused as before if it also names a report" {
 }
 
 test "nothing is stored without a needed token" {
-  stranger = Addr.v4(0xc000_0201)
   tokens = Tokens()
   now = Clock.now()
   forged = protocol.handle(sample(), tokens, stranger, now, piece("a", "F100 2008-01-01 1", 1, 2))
@@ -101,53 +73,6 @@ test "an IPv4 address is the same sender when it's written as IPv6" {
   expect send(piece("a", "F100 2008-01-01 1", 1, 2)) == stored("2")
   expect send(piece("a", "F100 2008-01-01 1", 2, 2), sender: :v6(0, 0xffff_7f00_0001)) == stored("")
   expect send(piece("a", "F100 2008-01-01 1", 2, 2), sender: neighbor) == stored("1")
-}
-
-fn question(name: Str, target: Str, page: Int = 1) -> Text {
-  "\{\"report\":\"{name}\",\"target_date\":\"{target}\",\"page\":{page}}"
-}
-
-fn page_in(reply: Str) -> Page {
-  (:resolved(page) | :unresolved(page)) = json.decode<Reply>(reply) else panic("it's answered")
-  page
-}
-
-fn in_words(parts: [Part]) -> Text {
-  words = parts.map(part => {
-    part.place.value.code
-      + (part.amount.value.count.map(n => "={n}") else "")
-      + (part.amount.value.at_least.map(n => ">={n}") else "")
-      + (part.reason.map(reason => " {reason}") else "")
-      + (part.date.map(date => " {date}") else "")
-      + (part.counted_in.map(code => " in {code}") else "")
-  })
-
-  words.join(", ")
-}
-
-// Sums up an answer of one page, with a line for each list that isn't empty.
-fn summary_of(reply: Str) -> List<Text> {
-  page = page_in(reply)
-  expect page.page == 1 and page.pages == 1
-
-  lists = page.lists.value
-  rejected = lists.rejected.map(row => "{row.piece}.{row.row} {row.code}={row.count} {row.error}")
-  var lines: List<Text> = ["{json.parse(reply).at("status").text()} {page.total}"]
-  for (label, words) in [
-    ("matches", in_words(lists.matches)),
-    ("unmatched", in_words(lists.unmatched)),
-    ("unresolved", in_words(lists.unresolved)),
-    ("rejected", rejected.join(", ")),
-    ("districts", in_words(lists.districts else [])),
-  ] {
-    if not words.is_empty() { lines.push("{label} {words}") }
-  }
-
-  lines
-}
-
-fn summary(name: Str, target: Str, history: History = sample()) -> List<Text> {
-  summary_of(send(question(name, target), history))
 }
 
 fn monthly_rows(code: Str) -> List<Text> {
@@ -301,8 +226,8 @@ test "a malformed request for totals is refused, with its id" {
 }
 
 // The message of the `bad_request` that `request` gets.
-fn complaint_about(request: Str) -> Text {
-  :refused(refused) = json.decode<Reply>(send(request)) else panic("it's refused")
+fn bad_request_message(request: Str) -> Text {
+  refused = refusal_in(send(request))
   expect refused.error == :bad_request
   refused.message
 }
@@ -316,7 +241,7 @@ test "a repeated or stray field is named, and nothing is stored" {
     (question("g", "2023-01-01").replace("}", `,"year":2008}`), "year"),
     (with_field(one_row, "\"nest\":{"[".repeat(500)}{"]".repeat(500)}"), `"nest"`),
   )
-  expect complaint_about(request).contains(name)
+  expect bad_request_message(request).contains(name)
   expect error_of(send(question("g", "2023-01-01"))) == :unknown_report
 }
 
@@ -325,7 +250,7 @@ test "a request that only lacks its report is told so" {
     `{"page":1,"target_date":"2023-01-01"}`,
     `{"level":"facility","piece":1,"pieces":1,"rows":[]}`,
   )
-  expect complaint_about(request).ends_with(`"report": is missing`)
+  expect bad_request_message(request).ends_with(`"report": is missing`)
 }
 
 // Each kind of object in a request about a report, with the members that it has to have.
@@ -364,15 +289,15 @@ test "whatever field is added to a valid request, and wherever, it's the one tha
     }
 
     column = request[..offset].char_count() + 1
-    complaint = complaint_about(request)
-    expect complaint.contains("\"{shape.path}{name}\": ") or complaint.contains("column {column} ")
+    message = bad_request_message(request)
+    expect message.contains("\"{shape.path}{name}\": ") or message.contains("column {column} ")
   }
 }
 
 test "a request with any field that only a report has is told that report is missing" {
   name = each("page", "piece", "pieces", "rows")
   others = each("", `"target_date":"2023-01-01",`, `"level":"x",`, `"date":1,"unit":2,`)
-  expect complaint_about("\{{others}\"{name}\":{each("1", "null")}}")
+  expect bad_request_message("\{{others}\"{name}\":{each("1", "null")}}")
     .ends_with(`"report": is missing`)
 }
 
@@ -398,7 +323,7 @@ test "a long answer comes in pages that fit, and that break at the same places f
     listed.append(page.lists.value.matches)
   }
 
-  expect in_words(listed) == List.filled_by(1200, i => "P{i.zero_pad(4)}=1").join(", ")
+  expect parts_in_words(listed) == List.filled_by(1200, i => "P{i.zero_pad(4)}=1").join(", ")
 }
 
 test "a long answer is only given again for the same sender, report and target date" {
@@ -408,7 +333,7 @@ test "a long answer is only given again for the same sender, report and target d
   expect page_in(first).pages == 2
   expect error_of(send(request, history, neighbor)) == :unknown_report
   expect error_of(send(question("other", "2001-01-01"), history)) == :unknown_report
-  expect in_words(page_in(send(question("wide", "2000-01-01"), history)).lists.value.matches)
+  expect parts_in_words(page_in(send(question("wide", "2000-01-01"), history)).lists.value.matches)
     == "D=3"
   expect send(request, history) == first
 
@@ -430,11 +355,10 @@ test "an answer is refused if one of its entries is too long for a page" {
   history = wide_split(["Short", "n".repeat(longest + extra)])
   reply = send(with_field(question("wide", "2001-01-01", 2), "\"id\":{Int.min_value()}"), history)
   expect reply.size <= max_datagram_size
-  expect error_of(reply) == if extra == 0 { none } else { some(Reason.too_large) }
+  expect if extra == 0 { page_in(reply).page == 2 } else { error_of(reply) == :too_large }
 }
 
 test "even the shortest request for totals is sent a token, in no more bytes than it had" {
-  stranger = Addr.v4(0xc000_0201)
   tokens = Tokens()
   now = Clock.now()
   bare = question(each("", "a", "ab", "abc"), "2020-01-01")
@@ -446,10 +370,6 @@ test "even the shortest request for totals is sent a token, in no more bytes tha
   answer =
     protocol.handle(sample(), tokens, stranger, now, with_field(request, "\"token\":{token}"))
   expect error_of(answer else "") == :unknown_report
-}
-
-fn with_closed(request: Str, value: Str = "true") -> Text {
-  with_field(request, "\"include_closed\":{value}")
 }
 
 // Also checks that `false` and `null` are the same as leaving the field out.
@@ -650,7 +570,7 @@ test "a long answer with closed facilities is never given for one without, or th
   request = question("a", "2002-01-01", 2)
   for is_included in [false, true, true, false] {
     lists = page_in(send(with_closed(request, "{is_included}"), history)).lists.value
-    expect (in_words(lists.unmatched), in_words(lists.districts else []))
+    expect (parts_in_words(lists.unmatched), parts_in_words(lists.districts else []))
       == if is_included {
         ("F2=4 closed 2001-01-01 in D", "D=7")
       } else {

@@ -1,14 +1,11 @@
-import ./fixtures { file_of, header }
-
-const sample_bytes: [u8] = embed "../sample/history.csv"
+import ./fixtures { file_of, header, sample_file }
 
 // Picks one of the sample's cells, which may be in its header.
 data Spot { line: u8, column: u8 }
 
 // The sample's cells, with a column of notes that the server ignores.
 fn sample_cells() -> List<List<Text>> {
-  sample = sample_bytes.utf8() else panic("the sample is text")
-  sample.lines().map(line => "{line},note".split(',').map(cell => "{cell}"))
+  sample_file().lines().map(line => "{line},note".split(',').map(cell => "{cell}"))
 }
 
 fn cell_at(edit cells: List<List<Text>>, spot: Spot) -> edit Text {
@@ -107,7 +104,7 @@ test "a row with too few or too many cells is refused, with its line" {
 }
 
 test "two extra columns are ignored, even if they have the same name" {
-  sample = sample_bytes.utf8_lossy()
+  sample = sample_file()
   file = sample.replace("\n", ",x,y\n").replace("{header},x,y", "{header},source,source")
   expect parse(file) == parse(sample)
 }

@@ -1,23 +1,7 @@
-import ./fixtures { day, history_of }
-
-// Each row is written as in "F1 2008-01-01 5".
-fn rows_of(text: Str) -> List<Row> {
-  text.split(',').map(row => {
-    [code, date, count] = row.words().list()[..] else panic("a row has three values")
-    Row { code, date: day(date), count: count.to_int() else panic("it's a count") }
-  })
-}
+import ./fixtures { day, history_of, portions_in_words, report_rows }
 
 fn facility_totals(history: History, rows: Str, target: Str) -> Totals {
-  totals_of(history, :facility, [rows_of(rows)], day(target))
-}
-
-fn in_words(history: History, portions: [Portion]) -> Text {
-  portions
-    .map(
-      each => "{history.holders[each.holder].code}{if each.is_partial { ">=" } else { "=" }}{each.count}"
-    )
-    .join(" ")
+  totals_of(history, :facility, [report_rows(rows)], day(target))
 }
 
 const reuse = """
@@ -34,15 +18,15 @@ const reuse = """
 test "a reused code's holders have an entry each, sorted by code as text and then by date" {
   history = history_of(reuse)
   rows = "F2 2030-01-01 1, F2 2003-01-01 2, F2 2000-01-01 4, F10 2000-01-01 8, F2 2001-01-01 16"
-  expect in_words(history, facility_totals(history, rows, "2006-01-01").unmatched)
-    == "F10=8 F2=20 F2=2 F2=1"
+  expect portions_in_words(history, facility_totals(history, rows, "2006-01-01").unmatched)
+    == ["F10=8", "F2=20", "F2=2", "F2=1"]
 }
 
 test "a rejected row is listed with its place in the report, and doesn't stop the others" {
   history = history_of(reuse)
-  pieces = [rows_of("F2 2000-01-01 1, F9 2000-01-01 2"), [], rows_of("D 2000-01-01 4")]
+  pieces = [report_rows("F2 2000-01-01 1, F9 2000-01-01 2"), [], report_rows("D 2000-01-01 4")]
   totals = totals_of(history, :facility, pieces, day("2001-01-01"))
-  expect totals.total == 7 and in_words(history, totals.matches) == "F2=1"
+  expect totals.total == 7 and portions_in_words(history, totals.matches) == ["F2=1"]
   expect totals.rejected == [
     Rejection { piece: 1, row: 2, code: "F9", count: 2, error: :unknown_code },
     Rejection { piece: 3, row: 1, code: "D", count: 4, error: :not_in_use },

@@ -1,4 +1,4 @@
-import ./fixtures { day, history_of }
+import ./fixtures { day, history_of, portions_in_words }
 
 const district = "1990-01-01,district,open,,D,Butare"
 
@@ -10,28 +10,25 @@ fn portion_at(history: History, code: Str, date: Str, count: Count) -> Portion {
 fn summary(rows: Str, code: Str, date: Str, target: Str, count: Count) -> Text {
   history = history_of("{district}\n{rows}")
   source = portion_at(history, code, date, count).holder
-  in_words(history, translate(history, source, day(target), count))
+  translation_in_words(history, translate(history, source, day(target), count))
 }
 
 // Each source is a code, its date and a count.
 fn summary_of_all(rows: Str, sources: [(Str, Str, Count)], target: Str) -> Text {
   history = history_of("{district}\n{rows}")
   portions = sources.map(((code, date, count)) => portion_at(history, code, date, count))
-  in_words(history, translate_all(history, portions, day(target), none))
+  translation_in_words(history, translate_all(history, portions, day(target), none))
 }
 
 // Sums up a translation, as in "B=6 C>=0 unmatched:A=4".
-fn in_words(history: History, found: Translation) -> Text {
+fn translation_in_words(history: History, found: Translation) -> Text {
   var words = List<Text>()
   for (label, portions) in [
     ("", found.matches),
     ("unmatched:", found.unmatched),
     ("unresolved:", found.unresolved),
   ] {
-    for portion in portions {
-      sign = if portion.is_partial { ">=" } else { "=" }
-      words.push("{label}{history.holders[portion.holder].code}{sign}{portion.count}")
-    }
+    for word in portions_in_words(history, portions) { words.push("{label}{word}") }
   }
 
   words.join(" ")
