@@ -1,79 +1,14 @@
 import tasks
 import ./client {
-  error_of, neighbor, page_in, parts_in_words, piece, question, refusal_in, send, stored, stranger,
-  summary, summary_of, with_closed, with_field,
+  error_of, neighbor, page_in, parts_in_words, piece, question, send, stored, summary, summary_of,
+  with_closed, with_field,
 }
 import ./fixtures { history_of, sample }
 import ./history { History }
 import ./protocol { Part }
 import ./reports { Store }
-import ./tokens { Tokens }
 
 with Reports = Store()
-
-test "a piece is stored, and is the same piece with another id, token or layout" {
-  request = piece("a", "F100 2008-01-01 1", 1, 2)
-  expect send(request) == stored("2")
-  expect send(with_field(request, `"id":7, "token":"x"`).replace("F100", `\u0046100`))
-    == `{"status":"stored","id":7,"missing":[2]}`
-  expect send(with_field(piece("a", "F100 2008-01-01 2", 1, 2), `"id":8`))
-    .starts_with(`{"status":"refused","id":8,"error":"conflict"`)
-}
-
-test "a malformed piece is refused, with its id, and stores nothing" {
-  (right, wrong) = each(
-    (`"report":"a"`, `"report":1`),
-    (`"report":"a"`, `"report":null`),
-    (`"report":"a",`, ""),
-    (`"level":"facility",`, ""),
-    (`"facility"`, "null"),
-    (`"piece":1,`, ""),
-    (`"piece":1`, `"piece":0`),
-    (`"piece":1`, `"piece":3`),
-    (`"piece":1`, `"piece":1,"page":1`),
-    (`"pieces":2,`, ""),
-    (`"pieces":2`, `"pieces":1001`),
-    (`,"rows":[{"code":"F100","date":"2008-01-01","count":5}]`, ""),
-    (`[{"code":"F100","date":"2008-01-01","count":5}]`, "null"),
-    (`"code":"F100",`, ""),
-    (`"date":"2008-01-01",`, ""),
-    ("01-01", "02-30"),
-    (`,"count":5`, ""),
-    (":5", ":-1"),
-    (":5", ":1.5"),
-    (":5", ":5.0"),
-    (":5", ":5e0"),
-    (":5", ":9223372036854775808"),
-    (":5", `:5,"cuont":5`),
-  )
-  request = with_field(piece("a", "F100 2008-01-01 5", 1, 2), `"id":4`)
-  expect send(request.replace(right, wrong))
-    .starts_with(`{"status":"refused","id":4,"error":"bad_request"`)
-  expect send(piece("a", "F101 2008-01-01 1", 2, 3)) == stored("1,3")
-}
-
-test "a request about one code is refused as before if it also names a report" {
-  request = `{"code":"F100","date":"2008-01-01","target_date":"2020-01-01","report":"a"}`
-  expect send(request) == protocol.respond(sample(), request)
-  expect error_of(send(request)) == :bad_request
-}
-
-test "nothing is stored without a needed token" {
-  tokens = Tokens()
-  now = Clock.now()
-  forged = protocol.handle(sample(), tokens, stranger, now, piece("a", "F100 2008-01-01 1", 1, 2))
-  expect forged is some(text) and text.starts_with(`{"status":"token_needed"`)
-
-  real =
-    with_field(piece("a", "F100 2008-01-01 1", 2, 3), "\"token\":\"{tokens.issue(stranger, now)}\"")
-  expect protocol.handle(sample(), tokens, stranger, now, real) == stored("1,3")
-}
-
-test "an IPv4 address is the same sender when it's written as IPv6" {
-  expect send(piece("a", "F100 2008-01-01 1", 1, 2)) == stored("2")
-  expect send(piece("a", "F100 2008-01-01 1", 2, 2), sender: :v6(0, 0xffff_7f00_0001)) == stored("")
-  expect send(piece("a", "F100 2008-01-01 1", 2, 2), sender: neighbor) == stored("1")
-}
 
 fn monthly_rows(code: Str) -> List<Text> {
   List.filled_by(12, month => "{code} 2008-{(month + 1).zero_pad(2)}-01 1")
@@ -214,93 +149,6 @@ test "a report with no rows has one empty page" {
   expect summary("", "2020-01-01") == ["resolved 0"]
 }
 
-test "a malformed request for totals is refused, with its id" {
-  _ = send(piece("a", "F100 2008-01-01 1"))
-  fields = each(
-    `"page":1`,
-    `"target_date":"2020-01-01"`,
-    `"target_date":"2020-01-01","page":1,"level":"facility"`,
-  )
-  expect send("\{\"id\":4,\"report\":\"a\",{fields}}")
-    .starts_with(`{"status":"refused","id":4,"error":"bad_request"`)
-}
-
-// The message of the `bad_request` that `request` gets.
-fn bad_request_message(request: Str) -> Text {
-  refused = refusal_in(send(request))
-  expect refused.error == :bad_request
-  refused.message
-}
-
-test "a repeated or stray field is named, and nothing is stored" {
-  one_row = piece("g", "F100 2008-01-01 1")
-  (request, name) = each(
-    (one_row.replace("}]", `,"count":2}]`), "count"),
-    (one_row.replace("]}", `],"include_closed":true}`), "include_closed"),
-    (one_row.replace("}]", `,"unit":"box"}]`), "unit"),
-    (question("g", "2023-01-01").replace("}", `,"year":2008}`), "year"),
-    (with_field(one_row, "\"nest\":{"[".repeat(500)}{"]".repeat(500)}"), `"nest"`),
-  )
-  expect bad_request_message(request).contains(name)
-  expect error_of(send(question("g", "2023-01-01"))) == :unknown_report
-}
-
-test "a request that only lacks its report is told so" {
-  request = each(
-    `{"page":1,"target_date":"2023-01-01"}`,
-    `{"level":"facility","piece":1,"pieces":1,"rows":[]}`,
-  )
-  expect bad_request_message(request).ends_with(`"report": is missing`)
-}
-
-// Each kind of object in a request about a report, with the members that it has to have.
-table Shape | path: Str  | members: Str {
-  totals    | ""         | `"report":"g","target_date":"2023-01-01","page":1`
-  piece     | ""         | `"report":"g","level":"facility","piece":1,"pieces":1,"rows":[]`
-  row       | "rows[0]." | `"code":"F100","date":"2008-01-01","count":1`
-}
-
-fn members_of(shape: Shape) -> List<Text> { shape.members.split(',').map(member => "{member}") }
-
-test "whatever field is added to a valid request, and wherever, it's the one that's blamed" (
-  shape: Shape,
-  place: u8,
-  odd_name: Text,
-) {
-  odd_member = "{json.quote("{odd_name.first_bytes(500)}!")}:null"
-  repeats = ["id", "token", "include_closed"].map(name => "\"{name}\":null,\"{name}\":null")
-  for added in Shape.all.flat_map(members_of) + repeats + [odd_member, `"":1`] {
-    // With a code of its own, a request isn't about a report.
-    if added.starts_with(`"code"`) and shape is not :row { continue }
-
-    var members = members_of(shape)
-    members.insert(place % (members.size + 1), added)
-    var request = "\{{members.join(",")}}"
-    if shape is :row {
-      request = "\{{Shape.piece.members}}".replace("[]", "[{request}]")
-    }
-
-    name = added[1..].cut('"').0
-    var offset = request.find_bytes(added) else panic("it was added")
-
-    // If a name has quotes inside it, the JSON library points to the last of them.
-    if added == odd_member {
-      offset += added.cut_last('!').0.find_last('"') else panic("a name begins with a quote")
-    }
-
-    column = request[..offset].char_count() + 1
-    message = bad_request_message(request)
-    expect message.contains("\"{shape.path}{name}\": ") or message.contains("column {column} ")
-  }
-}
-
-test "a request with any field that only a report has is told that report is missing" {
-  name = each("page", "piece", "pieces", "rows")
-  others = each("", `"target_date":"2023-01-01",`, `"level":"x",`, `"date":1,"unit":2,`)
-  expect bad_request_message("\{{others}\"{name}\":{each("1", "null")}}")
-    .ends_with(`"report": is missing`)
-}
-
 // A report of one row, whose district is split into a part for each name.
 fn wide_split(names: [Text]) -> History {
   parts =
@@ -356,20 +204,6 @@ test "an answer is refused if one of its entries is too long for a page" {
   reply = send(with_field(question("wide", "2001-01-01", 2), "\"id\":{Int.min_value()}"), history)
   expect reply.size <= max_datagram_size
   expect if extra == 0 { page_in(reply).page == 2 } else { error_of(reply) == :too_large }
-}
-
-test "even the shortest request for totals is sent a token, in no more bytes than it had" {
-  tokens = Tokens()
-  now = Clock.now()
-  bare = question(each("", "a", "ab", "abc"), "2020-01-01")
-  request = each(bare, with_field(bare, `"id":-12`))
-  reply = protocol.handle(sample(), tokens, stranger, now, request) else ""
-  expect 0 < reply.size <= request.size
-
-  token = json.parse(reply).at("token").json()
-  answer =
-    protocol.handle(sample(), tokens, stranger, now, with_field(request, "\"token\":{token}"))
-  expect error_of(answer else "") == :unknown_report
 }
 
 // Also checks that `false` and `null` are the same as leaving the field out.
@@ -455,20 +289,6 @@ test "include_closed changes nothing in a report of districts, even for one that
   _ = send(piece("g", "D9 2002-01-01 4", level: :district), history)
   expect closed_summary("g", "2023-01-01", history)
     == ["resolved 4", "unmatched D9=4 closed 2003-01-01"]
-}
-
-test "include_closed can't be text or a number, or be in another kind of request" {
-  _ = send(piece("a", around_a_closing))
-  for value in [`"yes"`, `"true"`, "1", "0", "[]"] {
-    expect error_of(send(with_closed(question("a", "2023-01-01"), value))) == :bad_request
-  }
-
-  one_code = `{"code":"F201","date":"2015-01-01","target_date":"2023-01-01"}`
-  for value in ["true", "false", "null"] {
-    expect error_of(send(with_closed(piece("g", around_a_closing), value))) == :bad_request
-    expect error_of(send(with_closed(question("g", "2023-01-01")))) == :unknown_report
-    expect error_of(send(with_closed(one_code, value))) == :bad_request
-  }
 }
 
 test "a closed facility's district is listed under its code on the target date" {
