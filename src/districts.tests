@@ -1,6 +1,6 @@
 // The sums by district in a report of facilities.
 import ./client { piece, question, send, summary, summary_of, with_closed }
-import ./fixtures { sample }
+import ./fixtures { history_of, sample }
 import ./reports { Reports, Store }
 
 with Reports = Store()
@@ -25,6 +25,23 @@ fn closed_summary(name: Str, target: Str, history: History = sample()) -> List<T
   }
 
   summary_of(send(with_closed(request), history))
+}
+
+test "rounding small counts can lean one way throughout a district's sum" {
+  facilities = List.filled_by(20, i => """
+    2001-01-01,facility,open,,F{i + 1},Whole,D1
+    2010-01-01,facility,split,F{i + 1},A{i + 1},Larger,D1,60
+    2010-01-01,facility,split,F{i + 1},B{i + 1},Smaller,D2,40
+    """)
+  history = history_of("""
+    2001-01-01,district,open,,D1,Huye
+    2001-01-01,district,open,,D2,Gisagara
+    {facilities.join("\n")}
+    """)
+  (count, sums) = each((1, "D1=20, D2=0"), (5, "D1=60, D2=40"))
+  rows = List.filled_by(20, i => "F{i + 1} 2005-01-01 {count}")
+  _ = send(piece("a", rows.join(",")), history)
+  expect summary("a", "2020-01-01", history)[2] == "districts {sums}"
 }
 
 // Amounts that are held up at an unresolved split.

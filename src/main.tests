@@ -5,7 +5,7 @@ import server/scenarios {
   checkpoint, host, kill, move_clock, run_command, send_sigterm, start, udp_connect_to, wait,
   write_bytes,
 }
-import ./client { challenge_in, code_request, piece, question, with_token }
+import ./client { challenge_in, code_request, parts_in_words, piece, question, with_token }
 import ./fixtures { sample_file }
 
 with scenarios
@@ -21,13 +21,23 @@ const history_file = """
 const report_a = piece("a", "F1 2005-01-01 5")
 const totals_of_a = question("a", "2009-01-01")
 
-fn with_server(scenario: fn()) {
+fn with_server(scenario: fn()) { with_server_on(history_file, scenario) }
+
+fn with_server_on(history: Str, scenario: fn()) {
   scenarios.run(
     main,
     settings: arguments.map(word => word[..]),
-    files: [("history.csv", history_file)],
+    files: [("history.csv", history)],
     scenario,
   )
+}
+
+// The sample, with `change` made to the cells of each line.
+fn sample_with(change: fn([Text]) -> List<Text>) -> Text {
+  sample_file()
+    .lines()
+    .map(line => change(line.split(',').map(cell => "{cell}")).join(","))
+    .join("\n")
 }
 
 // Returns what the server says as it refuses to start on `history`.
@@ -177,6 +187,19 @@ test "the server doesn't start if a column that it reads is repeated, and names 
   expect complaint_about(file).contains("line 1: the header repeats a column: share")
 }
 
+test "the server doesn't start without a column that it reads, and names that column" {
+  complaint = complaint_about(sample_with(cells => cells[..8]))
+  expect complaint.contains("back_share") and complaint.contains("line 2")
+}
+
+test "the history's columns can be in any order" {
+  with_server_on(sample_with(cells => cells.reversed()), () => {
+    reply = send("a", code_request("F100", "2008-01-01", "2020-01-01", `,"count":101`))
+    expect json.decode<protocol.Reply>(reply) is :resolved(answer)
+      and parts_in_words(answer.matches) == "F200=61, F201=40"
+  })
+}
+
 test "a report belongs to its sender's address, and not to its port" {
   with_server(() => {
     expect gist(send_with_token("desk", report_a)) == "stored"
@@ -209,6 +232,25 @@ test "any request from its sender keeps a report for ten more minutes" {
     expect gist(send("a", totals_of_a)) == "total 5"
     wait(10m)
     expect gist(send("a", totals_of_a)) == "unknown_report"
+  })
+}
+
+test "a bad request keeps its report, unless it repeats a field or isn't valid JSON" {
+  with_server_on(sample_file(), () => {
+    names = ["p", "q", "r"]
+    for name in names { _ = send("a", piece(name, "F200 2015-01-01 5")) }
+    wait(9m)
+    for request in [
+      `{"report":"p","target_date":"2020-01-01","page":1,"year":2008}`,
+      `{"report":"q","target_date":"2020-01-01","page":1,"page":1}`,
+      `{"report":"r","target_date":"2020-01-01","page":1`,
+    ] {
+      expect gist(send("a", request)) == "bad_request"
+    }
+
+    wait(61s)
+    expect names.map(name => gist(send("a", question(name, "2020-01-01"))))
+      == ["total 5", "unknown_report", "unknown_report"]
   })
 }
 

@@ -1,6 +1,6 @@
 // Sending a report's pieces, and whose they are.
 import ./client {
-  error_of, neighbor, piece, question, send, stored, stranger, with_field, with_token,
+  error_of, neighbor, piece, question, send, stored, stranger, summary, with_field, with_token,
 }
 import ./fixtures { sample }
 import ./protocol
@@ -16,6 +16,28 @@ test "a piece is stored, and is the same piece with another id, token or layout"
     == `{"status":"stored","id":7,"missing":[2]}`
   expect send(with_field(piece("a", "F100 2008-01-01 2", 1, 2), `"id":8`))
     .starts_with(`{"status":"refused","id":8,"error":"conflict"`)
+}
+
+test "a corrected report needs a new name, which may differ only by case" {
+  first = "F200 2015-01-01 5"
+  expect send(piece("a", first, 1, 2)) == stored("2")
+  expect send(piece("a", "F202 2015-01-01 700", 2, 2)) == stored("")
+
+  corrected = "F202 2015-01-01 70"
+  expect send(piece("a", first, 1, 2)) == stored("")
+  expect error_of(send(piece("a", corrected, 2, 2))) == :conflict
+  expect send(piece("A", first, 1, 2)) == stored("2")
+  expect send(piece("A", corrected, 2, 2)) == stored("")
+
+  expect summary("a", "2020-01-01")[0] == "resolved 705"
+  expect summary("A", "2020-01-01")[0] == "resolved 75"
+}
+
+test "two rows with the same values both count, and the order of a piece's rows matters" {
+  twice = "F200 2015-01-01 5, F200 2015-01-01 5"
+  expect send(piece("b", "{twice}, F202 2015-01-01 70")) == stored("")
+  expect error_of(send(piece("b", "F202 2015-01-01 70, {twice}"))) == :conflict
+  expect summary("b", "2020-01-01")[1] == "matches F200=10, F202=70"
 }
 
 test "nothing is stored without a needed token" {

@@ -1,9 +1,13 @@
 // Where facilities go when their districts are renumbered and redrawn.
 import json
-import ./client { code_request }
-import ./fixtures { history_of }
+import ./client { code_request, send }
+import ./fixtures { history_of, sample }
+import ./history { History }
 import ./protocol { Answer, Reply }
+import ./reports { Reports, Store }
 import ./rows { InvalidRow }
+
+with Reports = Store()
 
 // A reform's rows come after these, so they begin on line 6.
 const base = """
@@ -13,22 +17,27 @@ const base = """
   2001-01-01,facility,open,,F2,Save,D3
   """
 
-fn answer_after(reform: Str, code: Str) -> Answer {
-  request = code_request(code, "2002-01-01", "2007-01-01", `,"count":100`)
-  reply = protocol.respond(history_of("{base}\n{reform}"), request)
-  :resolved(answer) = json.decode<Reply>(reply) else panic("the request is resolved")
+fn answer_to(request: Str, history: History) -> Answer {
+  :resolved(answer) = json.decode<Reply>(send(request, history)) else panic("it's resolved")
   answer
 }
 
-// Sums up where a count of 100 goes, as in "100 at F1 in D1, Huye".
-fn matches_after(reform: Str, code: Str) -> List<Text> {
-  answer_after(reform, code).matches.map(found => {
+fn answer_after(reform: Str, code: Str) -> Answer {
+  request = code_request(code, "2002-01-01", "2007-01-01", `,"count":100`)
+  answer_to(request, history_of("{base}\n{reform}"))
+}
+
+// Sums up each match, as in "100 at F1 in D1, Huye".
+fn matches_in(answer: Answer) -> List<Text> {
+  answer.matches.map(found => {
     place = found.place.value
     count = found.amount.value.count else panic("a resolved answer has counts")
     district = place.district else return "{count} at {place.code}"
     "{count} at {place.code} in {district}, {place.district_name else ""}"
   })
 }
+
+fn matches_after(reform: Str, code: Str) -> List<Text> { matches_in(answer_after(reform, code)) }
 
 // Returns the line and the facility of the refusal, if the reform leaves one without a district.
 fn stranded_by(reform: Str) -> (Int, Text)? {
@@ -116,4 +125,16 @@ test "a facility follows its district's only successor, whatever its code and na
     """
   expect matches_after(reform, "F1") == ["100 at F1 in D3, Butare"]
   expect matches_after(reform, "F2") == ["100 at F2 in D1, Gisagara"]
+}
+
+test "a facility's split may name any district, even by a code that has just been swapped" {
+  history = sample("""
+    2024-01-01,district,rename,D24,D22,Huye,,,
+    2024-01-01,district,rename,D22,D24,Gisagara,,,
+    2024-01-01,facility,split,F200,F300,East,D24,1,
+    2024-01-01,facility,split,F200,F301,West,D22,1,
+    """)
+  request = code_request("F200", "2015-01-01", "2025-01-01", `,"count":5`)
+  expect matches_in(answer_to(request, history))
+    == ["3 at F300 in D24, Gisagara", "2 at F301 in D22, Huye"]
 }

@@ -72,6 +72,13 @@ test "a malformed request for totals is refused, with its id" {
     .starts_with(`{"status":"refused","id":4,"error":"bad_request"`)
 }
 
+test "a page below 1 is refused before its report is looked up, and a later one isn't" {
+  _ = send(piece("c", "F200 2015-01-01 5", 1, 2))
+  expect error_of(send(question(each("c", "z"), "2020-01-01", 0))) == :bad_request
+  expect error_of(send(question("c", "2020-01-01", 2))) == :incomplete
+  expect error_of(send(question("z", "2020-01-01", 2))) == :unknown_report
+}
+
 test "a repeated or stray field is named, and nothing is stored" {
   one_row = piece("g", "F100 2008-01-01 1")
   (request, name) = each(
@@ -83,6 +90,21 @@ test "a repeated or stray field is named, and nothing is stored" {
   )
   expect bad_request_message(request).contains(name)
   expect error_of(send(question("g", "2023-01-01"))) == :unknown_report
+}
+
+test "in a mixed request, the kind with fewer fields is blamed, and in a tie it's the piece" {
+  (request, name) = each(
+    (`{"id":3,"report":"a","level":"facility","page":1}`, "level"),
+    (`{"id":3,"report":"a","level":"facility","piece":1,"page":1}`, "page"),
+  )
+  expect bad_request_message(request).contains("\"{name}\": ")
+  expect refusal_in(send(request)).id == 3
+}
+
+test "the refusal of a request that repeats a field has no id" {
+  request = `{"id":3,"report":"a","target_date":"2020-01-01","page":1,"page":1}`
+  expect bad_request_message(request).contains(`"page": `)
+  expect refusal_in(send(request)).id is none
 }
 
 test "a request that only lacks its report is told so" {
