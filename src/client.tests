@@ -4,7 +4,7 @@ import json
 import ./fixtures { report_rows, sample }
 import ./history { History, Level }
 import ./protocol { Challenge, Part, Reason, Refusal }
-import ./report_protocol { Page, Reply }
+import ./report_protocol { Page, ReportReply }
 import ./tokens { Tokens }
 
 pub const home = Addr.v4(0x7f00_0001)
@@ -47,14 +47,14 @@ pub fn with_closed(request: Str, value: Str = "true") -> Text {
 pub fn stored(missing: Str) -> Text { "\{\"status\":\"stored\",\"missing\":[{missing}]}" }
 
 pub fn refusal_in(reply: Str) -> Refusal {
-  :refused(refusal) = json.decode<protocol.Reply>(reply) else panic("it's refused")
+  :refused(refusal) = json.decode<protocol.CodeReply>(reply) else panic("it's refused")
   refusal
 }
 
 pub fn error_of(reply: Str) -> Reason { refusal_in(reply).error }
 
 pub fn challenge_in(reply: Str) -> Challenge {
-  :token_needed(challenge) = json.decode<protocol.Reply>(reply) else panic("it has a token")
+  :token_needed(challenge) = json.decode<protocol.CodeReply>(reply) else panic("it has a token")
   challenge
 }
 
@@ -64,7 +64,8 @@ pub fn with_token(request: Str, reply: Str) -> Text {
 }
 
 pub fn page_in(reply: Str) -> Page {
-  (:resolved(page) | :unresolved(page)) = json.decode<Reply>(reply) else panic("it's answered")
+  (:resolved(page) | :unresolved(page)) =
+    json.decode<ReportReply>(reply) else panic("it's answered")
   page
 }
 

@@ -69,7 +69,9 @@ pub spec fn belongs_in(history: History, target: Date, id: HolderId, district: H
 
 fn has_ended(holder: Holder, date: Date) -> Bool { holder.end is some(end) and end.date <= date }
 
-fn parts_of(history: History, target: Date, district: HolderId) -> List<HolderId> {
+// Where a closed facility of `district` could go at its next change: to its heir, if it has one,
+// and otherwise to any of its successors.
+fn next_districts(history: History, target: Date, district: HolderId) -> List<HolderId> {
   claim every part: HolderId {
     result.has(part) == could_pass_to(history, target, district, part)
   }
@@ -93,7 +95,7 @@ fn fate_from_parts(history: History, target: Date, district: HolderId, fates: Fa
   proved require are_true(history, target, fates)
   claim is_fate(history, target, district, result)
 
-  parts = parts_of(history, target, district)
+  parts = next_districts(history, target, district)
   if parts.is_empty() {
     return if has_ended(history.holders[district], target) { none } else { district }
   }
@@ -120,7 +122,7 @@ fn follow(history: History, target: Date, district: HolderId, edit fates: Fates)
     invariant are_true(history, target, fates)
 
     if fates.has(at) { continue }
-    unfollowed = parts_of(history, target, at).filter(part => not fates.has(part))
+    unfollowed = next_districts(history, target, at).filter(part => not fates.has(part))
     if unfollowed.is_empty() {
       fates[at] = fate_from_parts(history, target, at, fates)
     } else {
@@ -145,7 +147,7 @@ fn reached_from(history: History, target: Date, districts: [HolderId]) -> Set<Ho
     invariant is_explored(history, target, reached, waiting)
     invariant every district in districts { reached.has(district) or waiting.has(district) }
 
-    if reached.add(at) { waiting.append(parts_of(history, target, at)) }
+    if reached.add(at) { waiting.append(next_districts(history, target, at)) }
   }
 
   prove every district in districts {

@@ -23,7 +23,7 @@ spec fn matched_in(history: History, district: HolderId, matches: [Portion]) -> 
   })
 }
 
-spec fn held_in(
+spec fn counted_toward(
   counted_in: Map<HolderId, HolderId>,
   district: HolderId,
   portions: [Portion],
@@ -142,8 +142,8 @@ pub fn districts_of(history: History, found: Translation, placings: Placings) ->
   claim every sum in result.sums {
     sum.count
       == matched_in(history, sum.holder, found.matches)
-        + held_in(result.counted_in, sum.holder, found.unmatched)
-        + held_in(result.counted_in, sum.holder, found.unresolved)
+        + counted_toward(result.counted_in, sum.holder, found.unmatched)
+        + counted_toward(result.counted_in, sum.holder, found.unresolved)
   }
 
   // An unmatched facility is counted just where it's placed, and that district is listed, once.
@@ -183,7 +183,7 @@ pub fn districts_of(history: History, found: Translation, placings: Placings) ->
     invariant every id, sum in sums { sum.holder == id }
     invariant every id: HolderId {
       (sums.get(id)?.count else 0)
-        == matched_in(history, id, found.matches) + held_in(counted_in, id, stopped[..at])
+        == matched_in(history, id, found.matches) + counted_toward(counted_in, id, stopped[..at])
     }
 
     invariant every each in stopped[..at] {
@@ -198,7 +198,8 @@ pub fn districts_of(history: History, found: Translation, placings: Placings) ->
   for at, step in found.steps {
     invariant every id, sum in sums {
       sum.holder == id
-        and sum.count == matched_in(history, id, found.matches) + held_in(counted_in, id, stopped)
+        and sum.count
+          == matched_in(history, id, found.matches) + counted_toward(counted_in, id, stopped)
     }
 
     invariant every each in found.steps[..at] {

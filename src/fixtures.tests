@@ -2,7 +2,7 @@
 import time { Date }
 import ./history { History }
 import ./load
-import ./reports { Row }
+import ./reports { ReportRow }
 import ./translate { Portion }
 
 pub const header = "date,level,change,from,to,name,district,share,back_share"
@@ -24,10 +24,10 @@ pub fn sample_file() -> Text { sample_bytes.utf8() else panic("the sample is tex
 pub fn sample(more_rows: Str = "") -> History { load.from_csv(sample_file() + more_rows) }
 
 // Reads a report's rows, written as in "F100 2008-01-01 5, F101 2008-01-01 6".
-pub fn report_rows(text: Str) -> List<Row> {
+pub fn report_rows(text: Str) -> List<ReportRow> {
   text.split(',').map(row => {
     [code, date, count] = row.words().list()[..] else panic("a row has three values")
-    Row { code, date: day(date), count: count.to_int() else panic("it's a count") }
+    ReportRow { code, date: day(date), count: count.to_int() else panic("it's a count") }
   })
 }
 

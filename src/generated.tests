@@ -5,10 +5,10 @@ import ./fixtures { history_of }
 import ./history { History, Level }
 import ./model { Line, Year, codes_of, date_of, rows_of }
 import ./plans { Pick, Plan, codes, slips_in, years_of }
-import ./protocol { Refusal, Reply, Request }
+import ./protocol { Refusal, CodeReply, CodeRequest }
 import ./rows { InvalidRow }
 
-fn modeled(years: [Year], request: Request) -> Reply {
+fn modeled(years: [Year], request: CodeRequest) -> CodeReply {
   answer = model.answer_to(years, request) catch error {
     return :refused(Refusal { id: request.id, error, message: error.message })
   }
@@ -16,7 +16,7 @@ fn modeled(years: [Year], request: Request) -> Reply {
   if answer.unresolved.is_empty() { :resolved(answer) } else { :unresolved(answer) }
 }
 
-fn expect_modeled(history: History, years: [Year], request: Request) {
+fn expect_modeled(history: History, years: [Year], request: CodeRequest) {
   expect protocol.respond(history, json.encode(request)) == json.encode(modeled(years, request))
 }
 
@@ -38,7 +38,7 @@ test "every code, between every two years, gets the model's whole reply" (
 
   for date in dates {
     for code in codes {
-      bare = Request {
+      bare = CodeRequest {
         id: 1,
         code,
         level: none,
@@ -51,7 +51,12 @@ test "every code, between every two years, gets the model's whole reply" (
       expect_modeled(history, years, bare)
       for level in Level.all {
         for target_date in dates {
-          expect_modeled(history, years, Request { ..bare, level, target_date, count: Int(count) })
+          expect_modeled(history, years, CodeRequest {
+            ..bare,
+            level,
+            target_date,
+            count: Int(count),
+          })
         }
       }
     }
@@ -73,7 +78,7 @@ fn expect_refused_or_modeled(first: Year, second: Year, lines: [Line]) {
   years = [first, second, model.after(second.world, lines)]
   for code in codes {
     for level in Level.all {
-      forward = Request {
+      forward = CodeRequest {
         id: none,
         code,
         level,
@@ -84,7 +89,7 @@ fn expect_refused_or_modeled(first: Year, second: Year, lines: [Line]) {
       }
 
       expect_modeled(history, years, forward)
-      expect_modeled(history, years, Request {
+      expect_modeled(history, years, CodeRequest {
         ..forward,
         date: date_of(2),
         target_date: date_of(1),

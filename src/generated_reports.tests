@@ -10,7 +10,7 @@ import ./pages { Lists }
 import ./protocol { Part }
 import ./report_model
 import ./report_protocol { PieceRequest, TotalsRequest }
-import ./reports { Reports, Row, Store }
+import ./reports { Reports, ReportRow, Store }
 
 with Reports = Store()
 
@@ -18,11 +18,11 @@ type YearNumber = Int where -1 <= it <= 4
 type SmallCount = Int where 0 <= it <= 20
 data Draft { code: Pick, year: YearNumber, count: SmallCount }
 
-fn row_of(draft: Draft) -> Row {
-  Row { code: codes[draft.code], date: date_of(draft.year), count: draft.count }
+fn row_of(draft: Draft) -> ReportRow {
+  ReportRow { code: codes[draft.code], date: date_of(draft.year), count: draft.count }
 }
 
-fn send_piece(history: History, name: Str, level: Level, pieces: [List<Row>], at: Int) {
+fn send_piece(history: History, name: Str, level: Level, pieces: [List<ReportRow>], at: Int) {
   request = PieceRequest {
     id: none,
     report: name,
@@ -50,8 +50,8 @@ fn ask(history: History, name: Str, target_date: Date, include_closed: Bool) -> 
 }
 
 // A row for each code that's in use at `level` in `year`.
-fn full_year(years: [Year], level: Level, year: Int, count: Int) -> List<Row> {
-  codes_of(years[year].world, level).map(code => Row { code, date: date_of(year), count })
+fn full_year(years: [Year], level: Level, year: Int, count: Int) -> List<ReportRow> {
+  codes_of(years[year].world, level).map(code => ReportRow { code, date: date_of(year), count })
 }
 
 test "a report gets the model's whole reply, however its pieces are repeated and ordered" (

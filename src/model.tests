@@ -4,7 +4,7 @@ import format { Flat }
 import time { Date }
 import ./fixtures { day }
 import ./history { Change, Level }
-import ./protocol { Amount, Answer, Obstacle, Part, Passage, Place, Reason, Request }
+import ./protocol { Amount, CodeAnswer, Obstacle, Part, Passage, Place, Reason, CodeRequest }
 
 // A row of the file, without its date.
 pub data Line {
@@ -172,11 +172,12 @@ pub fn apportion(count: Int, weights: [Int]) -> List<Int> {
   parts
 }
 
-data Held { count: Int, is_partial: Bool }
+// What has reached a code.
+pub data Stock { count: Int = 0, is_partial: Bool = false }
 
-fn amount_of(held: Held, request: Request) -> Flat<Amount> {
-  count = request.count.map(_ => held.count)
-  value = if held.is_partial {
+fn amount_of(stock: Stock, request: CodeRequest) -> Flat<Amount> {
+  count = request.count.map(_ => stock.count)
+  value = if stock.is_partial {
     Amount { count: none, at_least: count }
   } else {
     Amount { count, at_least: none }
@@ -200,7 +201,7 @@ pub fn year_on(years: [Year], date: Date) -> Int {
 
 pub fn world_in(years: [Year], number: Int) -> World { years.get(number)?.world else World() }
 
-pub fn level_of(years: [Year], request: Request) -> Level fails Reason {
+pub fn level_of(years: [Year], request: CodeRequest) -> Level fails Reason {
   if not years.any(year => year.lines.any(line => line.to == request.code)) { fail :unknown_code }
   world = world_in(years, year_on(years, request.date))
   levels = Level.all.filter(
@@ -210,11 +211,11 @@ pub fn level_of(years: [Year], request: Request) -> Level fails Reason {
   levels.first() else fail :not_in_use
 }
 
-pub fn answer_to(years: [Year], request: Request) -> Answer fails Reason {
+pub fn answer_to(years: [Year], request: CodeRequest) -> CodeAnswer fails Reason {
   level = level_of(years, request)
   target = year_on(years, request.target_date)
   var at = year_on(years, request.date)
-  var answer = Answer {
+  var answer = CodeAnswer {
     id: request.id,
     level,
     source: place_of(world_in(years, at), level, request.code),
@@ -225,7 +226,7 @@ pub fn answer_to(years: [Year], request: Request) -> Answer fails Reason {
   }
 
   var counts =
-    Map.of_pairs([(request.code, Held { count: request.count else 0, is_partial: false })])
+    Map.of_pairs([(request.code, Stock { count: request.count else 0, is_partial: false })])
   while at != target {
     next_year = at + (target - at).sign()
     crossed = max(at, next_year)
@@ -238,14 +239,14 @@ pub fn answer_to(years: [Year], request: Request) -> Answer fails Reason {
       }
     })
 
-    var next = Map<Text, Held>()
+    var next = Map<Text, Stock>()
     for code in counts.keys().sorted() {
-      held = counts[code]
+      stock = counts[code]
       exits = lines
         .filter(line => line.level == level and line.from == code)
         .sorted_by(line => cell(line.to))
       if exits.is_empty() {
-        next[code] = held
+        next[code] = stock
         continue
       }
 
@@ -254,7 +255,7 @@ pub fn answer_to(years: [Year], request: Request) -> Answer fails Reason {
         place: Flat { value: from },
         reason: none,
         date,
-        amount: amount_of(held, request),
+        amount: amount_of(stock, request),
       }
 
       is_unresolved = exits.size > 1 and exits[0].share is none
@@ -263,7 +264,7 @@ pub fn answer_to(years: [Year], request: Request) -> Answer fails Reason {
       }
 
       parts =
-        apportion(if is_unresolved { 0 } else { held.count }, exits.map(line => line.share else 1))
+        apportion(if is_unresolved { 0 } else { stock.count }, exits.map(line => line.share else 1))
       for i, line in exits {
         to = line.to else {
           reason: Obstacle = if at < target { :closed } else { :not_yet_open }
@@ -271,7 +272,7 @@ pub fn answer_to(years: [Year], request: Request) -> Answer fails Reason {
           continue
         }
 
-        carried = Held { count: parts[i], is_partial: held.is_partial or is_unresolved }
+        carried = Stock { count: parts[i], is_partial: stock.is_partial or is_unresolved }
         answer.changes.push(Passage {
           date,
           change: line.change,
@@ -281,7 +282,7 @@ pub fn answer_to(years: [Year], request: Request) -> Answer fails Reason {
           amount: amount_of(carried, request),
         })
 
-        edit sum = next.get_or_insert(to, Held { count: 0, is_partial: false })
+        edit sum = next.get_or_insert(to, Stock { count: 0, is_partial: false })
         sum.count += carried.count
         if carried.is_partial { sum.is_partial = true }
       }

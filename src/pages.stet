@@ -20,7 +20,7 @@ pub data Lists is Json {
 pub data Question { target: Date, include_closed: Bool }
 
 // The whole answer to one question about one report.
-pub data Answer {
+pub data ReportAnswer {
   question: Question,
   level: Level,
   total: Count,
@@ -151,7 +151,7 @@ fn pages_of(entries: [Entry], empty: Lists, room: Int) -> List<Lists> {
   pages
 }
 
-pub fn answer_of(history: History, report: Whole, question: Question, room: Int) -> Answer {
+pub fn answer_of(history: History, report: Whole, question: Question, room: Int) -> ReportAnswer {
   // Over all the pages, the lists add up to the total, which is the sum of all the rows.
   claim if succeeds {
     result.total == totals.sent(report.pieces) and result.pages.sum(listed) == result.total
@@ -162,7 +162,7 @@ pub fn answer_of(history: History, report: Whole, question: Question, room: Int)
   Question { target, include_closed } = question
   found = totals.totals_of(history, report.level, report.pieces, target, include_closed)
   empty = Lists.empty(has_districts: found.districts is not none)
-  Answer {
+  ReportAnswer {
     question,
     level: report.level,
     total: found.total,

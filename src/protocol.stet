@@ -15,7 +15,7 @@ pub const max_datagram_size = 65_507
 // This includes a request's token.
 const max_request_size = 4096
 
-pub data Request is Json {
+pub data CodeRequest is Json {
   id: Int?,  // is copied to the reply, so that a client can match them up
   code: Text,
   level: Level?,
@@ -53,7 +53,7 @@ pub data Passage is Json {
   amount: Flat<Amount>,
 }
 
-pub data Answer is Json {
+pub data CodeAnswer is Json {
   id: Int?,
   level: Level,
   source: Place,
@@ -65,8 +65,14 @@ pub data Answer is Json {
 
 pub data Refusal is Json { id: Int?, error: Reason, message: Text, missing: List<Int>? = none }
 pub data Challenge is Json { id: Int?, token: Text }
-pub type Reply = resolved(Answer) | unresolved(Answer) | refused(Refusal) | token_needed(Challenge)
-pub Reply is Json { tag = :member("status") }
+
+pub type CodeReply =
+  | resolved(CodeAnswer)
+  | unresolved(CodeAnswer)
+  | refused(Refusal)
+  | token_needed(Challenge)
+
+pub CodeReply is Json { tag = :member("status") }
 
 pub table Reason | message: Str {
   bad_request    | "the request isn't valid"
@@ -98,14 +104,14 @@ fn place(history: History, id: HolderId) -> Place {
   }
 }
 
-spec fn is_asked_for(holder: Holder, request: Request) -> Bool {
+spec fn is_asked_for(holder: Holder, request: CodeRequest) -> Bool {
   holder.code == request.code
     and holder.is_in_use(request.date)
     and (request.level is none or request.level == holder.level)
 }
 
 // Whether `reason` says truly why no one holder fits the request.
-spec fn has_no_source(history: History, request: Request, reason: Reason) -> Bool {
+spec fn has_no_source(history: History, request: CodeRequest, reason: Reason) -> Bool {
   is_known = any holder in history.holders { holder.code == request.code }
   match reason {
     :unknown_code => not is_known
@@ -118,7 +124,7 @@ spec fn has_no_source(history: History, request: Request, reason: Reason) -> Boo
   }
 }
 
-pub fn find_source(history: History, request: Request) -> HolderId fails Reason {
+pub fn find_source(history: History, request: CodeRequest) -> HolderId fails Reason {
   claim if succeeds {
     history.holders[result].code == request.code and history.holders[result].is_in_use(request.date)
   }
@@ -151,7 +157,7 @@ pub fn amount_of(portion: Portion) -> Amount {
   Amount { count: portion.count, at_least: none }
 }
 
-fn amount(request: Request, portion: Portion) -> Amount {
+fn amount(request: CodeRequest, portion: Portion) -> Amount {
   if request.count is none { Amount { count: none, at_least: none } } else { amount_of(portion) }
 }
 
@@ -174,7 +180,7 @@ pub spec fn shown(parts: [Part]) -> Int {
   parts.sum(each => (each.amount.value.count else 0) + (each.amount.value.at_least else 0))
 }
 
-fn parts_of(history: History, request: Request, portions: [Portion]) -> List<Part> {
+fn parts_of(history: History, request: CodeRequest, portions: [Portion]) -> List<Part> {
   claim if request.count is not none { shown(result) == translate.total(portions) }
   claim are_parts(history, request, portions, result)
 
@@ -183,7 +189,7 @@ fn parts_of(history: History, request: Request, portions: [Portion]) -> List<Par
   )
 }
 
-fn passage(history: History, request: Request, step: Step) -> Passage {
+fn passage(history: History, request: CodeRequest, step: Step) -> Passage {
   Passage {
     date: step.date,
     change: step.change,
@@ -207,20 +213,25 @@ spec fn is_place(history: History, id: HolderId, written: Place) -> Bool {
     }
 }
 
-spec fn is_amount(request: Request, portion: Portion, written: Amount) -> Bool {
+spec fn is_amount(request: CodeRequest, portion: Portion, written: Amount) -> Bool {
   (written.count is not none) == (request.count is not none and not portion.is_partial)
     and (written.at_least is not none) == (request.count is not none and portion.is_partial)
     and (written.count else written.at_least else portion.count) == portion.count
 }
 
-spec fn are_parts(history: History, request: Request, portions: [Portion], parts: [Part]) -> Bool {
+spec fn are_parts(
+  history: History,
+  request: CodeRequest,
+  portions: [Portion],
+  parts: [Part],
+) -> Bool {
   parts.size == portions.size and every i, portion in portions {
     is_place(history, portion.holder, parts[i].place.value)
       and is_amount(request, portion, parts[i].amount.value)
   }
 }
 
-spec fn is_passage(history: History, request: Request, step: Step, written: Passage) -> Bool {
+spec fn is_passage(history: History, request: CodeRequest, step: Step, written: Passage) -> Bool {
   written.date == step.date
     and written.change == step.change
     and written.share == step.share
@@ -229,7 +240,12 @@ spec fn is_passage(history: History, request: Request, step: Step, written: Pass
     and is_amount(request, step.to, written.amount.value)
 }
 
-spec fn is_answer(history: History, request: Request, found: Translation, written: Answer) -> Bool {
+spec fn is_answer(
+  history: History,
+  request: CodeRequest,
+  found: Translation,
+  written: CodeAnswer,
+) -> Bool {
   are_parts(history, request, found.matches, written.matches)
     and are_parts(history, request, found.unmatched, written.unmatched)
     and are_parts(history, request, found.unresolved, written.unresolved)
@@ -244,7 +260,7 @@ spec fn was_in_use(history: History, level: Level, code: Str, date: Date) -> Boo
 }
 
 // A request is only refused for its code, or for a translation that takes too many steps.
-spec fn is_refusable(history: History, request: Request, reason: Reason) -> Bool {
+spec fn is_refusable(history: History, request: CodeRequest, reason: Reason) -> Bool {
   if find_source(history, request) returns asked {
     reason is :too_large
       and translate.translate(
@@ -258,7 +274,7 @@ spec fn is_refusable(history: History, request: Request, reason: Reason) -> Bool
   }
 }
 
-fn answer(history: History, request: Request) -> Answer fails Reason {
+fn answer(history: History, request: CodeRequest) -> CodeAnswer fails Reason {
   claim if succeeds and request.count is some(count) {
     shown(result.matches) + shown(result.unmatched) + shown(result.unresolved) == count
   }
@@ -300,7 +316,7 @@ fn answer(history: History, request: Request) -> Answer fails Reason {
     fail :too_large
   }
 
-  Answer {
+  CodeAnswer {
     id: request.id,
     level: history.holders[source].level,
     source: place(history, source),
@@ -311,14 +327,18 @@ fn answer(history: History, request: Request) -> Answer fails Reason {
   }
 }
 
-fn refusal(id: Int?, reason: Reason) -> Reply {
+fn refusal(id: Int?, reason: Reason) -> CodeReply {
   :refused(Refusal { id, error: reason, message: reason.message })
 }
 
 fn refuse_bad_request(datagram: [u8], cause: json.Error) -> Text {
   fault = report_protocol.fault_in(datagram) else "{cause}"
   message = "{Reason.bad_request.message}: {fault}"
-  json.encode(Reply.refused(Refusal { id: envelope_of(datagram).id, error: :bad_request, message }))
+  json.encode(CodeReply.refused(Refusal {
+    id: envelope_of(datagram).id,
+    error: :bad_request,
+    message,
+  }))
 }
 
 // What can be read even from a request that's otherwise invalid. `offered` may hold its token.
@@ -340,10 +360,14 @@ fn envelope_of(datagram: [u8]) -> Envelope {
   }
 }
 
-fn reply_to(history: History, request: Request) -> Reply {
+fn reply_to(history: History, request: CodeRequest) -> CodeReply {
   claim if answer(history, request) returns whole {
     result
-      == if whole.unresolved.is_empty() { Reply.resolved(whole) } else { Reply.unresolved(whole) }
+      == if whole.unresolved.is_empty() {
+        CodeReply.resolved(whole)
+      } else {
+        CodeReply.unresolved(whole)
+      }
   } else {
     result is :refused(refused) and is_refusable(history, request, refused.error)
   }
@@ -353,7 +377,9 @@ fn reply_to(history: History, request: Request) -> Reply {
 }
 
 pub fn respond(history: History, datagram: [u8]) -> Text {
-  request = json.decode_strict<Request>(datagram) catch e { return refuse_bad_request(datagram, e) }
+  request = json.decode_strict<CodeRequest>(datagram) catch e {
+    return refuse_bad_request(datagram, e)
+  }
 
   reply = json.encode(reply_to(history, request))
   if reply.size <= max_datagram_size { reply } else { json.encode(refusal(request.id, :too_large)) }
@@ -361,7 +387,7 @@ pub fn respond(history: History, datagram: [u8]) -> Text {
 
 fn refuse_long_request(id: Int?) -> Text {
   message = "a request can't be over {max_request_size.with_commas()} bytes, including its token"
-  json.encode(Reply.refused(Refusal { id, error: :too_large, message }))
+  json.encode(CodeReply.refused(Refusal { id, error: :too_large, message }))
 }
 
 // Returns what to send back to `sender`, if anything.
@@ -402,7 +428,7 @@ pub fn handle(
 
   // Every valid request is long enough for one of these.
   for token in [tokens.issue(sender, now), tokens.issue_short(sender, now)] {
-    challenge = json.encode(Reply.token_needed(Challenge { id, token }))
+    challenge = json.encode(CodeReply.token_needed(Challenge { id, token }))
     if challenge.size <= datagram.size { return challenge }
   }
 

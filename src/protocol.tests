@@ -69,7 +69,7 @@ const reform = """
 fn changes_of(code: Str, date: Str, target: Str) -> List<Text> {
   request = code_request(code, date, target, `,"count":8`)
   (:resolved(found) | :unresolved(found)) =
-    json.decode<Reply>(send(request, history_of(reform))) else panic("the request is answered")
+    json.decode<CodeReply>(send(request, history_of(reform))) else panic("the request is answered")
   found.changes.map(each => {
     "{each.change} {each.from.code} {each.to.code}"
       + (each.share.map(n => " share={n}") else "")
@@ -133,7 +133,7 @@ test "an answer that's too large for a datagram is refused" {
 
 test "any datagram's reply can be read, and isn't taken for a request" (datagram: List<u8>) {
   reply = respond(history_of(rows), datagram)
-  expect json.try_decode<Reply>(reply) is not none
+  expect json.try_decode<CodeReply>(reply) is not none
   expect not is_request(reply)
 }
 

@@ -3,7 +3,7 @@ import json
 import ./client { code_request, send }
 import ./fixtures { history_of, sample }
 import ./history { History }
-import ./protocol { Answer, Reply }
+import ./protocol { CodeAnswer, CodeReply }
 import ./reports { Reports, Store }
 import ./rows { InvalidRow }
 
@@ -17,18 +17,18 @@ const base = """
   2001-01-01,facility,open,,F2,Save,D3
   """
 
-fn answer_to(request: Str, history: History) -> Answer {
-  :resolved(answer) = json.decode<Reply>(send(request, history)) else panic("it's resolved")
+fn answer_to(request: Str, history: History) -> CodeAnswer {
+  :resolved(answer) = json.decode<CodeReply>(send(request, history)) else panic("it's resolved")
   answer
 }
 
-fn answer_after(reform: Str, code: Str) -> Answer {
+fn answer_after(reform: Str, code: Str) -> CodeAnswer {
   request = code_request(code, "2002-01-01", "2007-01-01", `,"count":100`)
   answer_to(request, history_of("{base}\n{reform}"))
 }
 
 // Sums up each match, as in "100 at F1 in D1, Huye".
-fn matches_in(answer: Answer) -> List<Text> {
+fn matches_in(answer: CodeAnswer) -> List<Text> {
   answer.matches.map(found => {
     place = found.place.value
     count = found.amount.value.count else panic("a resolved answer has counts")

@@ -4,21 +4,20 @@ import format { Flat }
 import time { Date }
 import ./history { Level }
 import ./model {
-  Line, Year, apportion, date_of, heir, level_of, place_of, successors, world_in, year_on,
+  Line, Stock, Year, apportion, date_of, heir, level_of, place_of, successors, world_in, year_on,
 }
 import ./pages { Lists }
-import ./protocol { Amount, Obstacle, Part, Request }
-import ./report_protocol { Page, Reply }
-import ./reports { Row }
+import ./protocol { Amount, Obstacle, Part, CodeRequest }
+import ./report_protocol { Page, ReportReply }
+import ./reports { ReportRow }
 import ./totals { Rejection }
 
-data Held { count: Int = 0, is_partial: Bool = false }
-type Counts = Map<Text, Held>
+type Counts = Map<Text, Stock>
 
 fn add(edit counts: Counts, code: Str, count: Int, is_partial: Bool) {
-  edit held = counts.get_or_insert(code, Held {})
-  held.count += count
-  if is_partial { held.is_partial = true }
+  edit stock = counts.get_or_insert(code, Stock {})
+  stock.count += count
+  if is_partial { stock.is_partial = true }
 }
 
 // `target` is the number of a year.
@@ -86,11 +85,11 @@ fn Journey.ends(self, year: Int, code: Str) -> List<Text?> {
   found
 }
 
-fn Journey.part(self, year: Int, level: Level, code: Str, held: Held) -> Part {
-  amount = if held.is_partial {
-    Amount { count: none, at_least: held.count }
+fn Journey.part(self, year: Int, level: Level, code: Str, stock: Stock) -> Part {
+  amount = if stock.is_partial {
+    Amount { count: none, at_least: stock.count }
   } else {
-    Amount { count: held.count, at_least: none }
+    Amount { count: stock.count, at_least: none }
   }
 
   Part {
@@ -123,34 +122,34 @@ fn Tally.hold_up(edit self, ends: [Text?], count: Int) -> Text? {
 // Moves all that's in `year` one year toward the target.
 fn Tally.cross(edit self, journey: Journey, year: Int) {
   var next = @by_year.swap_remove(journey.next(year)) else Counts()
-  for code, held in @by_year.swap_remove(year) else Counts() {
+  for code, stock in @by_year.swap_remove(year) else Counts() {
     exits = journey.exits(year, code)
     if exits.is_empty() {
-      add(edit next, code, held.count, held.is_partial)
+      add(edit next, code, stock.count, stock.is_partial)
       continue
     }
 
     stopped = Part {
-      ..journey.part(year, journey.level, code, held),
+      ..journey.part(year, journey.level, code, stock),
       date: date_of(max(year, journey.next(year))),
     }
 
     is_unresolved = exits.size > 1 and exits[0].share is none
     if is_unresolved {
-      counted_in = @hold_up(journey.ends(year, code), held.count)
+      counted_in = @hold_up(journey.ends(year, code), stock.count)
       @unresolved.push(Part { ..stopped, reason: :no_shares, counted_in })
     }
 
     parts =
-      apportion(if is_unresolved { 0 } else { held.count }, exits.map(line => line.share else 1))
+      apportion(if is_unresolved { 0 } else { stock.count }, exits.map(line => line.share else 1))
     for i, line in exits {
       if line.to is some(to) {
-        add(edit next, to, parts[i], held.is_partial or is_unresolved)
+        add(edit next, to, parts[i], stock.is_partial or is_unresolved)
       } else {
         reason: Obstacle = if year < journey.target { :closed } else { :not_yet_open }
         counted_in = journey.district_of_closed(year, code)
         if counted_in is some(district) {
-          add(edit @districts, district, held.count, false)
+          add(edit @districts, district, stock.count, false)
         } else {
           @doubted.append(journey.places_of_closed(year, code))
         }
@@ -171,16 +170,16 @@ fn in_order(parts: [Part]) -> List<Part> {
 pub fn answer_to(
   years: [Year],
   level: Level,
-  pieces: [List<Row>],
+  pieces: [List<ReportRow>],
   target_date: Date,
   include_closed: Bool,
-) -> Reply {
+) -> ReportReply {
   journey = Journey { years, level, target: year_on(years, target_date), include_closed }
   var tally = Tally {}, rejected = List<Rejection>(), total = 0
   for i, rows in pieces {
     for j, row in rows {
       total += row.count
-      alone = Request {
+      alone = CodeRequest {
         id: none,
         code: row.code,
         level,
@@ -215,17 +214,17 @@ pub fn answer_to(
   for year in reverse journey.target + 1..years.size { tally.cross(journey, year) }
 
   var matches = List<Part>()
-  for code, held in copy tally.by_year.get(journey.target) else Counts() {
-    part = journey.part(journey.target, level, code, held)
+  for code, stock in copy tally.by_year.get(journey.target) else Counts() {
+    part = journey.part(journey.target, level, code, stock)
     matches.push(part)
-    add(edit tally.districts, part.place.value.district else continue, held.count, false)
+    add(edit tally.districts, part.place.value.district else continue, stock.count, false)
   }
 
-  for code, edit held in tally.districts {
-    if tally.doubted.has(code) { held.is_partial = true }
+  for code, edit stock in tally.districts {
+    if tally.doubted.has(code) { stock.is_partial = true }
   }
 
-  sums = tally.districts.map((code, held) => journey.part(journey.target, :district, code, held))
+  sums = tally.districts.map((code, stock) => journey.part(journey.target, :district, code, stock))
   lists = Lists {
     matches: in_order(matches),
     unmatched: in_order(tally.unmatched),

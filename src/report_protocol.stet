@@ -4,9 +4,9 @@ import format { Flat }
 import json { Json }
 import time { Date }
 import ./history { History, Level }
-import ./pages { Answer, Lists, Oversized, Question }
+import ./pages { ReportAnswer, Lists, Oversized, Question }
 import ./protocol { Reason, Refusal, max_datagram_size }
-import ./reports { Piece, PieceNumber, ReportId, Reports, Row }
+import ./reports { Piece, PieceNumber, ReportId, Reports, ReportRow }
 import ./totals { Overflow }
 import ./translate { Count }
 
@@ -16,7 +16,7 @@ pub data PieceRequest is Json {
   level: Level,
   piece: PieceNumber,
   pieces: PieceNumber,
-  rows: List<Row>,
+  rows: List<ReportRow>,
   token: Text?,
 } where piece <= pieces, "piece can't be more than pieces"
 
@@ -42,14 +42,19 @@ pub data Page is Json {
   lists: Flat<Lists>,
 }
 
-pub type Reply = stored(Receipt) | resolved(Page) | unresolved(Page) | refused(Refusal)
-pub Reply is Json { tag = :member("status") }
+pub type ReportReply = stored(Receipt) | resolved(Page) | unresolved(Page) | refused(Refusal)
+pub ReportReply is Json { tag = :member("status") }
 
-fn refusal(id: Int?, reason: Reason, message: Str? = none, missing: List<Int>? = none) -> Reply {
+fn refusal(
+  id: Int?,
+  reason: Reason,
+  message: Str? = none,
+  missing: List<Int>? = none,
+) -> ReportReply {
   :refused(Refusal { id, error: reason, message: message else reason.message, missing })
 }
 
-fn store_piece(report: ReportId, request: PieceRequest, now: MonotonicTime) -> Reply {
+fn store_piece(report: ReportId, request: PieceRequest, now: MonotonicTime) -> ReportReply {
   piece = Piece {
     level: request.level,
     number: request.piece,
@@ -77,10 +82,10 @@ fn page_room() -> Int {
     lists: Flat { value: Lists.empty(has_districts: true) },
   }
 
-  max_datagram_size - json.encode(Reply.unresolved(longest)).size
+  max_datagram_size - json.encode(ReportReply.unresolved(longest)).size
 }
 
-fn page_of(answer: Answer, id: Int?, page: PageNumber) -> Reply {
+fn page_of(answer: ReportAnswer, id: Int?, page: PageNumber) -> ReportReply {
   claim match result {
     :resolved(shown) | :unresolved(shown) => answer.pages.get(page - 1) == shown.lists.value
       and shown.page == page
@@ -106,7 +111,7 @@ fn page_of(answer: Answer, id: Int?, page: PageNumber) -> Reply {
   if answer.is_resolved { :resolved(written) } else { :unresolved(written) }
 }
 
-fn answer_totals(history: History, report: ReportId, request: TotalsRequest) -> Reply {
+fn answer_totals(history: History, report: ReportId, request: TotalsRequest) -> ReportReply {
   TotalsRequest { id, page, .. } = request
   question = Question {
     target: request.target_date,

@@ -3,7 +3,7 @@ import addr { Addr }
 import json { Json }
 import time { Date }
 import ./history { Level }
-import ./pages { Answer, Question }
+import ./pages { ReportAnswer, Question }
 import ./translate { Count }
 
 pub const max_pieces = 20_000
@@ -13,15 +13,15 @@ const idle_limit = 10m
 
 pub type PieceNumber = Int where 1 <= it <= 1000
 
-pub data Row is Json { code: Text, date: Date, count: Count }
+pub data ReportRow is Json { code: Text, date: Date, count: Count }
 
-pub data Piece { level: Level, number: PieceNumber, pieces: PieceNumber, rows: List<Row> }
+pub data Piece { level: Level, number: PieceNumber, pieces: PieceNumber, rows: List<ReportRow> }
   where number <= pieces
 
 // A name only means something together with its sender's address.
 pub data ReportId { owner: Addr, name: Text }
 
-pub data Report { level: Level, pieces: PieceNumber, received: Map<Int, List<Row>> }
+pub data Report { level: Level, pieces: PieceNumber, received: Map<Int, List<ReportRow>> }
 
 // The numbers of the pieces that are still to come, in order.
 pub fn Report.missing(self) -> List<Int> {
@@ -43,21 +43,21 @@ fn Report.conflicts_with(self, piece: Piece) -> Bool {
 }
 
 // A report can't change once it's whole, so its `answer` holds until they're forgotten together.
-data Entry { report: Report, last_used: MonotonicTime, answer: Frozen<Answer>? = none }
+data Slot { report: Report, last_used: MonotonicTime, answer: Frozen<ReportAnswer>? = none }
 
-spec fn pieces_in(entries: Map<ReportId, Entry>) -> Int {
-  entries.values().sum(entry => entry.report.received.size)
+spec fn pieces_in(slots: Map<ReportId, Slot>) -> Int {
+  slots.values().sum(slot => slot.report.received.size)
 }
 
-pub type Store { entries: Map<ReportId, Entry> }
-  claim pieces_in(@entries) <= max_pieces
-  claim every _, entry in @entries {
-    every number, _ in entry.report.received { 1 <= number <= entry.report.pieces }
+pub type Store { slots: Map<ReportId, Slot> }
+  claim pieces_in(@slots) <= max_pieces
+  claim every _, slot in @slots {
+    every number, _ in slot.report.received { 1 <= number <= slot.report.pieces }
   }
 
-spec fn Store.report(self, id: ReportId) -> Report? { @entries.get(id)?.report }
+spec fn Store.report(self, id: ReportId) -> Report? { @slots.get(id)?.report }
 
-spec fn Store.rows(self, id: ReportId, number: Int) -> List<Row>? {
+spec fn Store.rows(self, id: ReportId, number: Int) -> List<ReportRow>? {
   (try @report(id)).received.get(number)
 }
 
@@ -78,7 +78,7 @@ spec fn are_missing(numbers: [Int], report: Report) -> Bool {
 // A panic in a method that edits the store would end the server, so each claims not to.
 pub shared port Reports = Store { note_request, add, find, keep_answer, kept_answer }
 
-pub fn Store.new() -> Store { Store { entries: Map() } }
+pub fn Store.new() -> Store { Store { slots: Map() } }
 
 // Call this first for each request about a report. It forgets every report that has been idle for
 // too long, which may include this one.
@@ -87,27 +87,27 @@ pub fn Store.note_request(edit self, id: ReportId, now: MonotonicTime) {
 
   // A report is forgotten just when it has been idle, and is otherwise left as it was.
   claim every each: ReportId {
-    if (old @entries).get(each) is some(was) and now - was.last_used < 10m {
-      @entries.get(each) is some(entry)
-        and identical(entry.report, was.report)
-        and identical(entry.answer, was.answer)
-        and entry.last_used == if each == id { now } else { was.last_used }
+    if (old @slots).get(each) is some(was) and now - was.last_used < 10m {
+      @slots.get(each) is some(slot)
+        and identical(slot.report, was.report)
+        and identical(slot.answer, was.answer)
+        and slot.last_used == if each == id { now } else { was.last_used }
     } else {
-      not @entries.has(each)
+      not @slots.has(each)
     }
   }
 
-  @entries.retain((_, entry) => now - entry.last_used < idle_limit)
-  if edit @entries.get(id) is some(entry) { entry.last_used = now }
+  @slots.retain((_, slot) => now - slot.last_used < idle_limit)
+  if edit @slots.get(id) is some(slot) { slot.last_used = now }
 }
 
 fn Store.is_full(self) -> Bool {
-  claim result == (pieces_in(@entries) == max_pieces)
+  claim result == (pieces_in(@slots) == max_pieces)
   claim never panics
 
-  var held = 0
-  for _, entry in @entries { held += entry.report.received.size }
-  held == max_pieces
+  var count = 0
+  for _, slot in @slots { count += slot.report.received.size }
+  count == max_pieces
 }
 
 pub type Outcome = stored(missing: List<Int>) | conflict | full
@@ -119,10 +119,10 @@ pub fn Store.add(edit self, id: ReportId, take piece: Piece, now: MonotonicTime)
   spec is_new = (old self).rows(id, sent.number) is none
   claim (result is :conflict) == (old self).is_contradicted_by(id, sent)
   claim (result is :full)
-    == (result is not :conflict and is_new and pieces_in(old @entries) == 20_000)
+    == (result is not :conflict and is_new and pieces_in(old @slots) == 20_000)
 
   // A refused piece stores nothing, and nor does one that's sent again.
-  claim if result is not :stored(_) or not is_new { identical(@entries, old @entries) }
+  claim if result is not :stored(_) or not is_new { identical(@slots, old @slots) }
 
   // A piece is stored as it was sent, and the report's other pieces stay as they were.
   claim if result is :stored(missing) {
@@ -137,23 +137,23 @@ pub fn Store.add(edit self, id: ReportId, take piece: Piece, now: MonotonicTime)
   }
 
   claim every other: ReportId {
-    other == id or identical(@entries.get(other), (old @entries).get(other))
+    other == id or identical(@slots.get(other), (old @slots).get(other))
   }
 
-  if @entries.get(id) is some(entry) {
-    if entry.report.conflicts_with(piece) { return :conflict }
-    if entry.report.received.has(piece.number) { return :stored(entry.report.missing()) }
+  if @slots.get(id) is some(slot) {
+    if slot.report.conflicts_with(piece) { return :conflict }
+    if slot.report.received.has(piece.number) { return :stored(slot.report.missing()) }
   }
 
   if @is_full() { return :full }
   empty = Report { level: piece.level, pieces: piece.pieces, received: Map() }
-  edit report = @entries.get_or_insert(id, Entry { report: empty, last_used: now }).report
+  edit report = @slots.get_or_insert(id, Slot { report: empty, last_used: now }).report
   report.received[piece.number] = piece.rows
   :stored(report.missing())
 }
 
 // The rows of each piece of a report, in the order of their numbers.
-pub data Whole { level: Level, pieces: List<List<Row>> }
+pub data Whole { level: Level, pieces: List<List<ReportRow>> }
 
 pub type Lookup = whole(Whole) | incomplete(missing: List<Int>) | unknown
 
@@ -168,8 +168,8 @@ pub fn Store.find(self, id: ReportId) -> Lookup {
     :unknown => @report(id) is none
   }
 
-  report = (@entries.get(id) else return :unknown).report
-  var pieces = List<List<Row>>()
+  report = (@slots.get(id) else return :unknown).report
+  var pieces = List<List<ReportRow>>()
   for number in 1..report.pieces + 1 {
     pieces.push(report.received.get(number) else return :incomplete(report.missing()))
   }
@@ -179,23 +179,23 @@ pub fn Store.find(self, id: ReportId) -> Lookup {
 
 // Saves working out a long answer again for each of its pages. Only the latest is kept, since even
 // a report of one row can have an answer as large as the history.
-pub fn Store.keep_answer(edit self, id: ReportId, answer: Frozen<Answer>) {
+pub fn Store.keep_answer(edit self, id: ReportId, answer: Frozen<ReportAnswer>) {
   claim never panics
   claim every each: ReportId {
     identical(@report(each), (old self).report(each))
-      and @entries.get(each)?.last_used == (old @entries).get(each)?.last_used
-      and if @entries.get(each)?.answer is some(kept) { each == id and identical(kept, answer) }
+      and @slots.get(each)?.last_used == (old @slots).get(each)?.last_used
+      and if @slots.get(each)?.answer is some(kept) { each == id and identical(kept, answer) }
   }
 
-  for _, edit entry in @entries { entry.answer = none }
-  if edit @entries.get(id) is some(entry) { entry.answer = answer }
+  for _, edit slot in @slots { slot.answer = none }
+  if edit @slots.get(id) is some(slot) { slot.answer = answer }
 }
 
-pub fn Store.kept_answer(self, id: ReportId, question: Question) -> Frozen<Answer>? {
+pub fn Store.kept_answer(self, id: ReportId, question: Question) -> Frozen<ReportAnswer>? {
   claim if result is some(kept) {
-    kept.question == question and identical(@entries.get(id)?.answer, result)
+    kept.question == question and identical(@slots.get(id)?.answer, result)
   }
 
-  answer = try @entries.get(id)?.answer
+  answer = try @slots.get(id)?.answer
   if answer.question == question { answer } else { none }
 }

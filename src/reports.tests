@@ -7,7 +7,7 @@ fn piece_of(number: PieceNumber, pieces: PieceNumber, count: Count = 1) -> Piece
     level: :facility,
     number,
     pieces,
-    rows: [Row { code: "F1", date: day("2008-01-01"), count }],
+    rows: [ReportRow { code: "F1", date: day("2008-01-01"), count }],
   }
 }
 
@@ -34,7 +34,7 @@ test "a piece that differs from its report is a conflict, and stores nothing" {
   var store = Store()
   first = piece_of(1, 3)
   _ = store.send(id_of("a"), first)
-  before = copy store.entries
+  before = copy store.slots
   for piece in [
     piece_of(1, 3, count: 2),
     Piece { ..first, rows: [] },
@@ -44,7 +44,7 @@ test "a piece that differs from its report is a conflict, and stores nothing" {
     piece_of(2, 4),
   ] {
     expect store.send(id_of("a"), piece) == :conflict
-    expect store.entries == before
+    expect store.slots == before
   }
 }
 
@@ -73,7 +73,7 @@ test "a full store refuses only new pieces, until a report is forgotten" {
   start = Clock.monotonic()
   for report in 0..20 {
     received = Map.of_pairs(List.filled_by(999, i => (i + 1, piece_of(1, 1).rows)))
-    store.entries[id_of("{report}")] = Entry {
+    store.slots[id_of("{report}")] = Slot {
       report: Report { level: :facility, pieces: 1000, received },
       last_used: start,
     }
@@ -83,11 +83,11 @@ test "a full store refuses only new pieces, until a report is forgotten" {
     expect store.send(id_of("last"), piece_of(number, 21), start + 1m) is :stored(_)
   }
 
-  before = copy store.entries
+  before = copy store.slots
   expect store.send(id_of("last"), piece_of(21, 21), start + 1m) == :full
   expect store.send(id_of("new", owner: 2), piece_of(1, 1), start + 1m) == :full
   expect store.send(id_of("last"), piece_of(20, 21), start + 1m) == :stored([21])
   expect store.send(id_of("last"), piece_of(20, 21, count: 2), start + 1m) == :conflict
-  expect store.entries == before
+  expect store.slots == before
   expect store.send(id_of("last"), piece_of(21, 21), start + 10m) == :stored([])
 }

@@ -4,9 +4,9 @@ import time { Date }
 import ./closed { Placings }
 import ./districts { Districts }
 import ./history { History, HolderId, Level }
-import ./protocol { Reason, Request }
-import ./reports { Row }
-import ./translate { Count, Portion, TooManySteps, Translation, held, is_traced }
+import ./protocol { Reason, CodeRequest }
+import ./reports { ReportRow }
+import ./translate { Count, Portion, TooManySteps, Translation, amount_at, is_traced }
 
 // A row whose code stood for nobody on its date. `piece` and `row` count from 1.
 pub data Rejection is Json { piece: Int, row: Int, code: Text, count: Count, error: Reason }
@@ -23,24 +23,31 @@ pub data Totals {
 // The counts add up to more than a Count can hold.
 pub data Overflow {}
 
-pub spec fn sent(pieces: [List<Row>]) -> Int { pieces.sum(rows => rows.sum(row => row.count)) }
+pub spec fn sent(pieces: [List<ReportRow>]) -> Int {
+  pieces.sum(rows => rows.sum(row => row.count))
+}
 
 pub spec fn set_aside(rejected: [Rejection]) -> Int { rejected.sum(each => each.count) }
 
 // Whether `id` held the code of `row`, at this level and on the row's own date.
-spec fn starts_from(history: History, level: Level, row: Row, id: HolderId) -> Bool {
+spec fn starts_from(history: History, level: Level, row: ReportRow, id: HolderId) -> Bool {
   history.holders.get(id) is some(holder)
     and holder.level == level
     and holder.code == row.code
     and holder.is_in_use(row.date)
 }
 
-spec fn due_to(history: History, level: Level, rows: [Row], id: HolderId) -> Int {
+spec fn due_to(history: History, level: Level, rows: [ReportRow], id: HolderId) -> Int {
   rows.sum(row => if starts_from(history, level, row, id) { row.count } else { 0 })
 }
 
 // Whether `rejection` shows a row of the report, and says truly why nobody held its code.
-spec fn is_fair(history: History, level: Level, pieces: [List<Row>], rejection: Rejection) -> Bool {
+spec fn is_fair(
+  history: History,
+  level: Level,
+  pieces: [List<ReportRow>],
+  rejection: Rejection,
+) -> Bool {
   pieces.get(rejection.piece - 1) is some(rows)
     and rows.get(rejection.row - 1) is some(row)
     and rejection.code == row.code
@@ -54,7 +61,7 @@ spec fn is_fair(history: History, level: Level, pieces: [List<Row>], rejection: 
       }
 }
 
-fn total_of(pieces: [List<Row>]) -> Count {
+fn total_of(pieces: [List<ReportRow>]) -> Count {
   claim if sent(pieces) <= Int.max_value() {
     succeeds and result == sent(pieces)
   } else {
@@ -76,8 +83,8 @@ fn total_of(pieces: [List<Row>]) -> Count {
 }
 
 // The request that would translate `row` by itself.
-fn request_for(row: Row, level: Level, target_date: Date) -> Request {
-  Request {
+fn request_for(row: ReportRow, level: Level, target_date: Date) -> CodeRequest {
+  CodeRequest {
     id: none,
     code: row.code,
     level,
@@ -91,10 +98,10 @@ fn request_for(row: Row, level: Level, target_date: Date) -> Request {
 // Each row is either a source or rejected.
 data Intake { sources: List<Portion> = [], rejected: List<Rejection> = [] }
 
-fn intake_of(history: History, level: Level, pieces: [List<Row>], target: Date) -> Intake {
+fn intake_of(history: History, level: Level, pieces: [List<ReportRow>], target: Date) -> Intake {
   claim translate.total(result.sources) + set_aside(result.rejected) == sent(pieces)
   claim every id: HolderId {
-    held(id, result.sources) == pieces.sum(rows => due_to(history, level, rows, id))
+    amount_at(id, result.sources) == pieces.sum(rows => due_to(history, level, rows, id))
   }
 
   claim every source in result.sources { not source.is_partial }
@@ -104,14 +111,14 @@ fn intake_of(history: History, level: Level, pieces: [List<Row>], target: Date) 
   for i, rows in pieces {
     invariant translate.total(intake.sources) + set_aside(intake.rejected) == sent(pieces[..i])
     invariant every id: HolderId {
-      held(id, intake.sources) == pieces[..i].sum(each => due_to(history, level, each, id))
+      amount_at(id, intake.sources) == pieces[..i].sum(each => due_to(history, level, each, id))
     }
 
     for j, row in rows {
       invariant translate.total(intake.sources) + set_aside(intake.rejected)
         == sent(pieces[..i]) + rows[..j].sum(each => each.count)
       invariant every id: HolderId {
-        held(id, intake.sources)
+        amount_at(id, intake.sources)
           == pieces[..i].sum(each => due_to(history, level, each, id))
             + due_to(history, level, rows[..j], id)
       }
@@ -182,7 +189,7 @@ fn by_district(
 pub fn totals_of(
   history: History,
   level: Level,
-  pieces: [List<Row>],
+  pieces: [List<ReportRow>],
   target: Date,
   include_closed: Bool = false,
 ) -> Totals {

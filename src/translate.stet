@@ -55,7 +55,7 @@ spec fn is_unshared_split(history: History, holder: HolderId, target: Date) -> B
 
 // All that has come to `holder`, from every source and by every route.
 spec fn received(holder: HolderId, sources: [Portion], steps: [Step]) -> Int {
-  held(holder, sources) + sent_to(holder, steps)
+  amount_at(holder, sources) + sent_to(holder, steps)
 }
 
 spec fn sent_to(holder: HolderId, steps: [Step]) -> Int {

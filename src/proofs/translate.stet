@@ -1,7 +1,7 @@
 // The terms and lemmas that the proofs in translate.stet use.
 part of translate
 
-pub spec fn held(holder: HolderId, portions: [Portion]) -> Int {
+pub spec fn amount_at(holder: HolderId, portions: [Portion]) -> Int {
   portions.sum(each => if each.holder == holder { each.count } else { 0 })
 }
 
@@ -34,7 +34,7 @@ spec fn is_in_line(history: History, target: Date, pending: Pending) -> Bool {
 // Whether `waiting` has all of `portions`, and nothing else.
 spec fn holds(waiting: Waiting, portions: [Portion]) -> Bool {
   every holder: HolderId {
-    waiting_at(holder, waiting) == held(holder, portions)
+    waiting_at(holder, waiting) == amount_at(holder, portions)
       and waiting.has(holder) == is_among(holder, portions)
       and is_partial_at(holder, waiting) == is_partial_in(holder, portions)
   }
