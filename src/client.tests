@@ -3,7 +3,8 @@ import addr { Addr }
 import json
 import ./fixtures { report_rows, sample }
 import ./history { History, Level }
-import ./protocol { Challenge, Part, Reason, Refusal }
+import ./parts { Part }
+import ./protocol { Challenge, Reason, Refusal }
 import ./report_protocol { Page, ReportReply }
 import ./tokens { Tokens }
 

@@ -2,7 +2,7 @@
 import time { Date }
 import ./history { History }
 import ./load
-import ./reports { ReportRow }
+import ./pieces { ReportRow }
 import ./translate { Portion }
 
 pub const header = "date,level,change,from,to,name,district,share,back_share"

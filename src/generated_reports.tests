@@ -5,12 +5,13 @@ import ./client { page_in, send }
 import ./fixtures { history_of }
 import ./history { History, Level }
 import ./model { Line, Year, codes_of, date_of, rows_of }
-import ./plans { Pick, Plan, codes, years_of }
 import ./pages { Lists }
-import ./protocol { Part }
+import ./parts { Part }
+import ./pieces { ReportRow }
+import ./plans { Pick, Plan, codes, years_of }
 import ./report_model
 import ./report_protocol { PieceRequest, TotalsRequest }
-import ./reports { Reports, ReportRow, Store }
+import ./reports { Reports, Store }
 
 with Reports = Store()
 

@@ -4,7 +4,8 @@ import format { Flat }
 import time { Date }
 import ./fixtures { day }
 import ./history { Change, Level }
-import ./protocol { Amount, CodeAnswer, Obstacle, Part, Passage, Place, Reason, CodeRequest }
+import ./parts { Amount, Obstacle, Part, Place }
+import ./protocol { CodeAnswer, Passage, Reason, CodeRequest }
 
 // A row of the file, without its date.
 pub data Line {

@@ -2,8 +2,8 @@
 import json { Json }
 import time { Date }
 import ./history { History, Level }
-import ./protocol { Part, shown }
-import ./reports { Whole }
+import ./parts { Part, shown }
+import ./pieces { Whole }
 import ./totals { Overflow, Rejection, Totals }
 import ./translate { Count, Portion }
 
@@ -88,7 +88,7 @@ fn Lists.add(edit self, take entry: Entry) {
 }
 
 fn part_of(history: History, target: Date, portion: Portion) -> Part {
-  protocol.part(history, target, portion.holder, protocol.amount_of(portion))
+  parts.part(history, target, portion.holder, parts.amount_of(portion))
 }
 
 // An unmatched or unresolved entry, with the district that it's counted in, if any.

@@ -3,7 +3,8 @@ import addr { Addr }
 import format { Flat }
 import json { Json }
 import time { Date }
-import ./history { Boundary, Change, History, Holder, HolderId, Level, Share }
+import ./history { Change, History, Holder, HolderId, Level, Share }
+import ./parts { Amount, Part, Place, amount_of, part, place, shown }
 import ./report_protocol
 import ./reports { Reports }
 import ./tokens { Tokens }
@@ -23,25 +24,6 @@ pub data CodeRequest is Json {
   target_date: Date,
   count: Count?,
   token: Text?,
-}
-
-pub data Place is Json { code: Text, name: Text, district: Text?, district_name: Text? }
-
-// Beyond an unresolved split there's `at_least` and no `count`, so that a tool can't take what's
-// known for the whole. Neither is given if the request had no count.
-pub data Amount is Json { count: Count?, at_least: Count? }
-
-// Why a part of the count has no match.
-pub type Obstacle = closed | not_yet_open | no_shares
-
-// A part of the count, and where it came to rest. `date` is the date of its obstacle. In a report,
-// `counted_in` is the code of the district whose sum has this part, though it isn't a match.
-pub data Part is Json {
-  place: Flat<Place>,
-  reason: Obstacle?,
-  date: Date?,
-  amount: Flat<Amount>,
-  counted_in: Text? = none,
 }
 
 pub data Passage is Json {
@@ -94,16 +76,6 @@ fn is_request(datagram: [u8]) -> Bool {
   datagram.trim_start().starts_with("\{") and not datagram.starts_with(reply_prefix)
 }
 
-fn place(history: History, id: HolderId) -> Place {
-  holder = history.holders[id]
-  Place {
-    code: holder.code,
-    name: holder.name,
-    district: holder.district.map(district => history.holders[district].code),
-    district_name: holder.district.map(district => history.holders[district].name),
-  }
-}
-
 spec fn is_asked_for(holder: Holder, request: CodeRequest) -> Bool {
   holder.code == request.code
     and holder.is_in_use(request.date)
@@ -152,32 +124,8 @@ pub fn find_source(history: History, request: CodeRequest) -> HolderId fails Rea
   }
 }
 
-pub fn amount_of(portion: Portion) -> Amount {
-  if portion.is_partial { return Amount { count: none, at_least: portion.count } }
-  Amount { count: portion.count, at_least: none }
-}
-
 fn amount(request: CodeRequest, portion: Portion) -> Amount {
   if request.count is none { Amount { count: none, at_least: none } } else { amount_of(portion) }
-}
-
-fn obstacle(boundary: Boundary, target: Date) -> Obstacle {
-  if not boundary.links.is_empty() { return :no_shares }
-  if boundary.date <= target { :closed } else { :not_yet_open }
-}
-
-pub fn part(history: History, target: Date, id: HolderId, value: Amount) -> Part {
-  boundary = history.holders[id].boundary_toward(target)
-  Part {
-    place: Flat { value: place(history, id) },
-    reason: boundary.map(next => obstacle(next, target)),
-    date: boundary?.date,
-    amount: Flat { value },
-  }
-}
-
-pub spec fn shown(parts: [Part]) -> Int {
-  parts.sum(each => (each.amount.value.count else 0) + (each.amount.value.at_least else 0))
 }
 
 fn parts_of(history: History, request: CodeRequest, portions: [Portion]) -> List<Part> {

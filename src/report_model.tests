@@ -7,9 +7,10 @@ import ./model {
   Line, Stock, Year, apportion, date_of, heir, level_of, place_of, successors, world_in, year_on,
 }
 import ./pages { Lists }
-import ./protocol { Amount, Obstacle, Part, CodeRequest }
+import ./parts { Amount, Obstacle, Part }
+import ./pieces { ReportRow }
+import ./protocol { CodeRequest }
 import ./report_protocol { Page, ReportReply }
-import ./reports { ReportRow }
 import ./totals { Rejection }
 
 type Counts = Map<Text, Stock>

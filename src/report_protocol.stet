@@ -5,8 +5,9 @@ import json { Json }
 import time { Date }
 import ./history { History, Level }
 import ./pages { ReportAnswer, Lists, Oversized, Question }
+import ./pieces { Piece, PieceNumber, ReportRow }
 import ./protocol { Reason, Refusal, max_datagram_size }
-import ./reports { Piece, PieceNumber, ReportId, Reports, ReportRow }
+import ./reports { ReportId, Reports }
 import ./totals { Overflow }
 import ./translate { Count }
 

@@ -4,7 +4,7 @@ import ./client {
   error_of, neighbor, page_in, parts_in_words, piece, question, send, with_closed, with_field,
 }
 import ./fixtures { history_of }
-import ./protocol { Part }
+import ./parts { Part }
 import ./reports { Store }
 
 with Reports = Store()

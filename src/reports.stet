@@ -1,22 +1,13 @@
 // The pieces of reports that senders have stored. They're only kept in memory.
 import addr { Addr }
-import json { Json }
-import time { Date }
 import ./history { Level }
 import ./pages { ReportAnswer, Question }
-import ./translate { Count }
+import ./pieces { Piece, PieceNumber, ReportRow, Whole }
 
 pub const max_pieces = 20_000
 
 // A report is forgotten once its sender has made no request about it for this long.
 const idle_limit = 10m
-
-pub type PieceNumber = Int where 1 <= it <= 1000
-
-pub data ReportRow is Json { code: Text, date: Date, count: Count }
-
-pub data Piece { level: Level, number: PieceNumber, pieces: PieceNumber, rows: List<ReportRow> }
-  where number <= pieces
 
 // A name only means something together with its sender's address.
 pub data ReportId { owner: Addr, name: Text }
@@ -151,9 +142,6 @@ pub fn Store.add(edit self, id: ReportId, take piece: Piece, now: MonotonicTime)
   report.received[piece.number] = piece.rows
   :stored(report.missing())
 }
-
-// The rows of each piece of a report, in the order of their numbers.
-pub data Whole { level: Level, pieces: List<List<ReportRow>> }
 
 pub type Lookup = whole(Whole) | incomplete(missing: List<Int>) | unknown
 

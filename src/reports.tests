@@ -1,4 +1,5 @@
 import ./fixtures { day }
+import ./translate { Count }
 
 fn id_of(name: Str, owner: u32 = 1) -> ReportId { ReportId { owner: :v4(owner), name } }
 

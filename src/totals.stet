@@ -4,8 +4,8 @@ import time { Date }
 import ./closed { Placings }
 import ./districts { Districts }
 import ./history { History, HolderId, Level }
+import ./pieces { ReportRow }
 import ./protocol { Reason, CodeRequest }
-import ./reports { ReportRow }
 import ./translate { Count, Portion, TooManySteps, Translation, amount_at, is_traced }
 
 // A row whose code stood for nobody on its date. `piece` and `row` count from 1.
