@@ -5,11 +5,12 @@ import ./fixtures { history_of }
 import ./history { History, Level }
 import ./model { Line, Year, codes_of, date_of, rows_of }
 import ./plans { Pick, Plan, codes, slips_in, years_of }
-import ./protocol { Refusal, CodeReply, CodeRequest }
+import ./protocol { Reason, Refusal, CodeReply, CodeRequest }
 import ./rows { InvalidRow }
 
 fn modeled(years: [Year], request: CodeRequest) -> CodeReply {
-  answer = model.answer_to(years, request) catch error {
+  answer = model.answer_to(years, request) catch why {
+    error = Reason.from_name(why.name) else panic("each is an error")
     return :refused(Refusal { id: request.id, error, message: error.message })
   }
 

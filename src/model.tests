@@ -5,7 +5,8 @@ import time { Date }
 import ./fixtures { day }
 import ./history { Change, Level }
 import ./parts { Amount, Obstacle, Part, Place }
-import ./protocol { CodeAnswer, Passage, Reason, CodeRequest }
+import ./protocol { CodeAnswer, Passage, CodeRequest }
+import ./sources { NoSource }
 
 // A row of the file, without its date.
 pub data Line {
@@ -202,18 +203,16 @@ pub fn year_on(years: [Year], date: Date) -> Int {
 
 pub fn world_in(years: [Year], number: Int) -> World { years.get(number)?.world else World() }
 
-pub fn level_of(years: [Year], request: CodeRequest) -> Level fails Reason {
-  if not years.any(year => year.lines.any(line => line.to == request.code)) { fail :unknown_code }
-  world = world_in(years, year_on(years, request.date))
-  levels = Level.all.filter(
-    level => (request.level else level) == level and world.has((level, request.code))
-  )
+pub fn level_of(years: [Year], code: Str, asked: Level?, date: Date) -> Level fails NoSource {
+  if not years.any(year => year.lines.any(line => line.to == code)) { fail :unknown_code }
+  world = world_in(years, year_on(years, date))
+  levels = Level.all.filter(level => (asked else level) == level and world.has((level, code)))
   if levels.size > 1 { fail :ambiguous_code }
   levels.first() else fail :not_in_use
 }
 
-pub fn answer_to(years: [Year], request: CodeRequest) -> CodeAnswer fails Reason {
-  level = level_of(years, request)
+pub fn answer_to(years: [Year], request: CodeRequest) -> CodeAnswer fails NoSource {
+  level = level_of(years, request.code, request.level, request.date)
   target = year_on(years, request.target_date)
   var at = year_on(years, request.date)
   var answer = CodeAnswer {

@@ -3,10 +3,11 @@ import addr { Addr }
 import format { Flat }
 import json { Json }
 import time { Date }
-import ./history { Change, History, Holder, HolderId, Level, Share }
+import ./history { Change, History, HolderId, Level, Share }
 import ./parts { Amount, Part, Place, amount_of, part, place, shown }
 import ./report_protocol
 import ./reports { Reports }
+import ./sources { find_source, has_no_source }
 import ./tokens { Tokens }
 import ./translate { Count, Portion, Step, TooManySteps, Translation }
 
@@ -74,54 +75,6 @@ const reply_prefix = `{"status":`
 // Anything else is ignored, or two servers could answer each other's refusals forever.
 fn is_request(datagram: [u8]) -> Bool {
   datagram.trim_start().starts_with("\{") and not datagram.starts_with(reply_prefix)
-}
-
-spec fn is_asked_for(holder: Holder, request: CodeRequest) -> Bool {
-  holder.code == request.code
-    and holder.is_in_use(request.date)
-    and (request.level is none or request.level == holder.level)
-}
-
-// Whether `reason` says truly why no one holder fits the request.
-spec fn has_no_source(history: History, request: CodeRequest, reason: Reason) -> Bool {
-  is_known = any holder in history.holders { holder.code == request.code }
-  match reason {
-    :unknown_code => not is_known
-    :not_in_use => is_known
-      and every holder in history.holders { not is_asked_for(holder, request) }
-    :ambiguous_code => every level: Level {
-      any holder in history.holders { is_asked_for(holder, request) and holder.level == level }
-    }
-    :bad_request | :too_large | :conflict | :full | :unknown_report | :incomplete => false
-  }
-}
-
-pub fn find_source(history: History, request: CodeRequest) -> HolderId fails Reason {
-  claim if succeeds {
-    history.holders[result].code == request.code and history.holders[result].is_in_use(request.date)
-  }
-
-  // No other holder fits the request, and one that fits is found unless a level is needed.
-  claim if succeeds {
-    every id, holder in history.holders { is_asked_for(holder, request) == (id == result) }
-  }
-
-  claim if fails reason { has_no_source(history, request, reason) }
-
-  if not history.has_code(request.code) { fail :unknown_code }
-  found = history.holders_on(request.code, request.date)
-    .filter(id => request.level is none or request.level == history.holders[id].level)
-
-  // Two holders of one code on one date can't be at the same level. This step saves a long search.
-  prove if found.size > 1 {
-    history.holders[found[0]].level != history.holders[found[1]].level
-  }
-
-  match found {
-    [] => fail :not_in_use
-    [only] => only
-    else => fail :ambiguous_code
-  }
 }
 
 fn amount(request: CodeRequest, portion: Portion) -> Amount {
@@ -209,16 +162,19 @@ spec fn was_in_use(history: History, level: Level, code: Str, date: Date) -> Boo
 
 // A request is only refused for its code, or for a translation that takes too many steps.
 spec fn is_refusable(history: History, request: CodeRequest, reason: Reason) -> Bool {
-  if find_source(history, request) returns asked {
-    reason is :too_large
+  CodeRequest { code, level, date, .. } = request
+  match reason {
+    :unknown_code => has_no_source(history, code, level, date, :unknown_code)
+    :not_in_use => has_no_source(history, code, level, date, :not_in_use)
+    :ambiguous_code => has_no_source(history, code, level, date, :ambiguous_code)
+    :too_large => find_source(history, code, level, date) returns asked
       and translate.translate(
         history,
         asked,
         request.target_date,
         request.count else 0,
       ) fails TooManySteps(_)
-  } else {
-    has_no_source(history, request, reason)
+    else => false
   }
 }
 
@@ -231,7 +187,7 @@ fn answer(history: History, request: CodeRequest) -> CodeAnswer fails Reason {
 
   // It shows all that was found from the holder that was asked for, and nothing else.
   claim if succeeds {
-    find_source(history, request) returns asked
+    find_source(history, request.code, request.level, request.date) returns asked
       and is_place(history, asked, result.source)
       and translate.translate(
         history,
@@ -254,7 +210,14 @@ fn answer(history: History, request: CodeRequest) -> CodeAnswer fails Reason {
     }
   }
 
-  source = find_source(history, request)
+  source = find_source(history, request.code, request.level, request.date) catch why {
+    fail match why {
+      :unknown_code => Reason.unknown_code
+      :not_in_use => Reason.not_in_use
+      :ambiguous_code => Reason.ambiguous_code
+    }
+  }
+
   found = translate.translate(
     history,
     source,

@@ -9,7 +9,6 @@ import ./model {
 import ./pages { Lists }
 import ./parts { Amount, Obstacle, Part }
 import ./pieces { ReportRow }
-import ./protocol { CodeRequest }
 import ./report_protocol { Page, ReportReply }
 import ./totals { Rejection }
 
@@ -180,17 +179,7 @@ pub fn answer_to(
   for i, rows in pieces {
     for j, row in rows {
       total += row.count
-      alone = CodeRequest {
-        id: none,
-        code: row.code,
-        level,
-        date: row.date,
-        target_date,
-        count: none,
-        token: none,
-      }
-
-      _ = level_of(years, alone) catch error {
+      _ = level_of(years, row.code, level, row.date) catch error {
         rejected.push(Rejection {
           piece: i + 1,
           row: j + 1,

@@ -5,11 +5,11 @@ import ./closed { Placings }
 import ./districts { Districts }
 import ./history { History, HolderId, Level }
 import ./pieces { ReportRow }
-import ./protocol { Reason, CodeRequest }
+import ./sources { NoSource, find_source }
 import ./translate { Count, Portion, TooManySteps, Translation, amount_at, is_traced }
 
 // A row whose code stood for nobody on its date. `piece` and `row` count from 1.
-pub data Rejection is Json { piece: Int, row: Int, code: Text, count: Count, error: Reason }
+pub data Rejection is Json { piece: Int, row: Int, code: Text, count: Count, error: NoSource }
 
 pub data Totals {
   total: Count,
@@ -55,9 +55,9 @@ spec fn is_fair(
     and (every id: HolderId { not starts_from(history, level, row, id) })
     and rejection.error
       == if any holder in history.holders { holder.code == row.code } {
-        Reason.not_in_use
+        NoSource.not_in_use
       } else {
-        Reason.unknown_code
+        NoSource.unknown_code
       }
 }
 
@@ -82,23 +82,10 @@ fn total_of(pieces: [List<ReportRow>]) -> Count {
   total
 }
 
-// The request that would translate `row` by itself.
-fn request_for(row: ReportRow, level: Level, target_date: Date) -> CodeRequest {
-  CodeRequest {
-    id: none,
-    code: row.code,
-    level,
-    date: row.date,
-    target_date,
-    count: row.count,
-    token: none,
-  }
-}
-
 // Each row is either a source or rejected.
 data Intake { sources: List<Portion> = [], rejected: List<Rejection> = [] }
 
-fn intake_of(history: History, level: Level, pieces: [List<ReportRow>], target: Date) -> Intake {
+fn intake_of(history: History, level: Level, pieces: [List<ReportRow>]) -> Intake {
   claim translate.total(result.sources) + set_aside(result.rejected) == sent(pieces)
   claim every id: HolderId {
     amount_at(id, result.sources) == pieces.sum(rows => due_to(history, level, rows, id))
@@ -123,7 +110,7 @@ fn intake_of(history: History, level: Level, pieces: [List<ReportRow>], target: 
             + due_to(history, level, rows[..j], id)
       }
 
-      holder = protocol.find_source(history, request_for(row, level, target)) catch error {
+      holder = find_source(history, row.code, level, row.date) catch error {
         intake.rejected.push(Rejection {
           piece: i + 1,
           row: j + 1,
@@ -209,7 +196,7 @@ pub fn totals_of(
 
   // It has all that was found from the rows' holders, and nothing else.
   claim if succeeds {
-    intake = intake_of(history, level, pieces, target)
+    intake = intake_of(history, level, pieces)
     result.rejected == intake.rejected
       and translate.translate_all(history, intake.sources, target, none) returns whole
       and is_permutation(result.matches, whole.matches)
@@ -225,7 +212,7 @@ pub fn totals_of(
   }
 
   total = total_of(pieces)
-  Intake { sources, rejected } = intake_of(history, level, pieces, target)
+  Intake { sources, rejected } = intake_of(history, level, pieces)
   found = translate.translate_all(history, sources, target, none) catch TooManySteps(_) {
     panic("there's no limit on steps")
   }
