@@ -4,7 +4,8 @@ import json
 import ./fixtures { report_rows, sample }
 import ./history { History, Level }
 import ./parts { Part }
-import ./protocol { Challenge, Reason, Refusal }
+import ./protocol { Challenge, Denial }
+import ./refusals { ErrorKind, Refusal }
 import ./report_protocol { Page, ReportReply }
 import ./tokens { Tokens }
 
@@ -48,14 +49,14 @@ pub fn with_closed(request: Str, value: Str = "true") -> Text {
 pub fn stored(missing: Str) -> Text { "\{\"status\":\"stored\",\"missing\":[{missing}]}" }
 
 pub fn refusal_in(reply: Str) -> Refusal {
-  :refused(refusal) = json.decode<protocol.CodeReply>(reply) else panic("it's refused")
+  :refused(refusal) = json.decode<Denial>(reply) else panic("it's refused")
   refusal
 }
 
-pub fn error_of(reply: Str) -> Reason { refusal_in(reply).error }
+pub fn error_of(reply: Str) -> ErrorKind { refusal_in(reply).error }
 
 pub fn challenge_in(reply: Str) -> Challenge {
-  :token_needed(challenge) = json.decode<protocol.CodeReply>(reply) else panic("it has a token")
+  :token_needed(challenge) = json.decode<Denial>(reply) else panic("it has a token")
   challenge
 }
 

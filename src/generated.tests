@@ -1,24 +1,36 @@
 // Compares the server with the plain model, on generated histories.
 import json
 import time { Date }
+import ./client { send }
 import ./fixtures { history_of }
 import ./history { History, Level }
 import ./model { Line, Year, codes_of, date_of, rows_of }
 import ./plans { Pick, Plan, codes, slips_in, years_of }
-import ./protocol { Reason, Refusal, CodeReply, CodeRequest }
+import ./protocol { CodeReply, CodeRequest, Denial }
+import ./refusals { Refusal }
+import ./reports { Reports, Store }
 import ./rows { InvalidRow }
 
-fn modeled(years: [Year], request: CodeRequest) -> CodeReply {
+with Reports = Store()
+
+fn modeled(years: [Year], request: CodeRequest) -> Text {
   answer = model.answer_to(years, request) catch why {
-    error = Reason.from_name(why.name) else panic("each is an error")
-    return :refused(Refusal { id: request.id, error, message: error.message })
+    refusal = Refusal(request.id, :no_source(why))
+    expect refusal.id == request.id and refusal.error.name == why.name and refusal.missing is none
+    return json.encode(Denial.refused(refusal))
   }
 
-  if answer.unresolved.is_empty() { :resolved(answer) } else { :unresolved(answer) }
+  reply: CodeReply = if answer.unresolved.is_empty() {
+    :resolved(answer)
+  } else {
+    :unresolved(answer)
+  }
+
+  json.encode(reply)
 }
 
 fn expect_modeled(history: History, years: [Year], request: CodeRequest) {
-  expect protocol.respond(history, json.encode(request)) == json.encode(modeled(years, request))
+  expect send(json.encode(request), history) == modeled(years, request)
 }
 
 fn eve_of(year: Int) -> Date { date_of(year).plus_days(-1) else panic("it's a recent year") }

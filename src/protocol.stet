@@ -5,6 +5,7 @@ import json { Json }
 import time { Date }
 import ./history { Change, History, HolderId, Level, Share }
 import ./parts { Amount, Part, Place, amount_of, part, place, shown }
+import ./refusals { Cause, ErrorKind, Refusal }
 import ./report_protocol
 import ./reports { Reports }
 import ./sources { find_source, has_no_source }
@@ -46,28 +47,14 @@ pub data CodeAnswer is Json {
   changes: List<Passage>,
 }
 
-pub data Refusal is Json { id: Int?, error: Reason, message: Text, missing: List<Int>? = none }
-pub data Challenge is Json { id: Int?, token: Text }
-
-pub type CodeReply =
-  | resolved(CodeAnswer)
-  | unresolved(CodeAnswer)
-  | refused(Refusal)
-  | token_needed(Challenge)
-
+pub type CodeReply = resolved(CodeAnswer) | unresolved(CodeAnswer)
 pub CodeReply is Json { tag = :member("status") }
 
-pub table Reason | message: Str {
-  bad_request    | "the request isn't valid"
-  unknown_code   | "the history doesn't have this code"
-  not_in_use     | "this code wasn't in use on that date"
-  ambiguous_code | "a facility and a district both had this code on that date, so give a level"
-  too_large      | "the answer doesn't fit in a datagram, so try a nearer target date"
-  conflict       | "this piece differs from the stored one, or from the report's level or pieces"
-  full           | "the server holds all the pieces that it can, so try again later"
-  unknown_report | "there's no report of this name from your address, or it has been forgotten"
-  incomplete     | "some of this report's pieces are still to come"
-}
+pub data Challenge is Json { id: Int?, token: Text }
+
+// The reply to a request of any kind that isn't carried out.
+pub type Denial = refused(Refusal) | token_needed(Challenge)
+pub Denial is Json { tag = :member("status") }
 
 // Every reply begins like this, and no request does.
 const reply_prefix = `{"status":`
@@ -161,9 +148,9 @@ spec fn was_in_use(history: History, level: Level, code: Str, date: Date) -> Boo
 }
 
 // A request is only refused for its code, or for a translation that takes too many steps.
-spec fn is_refusable(history: History, request: CodeRequest, reason: Reason) -> Bool {
+spec fn is_refusable(history: History, request: CodeRequest, error: ErrorKind) -> Bool {
   CodeRequest { code, level, date, .. } = request
-  match reason {
+  match error {
     :unknown_code => has_no_source(history, code, level, date, :unknown_code)
     :not_in_use => has_no_source(history, code, level, date, :not_in_use)
     :ambiguous_code => has_no_source(history, code, level, date, :ambiguous_code)
@@ -178,12 +165,14 @@ spec fn is_refusable(history: History, request: CodeRequest, reason: Reason) -> 
   }
 }
 
-fn answer(history: History, request: CodeRequest) -> CodeAnswer fails Reason {
+fn answer(history: History, request: CodeRequest) -> CodeAnswer fails Cause {
   claim if succeeds and request.count is some(count) {
     shown(result.matches) + shown(result.unmatched) + shown(result.unresolved) == count
   }
 
-  claim if fails reason { is_refusable(history, request, reason) }
+  claim if fails cause {
+    is_refusable(history, request, Refusal(request.id, cause).error)
+  }
 
   // It shows all that was found from the holder that was asked for, and nothing else.
   claim if succeeds {
@@ -211,11 +200,7 @@ fn answer(history: History, request: CodeRequest) -> CodeAnswer fails Reason {
   }
 
   source = find_source(history, request.code, request.level, request.date) catch why {
-    fail match why {
-      :unknown_code => Reason.unknown_code
-      :not_in_use => Reason.not_in_use
-      :ambiguous_code => Reason.ambiguous_code
-    }
+    fail :no_source(why)
   }
 
   found = translate.translate(
@@ -224,7 +209,7 @@ fn answer(history: History, request: CodeRequest) -> CodeAnswer fails Reason {
     request.target_date,
     request.count else 0,
   ) catch TooManySteps(_) {
-    fail :too_large
+    fail :long_code_answer
   }
 
   CodeAnswer {
@@ -238,22 +223,12 @@ fn answer(history: History, request: CodeRequest) -> CodeAnswer fails Reason {
   }
 }
 
-fn refusal(id: Int?, reason: Reason) -> CodeReply {
-  :refused(Refusal { id, error: reason, message: reason.message })
-}
-
-fn refuse_bad_request(datagram: [u8], cause: json.Error) -> Text {
-  fault = report_protocol.fault_in(datagram) else "{cause}"
-  message = "{Reason.bad_request.message}: {fault}"
-  json.encode(CodeReply.refused(Refusal {
-    id: envelope_of(datagram).id,
-    error: :bad_request,
-    message,
-  }))
+fn malformed(datagram: [u8], error: json.Error) -> Cause {
+  :malformed(report_protocol.fault_in(datagram) else "{error}")
 }
 
 // What can be read even from a request that's otherwise invalid. `offered` may hold its token.
-data Envelope { id: Int?, offered: List<Text>, about_report: json.Doc? = none }
+data Envelope { datagram: [u8], id: Int?, offered: List<Text>, about_report: json.Doc? = none }
 
 const punctuation = ascii_set_where(c => not c.is_letter() and not c.is_digit())
 
@@ -261,44 +236,62 @@ fn envelope_of(datagram: [u8]) -> Envelope {
   document = json.parse(datagram) catch _ {
     // Any word may be the token. Without it, the sender couldn't be told what's wrong.
     text = datagram.utf8_lossy()
-    return Envelope { id: none, offered: text.split_in(punctuation).map(word => "{word}") }
+    return Envelope {
+      datagram,
+      id: none,
+      offered: text.split_in(punctuation).map(word => "{word}"),
+    }
   }
 
   Envelope {
+    datagram,
     id: document.at("id").as_int(),
     offered: if document.at("token").as_text() is some(token) { [token] } else { [] },
     about_report: if report_protocol.is_about_report(document) { document } else { none },
   }
 }
 
-fn reply_to(history: History, request: CodeRequest) -> CodeReply {
+fn reply_to(history: History, request: CodeRequest) -> CodeReply fails Cause {
   claim if answer(history, request) returns whole {
-    result
-      == if whole.unresolved.is_empty() {
-        CodeReply.resolved(whole)
-      } else {
-        CodeReply.unresolved(whole)
-      }
+    succeeds
+      and result
+        == if whole.unresolved.is_empty() {
+          CodeReply.resolved(whole)
+        } else {
+          CodeReply.unresolved(whole)
+        }
   } else {
-    result is :refused(refused) and is_refusable(history, request, refused.error)
+    fails cause and is_refusable(history, request, Refusal(request.id, cause).error)
   }
 
-  found = answer(history, request) catch reason { return refusal(request.id, reason) }
+  found = answer(history, request)
   if found.unresolved.is_empty() { :resolved(found) } else { :unresolved(found) }
 }
 
-pub fn respond(history: History, datagram: [u8]) -> Text {
-  request = json.decode_strict<CodeRequest>(datagram) catch e {
-    return refuse_bad_request(datagram, e)
-  }
-
+fn answer_code(history: History, request: CodeRequest) -> Text fails Cause {
   reply = json.encode(reply_to(history, request))
-  if reply.size <= max_datagram_size { reply } else { json.encode(refusal(request.id, :too_large)) }
+  if reply.size > max_datagram_size { fail :long_code_answer }
+  reply
 }
 
-fn refuse_long_request(id: Int?) -> Text {
-  message = "a request can't be over {max_request_size.with_commas()} bytes, including its token"
-  json.encode(CodeReply.refused(Refusal { id, error: :too_large, message }))
+fn carry_out(history: History, sender: Addr, envelope: Envelope) -> Text fails Cause {
+  datagram = envelope.datagram
+  if datagram.size > max_request_size { fail :long_request(max_request_size) }
+  if envelope.about_report is some(document) {
+    return report_protocol.respond(history, sender, document) catch json.Error(e) {
+      fail malformed(datagram, e)
+    }
+  }
+
+  request = json.decode_strict<CodeRequest>(datagram) catch e { fail malformed(datagram, e) }
+  answer_code(history, request)
+}
+
+// The reply to a request that has passed the token check. Every refusal is made here.
+fn respond(history: History, sender: Addr, envelope: Envelope) -> Text {
+  carry_out(history, sender, envelope) catch cause {
+    json.encode(Denial.refused(Refusal(envelope.id, cause)))
+  }
 }
 
 // Returns what to send back to `sender`, if anything.
@@ -328,18 +321,12 @@ pub fn handle(
   }
 
   if not is_request(datagram) { return none }
-  Envelope { id, offered, about_report } = envelope_of(datagram)
-  if tokens.admits(sender, offered, now) {
-    if datagram.size > max_request_size { return refuse_long_request(id) }
-    document = about_report else return respond(history, datagram)
-    return report_protocol.respond(history, sender, document) catch e {
-      refuse_bad_request(datagram, e)
-    }
-  }
+  envelope = envelope_of(datagram)
+  if tokens.admits(sender, envelope.offered, now) { return respond(history, sender, envelope) }
 
   // Every valid request is long enough for one of these.
   for token in [tokens.issue(sender, now), tokens.issue_short(sender, now)] {
-    challenge = json.encode(CodeReply.token_needed(Challenge { id, token }))
+    challenge = json.encode(Denial.token_needed(Challenge { id: envelope.id, token }))
     if challenge.size <= datagram.size { return challenge }
   }
 

@@ -132,8 +132,8 @@ test "an answer that's too large for a datagram is refused" {
 }
 
 test "any datagram's reply can be read, and isn't taken for a request" (datagram: List<u8>) {
-  reply = respond(history_of(rows), datagram)
-  expect json.try_decode<CodeReply>(reply) is not none
+  reply = respond(history_of(rows), home, envelope_of(datagram))
+  expect json.try_decode<Denial>(reply) is not none or json.try_decode<CodeReply>(reply) is not none
   expect not is_request(reply)
 }
 

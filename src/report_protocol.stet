@@ -6,7 +6,8 @@ import time { Date }
 import ./history { History, Level }
 import ./pages { ReportAnswer, Lists, Oversized, Question }
 import ./pieces { Piece, PieceNumber, ReportRow }
-import ./protocol { Reason, Refusal, max_datagram_size }
+import ./protocol { max_datagram_size }
+import ./refusals { Cause, Refusal }
 import ./reports { ReportId, Reports }
 import ./totals { Overflow }
 import ./translate { Count }
@@ -43,19 +44,11 @@ pub data Page is Json {
   lists: Flat<Lists>,
 }
 
-pub type ReportReply = stored(Receipt) | resolved(Page) | unresolved(Page) | refused(Refusal)
+pub type ReportReply = stored(Receipt) | resolved(Page) | unresolved(Page)
 pub ReportReply is Json { tag = :member("status") }
 
-fn refusal(
-  id: Int?,
-  reason: Reason,
-  message: Str? = none,
-  missing: List<Int>? = none,
-) -> ReportReply {
-  :refused(Refusal { id, error: reason, message: message else reason.message, missing })
-}
-
-fn store_piece(report: ReportId, request: PieceRequest, now: MonotonicTime) -> ReportReply {
+fn store_piece(report: ReportId, request: PieceRequest, now: MonotonicTime) -> ReportReply
+    fails Cause {
   piece = Piece {
     level: request.level,
     number: request.piece,
@@ -65,8 +58,8 @@ fn store_piece(report: ReportId, request: PieceRequest, now: MonotonicTime) -> R
 
   match Reports.add(report, piece, now) {
     :stored(missing) => :stored(Receipt { id: request.id, missing })
-    :conflict => refusal(request.id, :conflict)
-    :full => refusal(request.id, :full)
+    :conflict => fail :conflict
+    :full => fail :full
   }
 }
 
@@ -86,20 +79,22 @@ fn page_room() -> Int {
   max_datagram_size - json.encode(ReportReply.unresolved(longest)).size
 }
 
-fn page_of(answer: ReportAnswer, id: Int?, page: PageNumber) -> ReportReply {
-  claim match result {
-    :resolved(shown) | :unresolved(shown) => answer.pages.get(page - 1) == shown.lists.value
+fn page_of(answer: ReportAnswer, id: Int?, page: PageNumber) -> ReportReply fails Cause {
+  claim if succeeds {
+    result is :resolved(shown) | :unresolved(shown)
+      and answer.pages.get(page - 1) == shown.lists.value
       and shown.page == page
       and shown.pages == answer.pages.size
       and shown.total == answer.total
       and (result is :resolved(_)) == answer.is_resolved
-    :refused(refused) => refused.error is :bad_request and page > answer.pages.size
-    :stored(_) => false
+  }
+
+  claim if fails cause {
+    Refusal(id, cause).error is :bad_request and page > answer.pages.size
   }
 
   last = answer.pages.size
-  lists =
-    answer.pages.get(page - 1) else return refusal(id, :bad_request, "the last page is {last}")
+  lists = answer.pages.get(page - 1) else fail :past_last_page(last)
   written = Page {
     id,
     page,
@@ -112,7 +107,8 @@ fn page_of(answer: ReportAnswer, id: Int?, page: PageNumber) -> ReportReply {
   if answer.is_resolved { :resolved(written) } else { :unresolved(written) }
 }
 
-fn answer_totals(history: History, report: ReportId, request: TotalsRequest) -> ReportReply {
+fn answer_totals(history: History, report: ReportId, request: TotalsRequest) -> ReportReply
+    fails Cause {
   TotalsRequest { id, page, .. } = request
   question = Question {
     target: request.target_date,
@@ -122,15 +118,15 @@ fn answer_totals(history: History, report: ReportId, request: TotalsRequest) -> 
   if Reports.kept_answer(report, question) is some(kept) { return page_of(kept.value, id, page) }
   whole = match Reports.find(report) {
     :whole(found) => found
-    :incomplete(missing) => return refusal(id, :incomplete, missing: missing)
-    :unknown => return refusal(id, :unknown_report)
+    :incomplete(missing) => fail :incomplete(missing)
+    :unknown => fail :unknown_report
   }
 
   answer = pages.answer_of(history, whole, question, page_room()) catch e {
-    return refusal(id, :too_large, match e {
-      Overflow(_) => "this report's counts add up to over 2^63 - 1"
-      Oversized(_) => "a name or a code in the answer doesn't fit in a datagram"
-    })
+    match e {
+      Overflow(_) => fail :large_total
+      Oversized(_) => fail :long_page_entry
+    }
   }
 
   reply = page_of(answer, id, page)
@@ -175,7 +171,8 @@ pub fn fault_in(datagram: [u8]) -> Text? {
   none
 }
 
-pub fn respond(history: History, sender: Addr, document: json.Doc) -> Text fails json.Error {
+pub fn respond(history: History, sender: Addr, document: json.Doc) -> Text
+    fails json.Error | Cause {
   report = ReportId { owner: sender.unmapped(), name: document.at("report").text() }
   now = Clock.monotonic()
   Reports.note_request(report, now)

@@ -1,8 +1,6 @@
 // What a malformed request is told.
 import json
 import ./client { error_of, piece, question, refusal_in, send, stored, with_closed, with_field }
-import ./fixtures { sample }
-import ./protocol
 import ./reports { Reports, Store }
 
 with Reports = Store()
@@ -55,10 +53,10 @@ test "a malformed piece is refused, with its id, and stores nothing" {
   expect send(piece("a", "F101 2008-01-01 1", 2, 3)) == stored("1,3")
 }
 
-test "a request about one code is refused as before if it also names a report" {
+test "a request about one code is still read as one if it also names a report" {
   request = `{"code":"F100","date":"2008-01-01","target_date":"2020-01-01","report":"a"}`
-  expect send(request) == protocol.respond(sample(), request)
-  expect error_of(send(request)) == :bad_request
+  expect bad_request_message(request)
+    == "the request isn't valid: line 1: the name at column 63 isn't allowed here"
 }
 
 test "a malformed request for totals is refused, with its id" {
