@@ -6,9 +6,10 @@ import ./fixtures { history_of }
 import ./history { History, Level }
 import ./model { Line, Year, codes_of, date_of, rows_of }
 import ./plans { Pick, Plan, codes, slips_in, years_of }
-import ./protocol { CodeReply, CodeRequest, Denial }
+import ./protocol { CodeReply, Denial }
 import ./refusals { Refusal }
 import ./reports { Reports, Store }
+import ./requests { CodeRequest }
 import ./rows { InvalidRow }
 
 with Reports = Store()

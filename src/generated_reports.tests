@@ -10,8 +10,8 @@ import ./parts { Part }
 import ./pieces { ReportRow }
 import ./plans { Pick, Plan, codes, years_of }
 import ./report_model
-import ./report_protocol { PieceRequest, TotalsRequest }
 import ./reports { Reports, Store }
+import ./requests { PieceRequest, TotalsRequest }
 
 with Reports = Store()
 

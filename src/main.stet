@@ -11,6 +11,7 @@ import ./history { History }
 import ./load
 import ./protocol
 import ./reports { Reports, Store }
+import ./requests
 import ./tokens { Tokens }
 
 // Nothing else sends a datagram.
@@ -31,7 +32,7 @@ data Datagram { sender: net.Peer, bytes: List<u8> }
 
 fn next_datagram(socket: net.Socket) -> tasks.Next<Datagram> {
   var bytes = List<u8>()
-  match Udp.receive(socket, edit bytes, protocol.max_datagram_size) {
+  match Udp.receive(socket, edit bytes, requests.max_datagram_size) {
     :ok(_, sender) => :ok(Datagram { sender, bytes })
     :refused | :timed_out => :not_yet
     :closed | :canceled | :malformed => :done

@@ -64,7 +64,7 @@ fn send_from(machine: Str, request: Str) -> Text {
     :ok(socket) = Udp.connect("server", 8090) else panic("the server has an address")
     expect Udp.write(socket, request) is :sent
     var reply = List<u8>()
-    _ = tasks.limit_waits(1s, () => Udp.receive(socket, edit reply, protocol.max_datagram_size))
+    _ = tasks.limit_waits(1s, () => Udp.receive(socket, edit reply, requests.max_datagram_size))
     reply.utf8_lossy()
   })
 }

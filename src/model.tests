@@ -5,7 +5,8 @@ import time { Date }
 import ./fixtures { day }
 import ./history { Change, Level }
 import ./parts { Amount, Obstacle, Part, Place }
-import ./protocol { CodeAnswer, Passage, CodeRequest }
+import ./protocol { CodeAnswer, Passage }
+import ./requests { CodeRequest }
 import ./sources { NoSource }
 
 // A row of the file, without its date.

@@ -8,24 +8,17 @@ import ./parts { Amount, Part, Place, amount_of, part, place, shown }
 import ./refusals { Cause, ErrorKind, Refusal }
 import ./report_protocol
 import ./reports { Reports }
+import ./requests { CodeRequest, Envelope, envelope_of, max_datagram_size, max_request_size }
 import ./sources { find_source, has_no_source }
 import ./tokens { Tokens }
 import ./translate { Count, Portion, Step, TooManySteps, Translation }
 
-// The most that a datagram can carry over IPv4.
-pub const max_datagram_size = 65_507
+// Every reply begins like this, and no request does.
+const reply_prefix = `{"status":`
 
-// This includes a request's token.
-const max_request_size = 4096
-
-pub data CodeRequest is Json {
-  id: Int?,  // is copied to the reply, so that a client can match them up
-  code: Text,
-  level: Level?,
-  date: Date,
-  target_date: Date,
-  count: Count?,
-  token: Text?,
+// Anything else is ignored, or two servers could answer each other's refusals forever.
+fn is_request(datagram: [u8]) -> Bool {
+  datagram.trim_start().starts_with("\{") and not datagram.starts_with(reply_prefix)
 }
 
 pub data Passage is Json {
@@ -55,14 +48,6 @@ pub data Challenge is Json { id: Int?, token: Text }
 // The reply to a request of any kind that isn't carried out.
 pub type Denial = refused(Refusal) | token_needed(Challenge)
 pub Denial is Json { tag = :member("status") }
-
-// Every reply begins like this, and no request does.
-const reply_prefix = `{"status":`
-
-// Anything else is ignored, or two servers could answer each other's refusals forever.
-fn is_request(datagram: [u8]) -> Bool {
-  datagram.trim_start().starts_with("\{") and not datagram.starts_with(reply_prefix)
-}
 
 fn amount(request: CodeRequest, portion: Portion) -> Amount {
   if request.count is none { Amount { count: none, at_least: none } } else { amount_of(portion) }
@@ -223,34 +208,6 @@ fn answer(history: History, request: CodeRequest) -> CodeAnswer fails Cause {
   }
 }
 
-fn malformed(datagram: [u8], error: json.Error) -> Cause {
-  :malformed(report_protocol.fault_in(datagram) else "{error}")
-}
-
-// What can be read even from a request that's otherwise invalid. `offered` may hold its token.
-data Envelope { datagram: [u8], id: Int?, offered: List<Text>, about_report: json.Doc? = none }
-
-const punctuation = ascii_set_where(c => not c.is_letter() and not c.is_digit())
-
-fn envelope_of(datagram: [u8]) -> Envelope {
-  document = json.parse(datagram) catch _ {
-    // Any word may be the token. Without it, the sender couldn't be told what's wrong.
-    text = datagram.utf8_lossy()
-    return Envelope {
-      datagram,
-      id: none,
-      offered: text.split_in(punctuation).map(word => "{word}"),
-    }
-  }
-
-  Envelope {
-    datagram,
-    id: document.at("id").as_int(),
-    offered: if document.at("token").as_text() is some(token) { [token] } else { [] },
-    about_report: if report_protocol.is_about_report(document) { document } else { none },
-  }
-}
-
 fn reply_to(history: History, request: CodeRequest) -> CodeReply fails Cause {
   claim if answer(history, request) returns whole {
     succeeds
@@ -275,16 +232,12 @@ fn answer_code(history: History, request: CodeRequest) -> Text fails Cause {
 }
 
 fn carry_out(history: History, sender: Addr, envelope: Envelope) -> Text fails Cause {
-  datagram = envelope.datagram
-  if datagram.size > max_request_size { fail :long_request(max_request_size) }
-  if envelope.about_report is some(document) {
-    return report_protocol.respond(history, sender, document) catch json.Error(e) {
-      fail malformed(datagram, e)
-    }
+  if envelope.datagram.size > max_request_size { fail :long_request(max_request_size) }
+  match envelope.kind() {
+    :code => answer_code(history, envelope.code_request())
+    :piece => json.encode(report_protocol.store_piece(sender, envelope))
+    :totals => json.encode(report_protocol.answer_totals(history, sender, envelope))
   }
-
-  request = json.decode_strict<CodeRequest>(datagram) catch e { fail malformed(datagram, e) }
-  answer_code(history, request)
 }
 
 // The reply to a request that has passed the token check. Every refusal is made here.

@@ -2,36 +2,14 @@
 import addr { Addr }
 import format { Flat }
 import json { Json }
-import time { Date }
 import ./history { History, Level }
 import ./pages { ReportAnswer, Lists, Oversized, Question }
-import ./pieces { Piece, PieceNumber, ReportRow }
-import ./protocol { max_datagram_size }
+import ./pieces { Piece }
 import ./refusals { Cause, Refusal }
 import ./reports { ReportId, Reports }
+import ./requests { Envelope, PageNumber, PieceRequest, TotalsRequest, max_datagram_size }
 import ./totals { Overflow }
 import ./translate { Count }
-
-pub data PieceRequest is Json {
-  id: Int?,
-  report: Text,
-  level: Level,
-  piece: PieceNumber,
-  pieces: PieceNumber,
-  rows: List<ReportRow>,
-  token: Text?,
-} where piece <= pieces, "piece can't be more than pieces"
-
-pub type PageNumber = Int where it >= 1
-
-pub data TotalsRequest is Json {
-  id: Int?,
-  report: Text,
-  target_date: Date,
-  page: PageNumber,
-  include_closed: Bool?,
-  token: Text?,
-}
 
 pub data Receipt is Json { id: Int?, missing: List<Int> }
 
@@ -47,8 +25,17 @@ pub data Page is Json {
 pub type ReportReply = stored(Receipt) | resolved(Page) | unresolved(Page)
 pub ReportReply is Json { tag = :member("status") }
 
-fn store_piece(report: ReportId, request: PieceRequest, now: MonotonicTime) -> ReportReply
-    fails Cause {
+fn report_of(sender: Addr, name: Str) -> ReportId { ReportId { owner: sender.unmapped(), name } }
+
+// This comes before the request is read, since even a malformed one keeps its report.
+fn note_request(sender: Addr, envelope: Envelope, now: MonotonicTime) {
+  if envelope.report_name() is some(name) { Reports.note_request(report_of(sender, name), now) }
+}
+
+pub fn store_piece(sender: Addr, envelope: Envelope) -> ReportReply fails Cause {
+  now = Clock.monotonic()
+  note_request(sender, envelope, now)
+  request = envelope.report_request<PieceRequest>()
   piece = Piece {
     level: request.level,
     number: request.piece,
@@ -56,7 +43,7 @@ fn store_piece(report: ReportId, request: PieceRequest, now: MonotonicTime) -> R
     rows: request.rows,
   }
 
-  match Reports.add(report, piece, now) {
+  match Reports.add(report_of(sender, request.report), piece, now) {
     :stored(missing) => :stored(Receipt { id: request.id, missing })
     :conflict => fail :conflict
     :full => fail :full
@@ -107,8 +94,11 @@ fn page_of(answer: ReportAnswer, id: Int?, page: PageNumber) -> ReportReply fail
   if answer.is_resolved { :resolved(written) } else { :unresolved(written) }
 }
 
-fn answer_totals(history: History, report: ReportId, request: TotalsRequest) -> ReportReply
+pub fn answer_totals(history: History, sender: Addr, envelope: Envelope) -> ReportReply
     fails Cause {
+  note_request(sender, envelope, Clock.monotonic())
+  request = envelope.report_request<TotalsRequest>()
+  report = report_of(sender, request.report)
   TotalsRequest { id, page, .. } = request
   question = Question {
     target: request.target_date,
@@ -132,55 +122,4 @@ fn answer_totals(history: History, report: ReportId, request: TotalsRequest) -> 
   reply = page_of(answer, id, page)
   if answer.pages.size > 1 { Reports.keep_answer(report, Frozen.of(answer)) }
   reply
-}
-
-fn count_fields(document: json.Doc, names: [Str]) -> Int {
-  names.count(name => document.root().get(name) is not none)
-}
-
-// Whether `document` is meant as a request about a report, even if it's malformed.
-pub fn is_about_report(document: json.Doc) -> Bool {
-  count_fields(document, ["report", "page", "piece", "pieces", "rows"]) > 0
-    and document.root().get("code") is none
-}
-
-// A request with fields of both kinds is taken for the kind that leaves the fewest strays.
-fn is_for_totals(document: json.Doc) -> Bool {
-  count = count_fields(document, ["target_date", "page", "include_closed"])
-  count > 0 and count >= count_fields(document, ["level", "piece", "pieces", "rows"])
-}
-
-// Says what's wrong with `datagram`, if it's a malformed request about a report. It's read again
-// from its bytes, since a parsed document has no columns, and can't say which field is repeated.
-pub fn fault_in(datagram: [u8]) -> Text? {
-  options = json.Options { allow_duplicates: true, keep_deeper_raw: true }
-  document = json.parse_with(datagram, options) catch _ { return none }
-  if not is_about_report(document) { return none }
-  if document.root().get("report") is none { return `"report": is missing` }
-
-  {
-    if is_for_totals(document) {
-      _ = json.decode_strict<TotalsRequest>(datagram)
-    } else {
-      _ = json.decode_strict<PieceRequest>(datagram)
-    }
-  } catch e {
-    return e.public_message()
-  }
-
-  none
-}
-
-pub fn respond(history: History, sender: Addr, document: json.Doc) -> Text
-    fails json.Error | Cause {
-  report = ReportId { owner: sender.unmapped(), name: document.at("report").text() }
-  now = Clock.monotonic()
-  Reports.note_request(report, now)
-  reply = if is_for_totals(document) {
-    answer_totals(history, report, document.root().decode_strict<TotalsRequest>())
-  } else {
-    store_piece(report, document.root().decode_strict<PieceRequest>(), now)
-  }
-
-  json.encode(reply)
 }

@@ -1,5 +1,4 @@
 // What a malformed request is told.
-import json
 import ./client { error_of, piece, question, refusal_in, send, stored, with_closed, with_field }
 import ./reports { Reports, Store }
 
