@@ -2,11 +2,12 @@
 import json
 import time { Date }
 import ./client { send }
+import ./code_protocol { CodeReply }
 import ./fixtures { history_of }
 import ./history { History, Level }
 import ./model { Line, Year, codes_of, date_of, rows_of }
 import ./plans { Pick, Plan, codes, slips_in, years_of }
-import ./protocol { CodeReply, Denial }
+import ./protocol { Denial }
 import ./refusals { Refusal }
 import ./reports { Reports, Store }
 import ./requests { CodeRequest }

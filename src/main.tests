@@ -6,6 +6,7 @@ import server/scenarios {
   write_bytes,
 }
 import ./client { challenge_in, code_request, parts_in_words, piece, question, with_token }
+import ./code_protocol { CodeReply }
 import ./fixtures { sample_file }
 
 with scenarios
@@ -195,7 +196,7 @@ test "the server doesn't start without a column that it reads, and names that co
 test "the history's columns can be in any order" {
   with_server_on(sample_with(cells => cells.reversed()), () => {
     reply = send("a", code_request("F100", "2008-01-01", "2020-01-01", `,"count":101`))
-    expect json.decode<protocol.CodeReply>(reply) is :resolved(answer)
+    expect json.decode<CodeReply>(reply) is :resolved(answer)
       and parts_in_words(answer.matches) == "F200=61, F201=40"
   })
 }

@@ -2,10 +2,10 @@
 // year, moves counts between codes a year at a time, and does its own rounding.
 import format { Flat }
 import time { Date }
+import ./code_protocol { CodeAnswer, Passage }
 import ./fixtures { day }
 import ./history { Change, Level }
 import ./parts { Amount, Obstacle, Part, Place }
-import ./protocol { CodeAnswer, Passage }
 import ./requests { CodeRequest }
 import ./sources { NoSource }
 

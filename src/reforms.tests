@@ -1,9 +1,9 @@
 // Where facilities go when their districts are renumbered and redrawn.
 import json
 import ./client { code_request, send }
+import ./code_protocol { CodeAnswer, CodeReply }
 import ./fixtures { history_of, sample }
 import ./history { History }
-import ./protocol { CodeAnswer, CodeReply }
 import ./reports { Reports, Store }
 import ./rows { InvalidRow }
 

@@ -1,4 +1,4 @@
-// The requests and replies about whole reports.
+// The replies to requests about whole reports.
 import addr { Addr }
 import format { Flat }
 import json { Json }
