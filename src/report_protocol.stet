@@ -3,7 +3,7 @@ import addr { Addr }
 import format { Flat }
 import json { Json }
 import ./history { History, Level }
-import ./pages { ReportAnswer, Lists, Oversized, Question }
+import ./pages { Lists, Oversized, Question, ReportAnswer }
 import ./pieces { Piece }
 import ./refusals { Cause, Refusal }
 import ./reports { ReportId, Reports }
@@ -94,32 +94,35 @@ fn page_of(answer: ReportAnswer, id: Int?, page: PageNumber) -> ReportReply fail
   if answer.is_resolved { :resolved(written) } else { :unresolved(written) }
 }
 
-pub fn answer_totals(history: History, sender: Addr, envelope: Envelope) -> ReportReply
+fn answer_to(history: History, report: ReportId, question: Question) -> Frozen<ReportAnswer>
     fails Cause {
-  note_request(sender, envelope, Clock.monotonic())
-  request = envelope.report_request<TotalsRequest>()
-  report = report_of(sender, request.report)
-  TotalsRequest { id, page, .. } = request
-  question = Question {
-    target: request.target_date,
-    include_closed: request.include_closed == true,
-  }
-
-  if Reports.kept_answer(report, question) is some(kept) { return page_of(kept.value, id, page) }
+  if Reports.kept_answer(report, question) is some(kept) { return kept }
   whole = match Reports.find(report) {
     :whole(found) => found
     :incomplete(missing) => fail :incomplete(missing)
     :unknown => fail :unknown_report
   }
 
-  answer = pages.answer_of(history, whole, question, page_room()) catch e {
+  answer = Frozen.of(pages.answer_of(history, whole, question, page_room())) catch e {
     match e {
       Overflow(_) => fail :large_total
       Oversized(_) => fail :long_page_entry
     }
   }
 
-  reply = page_of(answer, id, page)
-  if answer.pages.size > 1 { Reports.keep_answer(report, Frozen.of(answer)) }
-  reply
+  if answer.pages.size > 1 { Reports.keep_answer(report, answer) }
+  answer
+}
+
+pub fn answer_totals(history: History, sender: Addr, envelope: Envelope) -> ReportReply
+    fails Cause {
+  note_request(sender, envelope, Clock.monotonic())
+  request = envelope.report_request<TotalsRequest>()
+  question = Question {
+    target: request.target_date,
+    include_closed: request.include_closed == true,
+  }
+
+  answer = answer_to(history, report_of(sender, request.report), question)
+  page_of(answer.value, request.id, request.page)
 }

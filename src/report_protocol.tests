@@ -57,6 +57,13 @@ test "a long answer is only given again for the same sender, report and target d
   expect page_in(send(request, history)).total == 9
 }
 
+test "a long answer is worked out once, even if the first page asked for is past its end" {
+  history = wide_split(List.filled(3, "n".repeat(30_000)))
+  expect error_of(send(question("wide", "2001-01-01", 3), history)) == :bad_request
+  expect page_in(send(question("wide", "2001-01-01", 2), history)).page == 2
+  expect Reports.find.calls.size == 1
+}
+
 test "an answer is refused if one of its entries is too long for a page" {
   longest = page_room() - `{"code":"P0000","name":"","count":1},`.size
   extra = each(0, 1)
