@@ -371,12 +371,7 @@ fn Builder.rows_to_follow(self, district: HolderId, cause: Row) -> List<Row> {
 
     facility = @holders[id]
     if facility.end is not none { continue }
-    heir = heir_of(@holders, district) else fail InvalidRow {
-      line: cause.line,
-      problem: :stranded_facility,
-      facility: facility.code,
-    }
-
+    heir = heir_of(@holders, district) else fail refusal(cause, :stranded_facility(facility.code))
     implied.push(Row {
       line: cause.line,
       date: cause.date,

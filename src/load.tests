@@ -180,18 +180,13 @@ test "a facility stays with the part of a split district that keeps the code and
 }
 
 test "no facility is left without a district" {
-  expect history_of("{base}\n2006-01-01,district,close,D1") fails InvalidRow {
-    line: 4,
-    problem: :stranded_facility,
-    facility: some("F1"),
-    column: none,
-  }
+  expect problem_with("2006-01-01,district,close,D1") == (4, :stranded_facility("F1"))
 
   split = """
     2006-01-01,district,split,D1,D2,Huye
     2006-01-01,district,split,D1,D3,Gisagara
     """
-  expect problem_with(split) == (4, :stranded_facility)
+  expect problem_with(split) == (4, :stranded_facility("F1"))
   expect problem_with("{split}\n2006-01-01,facility,transfer,F1,F1,Rango,D3") is none
   expect problem_with("{split}\n2006-01-01,facility,close,F1") is none
 }
@@ -202,7 +197,7 @@ test "a facility isn't put in a part of its district by a guess, however the cod
     2006-01-01,district,split,D1,{first},Huye
     2006-01-01,district,split,D1,{second},Gisagara
     """)
-    == (4, :stranded_facility)
+    == (4, :stranded_facility("F1"))
 }
 
 test "the refusal of a stranded facility names it" {

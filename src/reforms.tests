@@ -42,8 +42,8 @@ fn matches_after(reform: Str, code: Str) -> List<Text> { matches_in(answer_after
 // Returns the line and the facility of the refusal, if the reform leaves one without a district.
 fn stranded_by(reform: Str) -> (Int, Text)? {
   _ = history_of("{base}\n{reform}") catch InvalidRow(e) {
-    expect e.problem is :stranded_facility
-    return (e.line, e.facility else panic("the refusal names a facility"))
+    :stranded_facility(code) = e.problem else panic("it's refused for a stranded facility")
+    return (e.line, code)
   }
 
   none

@@ -21,7 +21,7 @@ test "ditto marks don't turn two rows into one" {
     2005-01-01,facility,split,F1,B,",D1,2
     2005-01-01,facility,split,F1,C,",D1,7
     """)
-  expect parse(file) fails InvalidRow { line: 3, problem: :line_break, .. }
+  expect parse(file) fails InvalidRow { line: 3, problem: :line_break }
 }
 
 test "a quoted cell can have commas and quotes" {
@@ -63,7 +63,7 @@ test "however the lines between two quotes end, a file is refused at the first o
       file.add("{line.join(",")}{ending.characters}")
     }
 
-    expect parse(file) fails InvalidRow { line, problem: :line_break, .. } and line == top + 1
+    expect parse(file) fails InvalidRow { line, problem: :line_break } and line == top + 1
   }
 }
 
