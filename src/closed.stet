@@ -1,20 +1,24 @@
 // Finds the districts of the target date that each closed facility could lie in.
+//
+// A holder's *home* is the only district of the target date in which its amount can end up. It has
+// none if there's any other possible end. Homes are found in three stages, each from the last:
+// DistrictHomes and ClosedHomes here, and then FacilityHomes in districts.stet.
 part proofs/closed
 
 import time { Date }
 import ./history { History, Holder, HolderId, heir_in, heir_of }
 import ./translate { Portion, is_among }
 
-pub data Placings {
-  // the district of each closed facility that can only lie in one
+// For each district that's been followed so far, the home of any facility that closed in it.
+type DistrictHomes = Map<HolderId, HolderId?>
+
+// Where a report's closed facilities lie.
+pub data ClosedHomes {
+  // the home of each that has one
   counted_in: Map<HolderId, HolderId> = Map(),
-  // every district that the other closed facilities could lie in, on the target date or before it
+  // every district that the others could lie in, on the target date or before it
   doubted: Set<HolderId> = Set(),
 }
-
-// For each district that's been followed so far, the one district that its closed facilities must
-// lie in on the target date, or none if there's no such district.
-type Fates = Map<HolderId, HolderId?>
 
 // Whether a closed facility of the district `id` could pass straight to `part`, by the target date.
 spec fn could_pass_to(history: History, target: Date, id: HolderId, part: HolderId) -> Bool {
@@ -91,9 +95,14 @@ fn next_districts(history: History, target: Date, district: HolderId) -> List<Ho
   change.links.map(link => link.other)
 }
 
-fn fate_from_parts(history: History, target: Date, district: HolderId, fates: Fates) -> HolderId? {
-  proved require are_true(history, target, fates)
-  claim is_fate(history, target, district, result)
+fn home_from_parts(
+  history: History,
+  target: Date,
+  district: HolderId,
+  homes: DistrictHomes,
+) -> HolderId? {
+  proved require are_homes(history, target, homes)
+  claim is_home(history, target, district, result)
 
   parts = next_districts(history, target, district)
   if parts.is_empty() {
@@ -105,33 +114,38 @@ fn fate_from_parts(history: History, target: Date, district: HolderId, fates: Fa
       == every part in parts { must_end_in(history, target, part, only) }
   }
 
-  first = fates[parts[0]]
-  if parts.all(part => fates[part] == first) { first } else { none }
+  first = homes[parts[0]]
+  if parts.all(part => homes[part] == first) { first } else { none }
 }
 
-// Follows every part of `district` to the target date. `fates` saves following a district again for
+// Follows every part of `district` to the target date. `homes` saves following a district again for
 // each route to it, and for each facility that closed on the way.
-fn follow(history: History, target: Date, district: HolderId, edit fates: Fates) -> HolderId? {
-  proved require are_true(history, target, fates)
-  claim are_true(history, target, fates)
-  claim is_fate(history, target, district, result)
+fn follow(
+  history: History,
+  target: Date,
+  district: HolderId,
+  edit homes: DistrictHomes,
+) -> HolderId? {
+  proved require are_homes(history, target, homes)
+  claim are_homes(history, target, homes)
+  claim is_home(history, target, district, result)
 
   // A history can be too deep for recursion.
   var waiting: List<HolderId> = [district]
   while waiting.pop() is some(at) {
-    invariant are_true(history, target, fates)
+    invariant are_homes(history, target, homes)
 
-    if fates.has(at) { continue }
-    unfollowed = next_districts(history, target, at).filter(part => not fates.has(part))
+    if homes.has(at) { continue }
+    unfollowed = next_districts(history, target, at).filter(part => not homes.has(part))
     if unfollowed.is_empty() {
-      fates[at] = fate_from_parts(history, target, at, fates)
+      homes[at] = home_from_parts(history, target, at, homes)
     } else {
       waiting.push(at)
       waiting.append(unfollowed)
     }
   }
 
-  fates[district]
+  homes[district]
 }
 
 // Returns `districts`, and all that their closed facilities could pass to by the target date.
@@ -162,7 +176,7 @@ fn reached_from(history: History, target: Date, districts: [HolderId]) -> Set<Ho
 }
 
 // Those of `unmatched` that haven't ended by the target date aren't open yet, and are left out.
-pub fn placings_of(history: History, target: Date, unmatched: [Portion]) -> Placings {
+pub fn homes_of(history: History, target: Date, unmatched: [Portion]) -> ClosedHomes {
   claim every id: HolderId {
     every district: HolderId {
       (result.counted_in.get(id) == district)
@@ -178,7 +192,7 @@ pub fn placings_of(history: History, target: Date, unmatched: [Portion]) -> Plac
     }
   }
 
-  var counted_in = Map<HolderId, HolderId>(), scattered = List<HolderId>(), fates = Fates()
+  var counted_in = Map<HolderId, HolderId>(), scattered = List<HolderId>(), homes = DistrictHomes()
   for at, portion in unmatched {
     invariant every id: HolderId {
       every district: HolderId {
@@ -196,11 +210,11 @@ pub fn placings_of(history: History, target: Date, unmatched: [Portion]) -> Plac
     facility = history.holders[portion.holder]
     if not has_ended(facility, target) { continue }
     last_district = facility.district else panic("a facility has a district")
-    match follow(history, target, last_district, edit fates) {
+    match follow(history, target, last_district, edit homes) {
       some(district) => counted_in[portion.holder] = district
       none => scattered.push(last_district)
     }
   }
 
-  Placings { counted_in, doubted: reached_from(history, target, scattered) }
+  ClosedHomes { counted_in, doubted: reached_from(history, target, scattered) }
 }

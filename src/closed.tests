@@ -18,13 +18,13 @@ fn placed(rows: Str, target: Str = "2020-01-01") -> Text {
     }
   }
 
-  placings = placings_of(history, day(target), unmatched)
-  words = placings.counted_in.map((facility, id) => {
+  closed_homes = homes_of(history, day(target), unmatched)
+  words = closed_homes.counted_in.map((facility, id) => {
     district = history.holders[id]
     "{history.holders[facility].code} in {district.code} {district.name}"
   })
 
-  doubts = placings.doubted
+  doubts = closed_homes.doubted
     .filter(id => history.holders[id].is_in_use(day(target)))
     .map(id => "maybe {history.holders[id].code}")
   (words + doubts.sorted()).join(", ")

@@ -1,13 +1,13 @@
 // Adds up a translation of facilities by the districts of its target date.
 part proofs/districts
 
-import ./closed { Placings }
+import ./closed { ClosedHomes }
 import ./history { History, HolderId }
 import ./translate { Portion, Step, Translation, is_among, is_traced }
 
-// For each holder that was reached, the one district in which every chain of changes from it ends,
-// at a match or at a closed facility that's counted there, or none if there's no such district.
-type Homes = Map<HolderId, HolderId?>
+// The home of each facility that a translation reached: the one district in which every chain of
+// changes from it ends, at a match or at a closed facility that's counted there.
+type FacilityHomes = Map<HolderId, HolderId?>
 
 pub data Districts {
   sums: List<Portion>,  // one for each district that has a match or is in counted_in
@@ -65,15 +65,15 @@ spec fn is_allowed_for(
   }
 }
 
-fn home_of(homes: Homes, holder: HolderId) -> HolderId? {
+fn home_of(homes: FacilityHomes, holder: HolderId) -> HolderId? {
   homes.get(holder) else panic("every holder that was reached has been settled")
 }
 
-fn homes_of(history: History, found: Translation, placings: Placings) -> Homes {
+fn homes_of(history: History, found: Translation, closed_homes: ClosedHomes) -> FacilityHomes {
   proved require is_traced(found)
-  claim are_homes(history, found, placings, result, found.steps)
+  claim are_homes(history, found, closed_homes, result, found.steps)
 
-  var homes = Homes()
+  var homes = FacilityHomes()
   for at, portion in found.matches {
     invariant every each in found.matches[..at] { is_at_home(history, homes, each.holder) }
 
@@ -83,15 +83,15 @@ fn homes_of(history: History, found: Translation, placings: Placings) -> Homes {
   for at, portion in found.unmatched {
     invariant every each in found.matches { is_at_home(history, homes, each.holder) }
     invariant every each in found.unmatched[..at] {
-      home_in(homes, each.holder) == placings.counted_in.get(each.holder)
+      home_in(homes, each.holder) == closed_homes.counted_in.get(each.holder)
     }
 
-    homes[portion.holder] = placings.counted_in.get(portion.holder)
+    homes[portion.holder] = closed_homes.counted_in.get(portion.holder)
   }
 
   // Going backward, all the steps from a holder come before any that leads to it.
   for at, step in reverse found.steps {
-    invariant are_homes(history, found, placings, homes, found.steps[at..])
+    invariant are_homes(history, found, closed_homes, homes, found.steps[at..])
 
     beyond = home_of(homes, step.to.holder)
     edit home = homes.get_or_insert(step.from, beyond)
@@ -134,8 +134,8 @@ fn sums_of_matches(history: History, matches: [Portion]) -> Sums {
   sums
 }
 
-// `placings` is empty unless closed facilities are to be counted.
-pub fn districts_of(history: History, found: Translation, placings: Placings) -> Districts {
+// `closed_homes` is empty unless closed facilities are to be counted.
+pub fn districts_of(history: History, found: Translation, closed_homes: ClosedHomes) -> Districts {
   proved require is_traced(found)
 
   // A district's sum is that of its matches, and of the entries that are said to be counted in it.
@@ -148,8 +148,8 @@ pub fn districts_of(history: History, found: Translation, placings: Placings) ->
 
   // An unmatched facility is counted just where it's placed, and that district is listed, once.
   claim every each in found.unmatched {
-    result.counted_in.get(each.holder) == placings.counted_in.get(each.holder)
-      and if placings.counted_in.get(each.holder) is some(district) {
+    result.counted_in.get(each.holder) == closed_homes.counted_in.get(each.holder)
+      and if closed_homes.counted_in.get(each.holder) is some(district) {
         is_among(district, result.sums)
       }
   }
@@ -164,10 +164,10 @@ pub fn districts_of(history: History, found: Translation, placings: Placings) ->
   }
 
   claim every sum in result.sums {
-    if placings.doubted.has(sum.holder) { sum.is_partial }
+    if closed_homes.doubted.has(sum.holder) { sum.is_partial }
   }
 
-  homes = homes_of(history, found, placings)
+  homes = homes_of(history, found, closed_homes)
   stopped = found.unmatched + found.unresolved
   var counted_in = Map<HolderId, HolderId>()
   for at, portion in stopped {
@@ -214,7 +214,7 @@ pub fn districts_of(history: History, found: Translation, placings: Placings) ->
   }
 
   for district, edit sum in sums {
-    if placings.doubted.has(district) { sum.is_partial = true }
+    if closed_homes.doubted.has(district) { sum.is_partial = true }
   }
 
   districts = Districts { sums: sums.values(), counted_in }
@@ -227,7 +227,7 @@ pub fn districts_of(history: History, found: Translation, placings: Placings) ->
   prove every chain: List<Step> {
     if is_chain(found, chain) { is_allowed_for(history, found, districts, chain) }
   } by {
-    follows_chain(history, found, placings, homes, chain)
+    follows_chain(history, found, closed_homes, homes, chain)
   }
 
   districts

@@ -1,7 +1,7 @@
 // Translates all the rows of a report together.
 import json { Json }
 import time { Date }
-import ./closed { Placings }
+import ./closed { ClosedHomes }
 import ./districts { Districts }
 import ./history { History, HolderId, Level }
 import ./pieces { ReportRow }
@@ -164,13 +164,13 @@ fn by_district(
     }
   }
 
-  placings = if include_closed {
-    closed.placings_of(history, target, found.unmatched)
+  closed_homes = if include_closed {
+    closed.homes_of(history, target, found.unmatched)
   } else {
-    Placings {}
+    ClosedHomes {}
   }
 
-  districts.districts_of(history, found, placings)
+  districts.districts_of(history, found, closed_homes)
 }
 
 pub fn totals_of(

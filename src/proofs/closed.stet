@@ -15,14 +15,14 @@ spec fn must_end_in(history: History, target: Date, id: HolderId, district: Hold
   }
 }
 
-spec fn is_fate(history: History, target: Date, id: HolderId, fate: HolderId?) -> Bool {
-  (fate is none or could_end_in(history, target, id, fate)) and every district: HolderId {
-    (fate == district) == must_end_in(history, target, id, district)
+spec fn is_home(history: History, target: Date, id: HolderId, home: HolderId?) -> Bool {
+  (home is none or could_end_in(history, target, id, home)) and every district: HolderId {
+    (home == district) == must_end_in(history, target, id, district)
   }
 }
 
-spec fn are_true(history: History, target: Date, fates: Fates) -> Bool {
-  every id, fate in fates { is_fate(history, target, id, fate) }
+spec fn are_homes(history: History, target: Date, homes: DistrictHomes) -> Bool {
+  every id, home in homes { is_home(history, target, id, home) }
 }
 
 // Whatever a district in `reached` could pass to is there too, or is waiting.

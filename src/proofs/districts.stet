@@ -1,9 +1,9 @@
 // The terms and lemmas that the proofs in districts.stet use.
 part of districts
 
-spec fn home_in(homes: Homes, holder: HolderId) -> HolderId? { try homes.get(holder) }
+spec fn home_in(homes: FacilityHomes, holder: HolderId) -> HolderId? { try homes.get(holder) }
 
-spec fn is_at_home(history: History, homes: Homes, id: HolderId) -> Bool {
+spec fn is_at_home(history: History, homes: FacilityHomes, id: HolderId) -> Bool {
   history.holders.get(id) is some(holder) and home_in(homes, id) == holder.district
 }
 
@@ -11,13 +11,13 @@ spec fn is_at_home(history: History, homes: Homes, id: HolderId) -> Bool {
 spec fn are_homes(
   history: History,
   found: Translation,
-  placings: Placings,
-  homes: Homes,
+  closed_homes: ClosedHomes,
+  homes: FacilityHomes,
   steps: [Step],
 ) -> Bool {
   (every each in found.matches { is_at_home(history, homes, each.holder) })
     and (every each in found.unmatched {
-      home_in(homes, each.holder) == placings.counted_in.get(each.holder)
+      home_in(homes, each.holder) == closed_homes.counted_in.get(each.holder)
     })
     and every step in steps {
       homes.has(step.from)
@@ -27,7 +27,7 @@ spec fn are_homes(
 }
 
 // The district whose sum `step` makes partial, if any.
-spec fn doubted_by(homes: Homes, step: Step) -> HolderId? {
+spec fn doubted_by(homes: FacilityHomes, step: Step) -> HolderId? {
   if step.to.is_partial and home_in(homes, step.from) is none {
     home_in(homes, step.to.holder)
   } else {
@@ -40,12 +40,12 @@ spec fn doubted_by(homes: Homes, step: Step) -> HolderId? {
 proof fn follows_chain(
   history: History,
   found: Translation,
-  placings: Placings,
-  homes: Homes,
+  closed_homes: ClosedHomes,
+  homes: FacilityHomes,
   chain: [Step],
 ) {
   require is_traced(found)
-    and are_homes(history, found, placings, homes, found.steps)
+    and are_homes(history, found, closed_homes, homes, found.steps)
     and is_chain(found, chain)
 
   spec last = chain[chain.size - 1]
@@ -59,6 +59,6 @@ proof fn follows_chain(
 
   prove found.steps.has(last)
   if chain.size > 1 {
-    follows_chain(history, found, placings, homes, chain[..chain.size - 1])
+    follows_chain(history, found, closed_homes, homes, chain[..chain.size - 1])
   }
 }
