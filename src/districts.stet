@@ -3,7 +3,7 @@ part proofs/districts
 
 import ./closed { ClosedHomes }
 import ./history { History, HolderId }
-import ./translate { Portion, Step, Translation, is_among, is_traced }
+import ./translate { Count, Portion, Step, Translation, is_among, is_traced }
 
 // The home of each facility that a translation reached: the one district in which every chain of
 // changes from it ends, at a match or at a closed facility that's counted there.
@@ -101,37 +101,99 @@ fn homes_of(history: History, found: Translation, closed_homes: ClosedHomes) -> 
   homes
 }
 
-type Sums = Map<HolderId, Portion>
+// `stopped` has the unmatched and unresolved portions. Each is counted in its home, if it has one.
+fn where_counted(homes: FacilityHomes, stopped: [Portion]) -> Map<HolderId, HolderId> {
+  claim every id: HolderId {
+    result.get(id) == if is_among(id, stopped) { home_in(homes, id) } else { none }
+  }
 
-fn empty_sum(district: HolderId) -> Portion {
-  Portion { holder: district, count: 0, is_partial: false }
+  var counted_in = Map<HolderId, HolderId>()
+  for at, portion in stopped {
+    invariant every id: HolderId {
+      counted_in.get(id) == if is_among(id, stopped[..at]) { home_in(homes, id) } else { none }
+    }
+
+    counted_in[portion.holder] = home_of(homes, portion.holder) else continue
+  }
+
+  counted_in
 }
 
-fn sums_of_matches(history: History, matches: [Portion]) -> Sums {
+// The amount in each district that's listed.
+type Amounts = Map<HolderId, Count>
+
+fn amounts_of_matches(history: History, matches: [Portion]) -> Amounts {
   claim every id: HolderId {
     result.has(id) == any each in matches { history.holders.get(each.holder)?.district == id }
   }
 
-  claim every id, sum in result { sum.holder == id }
-  claim every id: HolderId {
-    (result.get(id)?.count else 0) == matched_in(history, id, matches)
-  }
+  claim every id: HolderId { (result.get(id) else 0) == matched_in(history, id, matches) }
 
-  var sums = Sums()
+  var amounts = Amounts()
   for at, portion in matches {
     invariant every id: HolderId {
-      sums.has(id) == any each in matches[..at] { history.holders.get(each.holder)?.district == id }
+      amounts.has(id)
+        == any each in matches[..at] { history.holders.get(each.holder)?.district == id }
     }
 
     invariant every id: HolderId {
-      (sums.get(id)?.count else 0) == matched_in(history, id, matches[..at])
+      (amounts.get(id) else 0) == matched_in(history, id, matches[..at])
     }
 
     district = history.holders[portion.holder].district else panic("a facility has a district")
-    sums.get_or_insert(district, empty_sum(district)).count += portion.count
+    amounts.get_or_insert(district, 0) += portion.count
   }
 
-  sums
+  amounts
+}
+
+fn add_stopped(edit amounts: Amounts, counted_in: Map<HolderId, HolderId>, stopped: [Portion]) {
+  claim every id: HolderId {
+    (amounts.get(id) else 0)
+      == ((old amounts).get(id) else 0) + counted_toward(counted_in, id, stopped)
+  }
+
+  claim every each in stopped {
+    if counted_in.get(each.holder) is some(id) { amounts.has(id) }
+  }
+
+  for at, portion in stopped {
+    invariant every id: HolderId {
+      (amounts.get(id) else 0)
+        == ((old amounts).get(id) else 0) + counted_toward(counted_in, id, stopped[..at])
+    }
+
+    invariant every each in stopped[..at] {
+      if counted_in.get(each.holder) is some(id) { amounts.has(id) }
+    }
+
+    district = counted_in.get(portion.holder) else continue
+    amounts.get_or_insert(district, 0) += portion.count
+  }
+}
+
+// The districts that may be due more from an unresolved split with no home. Every step beyond that
+// split is partial. So a chain from it that ends in a district has a partial step from a facility
+// with no home to one whose home is that district.
+fn doubted_by_splits(homes: FacilityHomes, steps: [Step]) -> Set<HolderId> {
+  claim every step in steps {
+    if doubted_by(homes, step) is some(district) { result.has(district) }
+  }
+
+  var doubted = Set<HolderId>()
+  for at, step in steps {
+    invariant every each in steps[..at] {
+      if doubted_by(homes, each) is some(id) { doubted.has(id) }
+    }
+
+    if step.to.is_partial
+        and home_of(homes, step.from) is none
+        and home_of(homes, step.to.holder) is some(district) {
+      doubted.add(district)
+    }
+  }
+
+  doubted
 }
 
 // `closed_homes` is empty unless closed facilities are to be counted.
@@ -169,55 +231,19 @@ pub fn districts_of(history: History, found: Translation, closed_homes: ClosedHo
 
   homes = homes_of(history, found, closed_homes)
   stopped = found.unmatched + found.unresolved
-  var counted_in = Map<HolderId, HolderId>()
-  for at, portion in stopped {
-    invariant every id: HolderId {
-      counted_in.get(id) == if is_among(id, stopped[..at]) { home_in(homes, id) } else { none }
-    }
+  counted_in = where_counted(homes, stopped)
 
-    counted_in[portion.holder] = home_of(homes, portion.holder) else continue
-  }
+  var amounts = amounts_of_matches(history, found.matches)
+  add_stopped(edit amounts, counted_in, stopped)
 
-  var sums = sums_of_matches(history, found.matches)
-  for at, portion in stopped {
-    invariant every id, sum in sums { sum.holder == id }
-    invariant every id: HolderId {
-      (sums.get(id)?.count else 0)
-        == matched_in(history, id, found.matches) + counted_toward(counted_in, id, stopped[..at])
-    }
+  beyond_splits = doubted_by_splits(homes, found.steps)
+  sums = amounts.map((district, count) => Portion {
+    holder: district,
+    count,
+    is_partial: beyond_splits.has(district) or closed_homes.doubted.has(district),
+  })
 
-    invariant every each in stopped[..at] {
-      if counted_in.get(each.holder) is some(id) { sums.has(id) }
-    }
-
-    district = counted_in.get(portion.holder) else continue
-    sums.get_or_insert(district, empty_sum(district)).count += portion.count
-  }
-
-  // A chain from an unresolved split with no home has such a step, if it ends in a district.
-  for at, step in found.steps {
-    invariant every id, sum in sums {
-      sum.holder == id
-        and sum.count
-          == matched_in(history, id, found.matches) + counted_toward(counted_in, id, stopped)
-    }
-
-    invariant every each in found.steps[..at] {
-      if doubted_by(homes, each) is some(id) { sums.get(id) is some(sum) and sum.is_partial }
-    }
-
-    if step.to.is_partial
-        and home_of(homes, step.from) is none
-        and home_of(homes, step.to.holder) is some(district) {
-      sums[district].is_partial = true
-    }
-  }
-
-  for district, edit sum in sums {
-    if closed_homes.doubted.has(district) { sum.is_partial = true }
-  }
-
-  districts = Districts { sums: sums.values(), counted_in }
+  districts = Districts { sums, counted_in }
   prove every step in found.steps {
     every sum in districts.sums {
       if doubted_by(homes, step) == sum.holder { sum.is_partial }
