@@ -101,7 +101,7 @@ fn home_from_parts(
   district: HolderId,
   homes: DistrictHomes,
 ) -> HolderId? {
-  proved require are_homes(history, target, homes)
+  proved require are_district_homes(history, target, homes)
   claim is_home(history, target, district, result)
 
   parts = next_districts(history, target, district)
@@ -126,14 +126,14 @@ fn follow(
   district: HolderId,
   edit homes: DistrictHomes,
 ) -> HolderId? {
-  proved require are_homes(history, target, homes)
-  claim are_homes(history, target, homes)
+  proved require are_district_homes(history, target, homes)
+  claim are_district_homes(history, target, homes)
   claim is_home(history, target, district, result)
 
   // A history can be too deep for recursion.
   var waiting: List<HolderId> = [district]
   while waiting.pop() is some(at) {
-    invariant are_homes(history, target, homes)
+    invariant are_district_homes(history, target, homes)
 
     if homes.has(at) { continue }
     unfollowed = next_districts(history, target, at).filter(part => not homes.has(part))
@@ -176,7 +176,7 @@ fn reached_from(history: History, target: Date, districts: [HolderId]) -> Set<Ho
 }
 
 // Those of `unmatched` that haven't ended by the target date aren't open yet, and are left out.
-pub fn homes_of(history: History, target: Date, unmatched: [Portion]) -> ClosedHomes {
+pub fn closed_homes_of(history: History, target: Date, unmatched: [Portion]) -> ClosedHomes {
   claim every id: HolderId {
     every district: HolderId {
       (result.counted_in.get(id) == district)

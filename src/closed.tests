@@ -18,7 +18,7 @@ fn placed(rows: Str, target: Str = "2020-01-01") -> Text {
     }
   }
 
-  closed_homes = homes_of(history, day(target), unmatched)
+  closed_homes = closed_homes_of(history, day(target), unmatched)
   words = closed_homes.counted_in.map((facility, id) => {
     district = history.holders[id]
     "{history.holders[facility].code} in {district.code} {district.name}"

@@ -69,9 +69,13 @@ fn home_of(homes: FacilityHomes, holder: HolderId) -> HolderId? {
   homes.get(holder) else panic("every holder that was reached has been settled")
 }
 
-fn homes_of(history: History, found: Translation, closed_homes: ClosedHomes) -> FacilityHomes {
+fn facility_homes_of(
+  history: History,
+  found: Translation,
+  closed_homes: ClosedHomes,
+) -> FacilityHomes {
   proved require is_traced(found)
-  claim are_homes(history, found, closed_homes, result, found.steps)
+  claim are_facility_homes(history, found, closed_homes, result, found.steps)
 
   var homes = FacilityHomes()
   for at, portion in found.matches {
@@ -91,7 +95,7 @@ fn homes_of(history: History, found: Translation, closed_homes: ClosedHomes) -> 
 
   // Going backward, all the steps from a holder come before any that leads to it.
   for at, step in reverse found.steps {
-    invariant are_homes(history, found, closed_homes, homes, found.steps[at..])
+    invariant are_facility_homes(history, found, closed_homes, homes, found.steps[at..])
 
     beyond = home_of(homes, step.to.holder)
     edit home = homes.get_or_insert(step.from, beyond)
@@ -229,7 +233,7 @@ pub fn districts_of(history: History, found: Translation, closed_homes: ClosedHo
     if closed_homes.doubted.has(sum.holder) { sum.is_partial }
   }
 
-  homes = homes_of(history, found, closed_homes)
+  homes = facility_homes_of(history, found, closed_homes)
   stopped = found.unmatched + found.unresolved
   counted_in = where_counted(homes, stopped)
 

@@ -165,7 +165,7 @@ fn by_district(
   }
 
   closed_homes = if include_closed {
-    closed.homes_of(history, target, found.unmatched)
+    closed.closed_homes_of(history, target, found.unmatched)
   } else {
     ClosedHomes {}
   }

@@ -21,7 +21,7 @@ spec fn is_home(history: History, target: Date, id: HolderId, home: HolderId?) -
   }
 }
 
-spec fn are_homes(history: History, target: Date, homes: DistrictHomes) -> Bool {
+spec fn are_district_homes(history: History, target: Date, homes: DistrictHomes) -> Bool {
   every id, home in homes { is_home(history, target, id, home) }
 }
 

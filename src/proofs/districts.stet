@@ -8,7 +8,7 @@ spec fn is_at_home(history: History, homes: FacilityHomes, id: HolderId) -> Bool
 }
 
 // None of `steps` leads from a holder that has a home to one with another home, or with none.
-spec fn are_homes(
+spec fn are_facility_homes(
   history: History,
   found: Translation,
   closed_homes: ClosedHomes,
@@ -45,7 +45,7 @@ proof fn follows_chain(
   chain: [Step],
 ) {
   require is_traced(found)
-    and are_homes(history, found, closed_homes, homes, found.steps)
+    and are_facility_homes(history, found, closed_homes, homes, found.steps)
     and is_chain(found, chain)
 
   spec last = chain[chain.size - 1]
