@@ -111,14 +111,9 @@ fn intake_of(history: History, level: Level, pieces: [List<ReportRow>]) -> Intak
       }
 
       holder = find_source(history, row.code, level, row.date) catch error {
-        intake.rejected.push(Rejection {
-          piece: i + 1,
-          row: j + 1,
-          code: row.code,
-          count: row.count,
-          error,
-        })
-
+        rejection = Rejection { piece: i + 1, row: j + 1, code: row.code, count: row.count, error }
+        prove is_fair(history, level, pieces, rejection)
+        intake.rejected.push(rejection)
         continue
       }
 
