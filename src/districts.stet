@@ -167,10 +167,6 @@ fn add_stopped(edit amounts: Amounts, counted_in: Map<HolderId, HolderId>, stopp
         == ((old amounts).get(id) else 0) + counted_toward(counted_in, id, stopped[..at])
     }
 
-    invariant every each in stopped[..at] {
-      if counted_in.get(each.holder) is some(id) { amounts.has(id) }
-    }
-
     district = counted_in.get(portion.holder) else continue
     amounts.get_or_insert(district, 0) += portion.count
   }
