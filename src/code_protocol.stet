@@ -208,6 +208,11 @@ fn reply_to(history: History, request: CodeRequest) -> CodeReply fails Cause {
 }
 
 pub fn respond(history: History, request: CodeRequest) -> Text fails Cause {
+  claim if reply_to(history, request) fails cause { fails given and given == cause }
+  claim if fails cause {
+    cause is :long_code_answer or is_refusable(history, request, Refusal(request.id, cause).error)
+  }
+
   reply = json.encode(reply_to(history, request))
   if reply.size > max_datagram_size { fail :long_code_answer }
   reply

@@ -34,6 +34,8 @@ fn carry_out(history: History, sender: Addr, envelope: Envelope) -> Text fails C
 
 // The reply to a request that has passed the token check. Every refusal is made here.
 fn respond(history: History, sender: Addr, envelope: Envelope) -> Text {
+  claim after code_protocol.respond(_, _) failed cause { Refusal.new(envelope.id, cause) called }
+
   carry_out(history, sender, envelope) catch cause {
     json.encode(Denial.refused(Refusal(envelope.id, cause)))
   }
