@@ -1,31 +1,63 @@
 # Health Facility Code Crosswalk
 
-A UDP server that translates facility and district codes between dates, forward or back. It follows
-a history of openings, closings, renamings, transfers, mergers and splits, and divides a count by
-the recorded shares, so that old reports stay comparable. It translates one code at a time, or a
-whole report, with totals by facility and district.
+This UDP server translates the codes of health facilities and districts from one date to another,
+forward or back. It's for analysts at Rwanda's health ministry, who receive reports that are labeled
+with the codes of different years, and need to compare them.
+
+An analyst's tool sends one code or a whole report, with counts such as supplies delivered. The server
+follows a history of openings, closings, renamings, transfers, mergers and splits, and divides each
+count by the recorded shares. It replies with the facilities and districts where the counts belong on
+the target date.
 
 ## Running it
+
+Build the server, and start it on the sample history, which is made up:
 
     stet build
     tmp/main --listen 127.0.0.1:9000 --history sample/history.csv
 
-The sample is made up. The history is read once, so restart the server after you edit it. The exit
-code is 0 after SIGTERM, 2 for a bad option or history, and 1 if the socket fails.
+The history is read once, so restart the server after you edit it. The exit code is 0 after SIGTERM,
+2 for a bad option or history, and 1 if the socket fails.
 
-To ask where 101 supplies that F100 reported in 2008 belong in 2020, in bash:
+Run the examples in bash, in another terminal. Both use this function, which sends a request and
+prints its reply:
 
-    exec 3<>/dev/udp/127.0.0.1/9000
-    echo '{"code":"F100","date":"2008-01-01","target_date":"2020-01-01","count":101}' >&3
-    dd bs=65507 count=1 status=none <&3
+    ask() { { echo "$1" >&3; dd bs=65507 count=1 status=none <&3; echo; } 3<>/dev/udp/127.0.0.1/9000; }
 
-The reply, shortened:
+### One code
+
+This asks where 101 supplies that F100 reported in 2008 belong in 2020:
+
+    ask '{"code":"F100","date":"2008-01-01","target_date":"2020-01-01","count":101}'
+
+F100 was split 60:40 in 2010, so F200 gets 61 and F201 gets 40. Here is the reply, shortened:
 
     {"status":"resolved","level":"facility",
      "source":{"code":"F100","name":"Rango Health Centre","district":"D24","district_name":"Huye"},
      "matches":[{"code":"F200",…,"count":61},{"code":"F201",…,"count":40}],
      "unmatched":[],"unresolved":[],
      "changes":[{"date":"2010-07-01","change":"split","from":{…},"to":{…},"share":60,"count":61},…]}
+
+### A whole report
+
+This sends a report of three rows in two pieces, and then asks for its totals in 2020:
+
+    ask '{"report":"supplies","level":"facility","piece":1,"pieces":2,"rows":[{"code":"F100","date":"2008-01-01","count":101},{"code":"F101","date":"2008-01-01","count":6}]}'
+    ask '{"report":"supplies","level":"facility","piece":2,"pieces":2,"rows":[{"code":"F100","date":"2015-01-01","count":7}]}'
+    ask '{"report":"supplies","target_date":"2020-01-01","page":1}'
+
+Here are the three replies, with the last one shortened:
+
+    {"status":"stored","missing":[2]}
+    {"status":"stored","missing":[]}
+    {"status":"resolved","page":1,"pages":1,"level":"facility","total":114,
+     "matches":[{"code":"F100","name":"Ndora Health Post",…,"count":7},{"code":"F200",…,"count":61},
+                {"code":"F201",…,"count":40},{"code":"F202",…,"count":6}],
+     "unmatched":[],"unresolved":[],"rejected":[],
+     "districts":[{"code":"D22","name":"Gisagara","count":7},{"code":"D24","name":"Huye","count":107}]}
+
+The district totals are in `districts`: Gisagara has 7, and Huye has 107. By 2015, the code F100 had
+been given to a new facility in Gisagara, so its two rows count in different places.
 
 ## The protocol
 
@@ -67,15 +99,27 @@ they'd get once the missing shares are recorded.
 
 ### Translating a whole report
 
-Send the report in 1 to 1,000 numbered pieces, in any order. Every field here is required, and `id`
-and `token` work as above.
+Send the report in 1 to 1,000 numbered pieces, in any order. The reply to each has the status
+`stored`, and `missing` has the numbers of the pieces that are still to come. Sending the same values
+again changes nothing.
 
-    {"report":"a","level":"facility","piece":1,"pieces":2,"rows":[{"code":"F100","date":"2008-01-01","count":1}]}
+| Field of a piece | |
+|-|-|
+| `report` | A name that you choose |
+| `level` | `facility` or `district` |
+| `piece`, `pieces` | This piece's number, from 1, and how many the report has |
+| `rows` | A list of rows, each with a `code`, its `date` and a `count` |
 
-The reply's status is `stored`, and `missing` has the numbers of the pieces that are still to come.
-Sending the same values again changes nothing. Once none is missing, ask for the totals on any date:
+Once no piece is missing, ask for the totals on any date.
 
-    {"report":"a","target_date":"2020-01-01","page":1}
+| Field of a request for totals | |
+|-|-|
+| `report` | The report's name |
+| `target_date` | The date to translate it to |
+| `page` | The page of the answer, from 1 |
+| `include_closed` | Optional. See "Counting closed facilities" |
+
+Every other field in these two tables is required, and `id` and `token` work as above.
 
 The report's name belongs to your IP address. The report is forgotten on a restart, or after ten
 minutes in which you made no request about it.
@@ -95,7 +139,7 @@ on its own date. All that reaches a split, from any rows, is added up and divide
 | Answer field | |
 |-|-|
 | `status` | `unresolved` if anything in the report is unresolved or rejected, and otherwise `resolved` |
-| `page`, `pages` | A long answer comes in pages. Ask for each, in any order, and join their lists |
+| `page`, `pages` | A long answer comes in pages, which always break at the same places. Ask for each, in any order, and join their lists |
 | `level`, `total` | The report's level, and the sum of all its rows. Like `status`, they're the same on each page |
 | `matches`, `unmatched`, `unresolved` | As above, with one entry for each place where amounts come to rest. It's an `at_least` if any of them is |
 | `rejected` | The rows whose code is `unknown_code` or `not_in_use`, each with its `piece`, `row` (from 1), `code`, `count` and `error` |
@@ -104,16 +148,17 @@ on its own date. All that reaches a split, from any rows, is added up and divide
 Over all the pages, `matches`, `unmatched`, `unresolved` and `rejected` add up to `total`. Lists are
 sorted by code, as text, and then by date, but `rejected` by piece and row.
 
-An amount that's held at an unresolved split is added to a district's sum if every chain of changes
+An amount that's held up at an unresolved split is added to a district's sum if every chain of changes
 from that split ends at a match in that district. The split's entry then has `counted_in`, the
 district's code. Otherwise the amount is in no district, and each district that such a chain reaches
 has `at_least` in place of `count`.
 
 ### Counting closed facilities
 
-A closed facility is in no district's sum, unless the request for totals has `include_closed`:
+A closed facility is in no district's sum, unless the request for totals has `include_closed`. F201
+closed in 2022, so this gives Huye 107 for the report above, where it would otherwise have 67:
 
-    {"report":"a","target_date":"2023-01-01","page":1,"include_closed":true}
+    ask '{"report":"supplies","target_date":"2023-01-01","page":1,"include_closed":true}'
 
 Give it with every page. `false` is the same as leaving it out, and in a report of districts it
 changes nothing. In a report of facilities:
@@ -163,6 +208,9 @@ share a name.
 - A part with the same code and name is taken to be the same district, however small its share. So
   give a row to each facility that went to another part.
 - A facility's `split` row may name any district that's in use.
+- A history that contradicts itself is refused. So a code can't have two holders at one level, or
+  change while it isn't in use. A facility's district has to be in use, and a merger's rows have to
+  agree on its name and district.
 
 ## Limits
 
@@ -173,129 +221,71 @@ share a name.
 - The history can't say which part of a split district an already closed facility lay in, since that
   facility can't have a row. "Counting closed facilities" says where it's counted.
 
-## What's proved, and what's tested
+## What's proved, and what's only tested
 
-The proofs start from the file's rows and the request, once they've been read. For one code, they end
-at the reply, before it's written as JSON. For a report, they end at its totals. Copying those onto
-the pages is only tested, except that the pages are proved to add up to `total`. The proofs don't
-show that a valid history is accepted, or that an answer fits in a datagram.
+`stet prove --thorough` checks the proofs, and `stet test --thorough --scripts` runs the tests.
 
-Proved of any history that's accepted:
+### Proved
 
-- It has all that its rows say, with their codes, dates, names, districts and shares. The only other
-  change is a facility that follows its district as described above, and no row of that date has
-  that facility's code.
-- A facility that's in a district when it changes has a row of that date, or goes on in one of that
-  district's own successors, and not in one that just has its code. After a split, that successor
-  has the same code and name.
-- A change holds from its row's date on, and not before.
-- A reused code's holders are kept apart. Nothing leads from one that was closed to a later one, or
-  from one that was opened to an earlier one, in either direction.
-- It doesn't contradict itself in any of these ways. A code has two holders at one level, changes
-  while it isn't in use, or changes twice in a day. A facility's district isn't in use. A merger's
-  rows disagree on its name or district. A split or a merger has just some of its shares, or only 0s.
+The proofs start from the file's rows and the request, once they've been read. They end at the answer
+about one code, or at a report's totals, before either is written out.
 
-Proved of any answer about one code:
+- **A history that's accepted says what its rows say,** and doesn't contradict itself. Its only other
+  changes are facilities that follow their districts, as described above.
+- **A reused code's holders are kept apart.** A count starts from whoever held its code on its date,
+  and follows every recorded change toward the target date, and no others. Every match was in use
+  then. `unknown_code`, `not_in_use` and `ambiguous_code` are given just when they're true.
+- **Nothing is lost or invented.** The amounts are whole numbers, none is negative, and they add up to
+  the count. Over all of a report's pages, they add up to `total`, which is the sum of its rows.
+- **No count is divided by a guess.** A split divides all that reaches it together, and each part is
+  less than 1 from its share. Without shares, it carries nothing and is listed as unresolved, and
+  every amount beyond it is an `at_least`.
+- **A district's sum is that of its matches and of the entries that are counted in it.** An entry is
+  only counted in a district if it can't end up anywhere else. A listed district is an `at_least` if
+  it leaves out an unresolved split that could add to it or, with `include_closed`, a closed facility
+  that could lie in it.
+- **A report is private to its sender's address, and each piece counts once.** One that's refused or
+  sent again changes no piece. The store never has more than 20,000, and only forgets a report that
+  it has recorded as idle for ten minutes. A request of over 4,096 bytes stores nothing.
+- **A datagram gets at most one reply, which goes to its sender.** A sender that the token check
+  doesn't admit gets no more bytes than it sent, and reaches no report.
 
-- It starts from the only facility or district that held the code on the request's date, at the
-  level that was asked for.
-- It follows every recorded change from there toward the target date, once, and no others. It lists
-  each place where the count comes to rest, once.
-- Its amounts are whole numbers, none is negative, and they add up to the count.
-- At each split, all that has arrived is divided together. Each part goes to the code whose share it
-  is, and is less than 1 from that share.
-- A split without shares carries none of the count, and is listed as unresolved. Nothing else is
-  listed there, and the status is `unresolved` just when something is. Every amount beyond such a
-  split is an `at_least`, and no other is.
-- Every match was in use on the target date, and so was its district.
-- Each code, name and amount is shown as it was found, and so is each change's kind, date and share.
+### Only tested
 
-Proved of any request about one code that's been read: `unknown_code`, `not_in_use` and
-`ambiguous_code` are given just when they're true. Otherwise it's answered, unless it's refused as
-`too_large`.
+- Reading the CSV file is only tested. That includes that no line is lost, that a valid history is
+  accepted, that a malformed row or a `rename` that moves a facility is refused, and the messages.
+- So are reading and writing JSON, telling a request's kind, the token check, most refusals as
+  `bad_request` or `too_large`, and passing each request, its sender and the time to the proved code.
+- So is laying out a report's pages: that each entry and district sum is copied rightly, that each
+  page fits in a datagram, the report's status, and that an answer kept for later pages isn't stale.
+- So are an answer's details: which part gets the odd 1 in rounding, the order of its lists, its `id`
+  and `level`, the `reason` and `date` of a part with no match, and the entries for a row of 0.
+- In the district sums, it's only tested that every district with a match is listed, that a split is
+  counted whenever it can be, that no `at_least` is needless, and that a `count` stays the same when
+  shares are recorded later.
 
-Proved of the stored reports:
-
-- A request only reads or changes the reports of its sender's address, and none unless the token
-  check admits it. Any request about a report may clear away others that have been idle too long.
-- A request of over 4,096 bytes stores no piece, and doesn't start a report's ten minutes again.
-- A piece is stored as it was read, and leaves every other piece alone. One that's refused or sent
-  again changes no piece. `conflict`, `full` and `missing` are given just when they're true, and the
-  store never has more than 20,000 pieces.
-- A running server forgets a report just when its ten minutes have run out. That they start when its
-  first piece is stored is only tested.
-- Looking up a report gives each of its pieces once, or the numbers of those that are missing.
-- Storing or forgetting a report can't crash the server.
-
-Proved of any report's totals, once its pieces have been looked up:
-
-- Each row's count starts from the holder of its code, at the report's level and on its own date. A
-  row is only rejected if there's none, and then has its own `piece`, `row`, `code` and `count`, and
-  the true `error`.
-- From there, the rules above for following changes, dividing and unresolved splits hold for all the
-  rows together, with no limit on the changes. Every match was in use on the target date.
-- `total` is the sum of the rows. Over all the pages, `matches`, `unmatched`, `unresolved` and
-  `rejected` add up to it. A report is refused for its sum just when that's over 2^63 - 1.
-
-Proved of the district sums in a report of facilities:
-
-- No district is listed twice. That every district with a match is listed is only tested.
-- A listed district's sum is that of its matches, and of the closed facilities and unresolved splits
-  that are counted in it. Each of those is counted in one district at most.
-- An amount that's held at an unresolved split is only counted in a district if it can't end up
-  anywhere else. If it's counted in none, each listed district that it could add to is an `at_least`.
-- An unmatched facility is counted just when `include_closed` is true, it has closed by the target
-  date, and it could lie in just one district then, and in none that has closed, as in "Counting
-  closed facilities". It's counted in that district, which is in use then, and is listed.
-- With `include_closed`, a listed district that a closed facility could lie in either counts it or is
-  an `at_least`.
-
-Proved of the socket: handling a datagram sends at most one reply, to its sender, and nothing else
-sends any. A sender that the token check doesn't admit gets no more bytes than it sent.
-
-Only tested:
-
-- Reading the CSV, with no line lost and no space left around a cell, and refusing a row that has the
-  wrong cells for its change, or a header that repeats a needed column.
-- That a valid history is accepted, that a `rename` which moves a facility is refused, and the line
-  and the message of a refusal.
-- Which part gets the odd 1 in rounding, the order of an answer's lists, its `id` and `level`, and
-  the `reason` and `date` of a part with no match.
-- Reading and writing JSON, when a request is refused as `bad_request` or `too_large`, and what the
-  message says.
-- That a district's `count` stays the same when shares are recorded later, that a split is counted in
-  a district whenever it can be, and that a district's sum isn't an `at_least` needlessly.
-- That a row with a count of 0 still gets its entries.
-- That `include_closed` changes no other part of an answer than those described above.
-- Copying a report's totals onto its pages: that each entry is there once, in the right list, with
-  its own code, name, district, amount and `counted_in`. That includes the district sums.
-- A report's status, and that each page fits in a datagram and breaks at the same place for every
-  request.
-- That a report's requests, with their `level`, `target_date` and `include_closed`, are passed to the
-  proved code, and that its outcomes become the right replies.
-- That a long answer which is kept for its later pages is never out of date.
-- The token check, and that a sender who passes it is answered.
-- That the server handles each datagram once, and passes the file, the request, its sender and the
-  time to the proved code.
-
-Whole replies are compared with a plain model, on generated histories that have every kind of change
-at both levels. The same histories are tried with a slip in a row, and have to be refused just when
-the model refuses them. Generated reports are compared with a model too. A script runs the built
-server on 50,000 facilities, with reports of 1,000 pieces, and fills its store.
+The tests compare whole replies with plain models, on generated histories and reports. A script runs
+the built server on 50,000 facilities, with reports of 1,000 pieces, and fills its store.
 
 Indexes, overflow and the `where` rules on types are checked at run time. A failure would end only
 that request or, during loading, stop the server from starting.
 
 ## The code
 
-In src/, rows.stet and load.stet turn the file into the holders and links of history.stet, and
-agreement.stet says what it means for those to agree with the file. translate.stet carries a count
-along them. protocol.stet and tokens.stet make the replies, and main.stet has the socket.
+The modules are in src/. Each imports only those that come before it in this table.
 
-For whole reports, reports.stet stores the pieces, totals.stet and districts.stet add them up,
-closed.stet finds where each closed facility could lie, pages.stet lays out the answer, and
-report_protocol.stet makes the replies.
+| Modules | Their job |
+|-|-|
+| history, rows, agreement, load | They turn the file into holders of codes, and links between them. agreement.stet says what it means for those to agree with the file. |
+| sources, translate | They find who held a code, and carry counts along the links from there. |
+| pieces, closed, districts, totals | They add up a report's rows, by facility and by district. |
+| parts, pages | They lay out an answer's entries, and a report's pages. |
+| reports | It stores each sender's pieces. |
+| refusals, requests | They say why a request can be refused, and which kind a request is. |
+| code_protocol, report_protocol | They answer requests about one code, and about a report. |
+| tokens, protocol, main | They check a sender's token, route its request, and use the socket. |
 
-The lemmas are in src/proofs/. model.tests is the plain model, plans.tests makes the histories, and
-generated.tests compares the server with the model on them. report_model.tests and
-generated_reports.tests do the same for reports.
+The lemmas are in src/proofs/. Among the tests, fixtures.tests and client.tests have the shared helpers.
+model.tests is the plain model, plans.tests makes the histories, and generated.tests compares the
+server with the model on them. report_model.tests and generated_reports.tests do the same for reports.
+The models and the spec functions look like the code on purpose, so don't merge them with it.
